@@ -1,0 +1,22 @@
+# Notes
+
+## Open questions about the spec
+- **Which systems could a change disturb?** Taken as the changed systems and all that depend on
+  them, directly or not. What a changed system itself depends on isn't counted. If a change can
+  also harm a system that it calls, list the dependency in both directions.
+- **Is an exception for one change, or for anyone?** The spec has it name only a freeze and some
+  minutes, so it lifts that freeze for every change, on every system that the freeze covers.
+- **What is a "new window"?** A freeze can cut a window in two, or move a later one into the first
+  five. So the rule is taken to be about start times: none is offered that wasn't before.
+
+## Rules that must always hold
+1. If I start at an offered time, and begin my rollback at the last moment, it finishes inside the
+   window.
+2. No offered minute is in a freeze, or outside the allowed windows, of any system that my change
+   could disturb, however long the chain of dependencies.
+3. An exception lifts only the freeze that it names, for the minutes that it names.
+4. Adding a freeze never creates a new window.
+5. Every time that suits is offered, and a time is rejected exactly when it isn't offered.
+6. A rejection names each freeze in the way, with a real chain of dependencies that brought it in.
+7. Nothing is offered on a guess: not where a calendar's holidays aren't known, and not from a
+   policy with a misspelled name.
