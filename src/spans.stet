@@ -1,0 +1,74 @@
+// Stretches of time in whole minutes. A set of minutes is a list of spans, in any order, and every
+// operation on such sets is built from `gaps`.
+
+// The minutes from `start` up to `end`, which isn't included. It's empty unless `start < end`.
+pub data Span { start: Int, end: Int }
+
+pub spec fn Span.has(self, minute: Int) -> Bool { @start <= minute < @end }
+
+pub spec fn covers(spans: [Span], minute: Int) -> Bool {
+  any span in spans { span.has(minute) }
+}
+
+// The spans are in order, none is empty, and no two touch.
+pub spec fn are_apart(spans: [Span]) -> Bool {
+  (every span in spans { span.start < span.end }) and every j in 0..spans.size {
+    every i in 0..j { spans[i].end < spans[j].start }
+  }
+}
+
+// Returns the minutes of `period` that are in none of `spans`.
+pub fn gaps(period: Span, spans: [Span]) -> List<Span> {
+  claim are_apart(result)
+  claim every minute: Int {
+    covers(result, minute) == (period.has(minute) and not covers(spans, minute))
+  }
+
+  ordered = spans.sorted_by(span => span.start)
+  var found = List<Span>(), reached = period.start
+  for at, span in ordered {
+    invariant reached >= period.start and are_apart(found)
+    invariant every gap in found { gap.end < reached }
+    invariant every i in 0..at {
+      ordered[i].start >= ordered[i].end or ordered[i].end <= reached
+    }
+
+    invariant every i in at..ordered.size {
+      every gap in found { gap.end <= ordered[i].start }
+    }
+
+    invariant every minute: Int {
+      covers(found, minute)
+        == (period.has(minute) and minute < reached and not covers(ordered[..at], minute))
+    }
+
+    if span.start >= span.end { continue }
+    gap = Span { start: reached, end: min(span.start, period.end) }
+    if gap.start < gap.end { found.push(gap) }
+    reached = max(reached, span.end)
+  }
+
+  if reached < period.end { found.push(Span { start: reached, end: period.end }) }
+  found
+}
+
+// Returns the minutes of `period` that are in `spans`, but not in `removed`.
+pub fn difference(period: Span, spans: [Span], removed: [Span]) -> List<Span> {
+  claim are_apart(result)
+  claim every minute: Int {
+    covers(result, minute)
+      == (period.has(minute) and covers(spans, minute) and not covers(removed, minute))
+  }
+
+  gaps(period, gaps(period, spans) + removed)
+}
+
+// Returns the minutes of `period` that are in `spans`, with those that overlap or touch joined.
+pub fn merged(period: Span, spans: [Span]) -> List<Span> {
+  claim are_apart(result)
+  claim every minute: Int {
+    covers(result, minute) == (period.has(minute) and covers(spans, minute))
+  }
+
+  gaps(period, gaps(period, spans))
+}
