@@ -72,3 +72,13 @@ pub fn merged(period: Span, spans: [Span]) -> List<Span> {
 
   gaps(period, gaps(period, spans))
 }
+
+// Spans that are apart can't share an unbroken run of minutes.
+pub proof fn run_is_in_one_span(spans: [Span], start: Int, end: Int) {
+  require are_apart(spans), start < end
+  claim (every minute in start..end { covers(spans, minute) })
+    == any span in spans { span.start <= start and end <= span.end }
+
+  prove every span in spans { not covers(spans, span.end) }
+  prove if every minute in start..end { covers(spans, minute) } { covers(spans, start) }
+}

@@ -1,0 +1,142 @@
+// Decides when a change may run. Calendars and time zones have been worked out by now, so this
+// deals only in minutes, which are counted from the start of 1970 in UTC.
+import ./changes { Change }
+import ./dependencies { Affected, Dependency, affected_by }
+import ./spans { Span, are_apart, covers }
+
+// Why a system can't be disturbed at some time.
+pub type Cause =
+  | freeze(name: Text)
+  | outside_windows
+  | beyond_calendar(calendar: Text)  // A schedule can't be worked out without more holidays.
+
+// Some minutes in which none of these systems may be disturbed.
+pub data Bar { cause: Cause, systems: List<Text>, minutes: List<Span> }
+
+pub data Exception { freeze: Text, minutes: Span }
+
+// A policy, laid out over `period`. It says nothing of other times, so none is offered.
+pub data Timetable {
+  period: Span,
+  dependencies: List<Dependency>,
+  bars: List<Bar>,
+  exceptions: List<Exception>,
+}
+
+// A change may start at any minute from `opens` to `latest_start`. If it starts at the latest, its
+// rollback has to begin by `latest_rollback`, and is over by `closes`.
+pub data Window { opens: Int, latest_start: Int, latest_rollback: Int, closes: Int }
+
+pub spec fn is_in_force(bar: Bar, exceptions: [Exception], minute: Int) -> Bool {
+  covers(bar.minutes, minute) and not any exception in exceptions {
+    bar.cause is :freeze(name) and name == exception.freeze and exception.minutes.has(minute)
+  }
+}
+
+pub spec fn applies(bar: Bar, affected: Affected) -> Bool {
+  any system in bar.systems { affected.has(system) }
+}
+
+pub spec fn Timetable.is_clear(self, affected: Affected, minute: Int) -> Bool {
+  @period.has(minute) and every bar in @bars {
+    not (applies(bar, affected) and is_in_force(bar, @exceptions, minute))
+  }
+}
+
+// Every minute is clear, from the start until a rollback that's begun at the last moment is over.
+pub spec fn Timetable.suits(self, affected: Affected, change: Change, start: Int) -> Bool {
+  every minute in start..start + change.rollout + change.observation + change.rollback {
+    @is_clear(affected, minute)
+  }
+}
+
+pub spec fn offers(windows: [Window], start: Int) -> Bool {
+  any window in windows { window.opens <= start <= window.latest_start }
+}
+
+// Returns every window for the change, earliest first.
+pub fn Timetable.windows(self, change: Change) -> List<Window> {
+  spec affected = affected_by(@dependencies, change.systems)
+  claim every start: Int { offers(result, start) == @suits(affected, change, start) }
+  claim every window in result {
+    window.opens <= window.latest_start
+      and window.latest_rollback == window.latest_start + change.rollout + change.observation
+      and window.closes == window.latest_rollback + change.rollback
+  }
+
+  claim every j in 0..result.size {
+    every i in 0..j { result[i].closes < result[j].opens }
+  }
+
+  clear = @clear_spans(affected_by(@dependencies, change.systems))
+  prove every start: Int {
+    @suits(affected, change, start)
+      == any span in clear { span.start <= start and start + change.length() <= span.end }
+  } by {
+    spans.run_is_in_one_span(clear, start, start + change.length())
+  }
+
+  windows_in(clear, change)
+}
+
+fn windows_in(clear: [Span], change: Change) -> List<Window> {
+  proved require are_apart(clear)
+  claim every start: Int {
+    offers(result, start)
+      == any span in clear { span.start <= start and start + change.length() <= span.end }
+  }
+
+  claim every window in result {
+    window.opens <= window.latest_start
+      and window.latest_rollback == window.latest_start + change.rollout + change.observation
+      and window.closes == window.latest_rollback + change.rollback
+  }
+
+  claim every j in 0..result.size {
+    every i in 0..j { result[i].closes < result[j].opens }
+  }
+
+  var windows = List<Window>()
+  for span in clear {
+    latest_start = span.end - change.length()
+    if latest_start < span.start { continue }
+    latest_rollback = span.end - change.rollback
+    windows.push(Window { opens: span.start, latest_start, latest_rollback, closes: span.end })
+  }
+
+  windows
+}
+
+fn Timetable.clear_spans(self, affected: Affected) -> List<Span> {
+  claim are_apart(result)
+  claim every minute: Int { covers(result, minute) == @is_clear(affected, minute) }
+
+  var barred = List<Span>()
+  for at, bar in @bars {
+    invariant every minute: Int {
+      covers(barred, minute)
+        == (@period.has(minute) and any i in 0..at {
+          applies(@bars[i], affected) and is_in_force(@bars[i], @exceptions, minute)
+        })
+    }
+
+    if bar.systems.any(system => affected.has(system)) {
+      barred.append(bar.in_force(@exceptions, @period))
+    }
+  }
+
+  spans.gaps(@period, barred)
+}
+
+// Returns the minutes of `period` that are barred, and that no exception lifts.
+pub fn Bar.in_force(self, exceptions: [Exception], period: Span) -> List<Span> {
+  claim are_apart(result)
+  claim every minute: Int {
+    covers(result, minute) == (period.has(minute) and is_in_force(self, exceptions, minute))
+  }
+
+  lifted = exceptions
+    .filter(exception => @cause is :freeze(name) and name == exception.freeze)
+    .map(exception => exception.minutes)
+  spans.difference(period, @minutes, lifted)
+}
