@@ -2,7 +2,8 @@
 // timetable's own definition of a clear minute, so a mistake in that would show here.
 import ./changes { Change }
 import ./dependencies { affected_by, is_chain }
-import ./spans { covers }
+import ./objections
+import ./spans { Span, covers }
 import ./timetables { Bar, Timetable, offers }
 
 // Whenever a rollback begins, it ends inside the window that the change started in.
@@ -58,5 +59,16 @@ pub proof fn more_bars_offer_nothing_new(
   require every bar in before.bars { after.bars.has(bar) }
   claim if before.windows(change) returns earlier {
     if offers(after.windows(change), start) { offers(earlier, start) }
+  }
+}
+
+// Asking about a time gives the same verdict as searching for it.
+pub proof fn rejected_unless_offered(timetable: Timetable, change: Change, start: Int, end: Int) {
+  require end == start + change.rollout + change.observation + change.rollback
+  require timetable.period.start <= start and end <= timetable.period.end
+  claim if timetable.windows(change) returns windows {
+    if objections.find(timetable, change.systems, Span { start, end }) returns found {
+      found.is_empty() == offers(windows, start)
+    }
   }
 }

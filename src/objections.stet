@@ -1,0 +1,87 @@
+// Says why a time is rejected.
+import ./dependencies { Affected, affected_by, chain_to, is_chain }
+import ./spans { Span, covers }
+import ./timetables { Bar, Cause, Timetable, applies, is_in_force }
+
+// `chain` leads from a changed system to the one that's barred, and each system in it depends on
+// the one before. `minutes` are the barred ones, among those that were asked about.
+pub data Objection { cause: Cause, chain: List<Text>, minutes: List<Span> }
+
+// The objection gives this bar's cause, one of its systems, and just the minutes that it's in
+// force.
+pub spec fn reports(objection: Objection, bar: Bar, timetable: Timetable, asked: Span) -> Bool {
+  objection.cause == bar.cause
+    and objection.chain.size > 0
+    and bar.systems.has(objection.chain[objection.chain.size - 1])
+    and every minute: Int {
+      covers(objection.minutes, minute)
+        == (asked.has(minute) and is_in_force(bar, timetable.exceptions, minute))
+    }
+}
+
+// Returns an objection for each bar in the way of changing these systems during `asked`, in the
+// timetable's order. If a bar covers several affected systems, the chain leads to the nearest.
+pub fn find(timetable: Timetable, changed: [Text], asked: Span) -> List<Objection> {
+  require timetable.period.start <= asked.start and asked.end <= timetable.period.end
+  spec reached = affected_by(timetable.dependencies, changed)
+
+  // Every objection is true.
+  claim every objection in result {
+    is_chain(timetable.dependencies, changed, objection.chain)
+      and objection.minutes.size > 0
+      and any bar in timetable.bars { reports(objection, bar, timetable, asked) }
+  }
+
+  // None is left out.
+  claim every bar in timetable.bars {
+    every minute in asked.start..asked.end {
+      if applies(bar, reached) and is_in_force(bar, timetable.exceptions, minute) {
+        any objection in result { reports(objection, bar, timetable, asked) }
+      }
+    }
+  }
+
+  claim result.is_empty()
+    == every minute in asked.start..asked.end { timetable.is_clear(reached, minute) }
+
+  affected = affected_by(timetable.dependencies, changed)
+  var found = List<Objection>()
+  for at, bar in timetable.bars {
+    invariant every objection in found {
+      is_chain(timetable.dependencies, changed, objection.chain)
+        and objection.minutes.size > 0
+        and any each in timetable.bars { reports(objection, each, timetable, asked) }
+    }
+
+    invariant every i in 0..at {
+      every minute in asked.start..asked.end {
+        if applies(timetable.bars[i], affected)
+            and is_in_force(timetable.bars[i], timetable.exceptions, minute) {
+          any objection in found { reports(objection, timetable.bars[i], timetable, asked) }
+        }
+      }
+    }
+
+    invariant found.is_empty()
+      or any minute in asked.start..asked.end { not timetable.is_clear(affected, minute) }
+
+    system = nearest(bar, affected) else continue
+    minutes = bar.in_force(timetable.exceptions, asked)
+    if minutes.is_empty() { continue }
+    objection = Objection { cause: bar.cause, chain: chain_to(affected, system), minutes }
+    prove covers(objection.minutes, objection.minutes[0].start)
+    prove not timetable.is_clear(affected, objection.minutes[0].start)
+    prove reports(objection, bar, timetable, asked)
+    prove is_chain(timetable.dependencies, changed, objection.chain)
+    found.push(objection)
+  }
+
+  found
+}
+
+fn nearest(bar: Bar, affected: Affected) -> Text? {
+  claim (result is not none) == applies(bar, affected)
+  claim if result is some(system) { bar.systems.has(system) and affected.has(system) }
+
+  bar.systems.filter(system => affected.has(system)).min_by(system => affected[system].distance)
+}
