@@ -1,0 +1,53 @@
+import tzdata
+import ./helpers { at, between }
+
+fn named(name: Str) -> Zone { tzdata.load(name) else panic("no such zone") }
+
+test "an instant needs an offset and a whole minute" {
+  expect Instant.read("1970-01-01T00:01Z") == Instant { minute: 1 }
+  expect Instant.read("1969-12-31T18:59:00-05:00") == Instant { minute: -1 }
+  expect Instant.read(each("2027-01-09T22:00", "2027-01-09", "2027-01-09T22:00:01Z", "")) is none
+  expect Instant.read("2027-01-09T22:00:00.000001Z") is none
+}
+
+test "an instant reads back" (instant: Instant) { expect Instant.read("{instant}") == instant }
+
+test "a time that's shown twice is read both ways" {
+  local = between("2027-10-30 22:00", "2027-10-31 01:30")
+  london = named("Europe/London")
+  expect to_utc(london, local, :shortest) == between("2027-10-30 21:00", "2027-10-31 00:30")
+  expect to_utc(london, local, :longest) == between("2027-10-30 21:00", "2027-10-31 01:30")
+}
+
+test "a span that the clocks skip isn't lost by the longest reading" {
+  local = between("2027-03-14 02:15", "2027-03-14 02:45")
+  expect to_utc(named("America/New_York"), local, :longest)
+    == between("2027-03-14 06:15", "2027-03-14 07:45")
+}
+
+// Clocks that change by an hour, by half an hour, at midnight and by a whole day.
+test "the longest reading has each minute that the clocks show in a span, and the shortest no other" {
+  (name, day) = each(
+    ("Europe/London", "2027-03-28"),
+    ("Europe/London", "2027-10-31"),
+    ("Australia/Lord_Howe", "2027-04-04"),
+    ("America/Santiago", "2027-04-04"),
+    ("America/Santiago", "2027-09-05"),
+    ("Pacific/Apia", "2011-12-30"),
+  )
+  region = named(name)
+  midnight = at("{day} 00:00")
+  for start in midnight - 120..midnight + 240 by 30 {
+    for end in start + 30..midnight + 270 by 30 {
+      longest = to_utc(region, Span { start, end }, :longest)
+      shortest = to_utc(region, Span { start, end }, :shortest)
+      for minute in midnight - 1800..midnight + 1800 by 15 {
+        if start <= minute + region.offset_at(moment_of(minute)).seconds / 60 < end {
+          expect longest.start <= minute < longest.end
+        } else {
+          expect not shortest.start <= minute < shortest.end
+        }
+      }
+    }
+  }
+}

@@ -1,0 +1,7 @@
+import ./clocks { Instant }
+import ./spans { Span }
+
+// Reads a time such as "2027-01-09 22:00", in UTC.
+pub fn at(text: Str) -> Int { (Instant.read("{text}Z") else panic("not a time")).minute }
+
+pub fn between(start: Str, end: Str) -> Span { Span { start: at(start), end: at(end) } }
