@@ -1,0 +1,100 @@
+// Works out the minutes of a recurring freeze or window.
+import time { Date }
+import zone { Zone }
+import ./calendars { BusinessDays, Weekday, weekday_of }
+import ./clocks { Reading, minutes_per_day }
+import ./edges { Edge }
+import ./spans { Span }
+
+// No zone's clocks are this far from UTC. See `zone.OffsetSeconds`.
+const beyond_any_offset = 8 * minutes_per_day
+
+// An empty list is refused, since it would leave a freeze with no effect.
+pub type Weekdays = List<Weekday> where it.size > 0, "can't be empty"
+pub type Dates = List<Date> where it.size > 0, "can't be empty"
+pub type Months = List<time.Month> where it.size > 0, "can't be empty"
+
+pub type Nth = Int where -31 <= it <= 31 and it != 0, "must be 1 to 31, or -1 to -31 from the end"
+
+pub type Days =
+  | every_day
+  | business_days
+  | non_business_days
+  | business_day_of_month(Nth)
+  | weekdays(Weekdays)
+  | dates(Dates)
+
+// Each day that's chosen by `on` and `months` gives a span, from `from` up to `until`.
+pub data Schedule { calendar: Text, on: Days, months: Months? = none, from: Edge, until: Edge }
+  where from.is_always_before(until),
+    "`until` must always be after `from`. For the next day, write D+1"
+
+// A calendar that's ready for use.
+pub data Region { zone: Zone, days: BusinessDays }
+
+// `unknown` has the minutes for which the answer may depend on a year that the calendar lacks.
+pub data Layout { minutes: List<Span>, unknown: List<Span> }
+
+pub fn Schedule.lay_out(self, region: Region, period: Span, reading: Reading) -> Layout {
+  near = Span {
+    start: max(period.start - beyond_any_offset, region.days.first_day * minutes_per_day),
+    end: min(period.end + beyond_any_offset, (region.days.last_day + 1) * minutes_per_day),
+  }
+
+  // Spans that touch are joined first, so that a clock change can't open a gap between them.
+  local = spans.merged(near, @local_spans(region.days, near))
+  minutes = local.map(span => clocks.to_utc(region.zone, span, reading))
+  Layout { minutes: spans.merged(period, minutes), unknown: spans.gaps(period, @known(region)) }
+}
+
+// Returns the spans that reach into `near`, in local time.
+fn Schedule.local_spans(self, days: BusinessDays, near: Span) -> List<Span> {
+  var found = List<Span>()
+  for day in @first_day_ending_after(near.start, days)..days.last_day + 1 {
+    start = @from.on(day, days)
+    if start >= near.end { break }
+    if @falls_on(day, days) { found.push(Span { start, end: @until.on(day, days) }) }
+  }
+
+  found
+}
+
+fn Schedule.first_day_ending_after(self, minute: Int, days: BusinessDays) -> Int {
+  var low = days.first_day, high = days.last_day + 1
+  while low < high {
+    middle = low + (high - low) / 2
+    if @until.on(middle, days) > minute { high = middle } else { low = middle + 1 }
+  }
+
+  low
+}
+
+fn Schedule.falls_on(self, day: Int, days: BusinessDays) -> Bool {
+  date = Date.from_day_number(day)
+  if @months is some(months) and not months.has(date.month) { return false }
+  match @on {
+    :every_day => true
+    :business_days => days.has(day)
+    :non_business_days => not days.has(day)
+    :business_day_of_month(nth) => days.is_nth_of_month(date, nth)
+    :weekdays(weekdays) => weekdays.has(weekday_of(date))
+    :dates(dates) => dates.has(date)
+  }
+}
+
+// Returns the minutes of the calendar's years that no day outside them could reach, as last
+// December's month end reaches into January. The nearest days outside reach furthest.
+fn Schedule.known(self, region: Region) -> List<Span> {
+  days = region.days
+  var local = Span {
+    start: days.first_day * minutes_per_day,
+    end: (days.last_day + 1) * minutes_per_day,
+  }
+
+  if @on is not :dates(_) {
+    local.start = max(local.start, @until.on(days.first_day - 1, days))
+    local.end = min(local.end, @from.on(days.last_day + 1, days))
+  }
+
+  if local.start < local.end { [clocks.to_utc(region.zone, local, :shortest)] } else { [] }
+}
