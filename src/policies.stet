@@ -1,0 +1,101 @@
+// What the tools group supplies: calendars, systems, freezes and exceptions, each under its name.
+import json { Json }
+import tzdata
+import ./calendars { BusinessDays, Calendar }
+import ./clocks { Instant }
+import ./schedules { Region, Schedule }
+
+// Names are printed in reports, where a line break could pass for another line of the report.
+pub type Name = Text
+  where not it.is_blank() and not it.chars.any(c => c.is_unsafe_to_print()),
+    "must be printable, and not blank"
+
+pub type Names = List<Name> where it.size > 0, "can't be empty"
+
+// A system may be disturbed in any of its windows, and so never if it has none.
+pub data System { depends_on: List<Name> = [], windows: List<Schedule> }
+
+pub data Freeze { systems: Names, when: Schedule }
+
+pub data Exception { freeze: Name, from: Instant, until: Instant }
+  where from.minute < until.minute, "`until` must be after `from`"
+
+// A policy as it's written, before its names are checked.
+pub data Draft {
+  calendars: Map<Name, Calendar>,
+  systems: Map<Name, System>,
+  freezes: Map<Name, Freeze>,
+  exceptions: Map<Name, Exception> = Map(),
+}
+
+Draft is Json
+
+// `path` says where the mistake is, as in freezes.month-end.systems.
+pub data InvalidPolicy { path: Text, reason: Text }
+
+pub InvalidPolicy is Shown {
+  fn text(self) -> Text {
+    if @path.is_empty() { @reason } else { "{@path}: {@reason}" }
+  }
+}
+
+// A policy in which every name refers to something.
+pub type Policy { pub readonly draft: Draft, pub readonly regions: Map<Text, Region> }
+
+// Reads JSON. An unknown field or a repeated name is refused, since either could hide a freeze.
+pub fn Policy.parse(source: [u8]) -> Policy fails InvalidPolicy {
+  draft = json.decode_strict<Draft>(source) catch e {
+    fail InvalidPolicy { path: e.path, reason: "{e.reason}" }
+  }
+
+  Policy(draft)
+}
+
+pub fn Policy.new(take draft: Draft) -> Policy fails InvalidPolicy {
+  var regions = Map<Text, Region>()
+  for name, calendar in draft.calendars {
+    zone = tzdata.load(calendar.zone) else fail missing("calendars.{name}", "zone", calendar.zone)
+    regions[name] = Region { zone, days: BusinessDays(calendar) }
+  }
+
+  for name, system in draft.systems {
+    draft.check_systems("systems.{name}.depends_on", system.depends_on)
+    for at, window in system.windows {
+      draft.check_schedule("systems.{name}.windows[{at}]", window)
+    }
+  }
+
+  for name, freeze in draft.freezes {
+    draft.check_systems("freezes.{name}.systems", freeze.systems)
+    draft.check_schedule("freezes.{name}.when", freeze.when)
+  }
+
+  for name, exception in draft.exceptions {
+    if not draft.freezes.has(exception.freeze) {
+      fail missing("exceptions.{name}", "freeze", exception.freeze)
+    }
+  }
+
+  Policy { draft, regions }
+}
+
+fn Draft.check_systems(self, path: Str, names: [Name]) {
+  for name in names {
+    if not @systems.has(name) { fail missing(path, "system", name) }
+  }
+}
+
+fn Draft.check_schedule(self, path: Str, schedule: Schedule) {
+  calendar =
+    @calendars.get(schedule.calendar) else fail missing(path, "calendar", schedule.calendar)
+  :dates(dates) = schedule.on else return
+  for date in dates {
+    if not calendar.first_year <= date.year <= calendar.last_year {
+      fail InvalidPolicy { path, reason: "{date} is outside the years of its calendar" }
+    }
+  }
+}
+
+fn missing(path: Str, kind: Str, name: Str) -> InvalidPolicy {
+  InvalidPolicy { path, reason: "there is no {kind} named {json.quote(name)}" }
+}

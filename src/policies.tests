@@ -1,0 +1,60 @@
+import ./helpers { bank_json }
+
+// Returns what's wrong with the example once `original` is replaced.
+fn mistake(original: Str, replacement: Str) -> Text {
+  _ = Policy.parse(bank_json().replace(original, replacement)) catch e { return "{e}" }
+  "accepted"
+}
+
+test "the example is read" {
+  policy = Policy.parse(bank_json())
+  expect policy.draft.systems.keys() == ["database", "ledger", "payments", "trading"]
+  expect policy.draft.freezes["month-end"].when.on == :business_day_of_month(-1)
+}
+
+test "a name that refers to nothing is refused" {
+  expect mistake(`["ledger"],`, `["legder"],`)
+    == `systems.payments.depends_on: there is no system named "legder"`
+  expect mistake(`["payments"]`, `["pay"]`)
+    == `freezes.dollar-cutoff.systems: there is no system named "pay"`
+  expect mistake(`"freeze": "month-end"`, `"freeze": "year-end"`)
+    == `exceptions.CAB-1042: there is no freeze named "year-end"`
+  expect mistake(`"new-york": {`, `"nyc": {`)
+    == `systems.trading.windows[0]: there is no calendar named "new-york"`
+  expect mistake(`"london", "on": {`, `"paris", "on": {`)
+    == `freezes.month-end.when: there is no calendar named "paris"`
+  expect mistake("Europe/London", "London") == `calendars.london: there is no zone named "London"`
+}
+
+test "a slip that would hide a freeze is refused" {
+  expect mistake(`"stress-test"`, `"month-end"`) == "freezes.month-end: appears twice"
+  expect mistake("depends_on", "depends")
+    == "systems.ledger.depends: line 26: depends isn't allowed here. Did you mean depends_on?"
+  expect mistake(`"until": "19:00"`, `"until": "01:00"`)
+    == "freezes.dollar-cutoff.when: `until` must always be after `from`. For the next day, write D+1"
+  expect mistake(`["payments"]`, "[]") == "freezes.dollar-cutoff.systems: can't be empty"
+  expect mistake(`["2027-02-13"]`, "[]") == "freezes.stress-test.when.on.dates: can't be empty"
+  expect mistake("2027-02-13", "2072-02-13")
+    == "freezes.stress-test.when: 2072-02-13 is outside the years of its calendar"
+  expect mistake("2027-12-28", "2072-12-28") == "calendars.london: a holiday is outside its years"
+  expect mistake(": -1}", ": 0}")
+    == "freezes.month-end.when.on.business_day_of_month: must be 1 to 31, or -1 to -31 from the end"
+}
+
+test "a value that makes no sense is refused" {
+  expect mistake("2027-01-31T00:00Z", "2027-01-30T20:00Z")
+    == "exceptions.CAB-1042: `until` must be after `from`"
+  expect mistake("2027-01-31T00:00Z", "2027-01-31T00:00")
+    == "exceptions.CAB-1042.until: must be a whole minute with its offset, such as 2027-01-09T22:00Z"
+  expect mistake("stress-test", `stress\ntest`)
+    == `freezes.stress\ntest: its name must be printable, and not blank`
+  expect mistake(`"last_year": 2027`, `"last_year": 2026`)
+    == "calendars.london: first_year is after last_year"
+}
+
+test "a damaged policy is read or refused, without a panic" (position: u16, new_byte: u8?) {
+  var source = bank_json().into_bytes()
+  index = Int(position) % source.size
+  if new_byte is some(byte) { source[index] = byte } else { source.truncate(index) }
+  _ = Policy.parse(source) catch _ { return }
+}
