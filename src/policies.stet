@@ -3,7 +3,10 @@ import json { Json }
 import tzdata
 import ./calendars { BusinessDays, Calendar }
 import ./clocks { Instant }
+import ./dependencies { Dependency }
 import ./schedules { Region, Schedule }
+import ./spans { Span }
+import ./timetables { Bar, Timetable }
 
 // Names are printed in reports, where a line break could pass for another line of the report.
 pub type Name = Text
@@ -98,4 +101,52 @@ fn Draft.check_schedule(self, path: Str, schedule: Schedule) {
 
 fn missing(path: Str, kind: Str, name: Str) -> InvalidPolicy {
   InvalidPolicy { path, reason: "there is no {kind} named {json.quote(name)}" }
+}
+
+// Works out every window and freeze over `period`. Freezes come first, in the policy's order.
+pub fn Policy.timetable(self, period: Span) -> Timetable {
+  var bars = List<Bar>(), dependencies = List<Dependency>()
+  for name, freeze in @draft.freezes { bars.append(@freeze_bars(name, freeze, period)) }
+  for name, system in @draft.systems {
+    bars.append(@window_bars(name, system, period))
+    for on in system.depends_on { dependencies.push(Dependency { system: name, on }) }
+  }
+
+  exceptions = @draft.exceptions.map((_, exception) => timetables.Exception {
+    freeze: exception.freeze,
+    minutes: Span { start: exception.from.minute, end: exception.until.minute },
+  })
+
+  Timetable { period, dependencies, bars, exceptions }
+}
+
+fn Policy.freeze_bars(self, name: Text, freeze: Freeze, period: Span) -> List<Bar> {
+  calendar = freeze.when.calendar
+  layout = freeze.when.lay_out(@regions[calendar], period, :longest)
+  [
+    Bar { cause: :freeze(name), systems: freeze.systems, minutes: layout.minutes },
+    Bar { cause: :beyond_calendar(calendar), systems: freeze.systems, minutes: layout.unknown },
+  ]
+}
+
+fn Policy.window_bars(self, name: Text, system: System, period: Span) -> List<Bar> {
+  var bars = List<Bar>(), maybe_allowed = List<Span>()
+  for window in system.windows {
+    layout = window.lay_out(@regions[window.calendar], period, :shortest)
+    maybe_allowed.extend(layout.minutes)
+    maybe_allowed.extend(layout.unknown)
+    bars.push(Bar {
+      cause: :beyond_calendar(window.calendar),
+      systems: [name],
+      minutes: layout.unknown,
+    })
+  }
+
+  bars.push(Bar {
+    cause: :outside_windows,
+    systems: [name],
+    minutes: spans.gaps(period, maybe_allowed),
+  })
+
+  bars
 }

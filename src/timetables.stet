@@ -120,9 +120,7 @@ fn Timetable.clear_spans(self, affected: Affected) -> List<Span> {
         })
     }
 
-    if bar.systems.any(system => affected.has(system)) {
-      barred.append(bar.in_force(@exceptions, @period))
-    }
+    if bar.applies_to(affected) { barred.append(bar.in_force(@exceptions, @period)) }
   }
 
   spans.gaps(@period, barred)
@@ -140,3 +138,19 @@ pub fn Bar.in_force(self, exceptions: [Exception], period: Span) -> List<Span> {
     .map(exception => exception.minutes)
   spans.difference(period, @minutes, lifted)
 }
+
+// Names each calendar that keeps the change out of some minute of `span`, for lack of holidays.
+pub fn Timetable.short_calendars(self, change: Change, span: Span) -> List<Text> {
+  affected = affected_by(@dependencies, change.systems)
+  var names = List<Text>()
+  for bar in @bars {
+    :beyond_calendar(name) = bar.cause else continue
+    if bar.applies_to(affected) and not spans.merged(span, bar.minutes).is_empty() {
+      names.push_unique(name)
+    }
+  }
+
+  names
+}
+
+fn Bar.applies_to(self, affected: Affected) -> Bool { @systems.any(system => affected.has(system)) }

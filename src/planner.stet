@@ -1,0 +1,68 @@
+// The library's calls. Read a `Policy`, and then ask `next_windows` or `check` about a `Change`.
+//
+//     policy = planner.Policy.parse(source)
+//     change = planner.Change { systems: ["ledger"], rollout: 45, observation: 60, rollback: 30 }
+//     objections = planner.check(policy, change, clocks.minute_from(Clock.now()))
+//
+// Times are minutes since the start of 1970 in UTC, and clocks.stet converts them. Nothing here
+// reads a file or the clock.
+import json
+import ./changes
+import ./clocks { Minute }
+import ./objections
+import ./policies
+import ./spans { Span }
+import ./timetables
+
+pub type Policy = policies.Policy
+pub type Change = changes.Change
+pub type Window = timetables.Window
+pub type Objection = objections.Objection
+
+// A system that the policy doesn't have has no freezes either, so every time would seem to suit.
+pub data UnknownSystem { name: Text }
+
+pub UnknownSystem is Shown {
+  fn text(self) -> Text { "there is no system named {json.quote(@name)}" }
+}
+
+// `short_calendars` names the calendars that lack a year which the search needed, so there may be
+// more windows, or longer ones, once it's added.
+pub data Search { windows: List<Window>, short_calendars: List<Text> }
+
+// Returns the first `count` windows between `from` and `until`. One that runs past either is cut
+// short there.
+pub fn next_windows(
+  policy: Policy,
+  change: Change,
+  from: Minute,
+  until: Minute,
+  count: Size,
+) -> Search fails UnknownSystem {
+  check_systems(policy, change)
+  timetable = policy.timetable(Span { start: from, end: until })
+  var windows = timetable.windows(change)
+  windows.truncate(count)
+
+  // The search needed the minute after its last window too, to see that it had closed.
+  var searched = Span { start: from, end: until }
+  if windows.size == count and windows.last() is some(last) {
+    searched.end = min(last.closes + 1, until)
+  }
+
+  Search { windows, short_calendars: timetable.short_calendars(change, searched) }
+}
+
+// Returns all that's in the way of starting the change at `start`. If that's nothing, it may go
+// ahead.
+pub fn check(policy: Policy, change: Change, start: Minute) -> List<Objection> fails UnknownSystem {
+  check_systems(policy, change)
+  needed = Span { start, end: start + change.length() }
+  objections.find(policy.timetable(needed), change.systems, needed)
+}
+
+fn check_systems(policy: Policy, change: Change) {
+  for name in change.systems {
+    if not policy.draft.systems.has(name) { fail UnknownSystem { name } }
+  }
+}

@@ -1,0 +1,70 @@
+import ./helpers { at, bank_json, between }
+
+fn bank() -> Policy { Policy.parse(bank_json()) }
+
+fn change_to(system: Str) -> Change {
+  Change { systems: [system], rollout: 45, observation: 60, rollback: 30 }
+}
+
+fn open_spans(search: Search) -> List<Span> {
+  search.windows.map(window => Span { start: window.opens, end: window.closes })
+}
+
+test "the next windows suit the database and all that depends on it" {
+  search =
+    next_windows(bank(), change_to("database"), at("2027-01-07 12:00"), at("2028-06-01 00:00"), 4)
+  expect open_spans(search) == [
+    between("2027-01-08 00:00", "2027-01-08 05:00"),
+    between("2027-01-09 00:00", "2027-01-09 06:00"),
+    between("2027-01-09 18:00", "2027-01-10 06:00"),
+    between("2027-01-10 18:00", "2027-01-11 00:00"),
+  ]
+  expect search.short_calendars == []
+}
+
+test "only the exception's hours are open at the month's end" {
+  search =
+    next_windows(bank(), change_to("ledger"), at("2027-01-28 12:00"), at("2027-02-01 21:00"), 5)
+  expect open_spans(search) == [
+    between("2027-01-30 20:00", "2027-01-31 00:00"),
+    between("2027-02-01 18:00", "2027-02-01 21:00"),
+  ]
+}
+
+test "a start is rejected if only the last minute of its rollback meets an inherited freeze" {
+  expect check(bank(), change_to("ledger"), at("2027-01-07 20:15")) == []
+  expect check(bank(), change_to("ledger"), at("2027-01-07 20:16")) == [
+    Objection {
+      cause: :freeze("dollar-cutoff"),
+      chain: ["ledger", "payments"],
+      minutes: [between("2027-01-07 22:30", "2027-01-07 22:31")],
+    },
+  ]
+}
+
+test "nothing is offered past a calendar's last year, and the calendar is named" {
+  search =
+    next_windows(bank(), change_to("trading"), at("2027-12-31 21:00"), at("2028-06-01 00:00"), 1)
+  expect open_spans(search) == [between("2027-12-31 21:00", "2028-01-01 00:00")]
+  expect search.short_calendars == ["london"]
+}
+
+test "a system that the policy lacks is refused" {
+  expect check(bank(), change_to("legder"), 0) fails UnknownSystem { name: "legder" }
+  expect next_windows(bank(), change_to("legder"), 0, 1000, 1) fails UnknownSystem {
+    name: "legder",
+  }
+}
+
+test "any times and lengths get an answer" (
+  from: Minute,
+  until: Minute,
+  rollback: changes.Minutes,
+) {
+  change = Change { ..change_to("database"), rollback }
+  for window in next_windows(bank(), change, from, until, 3).windows {
+    expect check(bank(), change, window.latest_start) == []
+  }
+
+  _ = check(bank(), change, from)
+}
