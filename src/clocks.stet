@@ -4,9 +4,10 @@ import zone { LocalTime, Zone }
 import ./spans { Span }
 
 pub const minutes_per_day = 24 * 60
+pub const last_minute = time.max_millis / 60_000
 
 // A minute in the years 0 to 9999.
-pub type Minute = Int where time.min_millis / 60_000 <= it <= time.max_millis / 60_000
+pub type Minute = Int where time.min_millis / 60_000 <= it <= last_minute
 
 // A minute as it's written, such as 2027-01-09T22:00Z or 2027-01-09T17:00-05:00.
 pub data Instant { minute: Minute }

@@ -19,6 +19,8 @@ pub type Change = changes.Change
 pub type Window = timetables.Window
 pub type Objection = objections.Objection
 
+pub type Count = Int where it >= 1
+
 // A system that the policy doesn't have has no freezes either, so every time would seem to suit.
 pub data UnknownSystem { name: Text }
 
@@ -37,12 +39,12 @@ pub fn next_windows(
   change: Change,
   from: Minute,
   until: Minute,
-  count: Size,
+  count: Count,
 ) -> Search fails UnknownSystem {
   check_systems(policy, change)
   timetable = policy.timetable(Span { start: from, end: until })
   var windows = timetable.windows(change)
-  windows.truncate(count)
+  if windows.size > count { windows.truncate(count) }
 
   // The search needed the minute after its last window too, to see that it had closed.
   var searched = Span { start: from, end: until }

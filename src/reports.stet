@@ -1,0 +1,70 @@
+// Words the library's answers for people.
+import zone { Zone }
+import ./clocks
+import ./planner { Change, Objection, Search }
+import ./spans { Span }
+
+// Each time is shown with its offset, so that it can be passed back to the command. An old offset
+// that has seconds can't be written, so that time is shown in UTC.
+fn shown(minute: Int, local: Zone) -> Text {
+  moment = clocks.moment_of(minute)
+  offset = local.offset_at(moment).seconds
+  if offset == 0 or offset % 60 != 0 { return zone.format("%a %FT%RZ", moment) }
+  local.format("%a %FT%R%:z", moment)
+}
+
+fn shown_span(span: Span, local: Zone) -> Text {
+  "{shown(span.start, local)} to {shown(span.end, local)}"
+}
+
+pub fn search(found: Search, period: Span, local: Zone) -> Text {
+  var report = ""
+  for window in found.windows {
+    report.add("Window {shown_span(Span { start: window.opens, end: window.closes }, local)}\n")
+    report.add("  start by {shown(window.latest_start, local)}, ")
+    report.add("roll back by {shown(window.latest_rollback, local)}\n")
+  }
+
+  if found.windows.is_empty() { report.add("No window from {shown_span(period, local)}\n") }
+
+  for name in found.short_calendars {
+    report.add("Some times were left out, because calendar {name} needs another year's holidays\n")
+  }
+
+  report
+}
+
+pub fn verdict(objections: [Objection], change: Change, start: Int, local: Zone) -> Text {
+  needed = Span { start, end: start + change.length() }
+  if objections.is_empty() {
+    last_moment = shown(needed.end - change.rollback, local)
+    return "Allowed: {shown_span(needed, local)}\n  roll back by {last_moment}\n"
+  }
+
+  // Several schedules can lack the same calendar's holidays, and a Set says that once.
+  reasons = Set.of(objections.map(objection => reason(objection, change, start, local)))
+  "Rejected: {shown_span(needed, local)}\n{reasons.keys().join("")}"
+}
+
+fn reason(objection: Objection, change: Change, start: Int, local: Zone) -> Text {
+  var lines = "{headline(objection)}\n  chain: {objection.chain.join(" -> ")}\n"
+  for span in objection.minutes {
+    lines.add("  {shown_span(span, local)}, starting in the {phase(change, span.start - start)}\n")
+  }
+
+  lines
+}
+
+fn headline(objection: Objection) -> Text {
+  system = objection.chain[objection.chain.size - 1]
+  match objection.cause {
+    :freeze(name) => "Freeze {name}, on {system}"
+    :outside_windows => "Outside the allowed windows of {system}"
+    :beyond_calendar(name) => "Calendar {name} needs another year's holidays, for {system}"
+  }
+}
+
+fn phase(change: Change, elapsed: Int) -> Str {
+  if elapsed < change.rollout { return "rollout" }
+  if elapsed < change.rollout + change.observation { "observation" } else { "rollback" }
+}
