@@ -20,3 +20,20 @@
 6. A rejection names each freeze in the way, with a real chain of dependencies that brought it in.
 7. Nothing is offered on a guess: not where a calendar's holidays aren't known, and not from a
    policy with a misspelled name.
+
+## Other rules
+- The rollout, the observation and the rollback run back to back, and all of their minutes have to
+  be clear, since a rollback may begin at any of them.
+- Times and lengths are whole minutes, and others are refused. A rollout takes at least a minute.
+  The observation and the rollback may be 0, but have to be given.
+- A window is cut short at the ends of the searched period, so a change has to fit inside that too.
+- Windows that touch or overlap count as one, and so do exceptions to the same freeze.
+- A system with an empty list of windows can never be disturbed.
+- An exception never widens an allowed window, and never stands in for missing holidays.
+- Dependencies may form cycles. If a freeze covers several affected systems, the nearest is named.
+- A month that has no Nth business day has no span for `business_day_of_month: N`.
+- A policy is refused whole for an unknown field, a repeated or unprintable name, a name that refers
+  to nothing, a date outside its calendar's years, an empty list of days, months or frozen systems,
+  or an `until` that isn't after its `from` wherever the holidays fall.
+- Time zones come from the copy of IANA's database that's built in, so the program has to be built
+  again when a region changes its clocks.
