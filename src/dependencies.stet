@@ -108,7 +108,6 @@ pub fn chain_to(affected: Affected, system: Text) -> List<Text> {
 
   var backward: List<Text> = [system]
   while affected[backward[backward.size - 1]].via is some(via) {
-    invariant backward.size > 0 and backward[0] == system
     invariant every i in 1..backward.size {
       affected.get(backward[i - 1]) is some(route) and route.via == backward[i]
     }

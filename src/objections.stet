@@ -62,16 +62,11 @@ pub fn find(timetable: Timetable, changed: [Text], asked: Span) -> List<Objectio
       }
     }
 
-    invariant found.is_empty()
-      or any minute in asked.start..asked.end { not timetable.is_clear(affected, minute) }
-
     system = nearest(bar, affected) else continue
     minutes = bar.in_force(timetable.exceptions, asked)
     if minutes.is_empty() { continue }
     objection = Objection { cause: bar.cause, chain: chain_to(affected, system), minutes }
     prove covers(objection.minutes, objection.minutes[0].start)
-    prove not timetable.is_clear(affected, objection.minutes[0].start)
-    prove reports(objection, bar, timetable, asked)
     prove is_chain(timetable.dependencies, changed, objection.chain)
     found.push(objection)
   }

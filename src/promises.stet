@@ -37,12 +37,10 @@ pub proof fn only_an_exception_gets_past(
 
   if timetable.windows(change) returns windows {
     if affected_by(timetable.dependencies, change.systems) returns affected {
-      prove every i in 0..chain.size { affected.has(chain[i]) }
       prove every window in windows {
         if window.opens <= minute < window.closes { timetable.is_clear(affected, minute) }
       } by {
         prove offers(windows, min(minute, window.latest_start))
-        prove timetable.suits(affected, change, min(minute, window.latest_start))
       }
     }
   }

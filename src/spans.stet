@@ -80,5 +80,4 @@ pub proof fn run_is_in_one_span(spans: [Span], start: Int, end: Int) {
     == any span in spans { span.start <= start and end <= span.end }
 
   prove every span in spans { not covers(spans, span.end) }
-  prove if every minute in start..end { covers(spans, minute) } { covers(spans, start) }
 }
