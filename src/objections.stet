@@ -1,6 +1,6 @@
 // Says why a time is rejected.
 import ./dependencies { Affected, affected_by, chain_to, is_chain }
-import ./spans { Span, covers }
+import ./spans { Span, are_apart, covers }
 import ./timetables { Bar, Cause, Timetable, applies, is_in_force }
 
 // `chain` leads from a changed system to the one that's barred, and each system in it depends on
@@ -29,6 +29,7 @@ pub fn find(timetable: Timetable, changed: [Text], asked: Span) -> List<Objectio
   claim every objection in result {
     is_chain(timetable.dependencies, changed, objection.chain)
       and objection.minutes.size > 0
+      and are_apart(objection.minutes)
       and any bar in timetable.bars { reports(objection, bar, timetable, asked) }
   }
 
@@ -50,6 +51,7 @@ pub fn find(timetable: Timetable, changed: [Text], asked: Span) -> List<Objectio
     invariant every objection in found {
       is_chain(timetable.dependencies, changed, objection.chain)
         and objection.minutes.size > 0
+        and are_apart(objection.minutes)
         and any each in timetable.bars { reports(objection, each, timetable, asked) }
     }
 
