@@ -1,25 +1,28 @@
-// Compares the library with a model that asks about one hour at a time, in small generated banks.
+// Compares the library with a model that asks about one minute at a time, in small generated banks.
 // The model follows README.md's words, and calls nothing of the library's.
 import random
 import time { Date }
 import ./calendars { Calendar, Weekday }
 import ./clocks { Instant }
 import ./edges { Edge }
-import ./planner { Change, Policy }
+import ./planner { Change, Policy, Window }
 import ./policies { Draft, Exception, Freeze, Name, System }
 import ./schedules { Days, Schedule }
+import ./spans { Span }
 import ./timetables { Cause }
 
-// Hours and days are counted from 1970. The search covers twelve days around a month's end.
+// Minutes and days are counted from 1970. The search covers twelve days around a month's end.
 const first_day = Date { year: 2027, month: 3, day: 25 }.day_number()
-const first_hour = first_day * 24
-const last_hour = first_hour + 12 * 24
+const first_minute = first_day * 1440
+const searched_minutes = 12 * 1440
+const last_minute = first_minute + searched_minutes
 const system_names: List<Name> = ["a", "b", "c", "d"]
 
+// An offset is in minutes.
 table Place | zone: Str          | offset: Int | weekend: [Weekday; 2] {
-  tokyo     | "Asia/Tokyo"       | 9           | [:sat, :sun]
-  riyadh    | "Asia/Riyadh"      | 3           | [:fri, :sat]
-  hawaii    | "Pacific/Honolulu" | -10         | [:sat, :sun]
+  kathmandu | "Asia/Kathmandu"   | 345         | [:sat, :sun]
+  riyadh    | "Asia/Riyadh"      | 180         | [:fri, :sat]
+  hawaii    | "Pacific/Honolulu" | -600        | [:sat, :sun]
 }
 
 // A bank is drawn from a seed, so that most have both windows and freezes in the way of each other.
@@ -44,7 +47,19 @@ fn draw_schedule(edit rng: random.Rng, reach: Int) -> Schedule {
 
 fn draw_edge(edit rng: random.Rng, reach: Int) -> Edge {
   unit = edges.Unit.all[rng.below(2)]
-  Edge { unit, count: rng.below(2 * reach + 1) - reach, minute: rng.below(25) * 60 }
+  Edge { unit, count: rng.below(2 * reach + 1) - reach, minute: draw_minute(edit rng, 24) }
+}
+
+// Returns a minute from 0 up to so many hours. Most are on the hour or next to it, so that edges
+// often meet exactly, or miss by one minute.
+fn draw_minute(edit rng: random.Rng, hours: Int) -> Int {
+  on_the_hour = rng.below(hours + 1) * 60
+  match rng.below(6) {
+    0 => max(on_the_hour - 1, 0)
+    1 => min(on_the_hour + 1, hours * 60)
+    2 => rng.below(hours * 60 + 1)
+    else => on_the_hour
+  }
 }
 
 fn draw_date(edit rng: random.Rng) -> Date { Date.from_day_number(first_day - 2 + rng.below(16)) }
@@ -78,9 +93,9 @@ fn draw_bank(edit rng: random.Rng) -> Draft {
   for number in 0..rng.below(4) {
     bank.freezes["f{number}"] = draw_freeze(edit rng)
     for copy_number in 0..rng.below(3) {
-      hour = first_hour + rng.below(12 * 24)
-      (from, until) =
-        (Instant { minute: hour * 60 }, Instant { minute: (hour + 1 + rng.below(60)) * 60 })
+      start = first_minute + draw_minute(edit rng, 12 * 24)
+      end = start + max(draw_minute(edit rng, 60), 1)
+      (from, until) = (Instant { minute: start }, Instant { minute: end })
       bank.exceptions["e{number}.{copy_number}"] = Exception { freeze: "f{number}", from, until }
     }
   }
@@ -91,9 +106,9 @@ fn draw_bank(edit rng: random.Rng) -> Draft {
 fn draw_change(edit rng: random.Rng) -> Change {
   Change {
     systems: List.filled_by(1 + rng.below(2), _ => draw_system(edit rng)),
-    rollout: 60 + 60 * rng.below(2),
-    observation: 60 * rng.below(3),
-    rollback: 60 * rng.below(3),
+    rollout: max(draw_minute(edit rng, 2), 1),
+    observation: draw_minute(edit rng, 2),
+    rollback: draw_minute(edit rng, 2),
   }
 }
 
@@ -120,30 +135,49 @@ fn is_chosen(schedule: Schedule, calendar: Calendar, day: Int) -> Bool {
   }
 }
 
-fn local_hour(edge: Edge, calendar: Calendar, chosen: Int) -> Int {
+fn local_minute(edge: Edge, calendar: Calendar, chosen: Int) -> Int {
   var day = chosen, left = edge.count.abs()
   while left > 0 {
     day += edge.count.sign()
     if edge.unit is :days or is_business_day(calendar, day) { left -= 1 }
   }
 
-  day * 24 + edge.minute / 60
+  day * 1440 + edge.minute
 }
 
-fn hours_of(schedule: Schedule, bank: Draft) -> Set<Int> {
-  calendar = bank.calendars[schedule.calendar]
-  place = Place.from_name(schedule.calendar) else panic("calendars are named for places")
-  var hours = Set<Int>()
-  for day in first_day - 15..first_day + 27 {
-    if not is_chosen(schedule, calendar, day) { continue }
-    for hour in local_hour(schedule.from, calendar, day)..local_hour(
-      schedule.until, calendar, day,
-    ) {
-      hours.add(hour - place.offset)
+// Says of each searched minute whether it's in one of the schedules.
+fn minutes_of(schedules: [Schedule], bank: Draft) -> List<Bool> {
+  var found = List.filled(searched_minutes, false)
+  for schedule in schedules {
+    calendar = bank.calendars[schedule.calendar]
+    place = Place.from_name(schedule.calendar) else panic("calendars are named for places")
+    for day in first_day - 15..first_day + 27 {
+      if not is_chosen(schedule, calendar, day) { continue }
+      start = local_minute(schedule.from, calendar, day) - place.offset
+      end = local_minute(schedule.until, calendar, day) - place.offset
+      mark(edit found, start - first_minute, end - first_minute, true)
     }
   }
 
-  hours
+  found
+}
+
+fn mark(edit flags: List<Bool>, start: Int, end: Int, value: Bool) {
+  for at in max(start, 0)..min(end, flags.size) { flags[at] = value }
+}
+
+// Returns each unbroken run of flags that are set. The first flag is for the minute `first`.
+fn runs(flags: [Bool], first: Int) -> List<Span> {
+  var found = List<Span>(), start = first
+  for at, is_set in flags {
+    if not is_set {
+      start = first + at + 1
+    } else if at + 1 == flags.size or not flags[at + 1] {
+      found.push(Span { start, end: first + at + 1 })
+    }
+  }
+
+  found
 }
 
 // Returns the fewest dependencies between a changed system and each that it could disturb.
@@ -160,71 +194,95 @@ fn distances(bank: Draft, change: Change) -> Map<Text, Int> {
   found
 }
 
-// A reason not to disturb any of `systems`, and the hours that it holds for.
-data Reason { cause: Cause, systems: List<Text>, hours: Set<Int> }
+// A reason not to disturb any of `systems`, and whether it holds at each searched minute.
+data Reason { cause: Cause, systems: List<Text>, holds: List<Bool> }
 
 fn reasons(bank: Draft, affected: Map<Text, Int>) -> List<Reason> {
   var found = List<Reason>()
   for name, freeze in bank.freezes {
-    var hours = hours_of(freeze.when, bank)
-    hours.retain(
-      hour => not bank.exceptions.any(
-        (_, exception) => exception.freeze == name
-          and exception.from.minute <= hour * 60 < exception.until.minute
-      )
-    )
-    found.push(Reason { cause: :freeze(name), systems: freeze.systems, hours })
+    systems: List<Text> = freeze.systems.filter(system => affected.has(system))
+    if systems.is_empty() { continue }
+    var holds = minutes_of([freeze.when], bank)
+    for _, exception in bank.exceptions {
+      if exception.freeze != name { continue }
+      (from, until) = (exception.from.minute, exception.until.minute)
+      mark(edit holds, from - first_minute, until - first_minute, false)
+    }
+
+    found.push(Reason { cause: :freeze(name), systems, holds })
   }
 
   for name, system in bank.systems {
-    allowed = system.windows.map(window => hours_of(window, bank))
-    var hours = Set<Int>()
-    for hour in first_hour..last_hour {
-      if not allowed.any(window => window.has(hour)) { hours.add(hour) }
-    }
-
-    found.push(Reason { cause: :outside_windows, systems: [name], hours })
+    if not affected.has(name) { continue }
+    holds = minutes_of(system.windows, bank).map(is_allowed => not is_allowed)
+    found.push(Reason { cause: :outside_windows, systems: [name], holds })
   }
 
-  for edit reason in found { reason.systems.retain(name => affected.has(name)) }
-  found.filter(reason => reason.systems.size > 0)
+  found
 }
 
-fn hours_taken(change: Change) -> Int {
-  (change.rollout + change.observation + change.rollback) / 60
+fn minutes_taken(change: Change) -> Int { change.rollout + change.observation + change.rollback }
+
+fn expected_windows(bank: Draft, change: Change) -> List<Window> {
+  var is_clear = List.filled(searched_minutes, true)
+  for reason in reasons(bank, distances(bank, change)) {
+    for at, holds in reason.holds {
+      if holds { is_clear[at] = false }
+    }
+  }
+
+  runs(is_clear, first_minute)
+    .filter(run => run.end - run.start >= minutes_taken(change))
+    .map(run => Window {
+      opens: run.start,
+      latest_start: run.end - minutes_taken(change),
+      latest_rollback: run.end - change.rollback,
+      closes: run.end,
+    })
 }
 
-fn hours_between(start: Int, end: Int) -> List<Int> { List.filled_by(end - start, n => start + n) }
-
-fn offered_hours(bank: Draft, change: Change) -> List<Int> {
-  search = planner.next_windows(Policy(bank), change, first_hour * 60, last_hour * 60, 1000)
-  search.windows.flat_map(window => hours_between(window.opens / 60, window.latest_start / 60 + 1))
+fn offered(bank: Draft, change: Change, count: Int = 1000) -> List<Window> {
+  planner.next_windows(Policy(bank), change, first_minute, last_minute, count).windows
 }
 
-test "the offered starts are those at which the model finds nothing in the way" (seed: u64) {
+test "the windows are the first in which the model finds nothing in the way" (seed: u64) {
   var rng = random.new(seed)
   (bank, change) = (draw_bank(edit rng), draw_change(edit rng))
-  barred = reasons(bank, distances(bank, change))
-  expected = hours_between(first_hour, last_hour - hours_taken(change) + 1).filter(
-    start => hours_between(start, start + hours_taken(change))
-      .all(hour => not barred.any(reason => reason.hours.has(hour)))
-  )
-  expect offered_hours(bank, change) == expected
+  expected = expected_windows(bank, change)
+  expect offered(bank, change) == expected
+  count = 1 + rng.below(expected.size + 1)
+  expect offered(bank, change, count) == expected.first_items(count)
+}
+
+test "each window's first and last starts are allowed, and the minutes next to them aren't" (
+  seed: u64,
+) {
+  var rng = random.new(seed)
+  (bank, change) = (draw_bank(edit rng), draw_change(edit rng))
+  policy = Policy(bank)
+  for window in offered(bank, change) {
+    expect planner.check(policy, change, window.opens) == []
+    expect planner.check(policy, change, window.latest_start) == []
+    if window.opens > first_minute { expect planner.check(policy, change, window.opens - 1) != [] }
+
+    if window.closes < last_minute {
+      expect planner.check(policy, change, window.latest_start + 1) != []
+    }
+  }
 }
 
 test "a rejection gives the model's reasons, each with a shortest chain" (seed: u64) {
   var rng = random.new(seed)
   (bank, change) = (draw_bank(edit rng), draw_change(edit rng))
-  start = first_hour + rng.below(11 * 24)
-  taken = hours_between(start, start + hours_taken(change))
+  start = draw_minute(edit rng, 11 * 24)
+  end = start + minutes_taken(change)
   affected = distances(bank, change)
-  expected = reasons(bank, affected).filter(reason => taken.any(hour => reason.hours.has(hour)))
-  objections = planner.check(Policy(bank), change, start * 60)
+  expected = reasons(bank, affected).filter(reason => reason.holds[start..end].has(true))
+  objections = planner.check(Policy(bank), change, first_minute + start)
   expect objections.map(objection => objection.cause) == expected.map(reason => reason.cause)
   for at, objection in objections {
     (reason, chain) = (expected[at], objection.chain)
-    expect objection.minutes.flat_map(span => hours_between(span.start / 60, span.end / 60))
-      == taken.filter(hour => reason.hours.has(hour))
+    expect objection.minutes == runs(reason.holds[start..end], first_minute + start)
     expect change.systems.has(chain[0]) and reason.systems.has(chain[chain.size - 1])
     expect reason.systems.map(name => affected[name]).min() == chain.size - 1
     for i in 1..chain.size { expect bank.systems[chain[i]].depends_on.has(chain[i - 1]) }
@@ -234,16 +292,20 @@ test "a rejection gives the model's reasons, each with a shortest chain" (seed: 
 test "adding a freeze to a policy offers no new start" (seed: u64) {
   var rng = random.new(seed), bank = draw_bank(edit rng)
   change = draw_change(edit rng)
-  before = offered_hours(bank, change)
+  before = offered(bank, change)
   bank.freezes["added"] = draw_freeze(edit rng)
-  expect offered_hours(bank, change).all(hour => before.has(hour))
+  for window in offered(bank, change) {
+    expect before.any(
+      each => each.opens <= window.opens and window.latest_start <= each.latest_start
+    )
+  }
 }
 
 test "most generated banks have a window, so the comparisons aren't empty" {
   var with_windows = 0
   for seed in 0..100 {
     var rng = random.new(u64(seed))
-    if offered_hours(draw_bank(edit rng), draw_change(edit rng)).size > 0 { with_windows += 1 }
+    if offered(draw_bank(edit rng), draw_change(edit rng)).size > 0 { with_windows += 1 }
   }
 
   expect with_windows > 50
