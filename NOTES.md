@@ -27,7 +27,9 @@
 - Times and lengths are whole minutes, and others are refused. A rollout takes at least a minute.
   The observation and the rollback may be 0, but have to be given.
 - A window is cut short at the ends of the searched period, so a change has to fit inside that too.
-- Windows that touch or overlap count as one, and so do exceptions to the same freeze.
+- Windows that touch or overlap count as one, and so do exceptions to the same freeze. A system's
+  windows on one calendar are joined by the local clock, so a clock change can't part them. Those on
+  different calendars are joined in UTC, once each has taken its shortest reading.
 - A system with an empty list of windows can never be disturbed.
 - An exception never widens an allowed window, and never stands in for missing holidays.
 - Dependencies may form cycles. If a freeze covers several affected systems, the nearest is named.

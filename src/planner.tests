@@ -49,6 +49,24 @@ test "nothing is offered past a calendar's last year, and the calendar is named"
   expect search.short_calendars == ["london"]
 }
 
+// Cairo's clocks skip the midnight at which this weekend begins, and go back at another.
+test "two windows that touch are one, even where the clocks change" {
+  policy = Policy.parse(`
+    {"calendars": {"cairo": {"zone": "Africa/Cairo", "first_year": 2027, "last_year": 2027,
+                             "weekend": ["fri", "sat"], "holidays": []}},
+     "systems": {"cards": {"windows": [
+      {"calendar": "cairo", "on": "business_days", "from": "18:00", "until": "24:00"},
+      {"calendar": "cairo", "on": "non_business_days", "from": "00:00", "until": "24:00"}]}},
+     "freezes": {}}
+    `)
+  weekend = each(
+    between("2027-04-29 16:00", "2027-05-01 21:00"),
+    between("2027-10-28 15:00", "2027-10-30 22:00"),
+  )
+  search = next_windows(policy, change_to("cards"), weekend.start - 60, weekend.end + 60, 5)
+  expect open_spans(search) == [weekend]
+}
+
 test "a system that the policy lacks is refused" {
   expect check(bank(), change_to("legder"), 0) fails UnknownSystem { name: "legder" }
   expect next_windows(bank(), change_to("legder"), 0, 1000, 1) fails UnknownSystem {

@@ -122,24 +122,25 @@ pub fn Policy.timetable(self, period: Span) -> Timetable {
 
 fn Policy.freeze_bars(self, name: Text, freeze: Freeze, period: Span) -> List<Bar> {
   calendar = freeze.when.calendar
-  layout = freeze.when.lay_out(@regions[calendar], period, :longest)
+  region = @regions[calendar]
+  frozen = schedules.lay_out([freeze.when], region, period, :longest)
+  unknown = freeze.when.unknown(region, period)
   [
-    Bar { cause: :freeze(name), systems: freeze.systems, minutes: layout.minutes },
-    Bar { cause: :beyond_calendar(calendar), systems: freeze.systems, minutes: layout.unknown },
+    Bar { cause: :freeze(name), systems: freeze.systems, minutes: frozen },
+    Bar { cause: :beyond_calendar(calendar), systems: freeze.systems, minutes: unknown },
   ]
 }
 
 fn Policy.window_bars(self, name: Text, system: System, period: Span) -> List<Bar> {
   var bars = List<Bar>(), maybe_allowed = List<Span>()
   for window in system.windows {
-    layout = window.lay_out(@regions[window.calendar], period, :shortest)
-    maybe_allowed.extend(layout.minutes)
-    maybe_allowed.extend(layout.unknown)
-    bars.push(Bar {
-      cause: :beyond_calendar(window.calendar),
-      systems: [name],
-      minutes: layout.unknown,
-    })
+    unknown = window.unknown(@regions[window.calendar], period)
+    maybe_allowed.extend(unknown)
+    bars.push(Bar { cause: :beyond_calendar(window.calendar), systems: [name], minutes: unknown })
+  }
+
+  for calendar, windows in system.windows.group_by(window => window.calendar) {
+    maybe_allowed.append(schedules.lay_out(windows, @regions[calendar], period, :shortest))
   }
 
   bars.push(Bar {

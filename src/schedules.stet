@@ -32,19 +32,30 @@ pub data Schedule { calendar: Text, on: Days, months: Months? = none, from: Edge
 // A calendar that's ready for use.
 pub data Region { zone: Zone, days: BusinessDays }
 
-// `unknown` has the minutes for which the answer may depend on a year that the calendar lacks.
-pub data Layout { minutes: List<Span>, unknown: List<Span> }
-
-pub fn Schedule.lay_out(self, region: Region, period: Span, reading: Reading) -> Layout {
+// Returns the minutes of `period` that are in any of the schedules, which all use this region.
+pub fn lay_out(
+  schedules: [Schedule],
+  region: Region,
+  period: Span,
+  reading: Reading,
+) -> List<Span> {
   near = Span {
     start: max(period.start - beyond_any_offset, region.days.first_day * minutes_per_day),
     end: min(period.end + beyond_any_offset, (region.days.last_day + 1) * minutes_per_day),
   }
 
+  var local = List<Span>()
+  for schedule in schedules { local.append(schedule.local_spans(region.days, near)) }
+
   // Spans that touch are joined first, so that a clock change can't open a gap between them.
-  local = spans.merged(near, @local_spans(region.days, near))
-  minutes = local.map(span => clocks.to_utc(region.zone, span, reading))
-  Layout { minutes: spans.merged(period, minutes), unknown: spans.gaps(period, @known(region)) }
+  minutes = spans.merged(near, local).map(span => clocks.to_utc(region.zone, span, reading))
+  spans.merged(period, minutes)
+}
+
+// Returns the minutes of `period` for which the answer may depend on a year that the calendar
+// lacks.
+pub fn Schedule.unknown(self, region: Region, period: Span) -> List<Span> {
+  spans.gaps(period, @known(region))
 }
 
 // Returns the spans that reach into `near`, in local time.

@@ -20,7 +20,7 @@ fn region(name: Str = "Europe/London") -> Region {
 }
 
 fn minutes_in(period: Span, schedule: Schedule) -> List<Span> {
-  schedule.lay_out(region(), period, :longest).minutes
+  lay_out([schedule], region(), period, :longest)
 }
 
 test "trading hours skip holidays, and follow summer time" {
@@ -51,21 +51,21 @@ test "a freeze is found however far its own day is from the period" {
 
 test "whole days leave no gap where the clocks change at midnight" {
   period = between("2027-02-01 00:00", "2027-12-01 00:00")
-  layout =
-    schedule(:every_day, "00:00", "24:00").lay_out(region("America/Santiago"), period, :shortest)
-  expect layout == Layout { minutes: [period], unknown: [] }
+  (whole_days, santiago) = (schedule(:every_day, "00:00", "24:00"), region("America/Santiago"))
+  expect lay_out([whole_days], santiago, period, :shortest) == [period]
+  expect whole_days.unknown(santiago, period) == []
 }
 
 test "time is unknown as far as a day in another year could reach" {
   period = between("2026-12-01 00:00", "2028-02-01 00:00")
   month_end = schedule(:business_day_of_month(-1), "T-2 17:00", "T+2 09:00")
-  expect month_end.lay_out(region(), period, :longest).unknown == [
+  expect month_end.unknown(region(), period) == [
     between("2026-12-01 00:00", "2027-01-04 09:00"),
     between("2027-12-30 17:00", "2028-02-01 00:00"),
   ]
 
   once = schedule(:dates([date("2027-06-01")]), "T-2 17:00", "T+2 09:00")
-  expect once.lay_out(region(), period, :longest).unknown == [
+  expect once.unknown(region(), period) == [
     between("2026-12-01 00:00", "2027-01-01 00:00"),
     between("2028-01-01 00:00", "2028-02-01 00:00"),
   ]
@@ -75,6 +75,6 @@ test "a schedule that reaches past both ends of its calendar is never known" {
   period = between("0000-01-01 00:00", "9999-12-31 23:59")
   unit = each("T", "D")
   endless = schedule(:weekdays([:mon]), "{unit}-3000000 00:00", "{unit}+3000000 00:00")
-  expect endless.lay_out(region(), period, :longest)
-    == Layout { minutes: [between("2027-01-01 00:00", "2028-01-01 00:00")], unknown: [period] }
+  expect minutes_in(period, endless) == [between("2027-01-01 00:00", "2028-01-01 00:00")]
+  expect endless.unknown(region(), period) == [period]
 }
