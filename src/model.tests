@@ -5,6 +5,7 @@ import time { Date }
 import ./calendars { Calendar, Weekday }
 import ./clocks { Instant }
 import ./edges { Edge }
+import ./helpers
 import ./planner { Change, Policy, Window }
 import ./policies { Draft, Exception, Freeze, Name, System }
 import ./schedules { Days, Schedule }
@@ -16,17 +17,25 @@ const first_day = Date { year: 2027, month: 3, day: 25 }.day_number()
 const first_minute = first_day * 1440
 const searched_minutes = 12 * 1440
 const last_minute = first_minute + searched_minutes
+const first_local = first_minute - 1440  // No place is a day away from UTC.
 const system_names: List<Name> = ["a", "b", "c", "d"]
 
-// An offset is in minutes.
-table Place | zone: Str          | offset: Int | weekend: [Weekday; 2] {
-  kathmandu | "Asia/Kathmandu"   | 345         | [:sat, :sun]
-  riyadh    | "Asia/Riyadh"      | 180         | [:fri, :sat]
-  hawaii    | "Pacific/Honolulu" | -600        | [:sat, :sun]
+// Most of these clocks change during the search, at `changes_at` in UTC. They go forward and back,
+// by an hour or half of one, and from or to a midnight. The offsets before and after are in
+// minutes.
+table Place | zone: Str             | before: Int | after: Int | changes_at: Str    | weekend: [Weekday; 2] {
+  kathmandu | "Asia/Kathmandu"      | 345         | 345        | "2027-01-01 00:00" | [:sat, :sun]
+  riyadh    | "Asia/Riyadh"         | 180         | 180        | "2027-01-01 00:00" | [:fri, :sat]
+  hawaii    | "Pacific/Honolulu"    | -600        | -600       | "2027-01-01 00:00" | [:sat, :sun]
+  london    | "Europe/London"       | 0           | 60         | "2027-03-28 01:00" | [:sat, :sun]
+  beirut    | "Asia/Beirut"         | 120         | 180        | "2027-03-27 22:00" | [:fri, :sat]
+  nuuk      | "America/Nuuk"        | -120        | -60        | "2027-03-28 01:00" | [:sat, :sun]
+  santiago  | "America/Santiago"    | -180        | -240       | "2027-04-04 03:00" | [:sat, :sun]
+  lord_howe | "Australia/Lord_Howe" | 660         | 630        | "2027-04-03 15:00" | [:sat, :sun]
 }
 
 // A bank is drawn from a seed, so that most have both windows and freezes in the way of each other.
-fn draw_schedule(edit rng: random.Rng, reach: Int) -> Schedule {
+fn draw_schedule(edit rng: random.Rng, bank: Draft, reach: Int) -> Schedule {
   on: Days = match rng.below(7) {
     0 => :every_day
     1 => :business_days
@@ -37,17 +46,27 @@ fn draw_schedule(edit rng: random.Rng, reach: Int) -> Schedule {
     else => :dates([draw_date(edit rng), draw_date(edit rng)])
   }
 
-  calendar = Place.all[rng.below(3)].name
+  calendar = bank.calendars.keys()[rng.below(bank.calendars.size)]
   months: schedules.Months? = if rng.below(5) == 0 { [3 + rng.below(2)] } else { none }
   loop {
-    (from, until) = (draw_edge(edit rng, reach), draw_edge(edit rng, reach))
+    (from, until) = (draw_edge(edit rng, calendar, reach), draw_edge(edit rng, calendar, reach))
     if from.is_always_before(until) { return Schedule { calendar, on, months, from, until } }
   }
 }
 
-fn draw_edge(edit rng: random.Rng, reach: Int) -> Edge {
+fn draw_edge(edit rng: random.Rng, calendar: Str, reach: Int) -> Edge {
+  place = Place.from_name(calendar) else panic("calendars are named for places")
   unit = edges.Unit.all[rng.below(2)]
-  Edge { unit, count: rng.below(2 * reach + 1) - reach, minute: draw_minute(edit rng, 24) }
+
+  // Half are in or next to the time of day that the place's clocks skip or repeat.
+  doubt_begins = helpers.at(place.changes_at) + min(place.before, place.after)
+  minute = if rng.below(2) == 0 {
+    (doubt_begins + [-1, 0, 1, 29, 30, 59, 60, rng.below(60)][rng.below(8)]) % 1440
+  } else {
+    draw_minute(edit rng, 24)
+  }
+
+  Edge { unit, count: rng.below(2 * reach + 1) - reach, minute }
 }
 
 // Returns a minute from 0 up to so many hours. Most are on the hour or next to it, so that edges
@@ -66,14 +85,23 @@ fn draw_date(edit rng: random.Rng) -> Date { Date.from_day_number(first_day - 2 
 
 fn draw_system(edit rng: random.Rng) -> Name { system_names[rng.below(4)] }
 
-fn draw_freeze(edit rng: random.Rng) -> Freeze {
+fn draw_freeze(edit rng: random.Rng, bank: Draft) -> Freeze {
   systems: List<Name> = [draw_system(edit rng), draw_system(edit rng)]
-  Freeze { systems, when: draw_schedule(edit rng, rng.below(3)) }
+  Freeze { systems, when: draw_schedule(edit rng, bank, rng.below(3)) }
+}
+
+// Some windows are followed by another, which opens as they close.
+fn draw_windows(edit rng: random.Rng, bank: Draft) -> List<Schedule> {
+  window = draw_schedule(edit rng, bank, rng.below(3))
+  until = draw_edge(edit rng, window.calendar, 1)
+  if not window.until.is_always_before(until) { return [window] }
+  [window, Schedule { ..window, from: window.until, until }]
 }
 
 fn draw_bank(edit rng: random.Rng) -> Draft {
   var bank = Draft { calendars: Map(), systems: Map(), freezes: Map() }
-  for place in Place.all {
+  for _ in 0..3 {
+    place = Place.all[rng.below(Place.all.size)]
     holidays = List.filled_by(rng.below(4), _ => draw_date(edit rng))
     bank.calendars[place.name] = Calendar {
       zone: place.zone,
@@ -86,12 +114,13 @@ fn draw_bank(edit rng: random.Rng) -> Draft {
 
   for name in system_names {
     depends_on: List<Name> = List.filled_by(rng.below(3), _ => draw_system(edit rng))
-    windows = List.filled_by(2 + rng.below(4), _ => draw_schedule(edit rng, rng.below(3)))
+    var windows = List<Schedule>()
+    for _ in 0..2 + rng.below(4) { windows.append(draw_windows(edit rng, bank)) }
     bank.systems[name] = System { depends_on, windows }
   }
 
   for number in 0..rng.below(4) {
-    bank.freezes["f{number}"] = draw_freeze(edit rng)
+    bank.freezes["f{number}"] = draw_freeze(edit rng, bank)
     for copy_number in 0..rng.below(3) {
       start = first_minute + draw_minute(edit rng, 12 * 24)
       end = start + max(draw_minute(edit rng, 60), 1)
@@ -145,16 +174,42 @@ fn local_minute(edge: Edge, calendar: Calendar, chosen: Int) -> Int {
   day * 1440 + edge.minute
 }
 
-// Says of each searched minute whether it's in one of the schedules.
-fn minutes_of(schedules: [Schedule], bank: Draft) -> List<Bool> {
-  var found = List.filled(searched_minutes, false)
-  for schedule in schedules {
-    calendar = bank.calendars[schedule.calendar]
-    place = Place.from_name(schedule.calendar) else panic("calendars are named for places")
+// Says of each local minute, from `first_local` on, whether it's in one of the place's schedules.
+fn local_minutes(schedules: [Schedule], bank: Draft, place: Place) -> List<Bool> {
+  calendar = bank.calendars[place.name]
+  var found = List.filled(searched_minutes + 2 * 1440, false)
+  for schedule in schedules.filter(each => each.calendar == place.name) {
     for day in first_day - 15..first_day + 27 {
       if not is_chosen(schedule, calendar, day) { continue }
-      start = local_minute(schedule.from, calendar, day) - place.offset
-      end = local_minute(schedule.until, calendar, day) - place.offset
+      start = local_minute(schedule.from, calendar, day)
+      end = local_minute(schedule.until, calendar, day)
+      mark(edit found, start - first_local, end - first_local, true)
+    }
+  }
+
+  found
+}
+
+// Returns the earliest and the latest minutes in UTC that a local time could mean.
+fn readings(place: Place, local: Int) -> (Int, Int) {
+  changes_at = helpers.at(place.changes_at)
+  (by_old, by_new) = (local - place.before, local - place.after)
+  if by_old < changes_at and by_new < changes_at { return (by_old, by_old) }
+  if by_old >= changes_at and by_new >= changes_at { return (by_new, by_new) }
+  (min(by_old, by_new), max(by_old, by_new))
+}
+
+fn places_of(schedules: [Schedule]) -> List<Place> {
+  Place.all.filter(place => schedules.any(schedule => schedule.calendar == place.name))
+}
+
+// Says of each searched minute whether it's in one of the schedules.
+fn minutes_of(schedules: [Schedule], bank: Draft, reading: clocks.Reading) -> List<Bool> {
+  var found = List.filled(searched_minutes, false)
+  for place in places_of(schedules) {
+    for run in runs(local_minutes(schedules, bank, place), first_local) {
+      (starts, ends) = (readings(place, run.start), readings(place, run.end))
+      (start, end) = if reading is :longest { (starts.0, ends.1) } else { (starts.1, ends.0) }
       mark(edit found, start - first_minute, end - first_minute, true)
     }
   }
@@ -202,7 +257,7 @@ fn reasons(bank: Draft, affected: Map<Text, Int>) -> List<Reason> {
   for name, freeze in bank.freezes {
     systems: List<Text> = freeze.systems.filter(system => affected.has(system))
     if systems.is_empty() { continue }
-    var holds = minutes_of([freeze.when], bank)
+    var holds = minutes_of([freeze.when], bank, :longest)
     for _, exception in bank.exceptions {
       if exception.freeze != name { continue }
       (from, until) = (exception.from.minute, exception.until.minute)
@@ -214,7 +269,7 @@ fn reasons(bank: Draft, affected: Map<Text, Int>) -> List<Reason> {
 
   for name, system in bank.systems {
     if not affected.has(name) { continue }
-    holds = minutes_of(system.windows, bank).map(is_allowed => not is_allowed)
+    holds = minutes_of(system.windows, bank, :shortest).map(is_allowed => not is_allowed)
     found.push(Reason { cause: :outside_windows, systems: [name], holds })
   }
 
@@ -252,6 +307,42 @@ test "the windows are the first in which the model finds nothing in the way" (se
   expect offered(bank, change) == expected
   count = 1 + rng.below(expected.size + 1)
   expect offered(bank, change, count) == expected.first_items(count)
+}
+
+// Says of each searched minute whether a clock on the wall shows a time in one of the schedules.
+fn by_the_clock(schedules: [Schedule], bank: Draft) -> List<Bool> {
+  var found = List.filled(searched_minutes, false)
+  for place in places_of(schedules) {
+    (local, changes_at) = (local_minutes(schedules, bank, place), helpers.at(place.changes_at))
+    for minute in first_minute..last_minute {
+      shown = minute + if minute < changes_at { place.before } else { place.after }
+      if local[shown - first_local] { found[minute - first_minute] = true }
+    }
+  }
+
+  found
+}
+
+// This doesn't use the rule about longest and shortest readings, so a mistake in that would show.
+test "during a window, no clock shows a time that's frozen, or that a system doesn't allow" (
+  seed: u64,
+) {
+  var rng = random.new(seed), bank = draw_bank(edit rng)
+  bank.exceptions.clear()
+  change = draw_change(edit rng)
+  affected = distances(bank, change)
+  taken =
+    offered(bank, change).map(window => (window.opens - first_minute, window.closes - first_minute))
+  for _, freeze in bank.freezes {
+    if not freeze.systems.any(name => affected.has(name)) { continue }
+    is_frozen = by_the_clock([freeze.when], bank)
+    for (start, end) in taken { expect not is_frozen[start..end].has(true) }
+  }
+
+  for name, _ in affected {
+    is_allowed = by_the_clock(bank.systems[name].windows, bank)
+    for (start, end) in taken { expect not is_allowed[start..end].has(false) }
+  }
 }
 
 test "each window's first and last starts are allowed, and the minutes next to them aren't" (
@@ -293,7 +384,7 @@ test "adding a freeze to a policy offers no new start" (seed: u64) {
   var rng = random.new(seed), bank = draw_bank(edit rng)
   change = draw_change(edit rng)
   before = offered(bank, change)
-  bank.freezes["added"] = draw_freeze(edit rng)
+  bank.freezes["added"] = draw_freeze(edit rng, bank)
   for window in offered(bank, change) {
     expect before.any(
       each => each.opens <= window.opens and window.latest_start <= each.latest_start
@@ -309,6 +400,22 @@ test "most generated banks have a window, so the comparisons aren't empty" {
   }
 
   expect with_windows > 50
+}
+
+test "many generated banks have an edge at a time that the clocks skip or repeat" {
+  var in_doubt = 0
+  for seed in 0..100 {
+    var rng = random.new(u64(seed))
+    bank = draw_bank(edit rng)
+    if bank.systems.any(
+      (_, system) => minutes_of(system.windows, bank, :longest)
+        != minutes_of(system.windows, bank, :shortest)
+    ) {
+      in_doubt += 1
+    }
+  }
+
+  expect in_doubt > 25
 }
 
 test "whatever the holidays of the years that a calendar lacks, its windows still suit" (
