@@ -1,4 +1,6 @@
 // A region's business days. Days are counted from 1970-01-01, as `Date.day_number` does.
+part lemmas/calendars
+
 import time { Date }
 
 pub type Weekday = mon | tue | wed | thu | fri | sat | sun
@@ -19,11 +21,71 @@ pub data Calendar {
     // A mistyped year would otherwise turn a holiday into a business day.
     holidays.all(day => first_year <= day.year <= last_year), "a holiday is outside its years"
 
-pub type BusinessDays { pub readonly first_day: Int, pub readonly last_day: Int, days: List<Int> }
+pub spec fn Calendar.is_business_day(self, date: Date) -> Bool {
+  not @weekend.has(weekday_of(date)) and not @holidays.has(date)
+}
 
-pub fn weekday_of(date: Date) -> Weekday { Weekday.all[date.weekday() - 1] }
+pub fn weekday_of(date: Date) -> Weekday {
+  // 1970 began on a Thursday.
+  claim Int(result) == (Int(Weekday.thu) + time.epoch_day(date)).floor_mod(7)
+
+  Weekday.all[date.weekday() - 1]
+}
+
+pub type BusinessDays { pub readonly first_day: Int, pub readonly last_day: Int, days: List<Int> }
+  claim every j in 0..@days.size {
+    every i in 0..j { @days[i] < @days[j] }
+  }
+  claim every day in @days { @first_day <= day <= @last_day }
+
+pub spec fn BusinessDays.includes(self, day: Int) -> Bool { @days.has(day) }
+
+// These are the business days of just the calendar's years.
+pub spec fn BusinessDays.follow(self, calendar: Calendar) -> Bool {
+  @first_day == time.epoch_day(Date { year: calendar.first_year, month: 1, day: 1 })
+    and @last_day == time.epoch_day(Date { year: calendar.last_year, month: 12, day: 31 })
+    and every day in @first_day..@last_day + 1 {
+      @includes(day) == calendar.is_business_day(time.date_of_epoch_day(day))
+    }
+}
+
+// Walks on a day at a time, until it has met `count` business days or has left the calendar.
+pub spec fn BusinessDays.after(self, day: Int, count: Int) -> Int {
+  decreases @last_day - day
+
+  if count <= 0 { return day }
+  if day >= @last_day { return @last_day + 1 }
+  @after(day + 1, count - Int(@includes(day + 1)))
+}
+
+pub spec fn BusinessDays.before(self, day: Int, count: Int) -> Int {
+  decreases day - @first_day
+
+  if count <= 0 { return day }
+  if day <= @first_day { return @first_day - 1 }
+  @before(day - 1, count - Int(@includes(day - 1)))
+}
+
+pub spec fn BusinessDays.walk(self, day: Int, count: Int) -> Int {
+  if count >= 0 { @after(day, count) } else { @before(day, -count) }
+}
+
+// The number of business days from `start` up to `end`, which isn't included.
+pub spec fn BusinessDays.count_in(self, start: Int, end: Int) -> Int {
+  range_list(start, end).count(day => @includes(day))
+}
+
+// The date is a business day, and its month has `nth` up to it, or `-nth` from it on.
+pub spec fn BusinessDays.is_numbered(self, date: Date, nth: Int) -> Bool {
+  day = time.epoch_day(date)
+  month_start = day - date.day + 1
+  month_end = month_start + time.days_in_month(date.year, date.month)
+  @includes(day) and (nth == @count_in(month_start, day + 1) or -nth == @count_in(day, month_end))
+}
 
 pub fn BusinessDays.new(calendar: Calendar) -> BusinessDays {
+  claim result.follow(calendar)
+
   first = Date { year: calendar.first_year, month: 1, day: 1 }
   last = Date { year: calendar.last_year, month: 12, day: 31 }
   holidays = Set.of(calendar.holidays)
@@ -33,16 +95,26 @@ pub fn BusinessDays.new(calendar: Calendar) -> BusinessDays {
   BusinessDays { first_day: first.day_number(), last_day: last.day_number(), days }
 }
 
-pub fn BusinessDays.has(self, day: Int) -> Bool { @days.get(@count_before(day)) == day }
+pub fn BusinessDays.has(self, day: Int) -> Bool {
+  claim result == @includes(day)
+
+  @days.get(@count_before(day)) == day
+}
 
 // Returns the business day that's `count` after `day`, or before it if `count` is negative. `day`
 // itself is never counted, and a count of 0 returns it. If the calendar runs out first, this
 // returns the day just outside it, which stands for "some day beyond".
 pub fn BusinessDays.step(self, day: Int, count: Int) -> Int {
+  claim result == @walk(day, count)
+
   if count > 0 {
-    @days.get(@count_before(day + 1) + count - 1) else (@last_day + 1)
+    index = @count_before(day + 1)
+    proof after_by_index(self, day, count, index)
+    @days.get(index + count - 1) else (@last_day + 1)
   } else if count < 0 {
-    @days.get(@count_before(day) + count) else (@first_day - 1)
+    index = @count_before(day)
+    proof before_by_index(self, day, -count, index)
+    @days.get(index + count) else (@first_day - 1)
   } else {
     day
   }
@@ -50,6 +122,10 @@ pub fn BusinessDays.step(self, day: Int, count: Int) -> Int {
 
 // Whether `date` is its month's nth business day. 1 is the first, and -1 is the last.
 pub fn BusinessDays.is_nth_of_month(self, date: Date, nth: Int) -> Bool {
+  claim if nth != 0 and @first_day <= time.epoch_day(date) <= @last_day {
+    result == @is_numbered(date, nth)
+  }
+
   month = date.year_month()
   outside = if nth > 0 {
     month.first_day().day_number() - 1
@@ -57,7 +133,18 @@ pub fn BusinessDays.is_nth_of_month(self, date: Date, nth: Int) -> Bool {
     month.last_day().day_number() + 1
   }
 
+  proof after_by_count(self, outside, nth, time.epoch_day(date))
+  proof before_by_count(self, outside, -nth, time.epoch_day(date))
   @step(outside, nth) == date.day_number()
 }
 
-fn BusinessDays.count_before(self, day: Int) -> Int { @days.partition_point(each => each < day) }
+fn BusinessDays.count_before(self, day: Int) -> Int {
+  claim @splits_at(day, result)
+
+  @days.partition_point(each => each < day)
+}
+
+// The business days before `day` are those before `index` in the list.
+spec fn BusinessDays.splits_at(self, day: Int, index: Int) -> Bool {
+  0 <= index <= @days.size and every i, each in @days { (each < day) == (i < index) }
+}
