@@ -52,6 +52,7 @@ pub spec fn BusinessDays.follow(self, calendar: Calendar) -> Bool {
 // Walks on a day at a time, until it has met `count` business days or has left the calendar.
 pub spec fn BusinessDays.after(self, day: Int, count: Int) -> Int {
   decreases @last_day - day
+  claim if count > 0 { min(day, @last_day) < result <= @last_day + 1 }
 
   if count <= 0 { return day }
   if day >= @last_day { return @last_day + 1 }
@@ -60,6 +61,7 @@ pub spec fn BusinessDays.after(self, day: Int, count: Int) -> Int {
 
 pub spec fn BusinessDays.before(self, day: Int, count: Int) -> Int {
   decreases day - @first_day
+  claim if count > 0 { @first_day - 1 <= result < max(day, @first_day) }
 
   if count <= 0 { return day }
   if day <= @first_day { return @first_day - 1 }

@@ -46,8 +46,18 @@ fn read_clock(text: Str) -> MinuteOfDay? {
   clock.hour * 60 + clock.minute
 }
 
-// Returns the local minute of this edge for `day`. A later day never gives an earlier minute.
+pub spec fn Edge.day_for(self, day: Int, business_days: BusinessDays) -> Int {
+  if @unit is :days { day + @count } else { business_days.walk(day, @count) }
+}
+
+pub spec fn Edge.minute_for(self, day: Int, business_days: BusinessDays) -> Int {
+  @day_for(day, business_days) * 24 * 60 + @minute
+}
+
+// Returns the local minute of this edge for `day`.
 pub fn Edge.on(self, day: Int, business_days: BusinessDays) -> Int {
+  claim result == @minute_for(day, business_days)
+
   shifted = match @unit {
     :business_days => business_days.step(day, @count)
     :days => day + @count
@@ -63,4 +73,27 @@ pub fn Edge.is_always_before(self, other: Edge) -> Bool {
   may_drift_earlier = other.unit is :business_days and other.count < 0
   if @unit != other.unit and (may_drift_later or may_drift_earlier) { return false }
   @count * minutes_per_day + @minute < other.count * minutes_per_day + other.minute
+}
+
+// A later day never gives an earlier minute.
+pub proof fn keeps_order(edge: Edge, days: BusinessDays, day: Int) {
+  claim every other in days.first_day..days.last_day + 1 {
+    (if other <= day { edge.minute_for(other, days) <= edge.minute_for(day, days) })
+      and (if other >= day { edge.minute_for(other, days) >= edge.minute_for(day, days) })
+  } by {
+    calendars.walks_keep_order(days, min(other, day), max(other, day), edge.count)
+  }
+}
+
+// No run of holidays can swap two edges that are in order, which would leave a freeze with no
+// minutes.
+pub proof fn holidays_cannot_swap(from: Edge, until: Edge, days: BusinessDays, day: Int) {
+  require from.is_always_before(until), days.first_day <= day <= days.last_day
+  require days.first_day <= from.day_for(day, days) <= days.last_day
+  require days.first_day <= until.day_for(day, days) <= days.last_day
+  claim from.minute_for(day, days) < until.minute_for(day, days)
+
+  calendars.walks_spread_out(days, day, from.count, until.count)
+  calendars.walks_spread_out(days, day, min(from.count, 0), 0)
+  calendars.walks_spread_out(days, day, 0, max(until.count, 0))
 }

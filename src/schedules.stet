@@ -4,7 +4,7 @@ import zone { Zone }
 import ./calendars { BusinessDays, Weekday, weekday_of }
 import ./clocks { Reading, minutes_per_day }
 import ./edges { Edge }
-import ./spans { Span }
+import ./spans { Span, covers }
 
 // No zone's clocks are this far from UTC. See `zone.OffsetSeconds`.
 const beyond_any_offset = 8 * minutes_per_day
@@ -28,6 +28,25 @@ pub type Days =
 pub data Schedule { calendar: Text, on: Days, months: Months? = none, from: Edge, until: Edge }
   where from.is_always_before(until),
     "`until` must always be after `from`. For the next day, write D+1"
+
+pub spec fn Schedule.chooses(self, day: Int, days: BusinessDays) -> Bool {
+  date = time.date_of_epoch_day(day)
+  (@months is not some(months) or months.has(date.month)) and match @on {
+    :every_day => true
+    :business_days => days.includes(day)
+    :non_business_days => not days.includes(day)
+    :business_day_of_month(nth) => days.is_numbered(date, nth)
+    :weekdays(weekdays) => weekdays.has(weekday_of(date))
+    :dates(dates) => dates.has(date)
+  }
+}
+
+// Some day of the calendar is chosen, and its span has this minute of local time.
+pub spec fn Schedule.includes(self, days: BusinessDays, local: Int) -> Bool {
+  any day in days.first_day..days.last_day + 1 {
+    @chooses(day, days) and @from.minute_for(day, days) <= local < @until.minute_for(day, days)
+  }
+}
 
 // A calendar that's ready for use.
 pub data Region { zone: Zone, days: BusinessDays }
@@ -60,9 +79,20 @@ pub fn Schedule.unknown(self, region: Region, period: Span) -> List<Span> {
 
 // Returns the spans that reach into `near`, in local time.
 fn Schedule.local_spans(self, days: BusinessDays, near: Span) -> List<Span> {
+  claim every local in near.start..near.end { covers(result, local) == @includes(days, local) }
+
   var found = List<Span>()
-  for day in @first_day_ending_after(near.start, days)..days.last_day + 1 {
+  first = @first_day_ending_after(near.start, days)
+  for day in first..days.last_day + 1 {
+    invariant every local in near.start..near.end {
+      covers(found, local) == any done in first..day {
+        @chooses(done, days)
+          and @from.minute_for(done, days) <= local < @until.minute_for(done, days)
+      }
+    }
+
     start = @from.on(day, days)
+    proof edges.keeps_order(@from, days, day)
     if start >= near.end { break }
     if @falls_on(day, days) { found.push(Span { start, end: @until.on(day, days) }) }
   }
@@ -71,9 +101,16 @@ fn Schedule.local_spans(self, days: BusinessDays, near: Span) -> List<Span> {
 }
 
 fn Schedule.first_day_ending_after(self, minute: Int, days: BusinessDays) -> Int {
+  claim result >= days.first_day
+  claim every day in days.first_day..result { @until.minute_for(day, days) <= minute }
+
   var low = days.first_day, high = days.last_day + 1
   while low < high {
+    invariant days.first_day <= low and high <= days.last_day + 1
+    invariant every day in days.first_day..low { @until.minute_for(day, days) <= minute }
+
     middle = low + (high - low) / 2
+    proof edges.keeps_order(@until, days, middle)
     if @until.on(middle, days) > minute { high = middle } else { low = middle + 1 }
   }
 
@@ -81,6 +118,9 @@ fn Schedule.first_day_ending_after(self, minute: Int, days: BusinessDays) -> Int
 }
 
 fn Schedule.falls_on(self, day: Int, days: BusinessDays) -> Bool {
+  claim if days.first_day <= day <= days.last_day { result == @chooses(day, days) }
+
+  proof time.date_round_trip_from_day(day)
   date = Date.from_day_number(day)
   if @months is some(months) and not months.has(date.month) { return false }
   match @on {

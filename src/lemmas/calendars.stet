@@ -46,3 +46,68 @@ proof fn before_by_count(days: BusinessDays, day: Int, count: Int, reached: Int)
     before_by_count(days, day - 1, count - Int(days.includes(day - 1)), reached)
   }
 }
+
+pub proof fn walks_keep_order(days: BusinessDays, earlier: Int, later: Int, count: Int) {
+  require earlier <= later
+  claim days.walk(earlier, count) <= days.walk(later, count)
+
+  after_keeps_order(days, earlier, later, count, count)
+  before_keeps_order(days, earlier, later, -count, -count)
+}
+
+proof fn after_keeps_order(days: BusinessDays, earlier: Int, later: Int, fewer: Int, more: Int) {
+  require earlier <= later, fewer <= more
+  decreases days.last_day - earlier
+  claim if fewer > 0 { days.after(earlier, fewer) <= days.after(later, more) }
+
+  met = Int(days.includes(earlier + 1))
+  if fewer > 0 and earlier < days.last_day {
+    if earlier < later {
+      after_keeps_order(days, earlier + 1, later, fewer - met, more)
+    } else {
+      after_keeps_order(days, earlier + 1, later + 1, fewer - met, more - met)
+    }
+  }
+}
+
+proof fn before_keeps_order(days: BusinessDays, earlier: Int, later: Int, fewer: Int, more: Int) {
+  require earlier <= later, fewer <= more
+  claim if fewer > 0 { days.before(earlier, more) <= days.before(later, fewer) }
+}
+
+// Each further business day is at least a day further on, until the calendar runs out.
+pub proof fn walks_spread_out(days: BusinessDays, day: Int, fewer: Int, more: Int) {
+  require days.first_day <= day <= days.last_day, fewer <= more
+  claim if days.first_day <= days.walk(day, fewer) and days.walk(day, more) <= days.last_day {
+    days.walk(day, more) - days.walk(day, fewer) >= more - fewer
+  }
+
+  after_spreads_out(days, day, max(fewer, 0), max(more, 0))
+  before_spreads_out(days, day, max(-more, 0), max(-fewer, 0))
+}
+
+proof fn after_spreads_out(days: BusinessDays, day: Int, fewer: Int, more: Int) {
+  require 0 <= fewer <= more
+  decreases days.last_day - day
+  claim if days.after(day, more) <= days.last_day {
+    days.after(day, more) - days.after(day, fewer) >= more - fewer
+  }
+
+  met = Int(days.includes(day + 1))
+  if day < days.last_day and more > 0 {
+    after_spreads_out(days, day + 1, max(fewer - met, 0), more - met)
+  }
+}
+
+proof fn before_spreads_out(days: BusinessDays, day: Int, fewer: Int, more: Int) {
+  require 0 <= fewer <= more
+  decreases day - days.first_day
+  claim if days.before(day, more) >= days.first_day {
+    days.before(day, fewer) - days.before(day, more) >= more - fewer
+  }
+
+  met = Int(days.includes(day - 1))
+  if day > days.first_day and more > 0 {
+    before_spreads_out(days, day - 1, max(fewer - met, 0), more - met)
+  }
+}
