@@ -25,6 +25,18 @@ pub spec fn Calendar.is_business_day(self, date: Date) -> Bool {
   not @weekend.has(weekday_of(date)) and not @holidays.has(date)
 }
 
+pub spec fn Calendar.has_year(self, year: Int) -> Bool { @first_year <= year <= @last_year }
+
+// `fuller` is this calendar with any more years, which may have any holidays.
+pub spec fn Calendar.is_part_of(self, fuller: Calendar) -> Bool {
+  fuller.has_year(@first_year)
+    and fuller.has_year(@last_year)
+    and fuller.weekend == @weekend
+    and every date: Date {
+      if @has_year(date.year) { fuller.holidays.has(date) == @holidays.has(date) }
+    }
+}
+
 pub fn weekday_of(date: Date) -> Weekday {
   // 1970 began on a Thursday.
   claim Int(result) == (Int(Weekday.thu) + time.epoch_day(date)).floor_mod(7)

@@ -1,7 +1,9 @@
 // Works out the minutes of a recurring freeze or window.
+part lemmas/schedules
+
 import time { Date }
 import zone { Zone }
-import ./calendars { BusinessDays, Weekday, weekday_of }
+import ./calendars { BusinessDays, Calendar, Weekday, weekday_of }
 import ./clocks { Reading, minutes_per_day }
 import ./edges { Edge }
 import ./spans { Span, covers }
@@ -41,11 +43,31 @@ pub spec fn Schedule.chooses(self, day: Int, days: BusinessDays) -> Bool {
   }
 }
 
-// Some day of the calendar is chosen, and its span has this minute of local time.
+// The day is chosen, and its span has this minute of local time.
+pub spec fn Schedule.has_span_at(self, day: Int, days: BusinessDays, local: Int) -> Bool {
+  @chooses(day, days) and @from.minute_for(day, days) <= local < @until.minute_for(day, days)
+}
+
 pub spec fn Schedule.includes(self, days: BusinessDays, local: Int) -> Bool {
-  any day in days.first_day..days.last_day + 1 {
-    @chooses(day, days) and @from.minute_for(day, days) <= local < @until.minute_for(day, days)
-  }
+  any day in days.first_day..days.last_day + 1 { @has_span_at(day, days, local) }
+}
+
+// The minutes of local time that are in the calendar's years, and that no day outside them could
+// reach, as last December's month end reaches into January. The nearest days outside reach
+// furthest.
+pub spec fn Schedule.known_from(self, days: BusinessDays) -> Int {
+  start = days.first_day * 24 * 60
+  if @on is :dates(_) { start } else { max(start, @until.minute_for(days.first_day - 1, days)) }
+}
+
+pub spec fn Schedule.known_until(self, days: BusinessDays) -> Int {
+  end = (days.last_day + 1) * 24 * 60
+  if @on is :dates(_) { end } else { min(end, @from.minute_for(days.last_day + 1, days)) }
+}
+
+// Any dates that the schedule lists are in the calendar's years.
+pub spec fn Schedule.fits(self, calendar: Calendar) -> Bool {
+  @on is not :dates(dates) or every date in dates { calendar.has_year(date.year) }
 }
 
 // A calendar that's ready for use.
@@ -85,10 +107,7 @@ fn Schedule.local_spans(self, days: BusinessDays, near: Span) -> List<Span> {
   first = @first_day_ending_after(near.start, days)
   for day in first..days.last_day + 1 {
     invariant every local in near.start..near.end {
-      covers(found, local) == any done in first..day {
-        @chooses(done, days)
-          and @from.minute_for(done, days) <= local < @until.minute_for(done, days)
-      }
+      covers(found, local) == any done in first..day { @has_span_at(done, days, local) }
     }
 
     start = @from.on(day, days)
@@ -133,10 +152,14 @@ fn Schedule.falls_on(self, day: Int, days: BusinessDays) -> Bool {
   }
 }
 
-// Returns the minutes of the calendar's years that no day outside them could reach, as last
-// December's month end reaches into January. The nearest days outside reach furthest.
 fn Schedule.known(self, region: Region) -> List<Span> {
-  days = region.days
+  local = @known_locally(region.days)
+  if local.start < local.end { [clocks.to_utc(region.zone, local, :shortest)] } else { [] }
+}
+
+fn Schedule.known_locally(self, days: BusinessDays) -> Span {
+  claim result.start == @known_from(days) and result.end == @known_until(days)
+
   var local = Span {
     start: days.first_day * minutes_per_day,
     end: (days.last_day + 1) * minutes_per_day,
@@ -147,5 +170,36 @@ fn Schedule.known(self, region: Region) -> List<Span> {
     local.end = min(local.end, @from.on(days.last_day + 1, days))
   }
 
-  if local.start < local.end { [clocks.to_utc(region.zone, local, :shortest)] } else { [] }
+  local
+}
+
+// At a local time that's taken as known, no holidays of other years could change the answer.
+pub proof fn other_years_cannot_matter(
+  schedule: Schedule,
+  calendar: Calendar,
+  fuller: Calendar,
+  local: Int,
+) {
+  require schedule.fits(calendar), calendar.is_part_of(fuller)
+  claim if BusinessDays(calendar) returns days and BusinessDays(fuller) returns all_days {
+    if schedule.known_from(days) <= local < schedule.known_until(days) {
+      schedule.includes(days, local) == schedule.includes(all_days, local)
+    }
+  }
+
+  if BusinessDays(calendar) returns days and BusinessDays(fuller) returns all_days {
+    calendars.more_years_keep_the_days(days, calendar, all_days, fuller)
+    if schedule.known_from(days) <= local < schedule.known_until(days) {
+      prove every day in all_days.first_day..all_days.last_day + 1 {
+        schedule.has_span_at(day, all_days, local)
+          == (days.first_day <= day <= days.last_day and schedule.has_span_at(day, days, local))
+      } by {
+        if days.first_day <= day <= days.last_day {
+          days_inside_agree(schedule, days, calendar, all_days, day, local)
+        } else {
+          days_outside_fall_short(schedule, days, calendar, all_days, fuller, day, local)
+        }
+      }
+    }
+  }
 }

@@ -111,3 +111,83 @@ proof fn before_spreads_out(days: BusinessDays, day: Int, fewer: Int, more: Int)
     before_spreads_out(days, day - 1, max(fewer - met, 0), more - met)
   }
 }
+
+// `fuller` has the same business days, and perhaps others before and after them.
+pub spec fn BusinessDays.are_part_of(self, fuller: BusinessDays) -> Bool {
+  fuller.first_day <= @first_day <= @last_day <= fuller.last_day
+    and every day in @first_day..@last_day + 1 { @includes(day) == fuller.includes(day) }
+}
+
+pub proof fn walks_on_agree(days: BusinessDays, fuller: BusinessDays, day: Int, count: Int) {
+  require days.are_part_of(fuller), days.first_day - 1 <= day <= days.last_day
+  decreases days.last_day - day
+  claim days.after(day, count) == min(fuller.after(day, count), days.last_day + 1)
+
+  if day < days.last_day {
+    walks_on_agree(days, fuller, day + 1, count - Int(days.includes(day + 1)))
+  }
+}
+
+pub proof fn walks_back_agree(days: BusinessDays, fuller: BusinessDays, day: Int, count: Int) {
+  require days.are_part_of(fuller), days.first_day <= day <= days.last_day + 1
+  decreases day - days.first_day
+  claim days.before(day, count) == max(fuller.before(day, count), days.first_day - 1)
+
+  if day > days.first_day {
+    walks_back_agree(days, fuller, day - 1, count - Int(days.includes(day - 1)))
+  }
+}
+
+pub proof fn years_have_their_days(days: BusinessDays, calendar: Calendar, date: Date) {
+  require days.follow(calendar)
+  claim calendar.has_year(date.year) == (days.first_day <= time.epoch_day(date) <= days.last_day)
+
+  time.epoch_day_is_monotonic(date, Date { year: calendar.first_year, month: 1, day: 1 })
+  time.epoch_day_is_monotonic(Date { year: calendar.last_year, month: 12, day: 31 }, date)
+}
+
+pub proof fn more_years_keep_the_days(
+  days: BusinessDays,
+  calendar: Calendar,
+  all_days: BusinessDays,
+  fuller: Calendar,
+) {
+  require days.follow(calendar), all_days.follow(fuller), calendar.is_part_of(fuller)
+  claim days.are_part_of(all_days)
+
+  years_have_their_days(all_days, fuller, Date { year: calendar.first_year, month: 1, day: 1 })
+  years_have_their_days(all_days, fuller, Date { year: calendar.last_year, month: 12, day: 31 })
+  years_have_their_days(days, calendar, Date { year: calendar.last_year, month: 12, day: 31 })
+  prove every day in days.first_day..days.last_day + 1 {
+    days.includes(day) == all_days.includes(day)
+  } by {
+    time.date_round_trip_from_day(day)
+    years_have_their_days(days, calendar, time.date_of_epoch_day(day))
+  }
+}
+
+// A calendar has whole months, so other years can't change how their business days are numbered.
+pub proof fn numbers_agree(
+  days: BusinessDays,
+  calendar: Calendar,
+  fuller: BusinessDays,
+  date: Date,
+  nth: Int,
+) {
+  require days.follow(calendar), days.are_part_of(fuller), calendar.has_year(date.year)
+  claim days.is_numbered(date, nth) == fuller.is_numbered(date, nth)
+
+  first = Date { ..date, day: 1 }
+  last = Date { ..date, day: time.days_in_month(date.year, date.month) }
+  years_have_their_days(days, calendar, first)
+  years_have_their_days(days, calendar, last)
+  counts_agree(days, fuller, time.epoch_day(first), time.epoch_day(date) + 1)
+  counts_agree(days, fuller, time.epoch_day(date), time.epoch_day(last) + 1)
+}
+
+proof fn counts_agree(days: BusinessDays, fuller: BusinessDays, start: Int, end: Int) {
+  require days.are_part_of(fuller), days.first_day <= start, end <= days.last_day + 1
+  claim days.count_in(start, end) == fuller.count_in(start, end)
+
+  count_same(range_list(start, end), day => days.includes(day), day => fuller.includes(day))
+}
