@@ -44,7 +44,11 @@ pub fn weekday_of(date: Date) -> Weekday {
   Weekday.all[date.weekday() - 1]
 }
 
-pub type BusinessDays { pub readonly first_day: Int, pub readonly last_day: Int, days: List<Int> }
+pub type BusinessDays {
+  pub readonly first_day: time.DayNumber,
+  pub readonly last_day: time.DayNumber,
+  days: List<Int>,
+}
   claim every j in 0..@days.size {
     every i in 0..j { @days[i] < @days[j] }
   }

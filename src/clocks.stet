@@ -6,6 +6,9 @@ import ./spans { Span }
 pub const minutes_per_day = 24 * 60
 pub const last_minute = time.max_millis / 60_000
 
+// No zone's clocks are this far from UTC. See `zone.OffsetSeconds`.
+pub const beyond_any_offset = 8 * minutes_per_day
+
 // A minute in the years 0 to 9999.
 pub type Minute = Int where time.min_millis / 60_000 <= it <= last_minute
 
@@ -36,8 +39,23 @@ pub fn minute_from(moment: Moment) -> Int { moment.micros().ceil_div(60_000_000)
 // How to take a span whose start or end is a time that the clocks show twice, or skip.
 pub type Reading = longest | shortest
 
+// The minute in UTC at which a span of local time starts, and the one at which it ends.
+pub spec fn start_of(region: Zone, local: Int, reading: Reading) -> Int {
+  claim local - beyond_any_offset < result < local + beyond_any_offset
+
+  minute = Minute.of(local) else return local
+  if reading is :longest { doubt(region, minute).earliest } else { doubt(region, minute).latest }
+}
+
+pub spec fn end_of(region: Zone, local: Int, reading: Reading) -> Int {
+  start_of(region, local, if reading is :longest { :shortest } else { :longest })
+}
+
 // Converts a span of minutes since the zone's clocks showed 1970-01-01 00:00.
 pub fn to_utc(region: Zone, local: Span, reading: Reading) -> Span {
+  claim result.start == start_of(region, local.start, reading)
+  claim result.end == end_of(region, local.end, reading)
+
   (start, end) = (doubt(region, local.start), doubt(region, local.end))
   match reading {
     :longest => Span { start: start.earliest, end: end.latest }
@@ -48,13 +66,52 @@ pub fn to_utc(region: Zone, local: Span, reading: Reading) -> Span {
 data Doubt { earliest: Int, latest: Int }
 
 // Returns the range of minutes that a local time could mean. Some old offsets have seconds too.
-fn doubt(region: Zone, local: Int) -> Doubt {
-  shown = moment_of(local)
-  wall = LocalTime { date: time.date(shown), time: time.time_of_day(shown) }
-  (earliest, latest) = match region.to_moment(wall) {
+fn doubt(region: Zone, local: Minute) -> Doubt {
+  claim local - beyond_any_offset < result.earliest < local + beyond_any_offset
+  claim local - beyond_any_offset < result.latest < local + beyond_any_offset
+
+  (earliest, latest) = match region.to_moment(wall_time(local)) {
     :unique(moment) => (moment, moment)
     :ambiguous(first, last) | :skipped(first, last) => (first, last)
   }
 
   Doubt { earliest: minute_of(earliest), latest: minute_from(latest) }
+}
+
+fn wall_time(local: Minute) -> LocalTime {
+  shown = moment_of(local)
+  LocalTime { date: time.date(shown), time: time.time_of_day(shown) }
+}
+
+// At this moment, the zone's clocks show the start of this local minute.
+pub spec fn shows(region: Zone, moment: Moment, local: Int) -> Bool {
+  moment.micros() + region.offset_at(moment).seconds * 1_000_000 == local * 60_000_000
+}
+
+// If the clocks show a time twice, the longest reading of a span that starts or ends then has both
+// of those moments, and the shortest has nothing between them.
+pub proof fn readings_allow_for_repeats(region: Zone, local: Minute, moment: Moment) {
+  require 0 < time.date(moment_of(local)).year < 9999, shows(region, moment, local)
+  claim start_of(region, local, :longest) * 60_000_000 <= moment.micros()
+  claim end_of(region, local, :longest) * 60_000_000 >= moment.micros()
+  claim start_of(region, local, :shortest) * 60_000_000 >= moment.micros()
+  claim end_of(region, local, :shortest) * 60_000_000 <= moment.micros()
+
+  prove region.shows(moment, wall_time(local))
+}
+
+pub proof fn time_shown_once_is_exact(
+  region: Zone,
+  local: Minute,
+  minute: Minute,
+  reading: Reading,
+) {
+  require 0 < time.date(moment_of(local)).year < 9999
+  require every moment: Moment {
+    shows(region, moment, local) == (moment.micros() == minute * 60_000_000)
+  }
+
+  claim start_of(region, local, reading) == minute and end_of(region, local, reading) == minute
+
+  prove region.shows(moment_of(minute), wall_time(local))
 }

@@ -51,3 +51,43 @@ test "the longest reading has each minute that the clocks show in a span, and th
     }
   }
 }
+
+test "the same holds to the minute in every zone, at each of its next four clock changes" {
+  var changes = 0
+  for name in tzdata.names() {
+    region = named(name)
+    var moment = moment_of(at("2027-01-01 00:00"))
+    for _ in 0..4 {
+      moment = region.next_change(moment) else break
+      expect_safe_readings(region, minute_of(moment))
+      changes += 1
+    }
+  }
+
+  expect changes > 500
+}
+
+fn shown_at(region: Zone, minute: Int) -> Int {
+  minute + region.offset_at(moment_of(minute)).seconds / 60
+}
+
+// Tries the spans whose ends are at or next to the times that the clocks jump from and to.
+fn expect_safe_readings(region: Zone, change: Int) {
+  (from, to) = (shown_at(region, change - 1) + 1, shown_at(region, change))
+  edges = [from - 1, from, from + 1, (from + to) / 2, to - 1, to, to + 1]
+  shown = List.filled_by(300, n => shown_at(region, change - 150 + n))
+  for start in edges {
+    for end in edges.filter(edge => edge > start) {
+      longest = to_utc(region, Span { start, end }, :longest)
+      shortest = to_utc(region, Span { start, end }, :shortest)
+      for n, local in shown {
+        minute = change - 150 + n
+        if start <= local < end {
+          expect longest.start <= minute < longest.end
+        } else {
+          expect not shortest.start <= minute < shortest.end
+        }
+      }
+    }
+  }
+}

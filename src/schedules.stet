@@ -4,12 +4,9 @@ part lemmas/schedules
 import time { Date }
 import zone { Zone }
 import ./calendars { BusinessDays, Calendar, Weekday, weekday_of }
-import ./clocks { Reading, minutes_per_day }
+import ./clocks { Reading, beyond_any_offset, minutes_per_day }
 import ./edges { Edge }
-import ./spans { Span, covers }
-
-// No zone's clocks are this far from UTC. See `zone.OffsetSeconds`.
-const beyond_any_offset = 8 * minutes_per_day
+import ./spans { Span, are_apart, covers }
 
 // An empty list is refused, since it would leave a freeze with no effect.
 pub type Weekdays = List<Weekday> where it.size > 0, "can't be empty"
@@ -73,6 +70,36 @@ pub spec fn Schedule.fits(self, calendar: Calendar) -> Bool {
 // A calendar that's ready for use.
 pub data Region { zone: Zone, days: BusinessDays }
 
+// This minute of local time is in the calendar's years, and in one of the schedules.
+pub spec fn is_scheduled(schedules: [Schedule], days: BusinessDays, local: Int) -> Bool {
+  days.first_day * 24 * 60 <= local < (days.last_day + 1) * 24 * 60
+    and any schedule in schedules { schedule.includes(days, local) }
+}
+
+// The scheduled minutes run from `start` up to `end` without a break, and no further.
+pub spec fn is_run(schedules: [Schedule], days: BusinessDays, start: Int, end: Int) -> Bool {
+  start < end
+    and (every local in start..end { is_scheduled(schedules, days, local) })
+    and not is_scheduled(schedules, days, start - 1)
+    and not is_scheduled(schedules, days, end)
+}
+
+// This minute in UTC is in some run, once its ends are converted. No period comes into it.
+pub spec fn hold_at(schedules: [Schedule], region: Region, reading: Reading, minute: Int) -> Bool {
+  any run: Span {
+    is_run(schedules, region.days, run.start, run.end)
+      and clocks.start_of(region.zone, run.start, reading) <= minute
+      and minute < clocks.end_of(region.zone, run.end, reading)
+  }
+}
+
+pub spec fn Schedule.is_known_at(self, region: Region, minute: Int) -> Bool {
+  (start, end) = (@known_from(region.days), @known_until(region.days))
+  start < end
+    and clocks.start_of(region.zone, start, :shortest) <= minute
+    and minute < clocks.end_of(region.zone, end, :shortest)
+}
+
 // Returns the minutes of `period` that are in any of the schedules, which all use this region.
 pub fn lay_out(
   schedules: [Schedule],
@@ -80,22 +107,53 @@ pub fn lay_out(
   period: Span,
   reading: Reading,
 ) -> List<Span> {
+  claim every minute: Int {
+    covers(result, minute) == (period.has(minute) and hold_at(schedules, region, reading, minute))
+  }
+
   near = Span {
     start: max(period.start - beyond_any_offset, region.days.first_day * minutes_per_day),
     end: min(period.end + beyond_any_offset, (region.days.last_day + 1) * minutes_per_day),
   }
 
-  var local = List<Span>()
-  for schedule in schedules { local.append(schedule.local_spans(region.days, near)) }
+  runs = local_runs(schedules, region.days, near)
+  minutes = runs.map(run => clocks.to_utc(region.zone, run, reading))
+  prove every minute in period.start..period.end {
+    covers(minutes, minute) == hold_at(schedules, region, reading, minute)
+  } by {
+    near_runs_decide(schedules, region, reading, near, runs, minute)
+  }
 
-  // Spans that touch are joined first, so that a clock change can't open a gap between them.
-  minutes = spans.merged(near, local).map(span => clocks.to_utc(region.zone, span, reading))
   spans.merged(period, minutes)
+}
+
+// Spans that touch are joined in local time, so that a clock change can't open a gap between them.
+fn local_runs(schedules: [Schedule], days: BusinessDays, near: Span) -> List<Span> {
+  claim are_apart(result)
+  claim every local: Int {
+    covers(result, local)
+      == (near.has(local) and any schedule in schedules { schedule.includes(days, local) })
+  }
+
+  var found = List<Span>()
+  for at, schedule in schedules {
+    invariant every local in near.start..near.end {
+      covers(found, local) == any i in 0..at { schedules[i].includes(days, local) }
+    }
+
+    found.append(schedule.local_spans(days, near))
+  }
+
+  spans.merged(near, found)
 }
 
 // Returns the minutes of `period` for which the answer may depend on a year that the calendar
 // lacks.
 pub fn Schedule.unknown(self, region: Region, period: Span) -> List<Span> {
+  claim every minute: Int {
+    covers(result, minute) == (period.has(minute) and not @is_known_at(region, minute))
+  }
+
   spans.gaps(period, @known(region))
 }
 

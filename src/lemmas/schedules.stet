@@ -1,4 +1,4 @@
-// What a schedule makes of each day, once its calendar has more years.
+// Why a schedule's minutes depend neither on the period that's laid out, nor on other years.
 part of schedules
 
 proof fn days_inside_agree(
@@ -61,4 +61,131 @@ proof fn days_outside_fall_short(
     edges.keeps_order(schedule.from, all_days, days.last_day + 1)
     calendars.walks_back_agree(days, all_days, days.last_day + 1, -schedule.from.count)
   }
+}
+
+// `runs` are the scheduled minutes of `near`, which has all of the calendar that's close to
+// `minute`.
+spec fn are_runs_around(
+  runs: [Span],
+  schedules: [Schedule],
+  days: BusinessDays,
+  near: Span,
+  minute: Int,
+) -> Bool {
+  (start, end) = (days.first_day * 24 * 60, (days.last_day + 1) * 24 * 60)
+  are_apart(runs)
+    and near.start <= max(minute - beyond_any_offset, start)
+    and near.end >= min(minute + 1 + beyond_any_offset, end)
+    and every local: Int {
+      covers(runs, local) == (near.has(local) and is_scheduled(schedules, days, local))
+    }
+}
+
+// A run that's cut short at an end of `near` is cut too far from the minute to matter.
+proof fn near_runs_decide(
+  schedules: [Schedule],
+  region: Region,
+  reading: Reading,
+  near: Span,
+  runs: [Span],
+  minute: Int,
+) {
+  require are_runs_around(runs, schedules, region.days, near, minute)
+  claim hold_at(schedules, region, reading, minute)
+    == any run in runs { reads_over(run, region, reading, minute) }
+
+  days = region.days
+  prove every run in runs {
+    if reads_over(run, region, reading, minute) { hold_at(schedules, region, reading, minute) }
+  } by {
+    part_is_in_a_run(schedules, region, reading, near, runs, run, minute)
+  }
+
+  prove every whole: Span {
+    if is_run(schedules, days, whole.start, whole.end)
+        and reads_over(whole, region, reading, minute) {
+      any run in runs { reads_over(run, region, reading, minute) }
+    }
+  } by {
+    run_has_a_part(schedules, region, reading, near, runs, whole, minute)
+  }
+}
+
+spec fn reads_over(run: Span, region: Region, reading: Reading, minute: Int) -> Bool {
+  clocks.start_of(region.zone, run.start, reading)
+    <= minute
+    < clocks.end_of(region.zone, run.end, reading)
+}
+
+proof fn part_is_in_a_run(
+  schedules: [Schedule],
+  region: Region,
+  reading: Reading,
+  near: Span,
+  runs: [Span],
+  part: Span,
+  minute: Int,
+) {
+  require are_runs_around(runs, schedules, region.days, near, minute)
+  require runs.has(part), reads_over(part, region, reading, minute)
+  claim hold_at(schedules, region, reading, minute)
+
+  days = region.days
+  prove every local in part.start..part.end { covers(runs, local) }
+  prove covers(runs, part.start) and covers(runs, part.end - 1)
+  prove not covers(runs, part.start - 1) and not covers(runs, part.end)
+  prove is_scheduled(schedules, days, part.start)
+  whole = Span {
+    start: run_start(schedules, days, part.start),
+    end: run_end(schedules, days, part.end),
+  }
+
+  prove is_run(schedules, days, whole.start, whole.end)
+  prove reads_over(whole, region, reading, minute)
+}
+
+proof fn run_has_a_part(
+  schedules: [Schedule],
+  region: Region,
+  reading: Reading,
+  near: Span,
+  runs: [Span],
+  whole: Span,
+  minute: Int,
+) {
+  require are_runs_around(runs, schedules, region.days, near, minute)
+  require is_run(schedules, region.days, whole.start, whole.end),
+    reads_over(whole, region, reading, minute)
+  claim any run in runs { reads_over(run, region, reading, minute) }
+
+  prove is_scheduled(schedules, region.days, whole.start)
+    and is_scheduled(schedules, region.days, whole.end - 1)
+
+  (start, end) = (max(whole.start, near.start), min(whole.end, near.end))
+  prove start < end
+  spans.run_is_in_one_span(runs, start, end)
+  prove not covers(runs, start - 1) and not covers(runs, end)
+  prove any run in runs { run.start == start and run.end == end }
+}
+
+spec fn run_start(schedules: [Schedule], days: BusinessDays, local: Int) -> Int {
+  decreases local - days.first_day * 24 * 60
+  claim min(local, days.first_day * 24 * 60) <= result <= local
+    and not is_scheduled(schedules, days, result - 1)
+  claim every each in result..local { is_scheduled(schedules, days, each) }
+
+  if is_scheduled(schedules, days, local - 1) {
+    run_start(schedules, days, local - 1)
+  } else {
+    local
+  }
+}
+
+spec fn run_end(schedules: [Schedule], days: BusinessDays, local: Int) -> Int {
+  decreases (days.last_day + 1) * 24 * 60 - local
+  claim local <= result <= max(local, (days.last_day + 1) * 24 * 60)
+    and not is_scheduled(schedules, days, result)
+  claim every each in local..result { is_scheduled(schedules, days, each) }
+
+  if is_scheduled(schedules, days, local) { run_end(schedules, days, local + 1) } else { local }
 }
