@@ -42,8 +42,30 @@ pub InvalidPolicy is Shown {
   }
 }
 
+pub spec fn Draft.has_calendar_for(self, schedule: Schedule) -> Bool {
+  @calendars.get(schedule.calendar) is some(calendar) and schedule.fits(calendar)
+}
+
+pub spec fn Draft.has_all_for_system(self, system: System) -> Bool {
+  (every name in system.depends_on { @systems.has(name) })
+    and every window in system.windows { @has_calendar_for(window) }
+}
+
+pub spec fn Draft.has_all_for_freeze(self, freeze: Freeze) -> Bool {
+  (every name in freeze.systems { @systems.has(name) }) and @has_calendar_for(freeze.when)
+}
+
+// Every name refers to something, and every date is in its calendar's years.
+pub spec fn Draft.is_sound(self) -> Bool {
+  (every _, system in @systems { @has_all_for_system(system) })
+    and (every _, freeze in @freezes { @has_all_for_freeze(freeze) })
+    and every _, exception in @exceptions { @freezes.has(exception.freeze) }
+}
+
 // A policy in which every name refers to something.
 pub type Policy { pub readonly draft: Draft, pub readonly regions: Map<Text, Region> }
+  claim @draft.is_sound()
+  claim identical(@regions, regions_of(@draft.calendars))
 
 // Reads JSON. An unknown field or a repeated name is refused, since either could hide a freeze.
 pub fn Policy.parse(source: [u8]) -> Policy fails InvalidPolicy {
@@ -55,40 +77,74 @@ pub fn Policy.parse(source: [u8]) -> Policy fails InvalidPolicy {
 }
 
 pub fn Policy.new(take draft: Draft) -> Policy fails InvalidPolicy {
+  claim succeeds
+    == ((old draft).is_sound()
+      and every _, calendar in (old draft).calendars { tzdata.load(calendar.zone) is not none })
+  claim if succeeds { identical(result.draft, old draft) }
+
+  regions = regions_of(draft.calendars)
+  draft.check()
+  Policy { draft, regions }
+}
+
+fn regions_of(calendars: Map<Name, Calendar>) -> Map<Text, Region> {
+  claim succeeds == every _, calendar in calendars { tzdata.load(calendar.zone) is not none }
+  claim if succeeds {
+    every name, calendar in calendars {
+      result.get(name) is some(region) and region.follows(calendar)
+    }
+  }
+
   var regions = Map<Text, Region>()
-  for name, calendar in draft.calendars {
+  for name, calendar in calendars {
+    invariant every done, each in calendars {
+      _rest.has(done) or regions.get(done) is some(region) and region.follows(each)
+    }
+
     zone = tzdata.load(calendar.zone) else fail missing("calendars.{name}", "zone", calendar.zone)
     regions[name] = Region { zone, days: BusinessDays(calendar) }
   }
 
-  for name, system in draft.systems {
-    draft.check_systems("systems.{name}.depends_on", system.depends_on)
-    for at, window in system.windows {
-      draft.check_schedule("systems.{name}.windows[{at}]", window)
-    }
-  }
+  regions
+}
 
-  for name, freeze in draft.freezes {
-    draft.check_systems("freezes.{name}.systems", freeze.systems)
-    draft.check_schedule("freezes.{name}.when", freeze.when)
-  }
+fn Draft.check(self) {
+  claim succeeds == @is_sound()
 
-  for name, exception in draft.exceptions {
-    if not draft.freezes.has(exception.freeze) {
+  for name, system in @systems { @check_system(name, system) }
+  for name, freeze in @freezes { @check_freeze(name, freeze) }
+  for name, exception in @exceptions {
+    if not @freezes.has(exception.freeze) {
       fail missing("exceptions.{name}", "freeze", exception.freeze)
     }
   }
+}
 
-  Policy { draft, regions }
+fn Draft.check_system(self, name: Str, system: System) {
+  claim succeeds == @has_all_for_system(system)
+
+  @check_systems("systems.{name}.depends_on", system.depends_on)
+  for at, window in system.windows { @check_schedule("systems.{name}.windows[{at}]", window) }
+}
+
+fn Draft.check_freeze(self, name: Str, freeze: Freeze) {
+  claim succeeds == @has_all_for_freeze(freeze)
+
+  @check_systems("freezes.{name}.systems", freeze.systems)
+  @check_schedule("freezes.{name}.when", freeze.when)
 }
 
 fn Draft.check_systems(self, path: Str, names: [Name]) {
+  claim succeeds == every name in names { @systems.has(name) }
+
   for name in names {
     if not @systems.has(name) { fail missing(path, "system", name) }
   }
 }
 
 fn Draft.check_schedule(self, path: Str, schedule: Schedule) {
+  claim succeeds == @has_calendar_for(schedule)
+
   calendar =
     @calendars.get(schedule.calendar) else fail missing(path, "calendar", schedule.calendar)
   :dates(dates) = schedule.on else return

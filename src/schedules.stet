@@ -2,6 +2,7 @@
 part lemmas/schedules
 
 import time { Date }
+import tzdata
 import zone { Zone }
 import ./calendars { BusinessDays, Calendar, Weekday, weekday_of }
 import ./clocks { Reading, beyond_any_offset, minutes_per_day }
@@ -69,6 +70,10 @@ pub spec fn Schedule.fits(self, calendar: Calendar) -> Bool {
 
 // A calendar that's ready for use.
 pub data Region { zone: Zone, days: BusinessDays }
+
+pub spec fn Region.follows(self, calendar: Calendar) -> Bool {
+  tzdata.load(calendar.zone) is some(named) and identical(named, @zone) and @days.follow(calendar)
+}
 
 // This minute of local time is in the calendar's years, and in one of the schedules.
 pub spec fn is_scheduled(schedules: [Schedule], days: BusinessDays, local: Int) -> Bool {

@@ -1,5 +1,3 @@
-import tzdata
-import ./calendars { Calendar }
 import ./helpers { between }
 
 fn date(text: Str) -> Date { Date.parse(text) else panic("not a date") }
