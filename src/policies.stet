@@ -1,12 +1,14 @@
 // What the tools group supplies: calendars, systems, freezes and exceptions, each under its name.
+part rulings
+
 import json { Json }
 import tzdata
 import ./calendars { BusinessDays, Calendar }
 import ./clocks { Instant }
-import ./dependencies { Dependency }
-import ./schedules { Region, Schedule }
-import ./spans { Span }
-import ./timetables { Bar, Timetable }
+import ./dependencies { Dependency, depends }
+import ./schedules { Region, Schedule, hold_at }
+import ./spans { Span, covers }
+import ./timetables { Bar, Cause, Timetable }
 
 // Names are printed in reports, where a line break could pass for another line of the report.
 pub type Name = Text
@@ -161,22 +163,80 @@ fn missing(path: Str, kind: Str, name: Str) -> InvalidPolicy {
 
 // Works out every window and freeze over `period`. Freezes come first, in the policy's order.
 pub fn Policy.timetable(self, period: Span) -> Timetable {
-  var bars = List<Bar>(), dependencies = List<Dependency>()
-  for name, freeze in @draft.freezes { bars.append(@freeze_bars(name, freeze, period)) }
+  claim result.period == period and @is_laid_out_as(result)
+
+  Timetable {
+    period,
+    dependencies: @all_dependencies(),
+    bars: @all_bars(period),
+    exceptions: @all_exceptions(),
+  }
+}
+
+fn Policy.all_dependencies(self) -> List<Dependency> {
+  claim @has_dependencies(result)
+
+  var found = List<Dependency>()
   for name, system in @draft.systems {
-    bars.append(@window_bars(name, system, period))
-    for on in system.depends_on { dependencies.push(Dependency { system: name, on }) }
+    invariant every each: Text {
+      every on: Text {
+        depends(found, each, on) == any done, entry in @draft.systems {
+          not _rest.has(done) and done == each and lists(entry.depends_on, on)
+        }
+      }
+    }
+
+    found.append(system.depends_on.map(on => Dependency { system: name, on }))
   }
 
-  exceptions = @draft.exceptions.map((_, exception) => timetables.Exception {
+  found
+}
+
+fn Policy.all_exceptions(self) -> List<timetables.Exception> {
+  claim @has_exceptions(result)
+
+  @draft.exceptions.map((_, exception) => timetables.Exception {
     freeze: exception.freeze,
     minutes: Span { start: exception.from.minute, end: exception.until.minute },
   })
+}
 
-  Timetable { period, dependencies, bars, exceptions }
+fn Policy.all_bars(self, period: Span) -> List<Bar> {
+  claim @has_bars(result, period)
+
+  var bars = List<Bar>()
+  for name, freeze in @draft.freezes {
+    invariant every ban: Ban {
+      has_ban(bars, ban)
+        == (period.has(ban.minute) and any done, each in @draft.freezes {
+          not _rest.has(done) and @freeze_imposes(done, each, ban)
+        })
+    }
+
+    bars.append(@freeze_bars(name, freeze, period))
+  }
+
+  spec of_freezes = bars
+  for name, system in @draft.systems {
+    invariant every ban: Ban {
+      has_ban(bars, ban)
+        == (has_ban(of_freezes, ban)
+          or period.has(ban.minute) and any done, each in @draft.systems {
+            not _rest.has(done) and @windows_impose(done, each, ban)
+          })
+    }
+
+    bars.append(@window_bars(name, system, period))
+  }
+
+  bars
 }
 
 fn Policy.freeze_bars(self, name: Text, freeze: Freeze, period: Span) -> List<Bar> {
+  claim every ban: Ban {
+    has_ban(result, ban) == (period.has(ban.minute) and @freeze_imposes(name, freeze, ban))
+  }
+
   calendar = freeze.when.calendar
   region = @regions[calendar]
   frozen = schedules.lay_out([freeze.when], region, period, :longest)
@@ -188,15 +248,29 @@ fn Policy.freeze_bars(self, name: Text, freeze: Freeze, period: Span) -> List<Ba
 }
 
 fn Policy.window_bars(self, name: Text, system: System, period: Span) -> List<Bar> {
-  var bars = List<Bar>(), maybe_allowed = List<Span>()
-  for window in system.windows {
+  claim every ban: Ban {
+    has_ban(result, ban) == (period.has(ban.minute) and @windows_impose(name, system, ban))
+  }
+
+  var bars = List<Bar>(), maybe_allowed = @open_spans(system, period)
+  spec open = maybe_allowed
+  for at, window in system.windows {
+    invariant every ban: Ban {
+      has_ban(bars, ban)
+        == (period.has(ban.minute) and ban.system == name and any i in 0..at {
+          ban.cause == :beyond_calendar(system.windows[i].calendar)
+            and not @knows(system.windows[i], ban.minute)
+        })
+    }
+
+    invariant every minute in period.start..period.end {
+      covers(maybe_allowed, minute)
+        == (covers(open, minute) or any i in 0..at { not @knows(system.windows[i], minute) })
+    }
+
     unknown = window.unknown(@regions[window.calendar], period)
     maybe_allowed.extend(unknown)
     bars.push(Bar { cause: :beyond_calendar(window.calendar), systems: [name], minutes: unknown })
-  }
-
-  for calendar, windows in system.windows.group_by(window => window.calendar) {
-    maybe_allowed.append(schedules.lay_out(windows, @regions[calendar], period, :shortest))
   }
 
   bars.push(Bar {
@@ -206,4 +280,26 @@ fn Policy.window_bars(self, name: Text, system: System, period: Span) -> List<Ba
   })
 
   bars
+}
+
+fn Policy.open_spans(self, system: System, period: Span) -> List<Span> {
+  claim every minute in period.start..period.end {
+    covers(result, minute)
+      == any window in system.windows { @is_open_by(system, window.calendar, minute) }
+  }
+
+  var open = List<Span>()
+  by_calendar = system.windows.group_by(window => window.calendar)
+  for calendar, windows in by_calendar {
+    invariant every minute in period.start..period.end {
+      covers(open, minute) == any window in system.windows {
+        not _rest.has(window.calendar) and @is_open_by(system, window.calendar, minute)
+      }
+    }
+
+    prove identical(windows, system.windows_on(calendar))
+    open.append(schedules.lay_out(windows, @regions[calendar], period, :shortest))
+  }
+
+  open
 }

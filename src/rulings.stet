@@ -1,0 +1,100 @@
+// What a policy says about one minute. These follow README.md's words and are never run. The claims
+// on `Policy.timetable` and on the library's calls are written with them.
+part of policies
+
+// This is `has`, for a text that may not be a Name.
+pub spec fn lists(names: [Name], text: Text) -> Bool {
+  any name in names { name == text }
+}
+
+pub spec fn Policy.depends(self, system: Text, on: Text) -> Bool {
+  any name, entry in @draft.systems { name == system and lists(entry.depends_on, on) }
+}
+
+pub spec fn Policy.is_frozen(self, freeze: Freeze, minute: Int) -> Bool {
+  @regions.get(freeze.when.calendar) is some(region)
+    and hold_at([freeze.when], region, :longest, minute)
+}
+
+// The minute is in those of the system's windows that are on this calendar.
+pub spec fn Policy.is_open_by(self, system: System, calendar: Text, minute: Int) -> Bool {
+  @regions.get(calendar) is some(region)
+    and hold_at(system.windows_on(calendar), region, :shortest, minute)
+}
+
+spec fn System.windows_on(self, calendar: Text) -> [Schedule] {
+  @windows.filter(window => window.calendar == calendar)
+}
+
+pub spec fn Policy.knows(self, schedule: Schedule, minute: Int) -> Bool {
+  @regions.get(schedule.calendar) is some(region) and schedule.is_known_at(region, minute)
+}
+
+// A cause keeps changes off a system for a minute, unless an exception lifts it.
+pub data Ban { cause: Cause, system: Text, minute: Int }
+
+pub spec fn Policy.freeze_imposes(self, name: Text, freeze: Freeze, ban: Ban) -> Bool {
+  lists(freeze.systems, ban.system) and match ban.cause {
+    :freeze(named) => named == name and @is_frozen(freeze, ban.minute)
+    :outside_windows => false
+    :beyond_calendar(calendar) =>
+      calendar == freeze.when.calendar and not @knows(freeze.when, ban.minute)
+  }
+}
+
+pub spec fn Policy.windows_impose(self, name: Text, system: System, ban: Ban) -> Bool {
+  name == ban.system and match ban.cause {
+    :freeze(_) => false
+    :outside_windows => every window in system.windows {
+      @knows(window, ban.minute) and not @is_open_by(system, window.calendar, ban.minute)
+    }
+    :beyond_calendar(calendar) => any window in system.windows {
+      window.calendar == calendar and not @knows(window, ban.minute)
+    }
+  }
+}
+
+pub spec fn Policy.imposes(self, ban: Ban) -> Bool {
+  (any name, freeze in @draft.freezes { @freeze_imposes(name, freeze, ban) })
+    or any name, system in @draft.systems { @windows_impose(name, system, ban) }
+}
+
+pub spec fn Policy.lifts(self, freeze: Text, minute: Int) -> Bool {
+  any _, exception in @draft.exceptions {
+    exception.freeze == freeze and exception.from.minute <= minute < exception.until.minute
+  }
+}
+
+// The timetable has all of the policy's dependencies, bars and exceptions, and no others.
+pub spec fn Policy.is_laid_out_as(self, timetable: Timetable) -> Bool {
+  @has_dependencies(timetable.dependencies)
+    and @has_bars(timetable.bars, timetable.period)
+    and @has_exceptions(timetable.exceptions)
+}
+
+spec fn Policy.has_dependencies(self, listed: [Dependency]) -> Bool {
+  every system: Text {
+    every on: Text { depends(listed, system, on) == @depends(system, on) }
+  }
+}
+
+spec fn Policy.has_bars(self, bars: [Bar], period: Span) -> Bool {
+  every ban: Ban {
+    has_ban(bars, ban) == (period.has(ban.minute) and @imposes(ban))
+  }
+}
+
+spec fn has_ban(bars: [Bar], ban: Ban) -> Bool {
+  any bar in bars {
+    bar.cause == ban.cause and bar.systems.has(ban.system) and covers(bar.minutes, ban.minute)
+  }
+}
+
+spec fn Policy.has_exceptions(self, listed: [timetables.Exception]) -> Bool {
+  every freeze: Text {
+    every minute: Int {
+      @lifts(freeze, minute)
+        == any exception in listed { exception.freeze == freeze and exception.minutes.has(minute) }
+    }
+  }
+}
