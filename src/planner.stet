@@ -10,9 +10,9 @@ import json
 import ./changes
 import ./clocks { Minute }
 import ./objections
-import ./policies
-import ./spans { Span }
-import ./timetables
+import ./policies { Ban }
+import ./spans { Span, are_apart, covers }
+import ./timetables { offers }
 
 pub type Policy = policies.Policy
 pub type Change = changes.Change
@@ -41,9 +41,25 @@ pub fn next_windows(
   until: Minute,
   count: Count,
 ) -> Search fails UnknownSystem {
+  claim succeeds == policy.has_systems(change.systems)
+
+  // A start is offered exactly when it suits, unless it comes after `count` other windows.
+  claim if succeeds {
+    result.windows.size <= count and every start: Int {
+      offers(result.windows, start)
+        == (from <= start
+          and start + change.length() <= until
+          and policy.suits(change, start)
+          and not (result.windows.size == count and start > result.windows[count - 1].closes))
+    }
+  }
+
+  claim if succeeds { timetables.are_windows_for(result.windows, change) }
+
   check_systems(policy, change)
   timetable = policy.timetable(Span { start: from, end: until })
   var windows = timetable.windows(change)
+  proof policies.same_starts_suit(policy, timetable, change)
   if windows.size > count { windows.truncate(count) }
 
   // The search needed the minute after its last window too, to see that it had closed.
@@ -58,12 +74,19 @@ pub fn next_windows(
 // Returns all that's in the way of starting the change at `start`. If that's nothing, it may go
 // ahead.
 pub fn check(policy: Policy, change: Change, start: Minute) -> List<Objection> fails UnknownSystem {
+  claim succeeds == policy.has_systems(change.systems)
+  claim if succeeds { result.is_empty() == policy.suits(change, start) }
+
   check_systems(policy, change)
   needed = Span { start, end: start + change.length() }
-  objections.find(policy.timetable(needed), change.systems, needed)
+  timetable = policy.timetable(needed)
+  proof policies.same_starts_suit(policy, timetable, change)
+  objections.find(timetable, change.systems, needed)
 }
 
 fn check_systems(policy: Policy, change: Change) {
+  claim succeeds == policy.has_systems(change.systems)
+
   for name in change.systems {
     if not policy.draft.systems.has(name) { fail UnknownSystem { name } }
   }

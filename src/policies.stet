@@ -1,14 +1,15 @@
 // What the tools group supplies: calendars, systems, freezes and exceptions, each under its name.
-part rulings
+part rulings, lemmas/policies
 
 import json { Json }
 import tzdata
 import ./calendars { BusinessDays, Calendar }
+import ./changes { Change }
 import ./clocks { Instant }
-import ./dependencies { Dependency, depends }
+import ./dependencies { Affected, Dependency, affected_by, depends, has_real_routes }
 import ./schedules { Region, Schedule, hold_at }
 import ./spans { Span, covers }
-import ./timetables { Bar, Cause, Timetable }
+import ./timetables { Bar, Cause, Timetable, applies, is_in_force }
 
 // Names are printed in reports, where a line break could pass for another line of the report.
 pub type Name = Text

@@ -7,6 +7,10 @@ pub spec fn lists(names: [Name], text: Text) -> Bool {
   any name in names { name == text }
 }
 
+pub spec fn Policy.has_systems(self, names: [Text]) -> Bool {
+  every name in names { @draft.systems.has(name) }
+}
+
 pub spec fn Policy.depends(self, system: Text, on: Text) -> Bool {
   any name, entry in @draft.systems { name == system and lists(entry.depends_on, on) }
 }
@@ -62,6 +66,38 @@ pub spec fn Policy.imposes(self, ban: Ban) -> Bool {
 pub spec fn Policy.lifts(self, freeze: Text, minute: Int) -> Bool {
   any _, exception in @draft.exceptions {
     exception.freeze == freeze and exception.from.minute <= minute < exception.until.minute
+  }
+}
+
+pub spec fn Policy.enforces(self, ban: Ban) -> Bool {
+  @imposes(ban) and not (ban.cause is :freeze(name) and @lifts(name, ban.minute))
+}
+
+// The chain leads from a changed system to `system`, and each in it depends on the one before.
+pub spec fn Policy.leads_to(self, changed: [Text], chain: [Text], system: Text) -> Bool {
+  chain.size > 0
+    and changed.has(chain[0])
+    and chain[chain.size - 1] == system
+    and every i in 1..chain.size { @depends(chain[i], chain[i - 1]) }
+}
+
+// Unlike a list in the code, this can be of any length.
+pub spec data Chain { systems: List<Text> }
+
+pub spec fn Policy.could_disturb(self, changed: [Text], system: Text) -> Bool {
+  any chain: Chain { @leads_to(changed, chain.systems, system) }
+}
+
+pub spec fn Policy.is_clear(self, changed: [Text], minute: Int) -> Bool {
+  not any ban: Ban {
+    ban.minute == minute and @could_disturb(changed, ban.system) and @enforces(ban)
+  }
+}
+
+// Every minute is clear, from the start until a rollback that's begun at the last moment is over.
+pub spec fn Policy.suits(self, change: Change, start: Int) -> Bool {
+  every minute in start..start + change.rollout + change.observation + change.rollback {
+    @is_clear(change.systems, minute)
   }
 }
 

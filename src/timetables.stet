@@ -54,19 +54,23 @@ pub spec fn offers(windows: [Window], start: Int) -> Bool {
   any window in windows { window.opens <= start <= window.latest_start }
 }
 
+// Each has room for the change and its last rollback. They're in order, and no two touch.
+pub spec fn are_windows_for(windows: [Window], change: Change) -> Bool {
+  (every window in windows {
+    window.opens <= window.latest_start
+      and window.latest_rollback == window.latest_start + change.rollout + change.observation
+      and window.closes == window.latest_rollback + change.rollback
+  })
+    and every j in 0..windows.size {
+      every i in 0..j { windows[i].closes < windows[j].opens }
+    }
+}
+
 // Returns every window for the change, earliest first.
 pub fn Timetable.windows(self, change: Change) -> List<Window> {
   spec affected = affected_by(@dependencies, change.systems)
   claim every start: Int { offers(result, start) == @suits(affected, change, start) }
-  claim every window in result {
-    window.opens <= window.latest_start
-      and window.latest_rollback == window.latest_start + change.rollout + change.observation
-      and window.closes == window.latest_rollback + change.rollback
-  }
-
-  claim every j in 0..result.size {
-    every i in 0..j { result[i].closes < result[j].opens }
-  }
+  claim are_windows_for(result, change)
 
   clear = @clear_spans(affected_by(@dependencies, change.systems))
   prove every start: Int {
@@ -86,15 +90,7 @@ fn windows_in(clear: [Span], change: Change) -> List<Window> {
       == any span in clear { span.start <= start and start + change.length() <= span.end }
   }
 
-  claim every window in result {
-    window.opens <= window.latest_start
-      and window.latest_rollback == window.latest_start + change.rollout + change.observation
-      and window.closes == window.latest_rollback + change.rollback
-  }
-
-  claim every j in 0..result.size {
-    every i in 0..j { result[i].closes < result[j].opens }
-  }
+  claim are_windows_for(result, change)
 
   var windows = List<Window>()
   for span in clear {

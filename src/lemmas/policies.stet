@@ -1,0 +1,158 @@
+// Carries what's proved of a timetable back to the policy that it was laid out from.
+part of policies
+
+// These are the systems that the change could disturb.
+pub spec fn Policy.reaches(self, changed: [Text], affected: Affected) -> Bool {
+  every system: Text { affected.has(system) == @could_disturb(changed, system) }
+}
+
+pub proof fn same_systems_are_affected(policy: Policy, timetable: Timetable, changed: [Text]) {
+  require policy.is_laid_out_as(timetable)
+  claim if affected_by(timetable.dependencies, changed) returns affected {
+    policy.reaches(changed, affected)
+  }
+
+  if affected_by(timetable.dependencies, changed) returns affected {
+    prove every system, _ in affected { policy.could_disturb(changed, system) } by {
+      routes_make_a_chain(policy, timetable.dependencies, changed, affected, system)
+    }
+
+    prove every system: Text {
+      if policy.could_disturb(changed, system) { affected.has(system) }
+    } by {
+      prove every chain: Chain {
+        if policy.leads_to(changed, chain.systems, system) { affected.has(system) }
+      } by {
+        chain_is_affected(policy, timetable.dependencies, changed, affected, chain.systems, system)
+      }
+    }
+  }
+}
+
+proof fn routes_make_a_chain(
+  policy: Policy,
+  listed: [Dependency],
+  changed: [Text],
+  affected: Affected,
+  system: Text,
+) {
+  require policy.has_dependencies(listed),
+    has_real_routes(listed, changed, affected),
+    affected.has(system)
+  decreases affected[system].distance
+  claim policy.could_disturb(changed, system)
+
+  if affected[system].via is some(via) {
+    routes_make_a_chain(policy, listed, changed, affected, via)
+    prove policy.depends(system, via)
+    prove every chain: Chain {
+      if policy.leads_to(changed, chain.systems, via) { policy.could_disturb(changed, system) }
+    } by {
+      chain_disturbs(policy, changed, Chain { systems: chain.systems + [system] }, system)
+    }
+  } else {
+    chain_disturbs(policy, changed, Chain { systems: [system] }, system)
+  }
+}
+
+pub proof fn chain_disturbs(policy: Policy, changed: [Text], chain: Chain, system: Text) {
+  require policy.leads_to(changed, chain.systems, system)
+  claim policy.could_disturb(changed, system)
+}
+
+proof fn chain_is_affected(
+  policy: Policy,
+  listed: [Dependency],
+  changed: [Text],
+  affected: Affected,
+  chain: [Text],
+  system: Text,
+) {
+  require policy.has_dependencies(listed), policy.leads_to(changed, chain, system)
+  require every each in changed { affected.has(each) }
+  require every dependency in listed {
+    if affected.has(dependency.on) { affected.has(dependency.system) }
+  }
+
+  decreases chain.size
+  claim affected.has(system)
+
+  if chain.size > 1 {
+    chain_is_affected(
+      policy,
+      listed,
+      changed,
+      affected,
+      chain[..chain.size - 1],
+      chain[chain.size - 2],
+    )
+    prove depends(listed, system, chain[chain.size - 2])
+  }
+}
+
+// A ban of the timetable's is in force exactly when the policy enforces it.
+pub proof fn same_ban_is_in_force(policy: Policy, timetable: Timetable, ban: Ban) {
+  require policy.is_laid_out_as(timetable), timetable.period.has(ban.minute)
+  claim policy.enforces(ban) == any bar in timetable.bars {
+    bar.cause == ban.cause
+      and bar.systems.has(ban.system)
+      and is_in_force(bar, timetable.exceptions, ban.minute)
+  }
+
+  prove has_ban(timetable.bars, ban) == policy.imposes(ban)
+}
+
+pub proof fn same_minutes_are_clear(
+  policy: Policy,
+  timetable: Timetable,
+  changed: [Text],
+  affected: Affected,
+) {
+  require policy.is_laid_out_as(timetable), policy.reaches(changed, affected)
+  claim every minute in timetable.period.start..timetable.period.end {
+    timetable.is_clear(affected, minute) == policy.is_clear(changed, minute)
+  } by {
+    prove every ban: Ban {
+      if ban.minute == minute and affected.has(ban.system) and policy.enforces(ban) {
+        not timetable.is_clear(affected, minute)
+      }
+    } by {
+      same_ban_is_in_force(policy, timetable, ban)
+    }
+
+    prove every bar in timetable.bars {
+      if is_in_force(bar, timetable.exceptions, minute) and applies(bar, affected) {
+        not policy.is_clear(changed, minute)
+      }
+    } by {
+      prove every system in bar.systems {
+        if affected.has(system) { not policy.is_clear(changed, minute) }
+      } by {
+        same_ban_is_in_force(policy, timetable, Ban { cause: bar.cause, system, minute })
+      }
+    }
+  }
+}
+
+pub proof fn same_starts_suit(policy: Policy, timetable: Timetable, change: Change) {
+  require policy.is_laid_out_as(timetable)
+  claim if affected_by(timetable.dependencies, change.systems) returns affected {
+    every start: Int {
+      timetable.suits(affected, change, start)
+        == (timetable.period.start <= start
+          and start + change.length() <= timetable.period.end
+          and policy.suits(change, start))
+    }
+  }
+
+  if affected_by(timetable.dependencies, change.systems) returns affected {
+    same_systems_are_affected(policy, timetable, change.systems)
+    same_minutes_are_clear(policy, timetable, change.systems, affected)
+    prove every start: Int {
+      if timetable.suits(affected, change, start) {
+        timetable.is_clear(affected, start)
+          and timetable.is_clear(affected, start + change.length() - 1)
+      }
+    }
+  }
+}
