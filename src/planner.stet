@@ -11,7 +11,7 @@ import ./changes
 import ./clocks { Minute }
 import ./objections
 import ./policies { Ban }
-import ./spans { Span, are_apart, covers }
+import ./spans { Span, covers }
 import ./timetables { offers }
 
 pub type Policy = policies.Policy
@@ -77,11 +77,33 @@ pub fn check(policy: Policy, change: Change, start: Minute) -> List<Objection> f
   claim succeeds == policy.has_systems(change.systems)
   claim if succeeds { result.is_empty() == policy.suits(change, start) }
 
+  // Every objection is true, and none is left out.
+  claim if succeeds {
+    every objection in result {
+      policy.bears_out(objection, change.systems, start, start + change.length())
+    }
+  }
+
+  claim if succeeds {
+    every ban: Ban {
+      if start <= ban.minute < start + change.length()
+          and policy.could_disturb(change.systems, ban.system)
+          and policy.enforces(ban) {
+        any objection in result {
+          objection.cause == ban.cause and covers(objection.minutes, ban.minute)
+        }
+      }
+    }
+  }
+
   check_systems(policy, change)
   needed = Span { start, end: start + change.length() }
   timetable = policy.timetable(needed)
   proof policies.same_starts_suit(policy, timetable, change)
-  objections.find(timetable, change.systems, needed)
+  found = objections.find(timetable, change.systems, needed)
+  proof policies.objections_are_true(policy, timetable, change.systems, found)
+  proof policies.objections_are_complete(policy, timetable, change.systems, found)
+  found
 }
 
 fn check_systems(policy: Policy, change: Change) {

@@ -6,9 +6,10 @@ import tzdata
 import ./calendars { BusinessDays, Calendar }
 import ./changes { Change }
 import ./clocks { Instant }
-import ./dependencies { Affected, Dependency, affected_by, depends, has_real_routes }
+import ./dependencies { Affected, Dependency, affected_by, depends, has_real_routes, is_chain }
+import ./objections { Objection, reports }
 import ./schedules { Region, Schedule, hold_at }
-import ./spans { Span, covers }
+import ./spans { Span, are_apart, covers }
 import ./timetables { Bar, Cause, Timetable, applies, is_in_force }
 
 // Names are printed in reports, where a line break could pass for another line of the report.

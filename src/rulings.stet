@@ -101,6 +101,26 @@ pub spec fn Policy.suits(self, change: Change, start: Int) -> Bool {
   }
 }
 
+// The objection has a real chain, and some minutes. They're all from `start` up to `end`, and in
+// each its cause is enforced on the system at the end of the chain.
+pub spec fn Policy.bears_out(
+  self,
+  objection: Objection,
+  changed: [Text],
+  start: Int,
+  end: Int,
+) -> Bool {
+  objection.chain.last() is some(system)
+    and @leads_to(changed, objection.chain, system)
+    and objection.minutes.size > 0
+    and are_apart(objection.minutes)
+    and every minute: Int {
+      if covers(objection.minutes, minute) {
+        start <= minute < end and @enforces(Ban { cause: objection.cause, system, minute })
+      }
+    }
+}
+
 // The timetable has all of the policy's dependencies, bars and exceptions, and no others.
 pub spec fn Policy.is_laid_out_as(self, timetable: Timetable) -> Bool {
   @has_dependencies(timetable.dependencies)

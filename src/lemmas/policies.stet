@@ -156,3 +156,57 @@ pub proof fn same_starts_suit(policy: Policy, timetable: Timetable, change: Chan
     }
   }
 }
+
+pub proof fn objections_are_true(
+  policy: Policy,
+  timetable: Timetable,
+  changed: [Text],
+  found: [Objection],
+) {
+  require policy.is_laid_out_as(timetable)
+  require every objection in found {
+    is_chain(timetable.dependencies, changed, objection.chain)
+      and objection.minutes.size > 0
+      and are_apart(objection.minutes)
+      and any bar in timetable.bars { reports(objection, bar, timetable, timetable.period) }
+  }
+
+  claim every objection in found {
+    policy.bears_out(objection, changed, timetable.period.start, timetable.period.end)
+  } by {
+    system = objection.chain[objection.chain.size - 1]
+    prove policy.leads_to(changed, objection.chain, system)
+    prove every minute: Int {
+      if covers(objection.minutes, minute) {
+        timetable.period.has(minute)
+          and policy.enforces(Ban { cause: objection.cause, system, minute })
+      }
+    } by {
+      same_ban_is_in_force(policy, timetable, Ban { cause: objection.cause, system, minute })
+    }
+  }
+}
+
+pub proof fn objections_are_complete(
+  policy: Policy,
+  timetable: Timetable,
+  changed: [Text],
+  found: [Objection],
+) {
+  require policy.is_laid_out_as(timetable)
+  require affected_by(timetable.dependencies, changed) returns _
+  require objections.find(timetable, changed, timetable.period) returns _
+  require found == objections.find(timetable, changed, timetable.period)
+  claim every ban: Ban {
+    if timetable.period.has(ban.minute)
+        and policy.could_disturb(changed, ban.system)
+        and policy.enforces(ban) {
+      any objection in found {
+        objection.cause == ban.cause and covers(objection.minutes, ban.minute)
+      }
+    }
+  } by {
+    same_systems_are_affected(policy, timetable, changed)
+    same_ban_is_in_force(policy, timetable, ban)
+  }
+}
