@@ -60,6 +60,13 @@ pub proof fn chain_disturbs(policy: Policy, changed: [Text], chain: Chain, syste
   claim policy.could_disturb(changed, system)
 }
 
+pub proof fn chain_ends_at_a_system(policy: Policy, changed: [Text], chain: [Text], system: Text) {
+  require policy.has_systems(changed), policy.leads_to(changed, chain, system)
+  claim policy.draft.systems.has(system)
+
+  if chain.size > 1 { prove policy.depends(system, chain[chain.size - 2]) }
+}
+
 proof fn chain_is_affected(
   policy: Policy,
   listed: [Dependency],
