@@ -441,3 +441,30 @@ test "whatever the holidays of the years that a calendar lacks, its windows stil
     expect suitable.any(each => each.opens <= window.opens and window.closes <= each.closes)
   }
 }
+
+test "a search names just the calendars that check would say are short, for the time it covered" (
+  seed: u64,
+) {
+  var rng = random.new(seed)
+  (policy, change) = (Policy(draw_bank(edit rng)), draw_change(edit rng))
+  new_year = Date { year: 2027 + rng.below(2), month: 1, day: 1 }.day_number()
+  from = (new_year - 8) * 1440 + draw_minute(edit rng, 16 * 24)
+  until = from + 1 + draw_minute(edit rng, 8 * 24)
+  count = 1 + rng.below(3)
+  search = planner.next_windows(policy, change, from, until, count)
+
+  // The search covers the minute after its last window too, in which that might have gone on.
+  end = if search.windows.size < count {
+    until
+  } else {
+    min(search.windows[count - 1].closes + 1, until)
+  }
+
+  throughout = Change { ..change, rollout: end - from, observation: 0, rollback: 0 }
+  var expected = List<Text>()
+  for objection in planner.check(policy, throughout, from) {
+    if objection.cause is :beyond_calendar(name) { expected.push_unique(name) }
+  }
+
+  expect search.short_calendars == expected
+}

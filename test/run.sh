@@ -25,6 +25,14 @@ expect_exit 1 check "$bank" database $lengths --at 2027-01-07T21:00Z
 expect_text 'chain: database -> ledger -> payments'
 expect_exit 2 next missing database $lengths
 
+# An answer that couldn't be written mustn't pass for a go-ahead.
+if [ -w /dev/full ]; then
+  code=0
+  "$PROGRAM" check "$bank" database $lengths --at 2027-01-08T02:45Z > /dev/full 2> out || code=$?
+  [ "$code" = 3 ] || { echo "lost output: exited with $code"; exit 1; }
+  expect_text 'the output is incomplete'
+fi
+
 cat > open.json <<'END'
 {"calendars": {"c": {"zone": "UTC", "first_year": 1, "last_year": 9998, "holidays": []}},
  "systems": {"s": {"windows": [{"calendar": "c", "on": "every_day", "from": "00:00", "until": "24:00"}]}},
