@@ -96,8 +96,6 @@ pub proof fn readings_allow_for_repeats(region: Zone, local: Minute, moment: Mom
   claim end_of(region, local, :longest) * 60_000_000 >= moment.micros()
   claim start_of(region, local, :shortest) * 60_000_000 >= moment.micros()
   claim end_of(region, local, :shortest) * 60_000_000 <= moment.micros()
-
-  prove region.shows(moment, wall_time(local))
 }
 
 pub proof fn time_shown_once_is_exact(

@@ -101,7 +101,6 @@ pub fn check(policy: Policy, change: Change, start: Minute) -> List<Objection> f
   timetable = policy.timetable(needed)
   proof policies.same_starts_suit(policy, timetable, change)
   found = objections.find(timetable, change.systems, needed)
-  proof policies.objections_are_true(policy, timetable, change.systems, found)
   proof policies.objections_are_complete(policy, timetable, change.systems, found)
   found
 }

@@ -166,7 +166,6 @@ proof fn windows_are_clear(policy: Policy, query: Query, chain: [Text], system: 
     policy.is_clear(query.change.systems, minute)
   }
 
-  policies.chain_disturbs(policy, query.change.systems, Chain { systems: chain }, system)
   if query.windows(policy) returns windows {
     prove every window in windows {
       if window.opens <= minute < window.closes { policy.is_clear(query.change.systems, minute) }
@@ -210,8 +209,10 @@ pub proof fn more_freezes_offer_nothing_new(
     }
   }
 
-  changed = query.change.systems
+  // The calendars are the same, so every schedule means what it did.
   prove identical(before.regions, after.regions)
+
+  changed = query.change.systems
   prove every ban: Ban {
     if before.enforces(ban) { after.enforces(ban) }
   }

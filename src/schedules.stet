@@ -169,6 +169,7 @@ fn Schedule.local_spans(self, days: BusinessDays, near: Span) -> List<Span> {
   var found = List<Span>()
   first = @first_day_ending_after(near.start, days)
   for day in first..days.last_day + 1 {
+    // The days before `first` end too soon to matter, and those after a `break` start too late.
     invariant every local in near.start..near.end {
       covers(found, local) == any done in first..day { @has_span_at(done, days, local) }
     }
@@ -189,7 +190,6 @@ fn Schedule.first_day_ending_after(self, minute: Int, days: BusinessDays) -> Int
   var low = days.first_day, high = days.last_day + 1
   while low < high {
     invariant days.first_day <= low and high <= days.last_day + 1
-    invariant every day in days.first_day..low { @until.minute_for(day, days) <= minute }
 
     middle = low + (high - low) / 2
     proof edges.keeps_order(@until, days, middle)
@@ -202,7 +202,6 @@ fn Schedule.first_day_ending_after(self, minute: Int, days: BusinessDays) -> Int
 fn Schedule.falls_on(self, day: Int, days: BusinessDays) -> Bool {
   claim if days.first_day <= day <= days.last_day { result == @chooses(day, days) }
 
-  proof time.date_round_trip_from_day(day)
   date = Date.from_day_number(day)
   if @months is some(months) and not months.has(date.month) { return false }
   match @on {

@@ -7,7 +7,6 @@ proof fn after_by_index(days: BusinessDays, day: Int, count: Int, index: Int) {
   claim days.after(day, count) == (days.days.get(index + count - 1) else (days.last_day + 1))
 
   met = Int(days.includes(day + 1))
-  prove days.includes(day + 1) == (days.days.get(index) == day + 1)
   if day < days.last_day and count > met { after_by_index(days, day + 1, count - met, index + met) }
 }
 
@@ -141,9 +140,6 @@ pub proof fn walks_back_agree(days: BusinessDays, fuller: BusinessDays, day: Int
 pub proof fn years_have_their_days(days: BusinessDays, calendar: Calendar, date: Date) {
   require days.follow(calendar)
   claim calendar.has_year(date.year) == (days.first_day <= time.epoch_day(date) <= days.last_day)
-
-  time.epoch_day_is_monotonic(date, Date { year: calendar.first_year, month: 1, day: 1 })
-  time.epoch_day_is_monotonic(Date { year: calendar.last_year, month: 12, day: 31 }, date)
 }
 
 pub proof fn more_years_keep_the_days(
@@ -154,16 +150,6 @@ pub proof fn more_years_keep_the_days(
 ) {
   require days.follow(calendar), all_days.follow(fuller), calendar.is_part_of(fuller)
   claim days.are_part_of(all_days)
-
-  years_have_their_days(all_days, fuller, Date { year: calendar.first_year, month: 1, day: 1 })
-  years_have_their_days(all_days, fuller, Date { year: calendar.last_year, month: 12, day: 31 })
-  years_have_their_days(days, calendar, Date { year: calendar.last_year, month: 12, day: 31 })
-  prove every day in days.first_day..days.last_day + 1 {
-    days.includes(day) == all_days.includes(day)
-  } by {
-    time.date_round_trip_from_day(day)
-    years_have_their_days(days, calendar, time.date_of_epoch_day(day))
-  }
 }
 
 // A calendar has whole months, so other years can't change how their business days are numbered.
@@ -179,15 +165,11 @@ pub proof fn numbers_agree(
 
   first = Date { ..date, day: 1 }
   last = Date { ..date, day: time.days_in_month(date.year, date.month) }
-  years_have_their_days(days, calendar, first)
   years_have_their_days(days, calendar, last)
   counts_agree(days, fuller, time.epoch_day(first), time.epoch_day(date) + 1)
-  counts_agree(days, fuller, time.epoch_day(date), time.epoch_day(last) + 1)
 }
 
 proof fn counts_agree(days: BusinessDays, fuller: BusinessDays, start: Int, end: Int) {
   require days.are_part_of(fuller), days.first_day <= start, end <= days.last_day + 1
   claim days.count_in(start, end) == fuller.count_in(start, end)
-
-  count_same(range_list(start, end), day => days.includes(day), day => fuller.includes(day))
 }

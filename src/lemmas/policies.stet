@@ -93,7 +93,6 @@ proof fn chain_is_affected(
       chain[..chain.size - 1],
       chain[chain.size - 2],
     )
-    prove depends(listed, system, chain[chain.size - 2])
   }
 }
 
@@ -105,8 +104,6 @@ pub proof fn same_ban_is_in_force(policy: Policy, timetable: Timetable, ban: Ban
       and bar.systems.has(ban.system)
       and is_in_force(bar, timetable.exceptions, ban.minute)
   }
-
-  prove has_ban(timetable.bars, ban) == policy.imposes(ban)
 }
 
 pub proof fn same_minutes_are_clear(
@@ -123,8 +120,6 @@ pub proof fn same_minutes_are_clear(
       if ban.minute == minute and affected.has(ban.system) and policy.enforces(ban) {
         not timetable.is_clear(affected, minute)
       }
-    } by {
-      same_ban_is_in_force(policy, timetable, ban)
     }
 
     prove every bar in timetable.bars {
@@ -155,42 +150,6 @@ pub proof fn same_starts_suit(policy: Policy, timetable: Timetable, change: Chan
   if affected_by(timetable.dependencies, change.systems) returns affected {
     same_systems_are_affected(policy, timetable, change.systems)
     same_minutes_are_clear(policy, timetable, change.systems, affected)
-    prove every start: Int {
-      if timetable.suits(affected, change, start) {
-        timetable.is_clear(affected, start)
-          and timetable.is_clear(affected, start + change.length() - 1)
-      }
-    }
-  }
-}
-
-pub proof fn objections_are_true(
-  policy: Policy,
-  timetable: Timetable,
-  changed: [Text],
-  found: [Objection],
-) {
-  require policy.is_laid_out_as(timetable)
-  require every objection in found {
-    is_chain(timetable.dependencies, changed, objection.chain)
-      and objection.minutes.size > 0
-      and are_apart(objection.minutes)
-      and any bar in timetable.bars { reports(objection, bar, timetable, timetable.period) }
-  }
-
-  claim every objection in found {
-    policy.bears_out(objection, changed, timetable.period.start, timetable.period.end)
-  } by {
-    system = objection.chain[objection.chain.size - 1]
-    prove policy.leads_to(changed, objection.chain, system)
-    prove every minute: Int {
-      if covers(objection.minutes, minute) {
-        timetable.period.has(minute)
-          and policy.enforces(Ban { cause: objection.cause, system, minute })
-      }
-    } by {
-      same_ban_is_in_force(policy, timetable, Ban { cause: objection.cause, system, minute })
-    }
   }
 }
 

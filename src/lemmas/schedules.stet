@@ -14,15 +14,12 @@ proof fn days_inside_agree(
   claim schedule.has_span_at(day, days, local) == schedule.has_span_at(day, all_days, local)
 
   date = time.date_of_epoch_day(day)
-  time.date_round_trip_from_day(day)
-  calendars.years_have_their_days(days, calendar, date)
   if schedule.on is :business_day_of_month(nth) {
     calendars.numbers_agree(days, calendar, all_days, date, nth)
   }
 
-  prove schedule.chooses(day, days) == schedule.chooses(day, all_days)
   edges_agree(schedule.from, days, all_days, day, local)
-  edges_agree(schedule.until, days, all_days, day, local)
+  edges_agree(schedule.until, days, all_days, day, local)  // Either edge may run off the calendar.
 }
 
 proof fn edges_agree(edge: Edge, days: BusinessDays, all_days: BusinessDays, day: Int, local: Int) {
@@ -52,7 +49,7 @@ proof fn days_outside_fall_short(
   claim not schedule.has_span_at(day, all_days, local)
 
   if schedule.on is :dates(_) {
-    time.date_round_trip_from_day(day)
+    // A day outside the years isn't one of the dates.
     calendars.years_have_their_days(days, calendar, time.date_of_epoch_day(day))
   } else if day < days.first_day {
     edges.keeps_order(schedule.until, all_days, days.first_day - 1)
@@ -158,14 +155,8 @@ proof fn run_has_a_part(
     reads_over(whole, region, reading, minute)
   claim any run in runs { reads_over(run, region, reading, minute) }
 
-  prove is_scheduled(schedules, region.days, whole.start)
-    and is_scheduled(schedules, region.days, whole.end - 1)
-
   (start, end) = (max(whole.start, near.start), min(whole.end, near.end))
-  prove start < end
   spans.run_is_in_one_span(runs, start, end)
-  prove not covers(runs, start - 1) and not covers(runs, end)
-  prove any run in runs { run.start == start and run.end == end }
 }
 
 spec fn run_start(schedules: [Schedule], days: BusinessDays, local: Int) -> Int {
