@@ -78,23 +78,50 @@ A schedule chooses some days of a calendar, and gives each a span of local time.
 
 ## What's proved, and what's tested
 
-A policy is first laid out as a timetable: the dependencies, the exceptions, and the minutes that
-each freeze or closed time bars. These are proved of every timetable, for each call that returns:
+**Proved of `next_windows` and `check`,** for every policy that has been read, and each call that
+returns. A start *suits* if every minute, up to the end of a rollback begun at the last moment, is
+clear for the changed systems and all that depend on them, by a chain of any length.
 
-- A start is offered exactly when every minute, up to the end of a rollback begun at the last
-  moment, is in the searched period and clear for every affected system. That rollback ends inside
-  the window.
-- The affected systems are the changed ones and all that depend on them, by a chain of any length.
-- If a window has a minute that's barred for one of them, the bar is a freeze, and an exception
-  names both that freeze and that minute.
-- Adding a bar, such as a freeze, offers no start that wasn't offered before.
-- A time is rejected exactly when it isn't offered. Every bar in its way is named, with just the
-  minutes that it's in force and a real chain of dependencies, and no other is.
+- The windows are the first ones, in order. A start is offered exactly when it suits and fits in the
+  searched period, unless it comes after the last of the windows that were asked for. Whenever its
+  rollback begins, it ends inside the window.
+- Every minute of a window is in an allowed window of each affected system, and known to the
+  calendars of its windows and freezes. If it's in one of its freezes, an exception names both that
+  freeze and that minute.
+- Adding freezes to a policy makes no start suit that didn't before.
+- `check` allows exactly the starts that suit, so it agrees with any search that got that far.
+- Each objection has a real chain of dependencies, and only minutes in which its cause is in force.
+  Every freeze or other cause in the way is named, with all of those minutes.
+- A call is refused exactly when the change names a system that the policy lacks.
 
-The claims are in src/promises.stet, timetables.stet, objections.stet and dependencies.stet.
+**Proved of the policy and its schedules,** which is what those rules rest on:
 
-The rest is only tested: reading a policy, laying it out (business days, time zones and the ends of
-calendars), the two calls in planner.stet that join those steps, that a chain is a shortest one,
-and the command. The tests compare the library with an hour-by-hour model on generated banks, and a
-year of the example with Python's time zones. For a bank of 5,000 systems and 15,000 freezes, a
-year's search took about 2.5 s and 350 MB, and a check took under a second.
+- Once its JSON has been read, a policy is refused exactly when a name or a zone refers to nothing,
+  or a schedule's date is outside its calendar's years.
+- Business days are those that are neither weekend nor holiday. `T-1` and the like land where a
+  day-by-day walk does, and a month's Nth business day is the one that counting gives. Within a
+  calendar's years, no holidays can put an `until` at or before its `from`.
+- In local time, a schedule has just the minutes of its chosen days' spans, however far they reach.
+  Where it's taken as known, no holidays of the years that its calendar lacks could change that.
+- Each unbroken run of those minutes is converted to UTC by its two ends. An end that the clocks
+  show once, on a whole minute of UTC, is exact. One that they show twice is read on the safe side.
+
+The claims on the calls are in src/planner.stet and promises.stet, in terms that rulings.stet
+defines. The others stand beside the code that they're about. They take Stet's own dates and time
+zones as right.
+
+**Checked as a policy is read:** the rules on single values, such as that a name is printable, a
+list isn't empty, a holiday is in its calendar's years and an `until` is after its `from`.
+
+**Only tested:**
+
+- Reading the JSON, and texts such as `T-1 17:00`.
+- An end that the clocks skip, and that converting a run's ends puts the minutes between them on the
+  safe side. That's tried in every zone, at its first four clock changes from 2027 on.
+- That a chain is a shortest one, and which calendars a search names as short.
+- That a call returns, and doesn't panic.
+- The command: its options, its reports and its exit codes.
+
+The tests compare the library with a minute-by-minute model, on generated banks whose clocks change
+during the search, and a year of the example with Python's time zones. For a bank of 5,000 systems
+and 15,000 freezes, a year's search took about 2.5 s and 350 MB, and a check took under a second.
