@@ -1,0 +1,50 @@
+#!/bin/sh
+# Adds the library to another project, and uses each of its calls, types and failures from there.
+set -e
+library="$(cd "$(dirname "$0")/.." && pwd)"
+stet new caller tool empty
+cd caller
+stet add "$library" bank/change_windows
+cp "$library/examples/bank.json" .
+
+cat > src/main.stet <<'END'
+import bank/change_windows as windows { Change, Policy }
+
+const bank: [u8] = embed "../bank.json"
+
+fn describe(cause: windows.Cause, first: windows.Span) -> Text {
+  name = if cause is :freeze(named) { named } else { "no freeze" }
+  "{name} from {windows.moment_of(first.start)}"
+}
+
+fn main() {
+  policy = Policy.parse(bank)
+  change = Change { systems: ["database"], rollout: 45, observation: 60, rollback: 30 }
+  noon = windows.minute_from(Moment.from_seconds(1_799_323_200))
+
+  search: windows.Search = windows.next_windows(policy, change, noon, noon + 24 * 60, 1)
+  window: windows.Window = search.windows[0]
+  Console.print("start by {windows.moment_of(window.latest_start)}")
+
+  objection: windows.Objection = windows.check(policy, change, noon + 9 * 60)[0]
+  Console.print("{describe(objection.cause, objection.minutes[0])}: {objection.chain.join(" ")}")
+
+  _ = Policy.parse("[]") catch windows.InvalidPolicy(_) { Console.print("invalid policy") }
+  _ = windows.check(policy, Change { ..change, systems: ["legder"] }, noon)
+    catch windows.UnknownSystem(unknown) { Console.print("no {unknown.name}") }
+}
+END
+
+cat > expected <<'END'
+start by 2027-01-08T02:45:00Z
+dollar-cutoff from 2027-01-07T22:30:00Z: database ledger payments
+invalid policy
+no legder
+END
+
+stet build src/main.stet --dev -o caller
+./caller | diff expected -
+
+# The README's example has to compile here too.
+sed -n '/^```stet$/,/^```$/{/^```/!p}' "$library/README.md" > example.stet
+stet check example.stet
