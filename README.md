@@ -26,23 +26,23 @@ allowed, 1 if not, 2 for a mistake in the policy or the options, and 3 if the ou
 
 ## The library
 
-src/planner.stet has the calls. Times are minutes since 1970 in UTC, and lengths are minutes.
+Add this folder to a project with `stet add DIR bank/change_windows`. change_windows.stet has the
+calls. Times are minutes since 1970 in UTC, and lengths are minutes.
 
 ```stet
 import io
-import ./clocks
-import ./planner { Change, Policy }
+import bank/change_windows as windows { Change, Policy }
 
 fn main() {
-  policy = Policy.parse(io.read("examples/bank.json"))
+  policy = Policy.parse(io.read("bank.json"))
   change = Change { systems: ["ledger"], rollout: 45, observation: 60, rollback: 30 }
-  now = clocks.minute_from(Clock.now())
+  now = windows.minute_from(Clock.now())
 
-  for window in planner.next_windows(policy, change, now, now + 7 * 24 * 60, 3).windows {
-    Console.print("start by {clocks.moment_of(window.latest_start)}")
+  for window in windows.next_windows(policy, change, now, now + 7 * 24 * 60, 3).windows {
+    Console.print("start by {windows.moment_of(window.latest_start)}")
   }
 
-  for objection in planner.check(policy, change, now) {
+  for objection in windows.check(policy, change, now) {
     Console.print("not now: {objection.cause}, through {objection.chain}")
   }
 }

@@ -1,15 +1,12 @@
-// The command: reads a policy, asks the library in planner.stet, and prints the answer.
+// The command: reads a policy, asks the library in change_windows.stet, and prints the answer.
+import change_windows { Change, Count, InvalidPolicy, Minutes, Policy, Span, UnknownSystem }
 import cli
 import io
 import json
 import system
 import tzdata
-import ./changes { Minutes }
 import ./clocks { Instant }
-import ./planner { Change, Policy }
-import ./policies
 import ./reports
-import ./spans { Span }
 
 const default_search_minutes = 366 * clocks.minutes_per_day
 
@@ -27,9 +24,9 @@ type Command =
   | check(policy: cli.File, systems: Systems, Check)  // say whether a start suits, or why not
 
 data Next {
-  from: Instant?,            // search from this time, and not from now
-  until: Instant?,           // search up to this time, and not for 366 days
-  count: planner.Count = 5,  // list this many windows at most
+  from: Instant?,    // search from this time, and not from now
+  until: Instant?,   // search up to this time, and not for 366 days
+  count: Count = 5,  // list this many windows at most
 }
 
 data Check {
@@ -85,8 +82,13 @@ fn answer(options: Options) -> Answer {
     :next(file, systems, next) => {
       period = next.period(Clock.now())
       policy = Policy.parse(io.read(file.path()))
-      found =
-        planner.next_windows(policy, options.change(systems), period.start, period.end, next.count)
+      found = change_windows.next_windows(
+        policy,
+        options.change(systems),
+        period.start,
+        period.end,
+        next.count,
+      )
       Answer { report: reports.search(found, period, zone), can_go_ahead: found.windows.size > 0 }
     }
     :check(file, systems, check) => {
@@ -95,7 +97,7 @@ fn answer(options: Options) -> Answer {
         fail BadOption { message: "the change would end after the year 9999" }
       }
 
-      objections = planner.check(Policy.parse(io.read(file.path())), change, start)
+      objections = change_windows.check(Policy.parse(io.read(file.path())), change, start)
       Answer {
         report: reports.verdict(objections, change, start, zone),
         can_go_ahead: objections.is_empty(),
@@ -117,8 +119,8 @@ fn main() -> u8 {
     return report_error(2, match e {
       BadOption(bad) => bad.message
       io.Error(unread) => "{unread}"
-      policies.InvalidPolicy(invalid) => "invalid policy: {invalid}"
-      planner.UnknownSystem(unknown) => "{unknown}"
+      InvalidPolicy(invalid) => "invalid policy: {invalid}"
+      UnknownSystem(unknown) => "{unknown}"
     })
   }
 

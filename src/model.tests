@@ -3,14 +3,15 @@
 import random
 import time { Date }
 import ./calendars { Calendar, Weekday }
+import ./changes { Change }
 import ./clocks { Instant }
 import ./edges { Edge }
 import ./helpers
-import ./planner { Change, Policy, Window }
-import ./policies { Draft, Exception, Freeze, Name, System }
+import ./planner
+import ./policies { Draft, Exception, Freeze, Name, Policy, System }
 import ./schedules { Days, Schedule }
 import ./spans { Span }
-import ./timetables { Cause }
+import ./timetables { Cause, Window }
 
 // Minutes and days are counted from 1970. The search covers twelve days around a month's end.
 const first_day = Date { year: 2027, month: 3, day: 25 }.day_number()

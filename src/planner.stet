@@ -1,23 +1,12 @@
-// The library's calls. Read a `Policy`, and then ask `next_windows` or `check` about a `Change`.
-//
-//     policy = planner.Policy.parse(source)
-//     change = planner.Change { systems: ["ledger"], rollout: 45, observation: 60, rollback: 30 }
-//     objections = planner.check(policy, change, clocks.minute_from(Clock.now()))
-//
-// Times are minutes since the start of 1970 in UTC, and clocks.stet converts them. Nothing here
-// reads a file or the clock.
+// The library's two calls, with the claims on them. change_windows.stet offers them to other
+// projects. Times are minutes since the start of 1970 in UTC, and clocks.stet converts them.
 import json
-import ./changes
+import ./changes { Change }
 import ./clocks { Minute }
-import ./objections
-import ./policies { Ban }
+import ./objections { Objection }
+import ./policies { Ban, Policy }
 import ./spans { Span, covers }
-import ./timetables { offers }
-
-pub type Policy = policies.Policy
-pub type Change = changes.Change
-pub type Window = timetables.Window
-pub type Objection = objections.Objection
+import ./timetables { Window, offers }
 
 pub type Count = Int where it >= 1
 

@@ -67,7 +67,7 @@ pub spec fn Draft.is_sound(self) -> Bool {
 }
 
 // A policy in which every name refers to something.
-pub type Policy { pub readonly draft: Draft, pub readonly regions: Map<Text, Region> }
+pub type Policy { internal readonly draft: Draft, internal readonly regions: Map<Text, Region> }
   claim @draft.is_sound()
   claim identical(@regions, regions_of(@draft.calendars))
 
@@ -80,7 +80,7 @@ pub fn Policy.parse(source: [u8]) -> Policy fails InvalidPolicy {
   Policy(draft)
 }
 
-pub fn Policy.new(take draft: Draft) -> Policy fails InvalidPolicy {
+internal fn Policy.new(take draft: Draft) -> Policy fails InvalidPolicy {
   claim succeeds
     == ((old draft).is_sound()
       and every _, calendar in (old draft).calendars { tzdata.load(calendar.zone) is not none })
@@ -164,7 +164,7 @@ fn missing(path: Str, kind: Str, name: Str) -> InvalidPolicy {
 }
 
 // Works out every window and freeze over `period`. Freezes come first, in the policy's order.
-pub fn Policy.timetable(self, period: Span) -> Timetable {
+internal fn Policy.timetable(self, period: Span) -> Timetable {
   claim result.period == period and @is_laid_out_as(result)
 
   Timetable {

@@ -1,8 +1,7 @@
 // Words the library's answers for people.
+import change_windows { Change, Objection, Search, Span }
 import zone { Zone }
 import ./clocks
-import ./planner { Change, Objection, Search }
-import ./spans { Span }
 
 // Each time is shown with its offset, so that it can be passed back to the command. An old offset
 // that has seconds can't be written, so that time is shown in UTC.

@@ -7,21 +7,21 @@ pub spec fn lists(names: [Name], text: Text) -> Bool {
   any name in names { name == text }
 }
 
-pub spec fn Policy.has_systems(self, names: [Text]) -> Bool {
+internal spec fn Policy.has_systems(self, names: [Text]) -> Bool {
   every name in names { @draft.systems.has(name) }
 }
 
-pub spec fn Policy.depends(self, system: Text, on: Text) -> Bool {
+internal spec fn Policy.depends(self, system: Text, on: Text) -> Bool {
   any name, entry in @draft.systems { name == system and lists(entry.depends_on, on) }
 }
 
-pub spec fn Policy.is_frozen(self, freeze: Freeze, minute: Int) -> Bool {
+internal spec fn Policy.is_frozen(self, freeze: Freeze, minute: Int) -> Bool {
   @regions.get(freeze.when.calendar) is some(region)
     and hold_at([freeze.when], region, :longest, minute)
 }
 
 // The minute is in those of the system's windows that are on this calendar.
-pub spec fn Policy.is_open_by(self, system: System, calendar: Text, minute: Int) -> Bool {
+internal spec fn Policy.is_open_by(self, system: System, calendar: Text, minute: Int) -> Bool {
   @regions.get(calendar) is some(region)
     and hold_at(system.windows_on(calendar), region, :shortest, minute)
 }
@@ -30,14 +30,14 @@ spec fn System.windows_on(self, calendar: Text) -> [Schedule] {
   @windows.filter(window => window.calendar == calendar)
 }
 
-pub spec fn Policy.knows(self, schedule: Schedule, minute: Int) -> Bool {
+internal spec fn Policy.knows(self, schedule: Schedule, minute: Int) -> Bool {
   @regions.get(schedule.calendar) is some(region) and schedule.is_known_at(region, minute)
 }
 
 // A cause keeps changes off a system for a minute, unless an exception lifts it.
 pub data Ban { cause: Cause, system: Text, minute: Int }
 
-pub spec fn Policy.freeze_imposes(self, name: Text, freeze: Freeze, ban: Ban) -> Bool {
+internal spec fn Policy.freeze_imposes(self, name: Text, freeze: Freeze, ban: Ban) -> Bool {
   lists(freeze.systems, ban.system) and match ban.cause {
     :freeze(named) => named == name and @is_frozen(freeze, ban.minute)
     :outside_windows => false
@@ -46,7 +46,7 @@ pub spec fn Policy.freeze_imposes(self, name: Text, freeze: Freeze, ban: Ban) ->
   }
 }
 
-pub spec fn Policy.windows_impose(self, name: Text, system: System, ban: Ban) -> Bool {
+internal spec fn Policy.windows_impose(self, name: Text, system: System, ban: Ban) -> Bool {
   name == ban.system and match ban.cause {
     :freeze(_) => false
     :outside_windows => every window in system.windows {
@@ -58,23 +58,23 @@ pub spec fn Policy.windows_impose(self, name: Text, system: System, ban: Ban) ->
   }
 }
 
-pub spec fn Policy.imposes(self, ban: Ban) -> Bool {
+internal spec fn Policy.imposes(self, ban: Ban) -> Bool {
   (any name, freeze in @draft.freezes { @freeze_imposes(name, freeze, ban) })
     or any name, system in @draft.systems { @windows_impose(name, system, ban) }
 }
 
-pub spec fn Policy.lifts(self, freeze: Text, minute: Int) -> Bool {
+internal spec fn Policy.lifts(self, freeze: Text, minute: Int) -> Bool {
   any _, exception in @draft.exceptions {
     exception.freeze == freeze and exception.from.minute <= minute < exception.until.minute
   }
 }
 
-pub spec fn Policy.enforces(self, ban: Ban) -> Bool {
+internal spec fn Policy.enforces(self, ban: Ban) -> Bool {
   @imposes(ban) and not (ban.cause is :freeze(name) and @lifts(name, ban.minute))
 }
 
 // The chain leads from a changed system to `system`, and each in it depends on the one before.
-pub spec fn Policy.leads_to(self, changed: [Text], chain: [Text], system: Text) -> Bool {
+internal spec fn Policy.leads_to(self, changed: [Text], chain: [Text], system: Text) -> Bool {
   chain.size > 0
     and changed.has(chain[0])
     and chain[chain.size - 1] == system
@@ -84,18 +84,18 @@ pub spec fn Policy.leads_to(self, changed: [Text], chain: [Text], system: Text) 
 // Unlike a list in the code, this can be of any length.
 pub spec data Chain { systems: List<Text> }
 
-pub spec fn Policy.could_disturb(self, changed: [Text], system: Text) -> Bool {
+internal spec fn Policy.could_disturb(self, changed: [Text], system: Text) -> Bool {
   any chain: Chain { @leads_to(changed, chain.systems, system) }
 }
 
-pub spec fn Policy.is_clear(self, changed: [Text], minute: Int) -> Bool {
+internal spec fn Policy.is_clear(self, changed: [Text], minute: Int) -> Bool {
   not any ban: Ban {
     ban.minute == minute and @could_disturb(changed, ban.system) and @enforces(ban)
   }
 }
 
 // Every minute is clear, from the start until a rollback that's begun at the last moment is over.
-pub spec fn Policy.suits(self, change: Change, start: Int) -> Bool {
+internal spec fn Policy.suits(self, change: Change, start: Int) -> Bool {
   every minute in start..start + change.rollout + change.observation + change.rollback {
     @is_clear(change.systems, minute)
   }
@@ -103,7 +103,7 @@ pub spec fn Policy.suits(self, change: Change, start: Int) -> Bool {
 
 // The objection has a real chain, and some minutes. They're all from `start` up to `end`, and in
 // each its cause is enforced on the system at the end of the chain.
-pub spec fn Policy.bears_out(
+internal spec fn Policy.bears_out(
   self,
   objection: Objection,
   changed: [Text],
@@ -122,7 +122,7 @@ pub spec fn Policy.bears_out(
 }
 
 // The timetable has all of the policy's dependencies, bars and exceptions, and no others.
-pub spec fn Policy.is_laid_out_as(self, timetable: Timetable) -> Bool {
+internal spec fn Policy.is_laid_out_as(self, timetable: Timetable) -> Bool {
   @has_dependencies(timetable.dependencies)
     and @has_bars(timetable.bars, timetable.period)
     and @has_exceptions(timetable.exceptions)

@@ -10,6 +10,16 @@ pub type Cause =
   | outside_windows
   | beyond_calendar(calendar: Text)  // A schedule can't be worked out without more holidays.
 
+pub Cause is Shown {
+  fn text(self) -> Text {
+    match self {
+      :freeze(name) => "freeze {name}"
+      :outside_windows => "outside the allowed windows"
+      :beyond_calendar(name) => "calendar {name} needs another year's holidays"
+    }
+  }
+}
+
 // Some minutes in which none of these systems may be disturbed.
 pub data Bar { cause: Cause, systems: List<Text>, minutes: List<Span> }
 

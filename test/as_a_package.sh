@@ -13,8 +13,7 @@ import bank/change_windows as windows { Change, Policy }
 const bank: [u8] = embed "../bank.json"
 
 fn describe(cause: windows.Cause, first: windows.Span) -> Text {
-  name = if cause is :freeze(named) { named } else { "no freeze" }
-  "{name} from {windows.moment_of(first.start)}"
+  "{cause} from {windows.moment_of(first.start)}"
 }
 
 fn main() {
@@ -36,8 +35,8 @@ fn main() {
 END
 
 cat > expected <<'END'
-start by 2027-01-08T02:45:00Z
-dollar-cutoff from 2027-01-07T22:30:00Z: database ledger payments
+start by 2027-01-08T02:45:00.000Z
+freeze dollar-cutoff from 2027-01-07T22:30:00.000Z: database ledger payments
 invalid policy
 no legder
 END

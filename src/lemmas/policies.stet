@@ -2,7 +2,7 @@
 part of policies
 
 // These are the systems that the change could disturb.
-pub spec fn Policy.reaches(self, changed: [Text], affected: Affected) -> Bool {
+internal spec fn Policy.reaches(self, changed: [Text], affected: Affected) -> Bool {
   every system: Text { affected.has(system) == @could_disturb(changed, system) }
 }
 

@@ -1,0 +1,62 @@
+// Finds when a change and its rollback fit between freezes. Read a `Policy`, and then ask
+// `next_windows` or `check` about a `Change`.
+//
+//     policy = Policy.parse(source)
+//     change = Change { systems: ["ledger"], rollout: 45, observation: 60, rollback: 30 }
+//     objections = change_windows.check(policy, change, change_windows.minute_from(Clock.now()))
+//
+// Times are minutes since the start of 1970 in UTC, and lengths are minutes. Nothing here reads a
+// file or the clock. This is all that other projects see, and src/planner.stet has the claims.
+pub module
+
+import ./src/changes
+import ./src/clocks
+import ./src/objections
+import ./src/planner
+import ./src/policies
+import ./src/spans
+import ./src/timetables
+
+pub type Policy = policies.Policy
+pub type InvalidPolicy = policies.InvalidPolicy
+
+pub type Change = changes.Change
+pub type UnknownSystem = planner.UnknownSystem
+
+pub type Search = planner.Search
+pub type Window = timetables.Window
+pub type Objection = objections.Objection
+pub type Cause = timetables.Cause
+
+pub type Minute = clocks.Minute
+pub type Minutes = changes.Minutes
+pub type Span = spans.Span
+pub type Count = planner.Count
+
+// Returns the first `count` windows between `from` and `until`. One that runs past either is cut
+// short there.
+pub fn next_windows(
+  policy: Policy,
+  change: Change,
+  from: Minute,
+  until: Minute,
+  count: Count,
+) -> Search fails UnknownSystem {
+  claim same as planner.next_windows
+
+  planner.next_windows(policy, change, from, until, count)
+}
+
+// Returns all that's in the way of starting the change at `start`. If that's nothing, it may go
+// ahead.
+pub fn check(policy: Policy, change: Change, start: Minute) -> List<Objection> fails UnknownSystem {
+  claim same as planner.check
+
+  planner.check(policy, change, start)
+}
+
+// Returns the first minute that doesn't begin before `moment`.
+pub fn minute_from(moment: Moment) -> Int { clocks.minute_from(moment) }
+
+// Returns the moment at which `minute` begins.
+pub fn moment_of(minute: Minute) -> Moment { clocks.moment_of(minute) }
