@@ -86,3 +86,23 @@ test "any times and lengths get an answer" (
 
   _ = check(bank(), change, from)
 }
+
+test "a freeze that no other year's days could bring here doesn't ask for their holidays" {
+  (when, start) = each(
+    (`"business_days", "months": [6], "from": "D-30 00:00", "until": "D+14 00:00"`, "2027-01-08"),
+    (`"business_days", "months": [6], "from": "D-30 00:00", "until": "D+14 00:00"`, "2027-12-10"),
+    (`{"business_day_of_month": 5}, "from": "T-3 00:00", "until": "17:00"`, "2027-12-30"),
+    (`{"business_day_of_month": -3}, "from": "00:00", "until": "T+2 17:00"`, "2027-01-04"),
+    (`{"weekdays": ["wed"]}, "from": "D-1 00:00", "until": "17:00"`, "2027-12-31"),
+    (`"business_days", "from": "D-1 00:00", "until": "D-1 17:00"`, "2027-12-31"),
+  )
+  policy = Policy.parse(
+    `
+      {"calendars": {"c": {"zone": "UTC", "first_year": 2027, "last_year": 2027, "holidays": []}},
+       "systems": {"cards": {"windows": [
+        {"calendar": "c", "on": "every_day", "from": "00:00", "until": "24:00"}]}},
+       "freezes": {"f": {"systems": ["cards"], "when": {"calendar": "c", "on": WHEN}}}}
+      `.replace("WHEN", when)
+  )
+  expect check(policy, change_to("cards"), at("{start} 12:00")) == []
+}
