@@ -469,3 +469,80 @@ test "a search names just the calendars that check would say are short, for the 
 
   expect search.short_calendars == expected
 }
+
+// Gives `day`, which is beyond the `outermost` day of the calendar, the holidays that let its span
+// reach furthest back into the calendar: there's no business day that it doesn't need to be chosen.
+fn worst_holidays(schedule: Schedule, calendar: Calendar, outermost: Int, day: Int) -> Calendar {
+  var needed = List<Int>()
+  if schedule.on is not :non_business_days { needed.push(day) }
+  if schedule.on is :business_day_of_month(nth) {
+    var next = day
+    while needed.size < nth.abs() {
+      next -= nth.sign()
+      if is_business_day(calendar, next) { needed.push(next) }
+    }
+  }
+
+  date = Date.from_day_number(day)
+  (first, last) = if day > outermost {
+    (Date.from_day_number(outermost + 1), date.with_day(31))
+  } else {
+    (date.with_day(1), Date.from_day_number(outermost - 1))
+  }
+
+  added = first.through(last).filter(each => not needed.has(each.day_number()))
+  Calendar { ..calendar, first_year: 2000, last_year: 2050, holidays: calendar.holidays + added }
+}
+
+// Returns the local minute of `edge` for the nearest day past `outermost` that could be chosen.
+fn furthest_reach(
+  schedule: Schedule,
+  edge: Edge,
+  calendar: Calendar,
+  outermost: Int,
+  direction: Int,
+) -> Int {
+  var day = outermost
+  loop {
+    day += direction
+    fuller = worst_holidays(schedule, calendar, outermost, day)
+    if is_chosen(schedule, fuller, day) { return local_minute(edge, fuller, day) }
+  }
+}
+
+// That known times are safe is proved. This is the other half: real holidays bear out each doubt.
+test "holidays are asked for just as far as some would let another year's day reach" (seed: u64) {
+  var rng = random.new(seed)
+  (place, year) = ([Place.riyadh, Place.hawaii][rng.below(2)], 2027 + rng.below(11))
+  (first, last) = (Date { year, month: 1, day: 1 }, Date { year, month: 12, day: 31 })
+  calendar = Calendar {
+    zone: place.zone,
+    first_year: year,
+    last_year: year,
+    weekend: place.weekend[..rng.below(3)],
+    holidays: [first, last].filter(_ => rng.below(2) == 0),
+  }
+
+  var bank = Draft { calendars: Map(), systems: Map(), freezes: Map() }
+  bank.calendars[place.name] = calendar
+  var when = draw_schedule(edit rng, bank, [2, 8, 60][rng.below(3)])
+  when.months = if rng.below(2) == 0 { [[1, 2, 6, 11, 12][rng.below(5)]] } else { none }
+  if when.on is :dates(_) {
+    // Every month has 20 weekdays, so that some day can always be chosen.
+    when.on = :business_day_of_month([1, -1][rng.below(2)] * (1 + rng.below(20)))
+  }
+
+  bank.systems["a"] = System { windows: [] }
+  bank.freezes["f"] = Freeze { systems: ["a"], when }
+
+  // This runs from a minute before the calendar's year to a minute after it, in local time.
+  (start, end) = (first.day_number() * 1440 - 1, (last.day_number() + 1) * 1440 + 1)
+  known_from = max(furthest_reach(when, when.until, calendar, first.day_number(), -1), start + 1)
+  known_until = min(furthest_reach(when, when.from, calendar, last.day_number(), 1), end - 1)
+  throughout = Change { systems: ["a"], rollout: end - start, observation: 0, rollback: 0 }
+  objections = planner.check(Policy(bank), throughout, start - place.before)
+  expect objections.first_where(each => each.cause is :beyond_calendar(_))?.minutes == [
+    Span { start: start - place.before, end: known_from - place.before },
+    Span { start: known_until - place.before, end: end - place.before },
+  ]
+}
