@@ -72,9 +72,9 @@ A schedule chooses some days of a calendar, and gives each a span of local time.
   `T-1 17:00`, or some plain days away, as `D+1 06:00`. No `until` includes its own minute.
 - If the clocks show a time twice or skip it, a freeze takes the longest reading and an allowed
   window the shortest.
-- Nothing is offered outside the years of a calendar that an affected system uses, or where a day
-  outside them could reach, as December's month end reaches into January. The answer names the
-  calendar, so add next year's holidays early.
+- Nothing is offered outside the years of a calendar that an affected system uses, or as far into
+  them as some holidays would let a day outside reach, as December's month end reaches into January.
+  The answer names the calendar, so add next year's holidays early.
 
 ## What's proved, and what's tested
 
@@ -118,6 +118,7 @@ list isn't empty, a holiday is in its calendar's years and an `until` is after i
 - Reading the JSON, and texts such as `T-1 17:00`.
 - An end that the clocks skip, and that converting a run's ends puts the minutes between them on the
   safe side. That's tried in every zone, at its first four clock changes from 2027 on.
+- That no more time is refused for missing holidays than some holidays would bear out.
 - That a chain is a shortest one, and which calendars a search names as short.
 - That a call returns, and doesn't panic.
 - The command: its options, its reports and its exit codes.

@@ -5,8 +5,15 @@ import time { Date }
 
 pub type Weekday = mon | tue | wed | thu | fri | sat | sun
 
-// This leaves a year to spare at each end of the dates, for a zone's offset from UTC.
+// This leaves a year to spare at each end of the dates, for a zone's offset from UTC and for the
+// days that could reach into a calendar.
 pub type Year = Int where 1 <= it <= 9998
+
+const earliest_day = Date { year: 1, month: 1, day: 1 }.day_number()
+const latest_day = Date { year: 9998, month: 12, day: 31 }.day_number()
+
+// A day in one of those years.
+pub type Day = Int where earliest_day <= it <= latest_day
 
 // A calendar as it's written. `holidays` has to be complete from `first_year` to `last_year`, and
 // nothing is known of other years.
@@ -45,8 +52,9 @@ pub fn weekday_of(date: Date) -> Weekday {
 }
 
 pub type BusinessDays {
-  pub readonly first_day: time.DayNumber,
-  pub readonly last_day: time.DayNumber,
+  pub readonly first_day: Day,
+  pub readonly last_day: Day,
+  weekend: List<Weekday>,
   days: List<Int>,
 }
   claim every j in 0..@days.size {
@@ -60,6 +68,7 @@ pub spec fn BusinessDays.includes(self, day: Int) -> Bool { @days.has(day) }
 pub spec fn BusinessDays.follow(self, calendar: Calendar) -> Bool {
   @first_day == time.epoch_day(Date { year: calendar.first_year, month: 1, day: 1 })
     and @last_day == time.epoch_day(Date { year: calendar.last_year, month: 12, day: 31 })
+    and @weekend == calendar.weekend
     and every day in @first_day..@last_day + 1 {
       @includes(day) == calendar.is_business_day(time.date_of_epoch_day(day))
     }
@@ -110,7 +119,12 @@ pub fn BusinessDays.new(calendar: Calendar) -> BusinessDays {
   days: List<Int> = first.through(last)
     .filter(date => not calendar.weekend.has(weekday_of(date)) and not holidays.has(date))
     .map(date => Int(date.day_number()))
-  BusinessDays { first_day: first.day_number(), last_day: last.day_number(), days }
+  BusinessDays {
+    first_day: first.day_number(),
+    last_day: last.day_number(),
+    weekend: calendar.weekend,
+    days,
+  }
 }
 
 pub fn BusinessDays.has(self, day: Int) -> Bool {
@@ -154,6 +168,35 @@ pub fn BusinessDays.is_nth_of_month(self, date: Date, nth: Int) -> Bool {
   proof after_by_count(self, outside, nth, time.epoch_day(date))
   proof before_by_count(self, outside, -nth, time.epoch_day(date))
   @step(outside, nth) == date.day_number()
+}
+
+// Whether some holidays would leave `day` a business day. It may be in any year.
+pub fn BusinessDays.could_have(self, day: time.DayNumber) -> Bool {
+  claim every fuller: BusinessDays {
+    if @are_part_of(fuller) and fuller.includes(day) { result }
+  }
+
+  not @weekend.has(weekday_of(Date.from_day_number(day)))
+}
+
+// Whether some holidays would make `date` its month's nth business day. It may be in any year.
+pub fn BusinessDays.could_number(self, date: Date, nth: Int) -> Bool {
+  claim every fuller: BusinessDays {
+    if @are_part_of(fuller) and fuller.is_numbered(date, nth) { result }
+  }
+
+  month = date.year_month()
+  (first, last) = if nth > 0 { (month.first_day(), date) } else { (date, month.last_day()) }
+  var most = 0
+  for day in first.day_number()..last.day_number() + 1 {
+    invariant every fuller: BusinessDays {
+      if @are_part_of(fuller) { fuller.count_in(first.day_number(), day) <= most }
+    }
+
+    if @could_have(day) { most += 1 }
+  }
+
+  @could_have(date.day_number()) and -most <= nth <= most
 }
 
 fn BusinessDays.count_before(self, day: Int) -> Int {

@@ -1,5 +1,5 @@
 // Works out the minutes of a recurring freeze or window.
-part lemmas/schedules
+part reach, lemmas/schedules
 
 import time { Date }
 import tzdata
@@ -51,16 +51,15 @@ pub spec fn Schedule.includes(self, days: BusinessDays, local: Int) -> Bool {
 }
 
 // The minutes of local time that are in the calendar's years, and that no day outside them could
-// reach, as last December's month end reaches into January. The nearest days outside reach
-// furthest.
+// reach, as last December's month end reaches into January.
 pub spec fn Schedule.known_from(self, days: BusinessDays) -> Int {
   start = days.first_day * 24 * 60
-  if @on is :dates(_) { start } else { max(start, @until.minute_for(days.first_day - 1, days)) }
+  if @on is :dates(_) { start } else { max(start, @latest_end_before(days)) }
 }
 
 pub spec fn Schedule.known_until(self, days: BusinessDays) -> Int {
   end = (days.last_day + 1) * 24 * 60
-  if @on is :dates(_) { end } else { min(end, @from.minute_for(days.last_day + 1, days)) }
+  if @on is :dates(_) { end } else { min(end, @earliest_start_after(days)) }
 }
 
 // Any dates that the schedule lists are in the calendar's years.
@@ -228,8 +227,8 @@ fn Schedule.known_locally(self, days: BusinessDays) -> Span {
   }
 
   if @on is not :dates(_) {
-    local.start = max(local.start, @until.on(days.first_day - 1, days))
-    local.end = min(local.end, @from.on(days.last_day + 1, days))
+    local.start = max(local.start, @latest_end_before(days))
+    local.end = min(local.end, @earliest_start_after(days))
   }
 
   local

@@ -111,10 +111,12 @@ proof fn before_spreads_out(days: BusinessDays, day: Int, fewer: Int, more: Int)
   }
 }
 
-// `fuller` has the same business days, and perhaps others before and after them.
+// `fuller` has the same business days, and perhaps others before and after them, though none at a
+// weekend.
 pub spec fn BusinessDays.are_part_of(self, fuller: BusinessDays) -> Bool {
   fuller.first_day <= @first_day <= @last_day <= fuller.last_day
     and every day in @first_day..@last_day + 1 { @includes(day) == fuller.includes(day) }
+    and every day in fuller.days { not @weekend.has(weekday_of(time.date_of_epoch_day(day))) }
 }
 
 pub proof fn walks_on_agree(days: BusinessDays, fuller: BusinessDays, day: Int, count: Int) {
@@ -134,6 +136,32 @@ pub proof fn walks_back_agree(days: BusinessDays, fuller: BusinessDays, day: Int
 
   if day > days.first_day {
     walks_back_agree(days, fuller, day - 1, count - Int(days.includes(day - 1)))
+  }
+}
+
+// A walk that passes `passed` business days on its way to `to` has that many fewer to go from
+// there.
+pub proof fn walks_on_pass(days: BusinessDays, from: Int, to: Int, count: Int, passed: Int) {
+  require from <= to <= days.last_day, 0 <= passed <= days.count_in(from + 1, to + 1)
+  decreases to - from
+  claim days.after(from, count) <= days.after(to, count - passed)
+
+  if from < to {
+    met = Int(days.includes(from + 1))
+    walks_on_pass(days, from + 1, to, count - met, max(passed - met, 0))
+    after_keeps_order(days, to, to, count - met - max(passed - met, 0), count - passed)
+  }
+}
+
+pub proof fn walks_back_pass(days: BusinessDays, from: Int, to: Int, count: Int, passed: Int) {
+  require days.first_day <= to <= from, 0 <= passed <= days.count_in(to, from)
+  decreases from - to
+  claim days.before(from, count) >= days.before(to, count - passed)
+
+  if to < from {
+    met = Int(days.includes(from - 1))
+    walks_back_pass(days, from - 1, to, count - met, max(passed - met, 0))
+    before_keeps_order(days, to, to, count - met - max(passed - met, 0), count - passed)
   }
 }
 
@@ -172,4 +200,35 @@ pub proof fn numbers_agree(
 proof fn counts_agree(days: BusinessDays, fuller: BusinessDays, start: Int, end: Int) {
   require days.are_part_of(fuller), days.first_day <= start, end <= days.last_day + 1
   claim days.count_in(start, end) == fuller.count_in(start, end)
+}
+
+// The business days that give an outside day its number are outside too, as its whole month is.
+pub proof fn numbering_days_are_between(
+  days: BusinessDays,
+  calendar: Calendar,
+  fuller: BusinessDays,
+  day: Int,
+  nth: Int,
+) {
+  require days.follow(calendar), fuller.first_day <= day <= fuller.last_day
+  require fuller.is_numbered(time.date_of_epoch_day(day), nth)
+  claim if day < days.first_day { fuller.count_in(day + 1, days.first_day) >= -nth - 1 }
+  claim if day > days.last_day { fuller.count_in(days.last_day + 1, day) >= nth - 1 }
+
+  date = time.date_of_epoch_day(day)
+  first = Date { ..date, day: 1 }
+  last = Date { ..date, day: time.days_in_month(date.year, date.month) }
+  years_have_their_days(days, calendar, date)
+  years_have_their_days(days, calendar, first)
+  years_have_their_days(days, calendar, last)
+  counts_add_up(fuller, day, day + 1, time.epoch_day(last) + 1)
+  counts_add_up(fuller, day + 1, time.epoch_day(last) + 1, days.first_day)
+  counts_add_up(fuller, time.epoch_day(first), day, day + 1)
+  counts_add_up(fuller, days.last_day + 1, time.epoch_day(first), day)
+}
+
+proof fn counts_add_up(days: BusinessDays, start: Int, middle: Int, end: Int) {
+  claim if start <= middle <= end {
+    days.count_in(start, end) == days.count_in(start, middle) + days.count_in(middle, end)
+  }
 }

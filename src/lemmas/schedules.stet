@@ -51,13 +51,57 @@ proof fn days_outside_fall_short(
   if schedule.on is :dates(_) {
     // A day outside the years isn't one of the dates.
     calendars.years_have_their_days(days, calendar, time.date_of_epoch_day(day))
-  } else if day < days.first_day {
-    edges.keeps_order(schedule.until, all_days, days.first_day - 1)
-    calendars.walks_on_agree(days, all_days, days.first_day - 1, schedule.until.count)
-  } else {
-    edges.keeps_order(schedule.from, all_days, days.last_day + 1)
-    calendars.walks_back_agree(days, all_days, days.last_day + 1, -schedule.from.count)
+  } else if schedule.chooses(day, all_days) {
+    if day < days.first_day {
+      earlier_day_ends_in_time(schedule, days, calendar, all_days, day)
+    } else {
+      later_day_starts_in_time(schedule, days, calendar, all_days, day)
+    }
   }
+}
+
+proof fn earlier_day_ends_in_time(
+  schedule: Schedule,
+  days: BusinessDays,
+  calendar: Calendar,
+  all_days: BusinessDays,
+  day: Int,
+) {
+  require days.follow(calendar), days.are_part_of(all_days), schedule.on is not :dates(_)
+  require all_days.first_day <= day < days.first_day, schedule.chooses(day, all_days)
+  claim schedule.until.minute_for(day, all_days) <= schedule.known_from(days)
+    or schedule.known_from(days) >= (days.last_day + 1) * 24 * 60
+
+  between = if schedule.on is :business_day_of_month(nth) { max(-nth - 1, 0) } else { 0 }
+  if schedule.on is :business_day_of_month(nth) {
+    calendars.numbering_days_are_between(days, calendar, all_days, day, nth)
+  }
+
+  count = schedule.until.count
+  calendars.walks_on_pass(all_days, day, days.first_day - 1, count, between)
+  calendars.walks_on_agree(days, all_days, days.first_day - 1, count - between)
+}
+
+proof fn later_day_starts_in_time(
+  schedule: Schedule,
+  days: BusinessDays,
+  calendar: Calendar,
+  all_days: BusinessDays,
+  day: Int,
+) {
+  require days.follow(calendar), days.are_part_of(all_days), schedule.on is not :dates(_)
+  require days.last_day < day <= all_days.last_day, schedule.chooses(day, all_days)
+  claim schedule.from.minute_for(day, all_days) >= schedule.known_until(days)
+    or schedule.known_until(days) <= days.first_day * 24 * 60
+
+  between = if schedule.on is :business_day_of_month(nth) { max(nth - 1, 0) } else { 0 }
+  if schedule.on is :business_day_of_month(nth) {
+    calendars.numbering_days_are_between(days, calendar, all_days, day, nth)
+  }
+
+  count = -schedule.from.count
+  calendars.walks_back_pass(all_days, day, days.last_day + 1, count, between)
+  calendars.walks_back_agree(days, all_days, days.last_day + 1, count - between)
 }
 
 // `runs` are the scheduled minutes of `near`, which has all of the calendar that's close to
