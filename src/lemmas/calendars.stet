@@ -220,11 +220,7 @@ pub proof fn numbering_days_are_between(
   last = Date { ..date, day: time.days_in_month(date.year, date.month) }
   years_have_their_days(days, calendar, date)
   years_have_their_days(days, calendar, first)
-  years_have_their_days(days, calendar, last)
-  counts_add_up(fuller, day, day + 1, time.epoch_day(last) + 1)
   counts_add_up(fuller, day + 1, time.epoch_day(last) + 1, days.first_day)
-  counts_add_up(fuller, time.epoch_day(first), day, day + 1)
-  counts_add_up(fuller, days.last_day + 1, time.epoch_day(first), day)
 }
 
 proof fn counts_add_up(days: BusinessDays, start: Int, middle: Int, end: Int) {
