@@ -8,6 +8,19 @@
   minutes, so it lifts that freeze for every change, on every system that the freeze covers.
 - **What is a "new window"?** A freeze can cut a window in two, or move a later one into the first
   five. So the rule is taken to be about start times: none is offered that wasn't before.
+- **Should a freeze that can never apply be refused?** It's accepted, and bars nothing, without a
+  warning. That happens if its `dates` aren't in its `months`, or if someone writes
+  `business_day_of_month: 31` for the month's end. Refusing would catch the slip, but also a freeze
+  that's only idle this year.
+- **Should a calendar's year with no holidays be refused?** It's taken to have none. So raising
+  `last_year` without adding them puts that year's `T-1` and month ends on the wrong days.
+- **What does a time mean if the clocks skip it?** A window takes the shortest reading, so New York's
+  `22:00` to `D+1 02:00` closes at 01:00 on the night that 02:00 is skipped. Two windows on different
+  calendars that meet then have an hour between them. Taking it as the moment of the jump would
+  give that hour back, and would shorten a freeze that night too.
+- **How many holidays in a row should be allowed for, in a year that a calendar lacks?** Any number.
+  So a June freeze from `T-10` to `T+10` also shuts the first and last ten business days of its
+  calendar, until the years next to those are added. A limit would open them, but it would be a guess.
 
 ## Rules that must always hold
 1. If I start at an offered time, and begin my rollback at the last moment, it finishes inside the

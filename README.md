@@ -91,7 +91,8 @@ clear for the changed systems and all that depend on them, by a chain of any len
 - Adding freezes to a policy makes no start suit that didn't before.
 - `check` allows exactly the starts that suit, so it agrees with any search that got that far.
 - Each objection has a real chain of dependencies, and only minutes in which its cause is in force.
-  Every freeze or other cause in the way is named, with all of those minutes.
+  Every freeze or other cause in the way is named, with all of those minutes, for at least one
+  system that it bars.
 - A call is refused exactly when the change names a system that the policy lacks.
 
 **Proved of the policy and its schedules,** which is what those rules rest on:
@@ -119,10 +120,14 @@ list isn't empty, a holiday is in its calendar's years and an `until` is after i
 - An end that the clocks skip, and that converting a run's ends puts the minutes between them on the
   safe side. That's tried in every zone, at its first four clock changes from 2027 on.
 - That no more time is refused for missing holidays than some holidays would bear out.
-- That a chain is a shortest one, and which calendars a search names as short.
+- That a chain is a shortest one, that a rejection names every system whose windows are shut, and
+  which calendars a search names as short.
 - That a call returns, and doesn't panic.
 - The command: its options, its reports and its exit codes.
 
 The tests compare the library with a minute-by-minute model, on generated banks whose clocks change
 during the search, and a year of the example with Python's time zones. For a bank of 5,000 systems
 and 15,000 freezes, a year's search took about 2.5 s and 350 MB, and a check took under a second.
+A search works out the whole policy up to `--until`, however few windows it lists, so five years of
+that bank took about five times as much. A check at its month's end, where thousands of freezes
+each have a long chain, took 2 s and 800 MB.
