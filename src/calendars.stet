@@ -119,6 +119,14 @@ pub fn BusinessDays.new(calendar: Calendar) -> BusinessDays {
   days: List<Int> = first.through(last)
     .filter(date => not calendar.weekend.has(weekday_of(date)) and not holidays.has(date))
     .map(date => Int(date.day_number()))
+
+  // The claim is proved much sooner with this step.
+  prove every day in first.day_number()..last.day_number() + 1 {
+    days.has(day) == calendar.is_business_day(time.date_of_epoch_day(day))
+  } by {
+    prove first.through(last)[day - first.day_number()] == time.date_of_epoch_day(day)
+  }
+
   BusinessDays {
     first_day: first.day_number(),
     last_day: last.day_number(),
