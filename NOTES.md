@@ -1,13 +1,6 @@
 # Notes
 
 ## Open questions about the spec
-- **Which systems could a change disturb?** Taken as the changed systems and all that depend on
-  them, directly or not. What a changed system itself depends on isn't counted. If a change can
-  also harm a system that it calls, list the dependency in both directions.
-- **Is an exception for one change, or for anyone?** The spec has it name only a freeze and some
-  minutes, so it lifts that freeze for every change, on every system that the freeze covers.
-- **What is a "new window"?** A freeze can cut a window in two, or move a later one into the first
-  five. So the rule is taken to be about start times: none is offered that wasn't before.
 - **Should a freeze that can never apply be refused?** It's accepted, and bars nothing, without a
   warning. That happens if its `dates` aren't in its `months`, or if someone writes
   `business_day_of_month: 31` for the month's end. Refusing would catch the slip, but also a freeze
@@ -18,9 +11,6 @@
   `22:00` to `D+1 02:00` closes at 01:00 on the night that 02:00 is skipped. Two windows on different
   calendars that meet then have an hour between them. Taking it as the moment of the jump would
   give that hour back, and would shorten a freeze that night too.
-- **How many holidays in a row should be allowed for, in a year that a calendar lacks?** Any number.
-  So a June freeze from `T-10` to `T+10` also shuts the first and last ten business days of its
-  calendar, until the years next to those are added. A limit would open them, but it would be a guess.
 
 ## Rules that must always hold
 1. If I start at an offered time, and begin my rollback at the last moment, it finishes inside the
@@ -35,6 +25,15 @@
    policy with a misspelled name.
 
 ## Other rules
+- A change could disturb the changed systems and all that depend on them, directly or not, and not
+  what they depend on. If it can also harm a system that it calls, list the dependency both ways.
+- An exception names just a freeze and some minutes, so it lifts that freeze for every change, on
+  every system that the freeze covers.
+- "No new window" means no new start. A freeze may still cut a window in two, or move a later one
+  into the first five.
+- A year that a calendar lacks may have any run of holidays. So a June freeze from `T-10` to `T+10`
+  also shuts the first and last ten business days of its calendar, until the years next to those are
+  added.
 - The rollout, the observation and the rollback run back to back, and all of their minutes have to
   be clear, since a rollback may begin at any of them.
 - Times and lengths are whole minutes, and others are refused. A rollout takes at least a minute.
