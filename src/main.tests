@@ -1,5 +1,5 @@
 // These tests run the real main on a simulated machine.
-import server/scenarios { CommandResult, run_command }
+import server/scenarios { CommandResult, run_command, write_file }
 import ./helpers { bank_json }
 
 const lengths = "--rollout 45m --observe 1h --rollback 30m"
@@ -110,5 +110,45 @@ test "a mistake exits with 2" with scenarios {
       == refused("--rollback: must be whole minutes, up to 10,000 years (see --help)")
     expect run_command("next bank ledger --rollout 0s --observe 1h --rollback 1h")
       == refused("--rollout: must be at least a minute (see --help)")
+  })
+}
+
+// A ledger that's always open, on London's calendar for 2027, and frozen at each month's end.
+const ledger = `
+  {"calendars": {"london": {"zone": "Europe/London", "first_year": 2027, "last_year": 2027,
+    "holidays": ["2027-01-01", "2027-03-26", "2027-03-29", "2027-05-03", "2027-05-31", "2027-08-30",
+                 "2027-12-27", "2027-12-28"]}},
+   "systems": {"ledger": {"windows": [
+    {"calendar": "london", "on": "every_day", "from": "00:00", "until": "24:00"}]}},
+   "freezes": {"month-end": {"systems": ["ledger"], "when": {"calendar": "london",
+    "on": {"business_day_of_month": -1}, "from": "T-1 17:00", "until": "T+1 09:00"}}}}
+  `
+
+// Returns `ledger` with a freeze for whole days in place of its own.
+fn ledger_frozen_on(name: Str, days: Str) -> Text {
+  ledger
+    .replace("month-end", name)
+    .replace(`{"business_day_of_month": -1}`, days)
+    .replace("T-1 17:00", "00:00")
+    .replace("T+1 09:00", "24:00")
+}
+
+fn run_on(policy: Str, command: Str) -> CommandResult {
+  write_file("policy", policy)
+  run_command("{command} {lengths}")
+}
+
+test "a freeze that can never apply is refused" with scenarios {
+  with_tool(() => {
+    expect run_on(ledger.replace(": -1}", ": 31}"), "check policy ledger --at 2027-01-29T20:00Z")
+      == refused(
+        "invalid policy: freezes.month-end.when: it falls on no day in the years of its calendar"
+      )
+
+    days = `{"dates": ["2027-02-13", "2027-03-13"]}, "months": [2]`
+    expect run_on(
+      ledger_frozen_on("stress-test", days),
+      "check policy ledger --at 2027-03-13T12:00Z",
+    ) == refused("invalid policy: freezes.stress-test.when: 2027-03-13 is outside its months")
   })
 }

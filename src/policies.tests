@@ -41,6 +41,19 @@ test "a slip that would hide a freeze is refused" {
     == "freezes.month-end.when.on.business_day_of_month: must be 1 to 31, or -1 to -31 from the end"
 }
 
+test "a freeze needs one day, and all the dates that it lists, but a window needs neither" {
+  no_day = "freezes.month-end.when: it falls on no day in the years of its calendar"
+  expect mistake(": -1}", each(": 31}", ": 24}", ": -24}", `: 21}, "months": [2]`)) == no_day
+  expect mistake(": -1}", each(": 22}", ": -22}", `: 20}, "months": [2]`)) == "accepted"
+  expect mistake(`["2027-02-13"]}`, `["2027-02-13", "2027-04-10", "2027-03-13"]}, "months": [2]`)
+    == "freezes.stress-test.when: 2027-04-10 is outside its months"
+  expect mistake(`["2027-02-13"]}`, `["2027-02-13"]}, "months": [3]`)
+    == "freezes.stress-test.when: 2027-02-13 is outside its months"
+
+  idle = each(`{"business_day_of_month": 31}`, `{"dates": ["2027-02-13"]}, "months": [3]`)
+  expect mistake(`"non_business_days"`, idle) == "accepted"
+}
+
 test "a value that makes no sense is refused" {
   expect mistake("2027-01-31T00:00Z", "2027-01-30T20:00Z")
     == "exceptions.CAB-1042: `until` must be after `from`"
