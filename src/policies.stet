@@ -66,10 +66,17 @@ pub spec fn Draft.is_sound(self) -> Bool {
     and every _, exception in @exceptions { @freezes.has(exception.freeze) }
 }
 
-// A policy in which every name refers to something.
+spec fn Draft.leaves_no_freeze_out(self, regions: Map<Text, Region>) -> Bool {
+  every _, freeze in @freezes {
+    regions.get(freeze.when.calendar) is some(region) and freeze.when.takes_effect(region.days)
+  }
+}
+
+// A policy in which every name refers to something, and every freeze falls on some day.
 pub type Policy { internal readonly draft: Draft, internal readonly regions: Map<Text, Region> }
   claim @draft.is_sound()
   claim identical(@regions, regions_of(@draft.calendars))
+  claim @draft.leaves_no_freeze_out(@regions)
 
 // Reads JSON. An unknown field or a repeated name is refused, since either could hide a freeze.
 pub fn Policy.parse(source: [u8]) -> Policy fails InvalidPolicy {

@@ -41,6 +41,12 @@ pub spec fn Schedule.chooses(self, day: Int, days: BusinessDays) -> Bool {
   }
 }
 
+// Some day of the calendar's years is chosen, and so is each date that's listed.
+pub spec fn Schedule.takes_effect(self, days: BusinessDays) -> Bool {
+  (any day in days.first_day..days.last_day + 1 { @chooses(day, days) })
+    and (@on is not :dates(dates) or every date in dates { @chooses(time.epoch_day(date), days) })
+}
+
 // The day is chosen, and its span has this minute of local time.
 pub spec fn Schedule.has_span_at(self, day: Int, days: BusinessDays, local: Int) -> Bool {
   @chooses(day, days) and @from.minute_for(day, days) <= local < @until.minute_for(day, days)
