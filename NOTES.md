@@ -1,10 +1,6 @@
 # Notes
 
 ## Open questions about the spec
-- **Should a freeze that can never apply be refused?** It's accepted, and bars nothing, without a
-  warning. That happens if its `dates` aren't in its `months`, or if someone writes
-  `business_day_of_month: 31` for the month's end. Refusing would catch the slip, but also a freeze
-  that's only idle this year.
 - **Should a calendar's year with no holidays be refused?** It's taken to have none. So raising
   `last_year` without adding them puts that year's `T-1` and month ends on the wrong days.
 - **What does a time mean if the clocks skip it?** A window takes the shortest reading, so New York's
@@ -23,6 +19,7 @@
 6. A rejection names each freeze in the way, with a real chain of dependencies that brought it in.
 7. Nothing is offered on a guess: not where a calendar's holidays aren't known, and not from a
    policy with a misspelled name.
+8. Every freeze of an accepted policy falls on some day.
 
 ## Other rules
 - A change could disturb the changed systems and all that depend on them, directly or not, and not
@@ -49,5 +46,8 @@
 - A policy is refused whole for an unknown field, a repeated or unprintable name, a name that refers
   to nothing, a date outside its calendar's years, an empty list of days, months or frozen systems,
   or an `until` that isn't after its `from` wherever the holidays fall.
+- It's refused too if a freeze lists a date that isn't in its `months`, and the first such date as
+  listed is named. Otherwise it's refused if a freeze chooses no day in all of its calendar's years.
+  A window that never applies is accepted. Of several mistakes, any one may be reported.
 - Time zones come from the copy of IANA's database that's built in, so the program has to be built
   again when a region changes its clocks.

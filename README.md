@@ -67,7 +67,8 @@ A schedule chooses some days of a calendar, and gives each a span of local time.
 
 - `on` is `"every_day"`, `"business_days"`, `"non_business_days"`, `{"weekdays": ["sat"]}`,
   `{"dates": ["2027-02-13"]}` or `{"business_day_of_month": N}`, where 1 is the first and -1 the
-  last. `months` is optional.
+  last. `months` is optional. A freeze has to fall on some day of its calendar's years, and on each
+  date that it lists.
 - `from` and `until` are on the day itself, as `17:00` or `24:00`, or some business days away, as
   `T-1 17:00`, or some plain days away, as `D+1 06:00`. No `until` includes its own minute.
 - If the clocks show a time twice or skip it, a freeze takes the longest reading and an allowed
@@ -98,7 +99,8 @@ clear for the changed systems and all that depend on them, by a chain of any len
 **Proved of the policy and its schedules,** which is what those rules rest on:
 
 - Once its JSON has been read, a policy is refused exactly when a name or a zone refers to nothing,
-  or a schedule's date is outside its calendar's years.
+  a schedule's date is outside its calendar's years, or a freeze falls on no day or misses a date
+  that it lists.
 - Business days are those that are neither weekend nor holiday. `T-1` and the like land where a
   day-by-day walk does, and a month's Nth business day is the one that counting gives. Within a
   calendar's years, no holidays can put an `until` at or before its `from`.

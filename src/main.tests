@@ -152,3 +152,24 @@ test "a freeze that can never apply is refused" with scenarios {
     ) == refused("invalid policy: freezes.stress-test.when: 2027-03-13 is outside its months")
   })
 }
+
+test "a freeze that few months have is accepted, as is a window that none has" with scenarios {
+  with_tool(() => {
+    policy = `
+      {"calendars": {"london": {"zone": "Europe/London", "first_year": 2027, "last_year": 2028,
+        "holidays": ["2027-12-27", "2028-01-01"]}},
+       "systems": {"ledger": {"windows": [
+        {"calendar": "london", "on": "every_day", "from": "00:00", "until": "24:00"},
+        {"calendar": "london", "on": {"business_day_of_month": 31},
+         "from": "00:00", "until": "24:00"}]}},
+       "freezes": {"long-month": {"systems": ["ledger"], "when": {"calendar": "london",
+        "on": {"business_day_of_month": 23}, "from": "00:00", "until": "24:00"}}}}
+      `
+    expect run_on(policy, "check policy ledger --at 2027-03-31T12:00Z") == printed(1, [
+      "Rejected: Wed 2027-03-31T12:00Z to Wed 2027-03-31T14:15Z",
+      "Freeze long-month, on ledger",
+      "  chain: ledger",
+      "  Wed 2027-03-31T12:00Z to Wed 2027-03-31T14:15Z, starting in the rollout",
+    ])
+  })
+}

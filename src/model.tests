@@ -88,7 +88,10 @@ fn draw_system(edit rng: random.Rng) -> Name { system_names[rng.below(4)] }
 
 fn draw_freeze(edit rng: random.Rng, bank: Draft) -> Freeze {
   systems: List<Name> = [draw_system(edit rng), draw_system(edit rng)]
-  Freeze { systems, when: draw_schedule(edit rng, bank, rng.below(3)) }
+  loop {
+    when = draw_schedule(edit rng, bank, rng.below(3))
+    if can_be_a_freeze(when, bank.calendars[when.calendar]) { return Freeze { systems, when } }
+  }
 }
 
 // Some windows are followed by another, which opens as they close.
@@ -163,6 +166,16 @@ fn is_chosen(schedule: Schedule, calendar: Calendar, day: Int) -> Bool {
       open.get(if nth > 0 { nth - 1 } else { open.size + nth }) == date
     }
   }
+}
+
+fn can_be_a_freeze(schedule: Schedule, calendar: Calendar) -> Bool {
+  if schedule.on is :dates(dates) {
+    return dates.all(date => is_chosen(schedule, calendar, date.day_number()))
+  }
+
+  first = Date { year: calendar.first_year, month: 1, day: 1 }
+  last = Date { year: calendar.last_year, month: 12, day: 31 }
+  first.through(last).any(date => is_chosen(schedule, calendar, date.day_number()))
 }
 
 fn local_minute(edge: Edge, calendar: Calendar, chosen: Int) -> Int {
@@ -532,8 +545,10 @@ test "holidays are asked for just as far as some would let another year's day re
     when.on = :business_day_of_month([1, -1][rng.below(2)] * (1 + rng.below(20)))
   }
 
-  bank.systems["a"] = System { windows: [] }
-  bank.freezes["f"] = Freeze { systems: ["a"], when }
+  // A schedule that's idle all year can only be a window, but other years matter to it as much.
+  is_freeze = can_be_a_freeze(when, calendar)
+  bank.systems["a"] = System { windows: if is_freeze { [] } else { [when] } }
+  if is_freeze { bank.freezes["f"] = Freeze { systems: ["a"], when } }
 
   // This runs from a minute before the calendar's year to a minute after it, in local time.
   (start, end) = (first.day_number() * 1440 - 1, (last.day_number() + 1) * 1440 + 1)

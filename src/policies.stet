@@ -2,6 +2,7 @@
 part rulings, lemmas/policies
 
 import json { Json }
+import time
 import tzdata
 import ./calendars { BusinessDays, Calendar }
 import ./changes { Change }
@@ -90,11 +91,17 @@ pub fn Policy.parse(source: [u8]) -> Policy fails InvalidPolicy {
 internal fn Policy.new(take draft: Draft) -> Policy fails InvalidPolicy {
   claim succeeds
     == ((old draft).is_sound()
-      and every _, calendar in (old draft).calendars { tzdata.load(calendar.zone) is not none })
+      and (every _, calendar in (old draft).calendars { tzdata.load(calendar.zone) is not none })
+      and regions_of((old draft).calendars) returns loaded
+      and (old draft).leaves_no_freeze_out(loaded))
   claim if succeeds { identical(result.draft, old draft) }
 
   regions = regions_of(draft.calendars)
   draft.check()
+  for name, freeze in draft.freezes {
+    check_takes_effect("freezes.{name}.when", freeze.when, regions[freeze.when.calendar].days)
+  }
+
   Policy { draft, regions }
 }
 
@@ -163,6 +170,21 @@ fn Draft.check_schedule(self, path: Str, schedule: Schedule) {
     if not calendar.first_year <= date.year <= calendar.last_year {
       fail InvalidPolicy { path, reason: "{date} is outside the years of its calendar" }
     }
+  }
+}
+
+fn check_takes_effect(path: Str, when: Schedule, days: BusinessDays) {
+  proved require any calendar: Calendar { days.follow(calendar) and when.fits(calendar) }
+  claim succeeds == when.takes_effect(days)
+
+  if when.first_date_outside_months() is some(date) {
+    fail InvalidPolicy { path, reason: "{date} is outside its months" }
+  }
+
+  // Any dates are now known to be chosen, so there's no need to search the years for them.
+  prove if when.on is :dates(dates) { when.chooses(time.epoch_day(dates[0]), days) }
+  if when.on is not :dates(_) and not when.falls_on_some_day(days) {
+    fail InvalidPolicy { path, reason: "it falls on no day in the years of its calendar" }
   }
 }
 

@@ -167,6 +167,22 @@ pub fn Schedule.unknown(self, region: Region, period: Span) -> List<Span> {
   spans.gaps(period, @known(region))
 }
 
+pub fn Schedule.first_date_outside_months(self) -> Date? {
+  :dates(dates) = @on else return none
+  months = try @months
+  dates.first_where(date => not months.has(date.month))
+}
+
+pub fn Schedule.falls_on_some_day(self, days: BusinessDays) -> Bool {
+  claim result == any day in days.first_day..days.last_day + 1 { @chooses(day, days) }
+
+  for day in days.first_day..days.last_day + 1 {
+    if @falls_on(day, days) { return true }
+  }
+
+  false
+}
+
 // Returns the spans that reach into `near`, in local time.
 fn Schedule.local_spans(self, days: BusinessDays, near: Span) -> List<Span> {
   claim every local in near.start..near.end { covers(result, local) == @includes(days, local) }
