@@ -173,3 +173,17 @@ test "a freeze that few months have is accepted, as is a window that none has" w
     ])
   })
 }
+
+test "a year without its holidays is refused, whatever time is asked about" with scenarios {
+  with_tool(() => {
+    refusal = refused("invalid policy: calendars.london.holidays: there are none for 2028")
+    raised = ledger.replace(`"last_year": 2027`, `"last_year": 2028`)
+    expect run_on(raised, "check policy ledger --at 2028-05-01T18:00Z") == refusal
+
+    gapped = ledger
+      .replace(`"last_year": 2027`, `"last_year": 2030`)
+      .replace(`"2027-12-28"`, `"2027-12-28", "2030-01-01"`)
+    expect run_on(gapped, "next policy ledger --from 2027-06-08T00:00Z --until 2027-06-09T00:00Z")
+      == refusal
+  })
+}

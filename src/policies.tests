@@ -54,6 +54,23 @@ test "a freeze needs one day, and all the dates that it lists, but a window need
   expect mistake(`"non_business_days"`, idle) == "accepted"
 }
 
+type SpareYear = Int where 2026 <= it <= 2029
+
+// The holidays may be in any order, and those of 2027 and 2028 are at a weekend.
+test "the earliest year without holidays is named, even if nothing uses the calendar" (
+  years: [SpareYear],
+) {
+  holidays = years.map(year => `"YEAR-01-02"`.replace("YEAR", "{year}")).join(", ")
+  spare = `"spare": {"zone": "UTC", "first_year": 2026, "last_year": 2029, "holidays": [DAYS]},`
+  found = mistake(`"new-york": {`, spare.replace("DAYS", holidays) + `"new-york": {`)
+  lacking = [2026, 2027, 2028, 2029].first_where(year => not years.has(year))
+  if lacking is some(year) and not years.is_empty() {
+    expect found == "calendars.spare.holidays: there are none for {year}"
+  } else {
+    expect found == "accepted"
+  }
+}
+
 test "a value that makes no sense is refused" {
   expect mistake("2027-01-31T00:00Z", "2027-01-30T20:00Z")
     == "exceptions.CAB-1042: `until` must be after `from`"
