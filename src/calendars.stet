@@ -34,6 +34,15 @@ pub spec fn Calendar.is_business_day(self, date: Date) -> Bool {
 
 pub spec fn Calendar.has_year(self, year: Int) -> Bool { @first_year <= year <= @last_year }
 
+pub spec fn Calendar.has_holiday_in(self, year: Int) -> Bool {
+  any date in @holidays { date.year == year }
+}
+
+// It has holidays in all of its years, or in none.
+pub spec fn Calendar.leaves_no_year_out(self) -> Bool {
+  @holidays.size == 0 or every year in @first_year..@last_year + 1 { @has_holiday_in(year) }
+}
+
 // `fuller` is this calendar with any more years, which may have any holidays.
 pub spec fn Calendar.is_part_of(self, fuller: Calendar) -> Bool {
   fuller.has_year(@first_year)

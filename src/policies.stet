@@ -60,9 +60,11 @@ pub spec fn Draft.has_all_for_freeze(self, freeze: Freeze) -> Bool {
   (every name in freeze.systems { @systems.has(name) }) and @has_calendar_for(freeze.when)
 }
 
-// Every name refers to something, and every date is in its calendar's years.
+// Every name refers to something, every date is in its calendar's years, and no calendar has
+// holidays for only some of them.
 pub spec fn Draft.is_sound(self) -> Bool {
-  (every _, system in @systems { @has_all_for_system(system) })
+  (every _, calendar in @calendars { calendar.leaves_no_year_out() })
+    and (every _, system in @systems { @has_all_for_system(system) })
     and (every _, freeze in @freezes { @has_all_for_freeze(freeze) })
     and every _, exception in @exceptions { @freezes.has(exception.freeze) }
 }
