@@ -1,8 +1,6 @@
 # Notes
 
 ## Open questions about the spec
-- **Should a calendar's year with no holidays be refused?** It's taken to have none. So raising
-  `last_year` without adding them puts that year's `T-1` and month ends on the wrong days.
 - **What does a time mean if the clocks skip it?** A window takes the shortest reading, so New York's
   `22:00` to `D+1 02:00` closes at 01:00 on the night that 02:00 is skipped. Two windows on different
   calendars that meet then have an hour between them. Taking it as the moment of the jump would
@@ -19,7 +17,8 @@
 6. A rejection names each freeze in the way, with a real chain of dependencies that brought it in.
 7. Nothing is offered on a guess: not where a calendar's holidays aren't known, and not from a
    policy with a misspelled name.
-8. Every freeze of an accepted policy falls on some day.
+8. Every freeze of an accepted policy falls on some day, and no calendar of it has holidays for only
+   some of its years.
 
 ## Other rules
 - A change could disturb the changed systems and all that depend on them, directly or not, and not
@@ -48,6 +47,8 @@
   or an `until` that isn't after its `from` wherever the holidays fall.
 - It's refused too if a freeze lists a date that isn't in its `months`, and the first such date as
   listed is named. Otherwise it's refused if a freeze chooses no day in all of its calendar's years.
-  A window that never applies is accepted. Of several mistakes, any one may be reported.
+  A window that never applies is accepted.
+- It's also refused if any calendar, used or not, lists holidays but has a year with none, and the
+  earliest such year is named. Of several mistakes in a policy, any one may be reported.
 - Time zones come from the copy of IANA's database that's built in, so the program has to be built
   again when a region changes its clocks.

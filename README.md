@@ -59,6 +59,10 @@ It's JSON, as in [examples/bank.json](examples/bank.json). Each section maps nam
 | `freezes` | The `systems` that it covers, and a schedule for `when` |
 | `exceptions` (optional) | One `freeze`, and the times `from` and `until`, each with its offset from UTC |
 
+If a calendar lists any holiday, each of its years must have at least one, and one at a weekend
+counts. An empty list means no holidays in any year. A year that's only partly listed can't be
+noticed, and its missing holidays are taken for business days.
+
 A schedule chooses some days of a calendar, and gives each a span of local time. This one runs from
 17:00 on the business day before each quarter's last, up to 09:00 on the business day after it:
 
@@ -99,8 +103,8 @@ clear for the changed systems and all that depend on them, by a chain of any len
 **Proved of the policy and its schedules,** which is what those rules rest on:
 
 - Once its JSON has been read, a policy is refused exactly when a name or a zone refers to nothing,
-  a schedule's date is outside its calendar's years, or a freeze falls on no day or misses a date
-  that it lists.
+  a schedule's date is outside its calendar's years, a freeze falls on no day or misses a date that
+  it lists, or a calendar has holidays for only some of its years.
 - Business days are those that are neither weekend nor holiday. `T-1` and the like land where a
   day-by-day walk does, and a month's Nth business day is the one that counting gives. Within a
   calendar's years, no holidays can put an `until` at or before its `from`.

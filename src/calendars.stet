@@ -53,6 +53,20 @@ pub spec fn Calendar.is_part_of(self, fuller: Calendar) -> Bool {
     }
 }
 
+// Returns the earliest year whose holidays seem to have been forgotten. An empty list means that
+// there are none in any year.
+pub fn Calendar.first_year_left_out(self) -> Int? {
+  claim (result is none) == @leaves_no_year_out()
+
+  if @holidays.is_empty() { return none }
+  listed = Set.of(@holidays.map(date => Int(date.year)))
+  for year in @first_year..@last_year + 1 {
+    if not listed.has(year) { return year }
+  }
+
+  none
+}
+
 pub fn weekday_of(date: Date) -> Weekday {
   // 1970 began on a Thursday.
   claim Int(result) == (Int(Weekday.thu) + time.epoch_day(date)).floor_mod(7)

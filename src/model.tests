@@ -443,6 +443,11 @@ test "whatever the holidays of the years that a calendar lacks, its windows stil
   for _, edit calendar in long.calendars {
     calendar.first_year = 2026
     calendar.last_year = 2028
+    for each_year in 2026..=2028 {
+      // Every year needs a holiday, and June's is too far away to matter.
+      calendar.holidays.push(Date { year: each_year, month: 6, day: 15 })
+    }
+
     for day in new_year - 8..new_year + 8 {
       date = Date.from_day_number(day)
       if date.year != 2027 and rng.below(2) == 0 { calendar.holidays.push(date) }

@@ -75,7 +75,7 @@ spec fn Draft.leaves_no_freeze_out(self, regions: Map<Text, Region>) -> Bool {
   }
 }
 
-// A policy in which every name refers to something, and every freeze falls on some day.
+// A policy that's sound, and in which every freeze falls on some day.
 pub type Policy { internal readonly draft: Draft, internal readonly regions: Map<Text, Region> }
   claim @draft.is_sound()
   claim identical(@regions, regions_of(@draft.calendars))
@@ -130,6 +130,12 @@ fn regions_of(calendars: Map<Name, Calendar>) -> Map<Text, Region> {
 
 fn Draft.check(self) {
   claim succeeds == @is_sound()
+
+  for name, calendar in @calendars {
+    if calendar.first_year_left_out() is some(year) {
+      fail InvalidPolicy { path: "calendars.{name}.holidays", reason: "there are none for {year}" }
+    }
+  }
 
   for name, system in @systems { @check_system(name, system) }
   for name, freeze in @freezes { @check_freeze(name, freeze) }
