@@ -359,6 +359,39 @@ test "during a window, no clock shows a time that's frozen, or that a system doe
   }
 }
 
+// Says of each searched minute whether the library finds it outside the system's windows.
+fn shut_minutes(bank: Draft, name: Name) -> List<Bool> {
+  throughout = Change { systems: [name], rollout: searched_minutes, observation: 0, rollback: 0 }
+  var found = List.filled(searched_minutes, false)
+  for objection in planner.check(Policy(bank), throughout, first_minute) {
+    if objection.cause is not :outside_windows or objection.chain.size > 1 { continue }
+    for span in objection.minutes {
+      mark(edit found, span.start - first_minute, span.end - first_minute, true)
+    }
+  }
+
+  found
+}
+
+// This is the other half of the test above, and doesn't use the rule about readings either.
+test "a system is open whenever its clocks show a time that it allows, if they show it once" (
+  seed: u64,
+) {
+  var rng = random.new(seed)
+  (bank, name) = (draw_bank(edit rng), draw_system(edit rng))
+  (windows, is_shut) = (bank.systems[name].windows, shut_minutes(bank, name))
+  for place in places_of(windows) {
+    (local, changes_at) = (local_minutes(windows, bank, place), helpers.at(place.changes_at))
+    for minute in first_minute..last_minute {
+      shown = minute + if minute < changes_at { place.before } else { place.after }
+      is_repeated = changes_at + place.after <= shown < changes_at + place.before
+      if local[shown - first_local] and not is_repeated {
+        expect not is_shut[minute - first_minute]
+      }
+    }
+  }
+}
+
 test "each window's first and last starts are allowed, and the minutes next to them aren't" (
   seed: u64,
 ) {
