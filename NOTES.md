@@ -1,10 +1,7 @@
 # Notes
 
 ## Open questions about the spec
-- **What does a time mean if the clocks skip it?** A window takes the shortest reading, so New York's
-  `22:00` to `D+1 02:00` closes at 01:00 on the night that 02:00 is skipped. Two windows on different
-  calendars that meet then have an hour between them. Taking it as the moment of the jump would
-  give that hour back, and would shorten a freeze that night too.
+None.
 
 ## Rules that must always hold
 1. If I start at an offered time, and begin my rollback at the last moment, it finishes inside the
@@ -19,6 +16,7 @@
    policy with a misspelled name.
 8. Every freeze of an accepted policy falls on some day, and no calendar of it has holidays for only
    some of its years.
+9. No minute is offered while the clocks show a time outside all of an affected system's windows.
 
 ## Other rules
 - A change could disturb the changed systems and all that depend on them, directly or not, and not
@@ -38,6 +36,8 @@
 - Windows that touch or overlap count as one, and so do exceptions to the same freeze. A system's
   windows on one calendar are joined by the local clock, so a clock change can't part them. Those on
   different calendars are joined in UTC, once each has taken its shortest reading.
+- If the time at which a calendar's knowledge starts or ends is skipped, it's the moment of the jump
+  for a window. For a freeze, all that its longest reading could cover stays unknown.
 - A system with an empty list of windows can never be disturbed.
 - An exception never widens an allowed window, and never stands in for missing holidays.
 - Dependencies may form cycles. If a freeze covers several affected systems, the nearest is named.

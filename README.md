@@ -75,8 +75,8 @@ A schedule chooses some days of a calendar, and gives each a span of local time.
   date that it lists.
 - `from` and `until` are on the day itself, as `17:00` or `24:00`, or some business days away, as
   `T-1 17:00`, or some plain days away, as `D+1 06:00`. No `until` includes its own minute.
-- If the clocks show a time twice or skip it, a freeze takes the longest reading and an allowed
-  window the shortest.
+- If the clocks show a time twice or skip it, a freeze takes the longest reading. An allowed window
+  takes the shortest for a time that's shown twice, and a skipped time means the moment of the jump.
 - Nothing is offered outside the years of a calendar that an affected system uses, or as far into
   them as some holidays would let a day outside reach, as December's month end reaches into January.
   The answer names the calendar, so add next year's holidays early.
@@ -124,7 +124,9 @@ list isn't empty, a holiday is in its calendar's years and an `until` is after i
 
 - Reading the JSON, and texts such as `T-1 17:00`.
 - An end that the clocks skip, and that converting a run's ends puts the minutes between them on the
-  safe side. That's tried in every zone, at its first four clock changes from 2027 on.
+  safe side. That's tried in every zone, at its first four clock changes from 2027 on. Finding the
+  jump is tried for all of every zone's up to 2040.
+- That a system is open whenever its clocks show an allowed time, if they show it once.
 - That no more time is refused for missing holidays than some holidays would bear out.
 - That a chain is a shortest one, that a rejection names every system whose windows are shut, and
   which calendars a search names as short.

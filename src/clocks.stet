@@ -37,18 +37,26 @@ pub fn minute_of(moment: Moment) -> Int { moment.ms().floor_div(60_000) }
 pub fn minute_from(moment: Moment) -> Int { moment.micros().ceil_div(60_000_000) }
 
 // How to take a span whose start or end is a time that the clocks show twice, or skip.
-pub type Reading = longest | shortest
+pub type Reading =
+  | longest
+  | shortest
+  | as_shown  // This is the shortest, except that a skipped time means the moment of the jump.
 
 // The minute in UTC at which a span of local time starts, and the one at which it ends.
 pub spec fn start_of(region: Zone, local: Int, reading: Reading) -> Int {
   claim local - beyond_any_offset < result < local + beyond_any_offset
 
   minute = Minute.of(local) else return local
-  if reading is :longest { doubt(region, minute).earliest } else { doubt(region, minute).latest }
+  range = doubt(region, minute, reading) else return local
+  if reading is :longest { range.earliest } else { range.latest }
 }
 
 pub spec fn end_of(region: Zone, local: Int, reading: Reading) -> Int {
-  start_of(region, local, if reading is :longest { :shortest } else { :longest })
+  claim local - beyond_any_offset < result < local + beyond_any_offset
+
+  minute = Minute.of(local) else return local
+  range = doubt(region, minute, reading) else return local
+  if reading is :longest { range.latest } else { range.earliest }
 }
 
 // Converts a span of minutes since the zone's clocks showed 1970-01-01 00:00.
@@ -56,22 +64,33 @@ pub fn to_utc(region: Zone, local: Span, reading: Reading) -> Span {
   claim result.start == start_of(region, local.start, reading)
   claim result.end == end_of(region, local.end, reading)
 
-  (start, end) = (doubt(region, local.start), doubt(region, local.end))
+  (some(start), some(end)) = (
+    doubt(region, local.start, reading),
+    doubt(region, local.end, reading),
+  ) else panic("the clocks jump between the two readings of a time that they skip")
   match reading {
     :longest => Span { start: start.earliest, end: end.latest }
-    :shortest => Span { start: start.latest, end: end.earliest }
+    :shortest | :as_shown => Span { start: start.latest, end: end.earliest }
   }
 }
 
 data Doubt { earliest: Int, latest: Int }
 
 // Returns the range of minutes that a local time could mean. Some old offsets have seconds too.
-fn doubt(region: Zone, local: Minute) -> Doubt {
-  claim local - beyond_any_offset < result.earliest < local + beyond_any_offset
-  claim local - beyond_any_offset < result.latest < local + beyond_any_offset
+// It's none only if the zone contradicts itself, by skipping a time without a jump.
+fn doubt(region: Zone, local: Minute, reading: Reading) -> Doubt? {
+  claim if result is some(range) {
+    local - beyond_any_offset < range.earliest < local + beyond_any_offset
+      and local - beyond_any_offset < range.latest < local + beyond_any_offset
+  }
 
   (earliest, latest) = match region.to_moment(wall_time(local)) {
     :unique(moment) => (moment, moment)
+    :skipped(before, after) if reading is :as_shown => {
+      jump = try region.next_change(before)
+      if jump > after { return none }
+      (jump, jump)
+    }
     :ambiguous(first, last) | :skipped(first, last) => (first, last)
   }
 
@@ -89,13 +108,15 @@ pub spec fn shows(region: Zone, moment: Moment, local: Int) -> Bool {
 }
 
 // If the clocks show a time twice, the longest reading of a span that starts or ends then has both
-// of those moments, and the shortest has nothing between them.
+// of those moments, and the others have nothing between them.
 pub proof fn readings_allow_for_repeats(region: Zone, local: Minute, moment: Moment) {
   require 0 < time.date(moment_of(local)).year < 9999, shows(region, moment, local)
   claim start_of(region, local, :longest) * 60_000_000 <= moment.micros()
   claim end_of(region, local, :longest) * 60_000_000 >= moment.micros()
   claim start_of(region, local, :shortest) * 60_000_000 >= moment.micros()
   claim end_of(region, local, :shortest) * 60_000_000 <= moment.micros()
+  claim start_of(region, local, :as_shown) == start_of(region, local, :shortest)
+  claim end_of(region, local, :as_shown) == end_of(region, local, :shortest)
 }
 
 pub proof fn time_shown_once_is_exact(

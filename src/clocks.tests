@@ -25,8 +25,39 @@ test "a span that the clocks skip isn't lost by the longest reading" {
     == between("2027-03-14 06:15", "2027-03-14 07:45")
 }
 
+test "as it's shown, a span starts or ends at the jump over a time that the clocks skip" {
+  (new_york, jump) = (named("America/New_York"), at("2027-03-14 07:00"))
+  skipped = at("2027-03-14 {each("02:00", "02:01", "02:59")}")
+  expect to_utc(new_york, Span { start: skipped - 120, end: skipped }, :as_shown).end == jump
+  expect to_utc(new_york, Span { start: skipped, end: skipped + 120 }, :as_shown).start == jump
+}
+
+// This has the jumps of a whole day, and those that aren't on a whole minute.
+test "the jump is found for each time that any zone has skipped, or will by 2040" {
+  var jumps = 0
+  for name in tzdata.names() {
+    region = named(name)
+    var moment = moment_of(at("0001-01-01 00:00"))
+    while region.next_change(moment) is some(jump) and jump < moment_of(at("2040-01-01 00:00")) {
+      from = minute_from(jump + Duration.from_seconds(region.offset_at(moment).seconds))
+      to = minute_from(jump + Duration.from_seconds(region.offset_at(jump).seconds))
+      if from < to {
+        expect to_utc(region, Span { start: from, end: to - 1 }, :as_shown)
+          == Span { start: minute_from(jump), end: minute_of(jump) }
+        expect to_utc(region, Span { start: to - 1, end: from }, :as_shown)
+          == Span { start: minute_from(jump), end: minute_of(jump) }
+        jumps += 1
+      }
+
+      moment = jump
+    }
+  }
+
+  expect jumps > 10_000
+}
+
 // Clocks that change by an hour, by half an hour, at midnight and by a whole day.
-test "the longest reading has each minute that the clocks show in a span, and the shortest no other" {
+test "the longest reading has each minute that the clocks show in a span, and the others no other" {
   (name, day) = each(
     ("Europe/London", "2027-03-28"),
     ("Europe/London", "2027-10-31"),
@@ -41,11 +72,13 @@ test "the longest reading has each minute that the clocks show in a span, and th
     for end in start + 30..midnight + 270 by 30 {
       longest = to_utc(region, Span { start, end }, :longest)
       shortest = to_utc(region, Span { start, end }, :shortest)
+      as_shown = to_utc(region, Span { start, end }, :as_shown)
       for minute in midnight - 1800..midnight + 1800 by 15 {
         if start <= minute + region.offset_at(moment_of(minute)).seconds / 60 < end {
           expect longest.start <= minute < longest.end
         } else {
           expect not shortest.start <= minute < shortest.end
+          expect not as_shown.start <= minute < as_shown.end
         }
       }
     }
@@ -80,12 +113,14 @@ fn expect_safe_readings(region: Zone, change: Int) {
     for end in edges.filter(edge => edge > start) {
       longest = to_utc(region, Span { start, end }, :longest)
       shortest = to_utc(region, Span { start, end }, :shortest)
+      as_shown = to_utc(region, Span { start, end }, :as_shown)
       for n, local in shown {
         minute = change - 150 + n
         if start <= local < end {
           expect longest.start <= minute < longest.end
         } else {
           expect not shortest.start <= minute < shortest.end
+          expect not as_shown.start <= minute < as_shown.end
         }
       }
     }

@@ -205,11 +205,12 @@ fn local_minutes(schedules: [Schedule], bank: Draft, place: Place) -> List<Bool>
 }
 
 // Returns the earliest and the latest minutes in UTC that a local time could mean.
-fn readings(place: Place, local: Int) -> (Int, Int) {
+fn readings(place: Place, local: Int, reading: clocks.Reading) -> (Int, Int) {
   changes_at = helpers.at(place.changes_at)
   (by_old, by_new) = (local - place.before, local - place.after)
   if by_old < changes_at and by_new < changes_at { return (by_old, by_old) }
   if by_old >= changes_at and by_new >= changes_at { return (by_new, by_new) }
+  if reading is :as_shown and place.after > place.before { return (changes_at, changes_at) }
   (min(by_old, by_new), max(by_old, by_new))
 }
 
@@ -222,7 +223,7 @@ fn minutes_of(schedules: [Schedule], bank: Draft, reading: clocks.Reading) -> Li
   var found = List.filled(searched_minutes, false)
   for place in places_of(schedules) {
     for run in runs(local_minutes(schedules, bank, place), first_local) {
-      (starts, ends) = (readings(place, run.start), readings(place, run.end))
+      (starts, ends) = (readings(place, run.start, reading), readings(place, run.end, reading))
       (start, end) = if reading is :longest { (starts.0, ends.1) } else { (starts.1, ends.0) }
       mark(edit found, start - first_minute, end - first_minute, true)
     }
@@ -283,7 +284,7 @@ fn reasons(bank: Draft, affected: Map<Text, Int>) -> List<Reason> {
 
   for name, system in bank.systems {
     if not affected.has(name) { continue }
-    holds = minutes_of(system.windows, bank, :shortest).map(is_allowed => not is_allowed)
+    holds = minutes_of(system.windows, bank, :as_shown).map(is_allowed => not is_allowed)
     found.push(Reason { cause: :outside_windows, systems: [name], holds })
   }
 

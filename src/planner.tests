@@ -106,3 +106,28 @@ test "a freeze that no other year's days could bring here doesn't ask for their 
   )
   expect check(policy, change_to("cards"), at("{start} 12:00")) == []
 }
+
+// Last year's last day reaches to 01:30 on 28 March, which London's clocks skip at 01:00 in UTC.
+test "another year's freeze could last until its longest reading, and its window until the jump" {
+  late =
+    `{"calendar": "c", "on": "every_day", "months": [12], "from": "00:00", "until": "D+87 01:30"}`
+  (window, freeze, known_from) = each(
+    ("", `"f": {"systems": ["cards"], "when": LATE}`, "2027-03-28 01:30"),
+    ("LATE,", "", "2027-03-28 01:00"),
+  )
+  policy = Policy.parse(
+    `
+      {"calendars": {"c": {"zone": "Europe/London", "first_year": 2027, "last_year": 2027,
+                           "holidays": []}},
+       "systems": {"cards": {"windows": [WINDOW
+        {"calendar": "c", "on": "every_day", "from": "00:00", "until": "24:00"}]}},
+       "freezes": {FREEZE}}
+      `
+      .replace("WINDOW", window)
+      .replace("FREEZE", freeze)
+      .replace("LATE", late)
+  )
+  search =
+    next_windows(policy, change_to("cards"), at("2027-03-27 00:00"), at("2027-03-29 00:00"), 5)
+  expect open_spans(search) == [between(known_from, "2027-03-29 00:00")]
+}

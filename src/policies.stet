@@ -279,7 +279,7 @@ fn Policy.freeze_bars(self, name: Text, freeze: Freeze, period: Span) -> List<Ba
   calendar = freeze.when.calendar
   region = @regions[calendar]
   frozen = schedules.lay_out([freeze.when], region, period, :longest)
-  unknown = freeze.when.unknown(region, period)
+  unknown = freeze.when.unknown(region, period, :shortest)
   [
     Bar { cause: :freeze(name), systems: freeze.systems, minutes: frozen },
     Bar { cause: :beyond_calendar(calendar), systems: freeze.systems, minutes: unknown },
@@ -298,16 +298,16 @@ fn Policy.window_bars(self, name: Text, system: System, period: Span) -> List<Ba
       has_ban(bars, ban)
         == (period.has(ban.minute) and ban.system == name and any i in 0..at {
           ban.cause == :beyond_calendar(system.windows[i].calendar)
-            and not @knows(system.windows[i], ban.minute)
+            and not @knows_window(system.windows[i], ban.minute)
         })
     }
 
     invariant every minute in period.start..period.end {
       covers(maybe_allowed, minute)
-        == (covers(open, minute) or any i in 0..at { not @knows(system.windows[i], minute) })
+        == (covers(open, minute) or any i in 0..at { not @knows_window(system.windows[i], minute) })
     }
 
-    unknown = window.unknown(@regions[window.calendar], period)
+    unknown = window.unknown(@regions[window.calendar], period, :as_shown)
     maybe_allowed.extend(unknown)
     bars.push(Bar { cause: :beyond_calendar(window.calendar), systems: [name], minutes: unknown })
   }
@@ -337,7 +337,7 @@ fn Policy.open_spans(self, system: System, period: Span) -> List<Span> {
     }
 
     prove identical(windows, system.windows_on(calendar))
-    open.append(schedules.lay_out(windows, @regions[calendar], period, :shortest))
+    open.append(schedules.lay_out(windows, @regions[calendar], period, :as_shown))
   }
 
   open

@@ -112,7 +112,7 @@ pub proof fn no_window_meets_a_freeze(
   claim if query.windows(policy) returns windows and is_in_a_window(windows, minute) {
     every name, freeze in policy.draft.freezes {
       if lists(freeze.systems, system) {
-        policy.knows(freeze.when, minute)
+        policy.knows_freeze(freeze, minute)
           and (not policy.is_frozen(freeze, minute) or any _, exception in policy.draft.exceptions {
             exception.freeze == name and exception.from.minute <= minute < exception.until.minute
           })
@@ -145,7 +145,7 @@ pub proof fn every_system_allows_a_window(
   require policy.leads_to(query.change.systems, chain, system)
   claim if query.windows(policy) returns windows and is_in_a_window(windows, minute) {
     policy.draft.systems.get(system) is some(entry)
-      and (every allowed in entry.windows { policy.knows(allowed, minute) })
+      and (every allowed in entry.windows { policy.knows_window(allowed, minute) })
       and any allowed in entry.windows { policy.is_open_by(entry, allowed.calendar, minute) }
   }
 

@@ -23,15 +23,21 @@ internal spec fn Policy.is_frozen(self, freeze: Freeze, minute: Int) -> Bool {
 // The minute is in those of the system's windows that are on this calendar.
 internal spec fn Policy.is_open_by(self, system: System, calendar: Text, minute: Int) -> Bool {
   @regions.get(calendar) is some(region)
-    and hold_at(system.windows_on(calendar), region, :shortest, minute)
+    and hold_at(system.windows_on(calendar), region, :as_shown, minute)
 }
 
 spec fn System.windows_on(self, calendar: Text) -> [Schedule] {
   @windows.filter(window => window.calendar == calendar)
 }
 
-internal spec fn Policy.knows(self, schedule: Schedule, minute: Int) -> Bool {
-  @regions.get(schedule.calendar) is some(region) and schedule.is_known_at(region, minute)
+// Another year's freeze would take its longest reading, so what's known takes the shortest.
+internal spec fn Policy.knows_freeze(self, freeze: Freeze, minute: Int) -> Bool {
+  @regions.get(freeze.when.calendar) is some(region)
+    and freeze.when.is_known_at(region, :shortest, minute)
+}
+
+internal spec fn Policy.knows_window(self, window: Schedule, minute: Int) -> Bool {
+  @regions.get(window.calendar) is some(region) and window.is_known_at(region, :as_shown, minute)
 }
 
 // A cause keeps changes off a system for a minute, unless an exception lifts it.
@@ -42,7 +48,7 @@ internal spec fn Policy.freeze_imposes(self, name: Text, freeze: Freeze, ban: Ba
     :freeze(named) => named == name and @is_frozen(freeze, ban.minute)
     :outside_windows => false
     :beyond_calendar(calendar) =>
-      calendar == freeze.when.calendar and not @knows(freeze.when, ban.minute)
+      calendar == freeze.when.calendar and not @knows_freeze(freeze, ban.minute)
   }
 }
 
@@ -50,10 +56,10 @@ internal spec fn Policy.windows_impose(self, name: Text, system: System, ban: Ba
   name == ban.system and match ban.cause {
     :freeze(_) => false
     :outside_windows => every window in system.windows {
-      @knows(window, ban.minute) and not @is_open_by(system, window.calendar, ban.minute)
+      @knows_window(window, ban.minute) and not @is_open_by(system, window.calendar, ban.minute)
     }
     :beyond_calendar(calendar) => any window in system.windows {
-      window.calendar == calendar and not @knows(window, ban.minute)
+      window.calendar == calendar and not @knows_window(window, ban.minute)
     }
   }
 }

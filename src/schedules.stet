@@ -103,11 +103,11 @@ pub spec fn hold_at(schedules: [Schedule], region: Region, reading: Reading, min
   }
 }
 
-pub spec fn Schedule.is_known_at(self, region: Region, minute: Int) -> Bool {
+pub spec fn Schedule.is_known_at(self, region: Region, reading: Reading, minute: Int) -> Bool {
   (start, end) = (@known_from(region.days), @known_until(region.days))
   start < end
-    and clocks.start_of(region.zone, start, :shortest) <= minute
-    and minute < clocks.end_of(region.zone, end, :shortest)
+    and clocks.start_of(region.zone, start, reading) <= minute
+    and minute < clocks.end_of(region.zone, end, reading)
 }
 
 // Returns the minutes of `period` that are in any of the schedules, which all use this region.
@@ -158,13 +158,13 @@ fn local_runs(schedules: [Schedule], days: BusinessDays, near: Span) -> List<Spa
 }
 
 // Returns the minutes of `period` for which the answer may depend on a year that the calendar
-// lacks.
-pub fn Schedule.unknown(self, region: Region, period: Span) -> List<Span> {
+// lacks. `reading` is for the span that's known.
+pub fn Schedule.unknown(self, region: Region, period: Span, reading: Reading) -> List<Span> {
   claim every minute: Int {
-    covers(result, minute) == (period.has(minute) and not @is_known_at(region, minute))
+    covers(result, minute) == (period.has(minute) and not @is_known_at(region, reading, minute))
   }
 
-  spans.gaps(period, @known(region))
+  spans.gaps(period, @known(region, reading))
 }
 
 pub fn Schedule.first_date_outside_months(self) -> Date? {
@@ -235,9 +235,9 @@ fn Schedule.falls_on(self, day: Int, days: BusinessDays) -> Bool {
   }
 }
 
-fn Schedule.known(self, region: Region) -> List<Span> {
+fn Schedule.known(self, region: Region, reading: Reading) -> List<Span> {
   local = @known_locally(region.days)
-  if local.start < local.end { [clocks.to_utc(region.zone, local, :shortest)] } else { [] }
+  if local.start < local.end { [clocks.to_utc(region.zone, local, reading)] } else { [] }
 }
 
 fn Schedule.known_locally(self, days: BusinessDays) -> Span {

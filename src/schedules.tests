@@ -50,20 +50,20 @@ test "a freeze is found however far its own day is from the period" {
 test "whole days leave no gap where the clocks change at midnight" {
   period = between("2027-02-01 00:00", "2027-12-01 00:00")
   (whole_days, santiago) = (schedule(:every_day, "00:00", "24:00"), region("America/Santiago"))
-  expect lay_out([whole_days], santiago, period, :shortest) == [period]
-  expect whole_days.unknown(santiago, period) == []
+  expect lay_out([whole_days], santiago, period, :as_shown) == [period]
+  expect whole_days.unknown(santiago, period, :as_shown) == []
 }
 
 test "time is unknown as far as a day in another year could reach" {
   period = between("2026-12-01 00:00", "2028-02-01 00:00")
   month_end = schedule(:business_day_of_month(-1), "T-2 17:00", "T+2 09:00")
-  expect month_end.unknown(region(), period) == [
+  expect month_end.unknown(region(), period, :shortest) == [
     between("2026-12-01 00:00", "2027-01-04 09:00"),
     between("2027-12-30 17:00", "2028-02-01 00:00"),
   ]
 
   once = schedule(:dates([date("2027-06-01")]), "T-2 17:00", "T+2 09:00")
-  expect once.unknown(region(), period) == [
+  expect once.unknown(region(), period, :shortest) == [
     between("2026-12-01 00:00", "2027-01-01 00:00"),
     between("2028-01-01 00:00", "2028-02-01 00:00"),
   ]
@@ -74,5 +74,5 @@ test "a schedule that reaches past both ends of its calendar is never known" {
   unit = each("T", "D")
   endless = schedule(:weekdays([:mon]), "{unit}-3000000 00:00", "{unit}+3000000 00:00")
   expect minutes_in(period, endless) == [between("2027-01-01 00:00", "2028-01-01 00:00")]
-  expect endless.unknown(region(), period) == [period]
+  expect endless.unknown(region(), period, :shortest) == [period]
 }
