@@ -231,3 +231,16 @@ test "a window opens at the jump, while a freeze keeps its longest reading" with
     ])
   })
 }
+
+test "windows that touch on two calendars of a zone are one, as the clocks go back" with scenarios {
+  with_tool(() => {
+    policy = cards(`
+      {"calendar": "ny", "on": {"weekdays": ["sat"]}, "from": "22:00", "until": "D+1 01:30"},
+      {"calendar": "fed", "on": {"weekdays": ["sun"]}, "from": "01:30", "until": "06:00"}
+      `)
+    expect run_on(policy, "check policy cards --at 2027-11-07T05:00Z") == printed(0, [
+      "Allowed: Sun 2027-11-07T05:00Z to Sun 2027-11-07T07:15Z",
+      "  roll back by Sun 2027-11-07T06:45Z",
+    ])
+  })
+}
