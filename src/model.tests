@@ -35,6 +35,13 @@ table Place | zone: Str             | before: Int | after: Int | changes_at: Str
   lord_howe | "Australia/Lord_Howe" | 660         | 630        | "2027-04-03 15:00" | [:sat, :sun]
 }
 
+// A place has one calendar under its own name, and may have a second.
+fn second_calendar(place: Place) -> Name { "{place.name}-2" }
+
+fn place_of(calendar: Str) -> Place {
+  Place.from_name(calendar.trim_suffix("-2")) else panic("calendars are named for places")
+}
+
 // A bank is drawn from a seed, so that most have both windows and freezes in the way of each other.
 fn draw_schedule(edit rng: random.Rng, bank: Draft, reach: Int) -> Schedule {
   on: Days = match rng.below(7) {
@@ -56,7 +63,7 @@ fn draw_schedule(edit rng: random.Rng, bank: Draft, reach: Int) -> Schedule {
 }
 
 fn draw_edge(edit rng: random.Rng, calendar: Str, reach: Int) -> Edge {
-  place = Place.from_name(calendar) else panic("calendars are named for places")
+  place = place_of(calendar)
   unit = edges.Unit.all[rng.below(2)]
 
   // Half are in or next to the time of day that the place's clocks skip or repeat.
@@ -94,25 +101,30 @@ fn draw_freeze(edit rng: random.Rng, bank: Draft) -> Freeze {
   }
 }
 
-// Some windows are followed by another, which opens as they close.
+// Some windows are followed by another, which opens as they close, on any of the place's calendars.
 fn draw_windows(edit rng: random.Rng, bank: Draft) -> List<Schedule> {
   window = draw_schedule(edit rng, bank, rng.below(3))
   until = draw_edge(edit rng, window.calendar, 1)
   if not window.until.is_always_before(until) { return [window] }
-  [window, Schedule { ..window, from: window.until, until }]
+  nearby = bank.calendars.keys().filter(name => place_of(name) == place_of(window.calendar))
+  [
+    window,
+    Schedule { ..window, calendar: nearby[rng.below(nearby.size)], from: window.until, until },
+  ]
+}
+
+fn draw_calendar(edit rng: random.Rng, place: Place) -> Calendar {
+  holidays = List.filled_by(rng.below(4), _ => draw_date(edit rng))
+  Calendar { zone: place.zone, first_year: 2027, last_year: 2027, weekend: place.weekend, holidays }
 }
 
 fn draw_bank(edit rng: random.Rng) -> Draft {
   var bank = Draft { calendars: Map(), systems: Map(), freezes: Map() }
   for _ in 0..3 {
     place = Place.all[rng.below(Place.all.size)]
-    holidays = List.filled_by(rng.below(4), _ => draw_date(edit rng))
-    bank.calendars[place.name] = Calendar {
-      zone: place.zone,
-      first_year: 2027,
-      last_year: 2027,
-      weekend: place.weekend,
-      holidays,
+    bank.calendars[place.name] = draw_calendar(edit rng, place)
+    if rng.below(2) == 0 {
+      bank.calendars[second_calendar(place)] = draw_calendar(edit rng, place)
     }
   }
 
@@ -190,9 +202,9 @@ fn local_minute(edge: Edge, calendar: Calendar, chosen: Int) -> Int {
 
 // Says of each local minute, from `first_local` on, whether it's in one of the place's schedules.
 fn local_minutes(schedules: [Schedule], bank: Draft, place: Place) -> List<Bool> {
-  calendar = bank.calendars[place.name]
   var found = List.filled(searched_minutes + 2 * 1440, false)
-  for schedule in schedules.filter(each => each.calendar == place.name) {
+  for schedule in schedules.filter(each => place_of(each.calendar) == place) {
+    calendar = bank.calendars[schedule.calendar]
     for day in first_day - 15..first_day + 27 {
       if not is_chosen(schedule, calendar, day) { continue }
       start = local_minute(schedule.from, calendar, day)
@@ -215,7 +227,7 @@ fn readings(place: Place, local: Int, reading: clocks.Reading) -> (Int, Int) {
 }
 
 fn places_of(schedules: [Schedule]) -> List<Place> {
-  Place.all.filter(place => schedules.any(schedule => schedule.calendar == place.name))
+  Place.all.filter(place => schedules.any(schedule => place_of(schedule.calendar) == place))
 }
 
 // Says of each searched minute whether it's in one of the schedules.
@@ -391,6 +403,47 @@ test "a system is open whenever its clocks show a time that it allows, if they s
       }
     }
   }
+}
+
+// Returns a window on one day of the search, between two minutes of local time.
+fn window_between(calendar: Str, start: Int, end: Int) -> Schedule {
+  Schedule {
+    calendar,
+    on: :dates([Date.from_day_number(first_day)]),
+    from: Edge { unit: :days, count: start / 1440 - first_day, minute: start % 1440 },
+    until: Edge { unit: :days, count: end / 1440 - first_day, minute: end % 1440 },
+  }
+}
+
+test "a night's window is whole however it's cut up, and shared among the calendars of a zone" (
+  seed: u64,
+) {
+  var rng = random.new(seed), bank = Draft { calendars: Map(), systems: Map(), freezes: Map() }
+  changing = Place.all.filter(each => each.before != each.after)
+  place = changing[rng.below(changing.size)]
+  names = [place.name, second_calendar(place)]
+  bank.calendars[names[0]] = draw_calendar(edit rng, place)
+  bank.calendars[names[1]] = Calendar {
+    zone: place.zone,
+    first_year: 2026,
+    last_year: 2028,
+    holidays: [],
+  }
+
+  // Each piece touches or overlaps the next, and they're listed in any order.
+  changes_at = helpers.at(place.changes_at)
+  (start, end) = (changes_at - 120 + place.before, changes_at + 120 + place.after)
+  var pieces = List<Schedule>(), reached = start
+  while reached < end {
+    from = max(reached - [0, 0, rng.below(30)][rng.below(3)], start)
+    reached = min(reached + max(draw_minute(edit rng, 2), 1), end)
+    pieces.push(window_between(names[rng.below(2)], from, reached))
+  }
+
+  rng.shuffle(edit pieces)
+  bank.systems["a"] = System { windows: pieces }
+  expect runs(shut_minutes(bank, "a").map(is_shut => not is_shut), first_minute)
+    == [Span { start: changes_at - 120, end: changes_at + 120 }]
 }
 
 test "each window's first and last starts are allowed, and the minutes next to them aren't" (
