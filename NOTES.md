@@ -1,7 +1,9 @@
 # Notes
 
 ## Open questions about the spec
-None.
+- **Are two names for a zone the same `zone`?** Taken as no, so windows in `US/Eastern` and in
+  `America/New_York` are joined in UTC. If they meet in the hour that's shown twice, an hour is
+  refused between them. Giving both calendars the same name avoids it.
 
 ## Rules that must always hold
 1. If I start at an offered time, and begin my rollback at the last moment, it finishes inside the
@@ -17,6 +19,7 @@ None.
 8. Every freeze of an accepted policy falls on some day, and no calendar of it has holidays for only
    some of its years.
 9. No minute is offered while the clocks show a time outside all of an affected system's windows.
+10. A clock change never opens a gap between a system's windows that touch in one zone.
 
 ## Other rules
 - A change could disturb the changed systems and all that depend on them, directly or not, and not
@@ -34,10 +37,10 @@ None.
   The observation and the rollback may be 0, but have to be given.
 - A window is cut short at the ends of the searched period, so a change has to fit inside that too.
 - Windows that touch or overlap count as one, and so do exceptions to the same freeze. A system's
-  windows on one calendar are joined by the local clock, so a clock change can't part them. Those on
-  different calendars are joined in UTC, once each has taken its shortest reading.
-- If the time at which a calendar's knowledge starts or ends is skipped, it's the moment of the jump
-  for a window. For a freeze, all that its longest reading could cover stays unknown.
+  windows are joined by the local clock wherever their calendars give the same `zone`. Those in
+  different zones are joined in UTC, once their ends have been converted.
+- If a missing year could reach as far as a time that the clocks skip, a window needs that year's
+  holidays as far as the jump, and a freeze as far as its longest reading.
 - A system with an empty list of windows can never be disturbed.
 - An exception never widens an allowed window, and never stands in for missing holidays.
 - Dependencies may form cycles. If a freeze covers several affected systems, the nearest is named.

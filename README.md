@@ -77,6 +77,8 @@ A schedule chooses some days of a calendar, and gives each a span of local time.
   `T-1 17:00`, or some plain days away, as `D+1 06:00`. No `until` includes its own minute.
 - If the clocks show a time twice or skip it, a freeze takes the longest reading. An allowed window
   takes the shortest for a time that's shown twice, and a skipped time means the moment of the jump.
+- A system's windows that touch or overlap count as one. They're joined by the local clock if their
+  calendars give the same `zone`, and otherwise in UTC.
 - Nothing is offered outside the years of a calendar that an affected system uses, or as far into
   them as some holidays would let a day outside reach, as December's month end reaches into January.
   The answer names the calendar, so add next year's holidays early.
@@ -110,8 +112,9 @@ clear for the changed systems and all that depend on them, by a chain of any len
   calendar's years, no holidays can put an `until` at or before its `from`.
 - In local time, a schedule has just the minutes of its chosen days' spans, however far they reach.
   Where it's taken as known, no holidays of the years that its calendar lacks could change that.
-- Each unbroken run of those minutes is converted to UTC by its two ends. An end that the clocks
-  show once, on a whole minute of UTC, is exact. One that they show twice is read on the safe side.
+- Each unbroken run of those minutes is converted to UTC by its two ends, and a run takes in all of
+  a system's windows in one zone. An end that the clocks show once, on a whole minute of UTC, is
+  exact. One that they show twice is read on the safe side.
 
 The claims on the calls are in src/planner.stet and promises.stet, in terms that rulings.stet
 defines. The others stand beside the code that they're about. They take Stet's own dates and time
@@ -124,9 +127,11 @@ list isn't empty, a holiday is in its calendar's years and an `until` is after i
 
 - Reading the JSON, and texts such as `T-1 17:00`.
 - An end that the clocks skip, and that converting a run's ends puts the minutes between them on the
-  safe side. That's tried in every zone, at its first four clock changes from 2027 on. Finding the
-  jump is tried for all of every zone's up to 2040.
-- That a system is open whenever its clocks show an allowed time, if they show it once.
+  safe side. That's tried in every zone, at its first four clock changes from 2027 on. That a
+  window's skipped end is the moment of the jump is tried at every zone's jumps up to 2040.
+- That a system is open whenever its clocks show an allowed time, if they show it once, and that
+  windows which touch in one zone have no gap on the night of a clock change.
+- Which date or year a refusal names.
 - That no more time is refused for missing holidays than some holidays would bear out.
 - That a chain is a shortest one, that a rejection names every system whose windows are shut, and
   which calendars a search names as short.

@@ -4,13 +4,14 @@ import zone { LocalTime, Zone }
 import ./spans { Span }
 
 pub const minutes_per_day = 24 * 60
+pub const first_minute = time.min_millis / 60_000
 pub const last_minute = time.max_millis / 60_000
 
 // No zone's clocks are this far from UTC. See `zone.OffsetSeconds`.
 pub const beyond_any_offset = 8 * minutes_per_day
 
 // A minute in the years 0 to 9999.
-pub type Minute = Int where time.min_millis / 60_000 <= it <= last_minute
+pub type Minute = Int where first_minute <= it <= last_minute
 
 // A minute as it's written, such as 2027-01-09T22:00Z or 2027-01-09T17:00-05:00.
 pub data Instant { minute: Minute }

@@ -242,5 +242,15 @@ test "windows that touch on two calendars of a zone are one, as the clocks go ba
       "Allowed: Sun 2027-11-07T05:00Z to Sun 2027-11-07T07:15Z",
       "  roll back by Sun 2027-11-07T06:45Z",
     ])
+
+    // Toronto's clocks are the same, but it's another zone, so its window is joined in UTC.
+    apart =
+      policy.replace(`"fed": {"zone": "America/New_York"`, `"fed": {"zone": "America/Toronto"`)
+    expect run_on(apart, "check policy cards --at 2027-11-07T05:00Z") == printed(1, [
+      "Rejected: Sun 2027-11-07T05:00Z to Sun 2027-11-07T07:15Z",
+      "Outside the allowed windows of cards",
+      "  chain: cards",
+      "  Sun 2027-11-07T05:30Z to Sun 2027-11-07T06:30Z, starting in the rollout",
+    ])
   })
 }

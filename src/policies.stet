@@ -9,7 +9,7 @@ import ./changes { Change }
 import ./clocks { Instant }
 import ./dependencies { Affected, Dependency, affected_by, depends, has_real_routes, is_chain }
 import ./objections { Objection, reports }
-import ./schedules { Region, Schedule, hold_at }
+import ./schedules { Region, Regions, Schedule, hold_at }
 import ./spans { Span, are_apart, covers }
 import ./timetables { Bar, Cause, Timetable, applies, is_in_force }
 
@@ -69,16 +69,19 @@ pub spec fn Draft.is_sound(self) -> Bool {
     and every _, exception in @exceptions { @freezes.has(exception.freeze) }
 }
 
-spec fn Draft.leaves_no_freeze_out(self, regions: Map<Text, Region>) -> Bool {
+spec fn Draft.leaves_no_freeze_out(self, regions: Regions) -> Bool {
   every _, freeze in @freezes {
     regions.get(freeze.when.calendar) is some(region) and freeze.when.takes_effect(region.days)
   }
 }
 
 // A policy that's sound, and in which every freeze falls on some day.
-pub type Policy { internal readonly draft: Draft, internal readonly regions: Map<Text, Region> }
+pub type Policy { internal readonly draft: Draft, internal readonly regions: Regions }
   claim @draft.is_sound()
   claim identical(@regions, regions_of(@draft.calendars))
+  claim every name, calendar in @draft.calendars {
+    @regions.get(name) is some(region) and region.follows(calendar)
+  }
   claim @draft.leaves_no_freeze_out(@regions)
 
 // Reads JSON. An unknown field or a repeated name is refused, since either could hide a freeze.
@@ -107,7 +110,7 @@ internal fn Policy.new(take draft: Draft) -> Policy fails InvalidPolicy {
   Policy { draft, regions }
 }
 
-fn regions_of(calendars: Map<Name, Calendar>) -> Map<Text, Region> {
+fn regions_of(calendars: Map<Name, Calendar>) -> Regions {
   claim succeeds == every _, calendar in calendars { tzdata.load(calendar.zone) is not none }
   claim if succeeds {
     every name, calendar in calendars {
@@ -115,7 +118,7 @@ fn regions_of(calendars: Map<Name, Calendar>) -> Map<Text, Region> {
     }
   }
 
-  var regions = Map<Text, Region>()
+  var regions: Regions = Map()
   for name, calendar in calendars {
     invariant every done, each in calendars {
       _rest.has(done) or regions.get(done) is some(region) and region.follows(each)
@@ -278,7 +281,7 @@ fn Policy.freeze_bars(self, name: Text, freeze: Freeze, period: Span) -> List<Ba
 
   calendar = freeze.when.calendar
   region = @regions[calendar]
-  frozen = schedules.lay_out([freeze.when], region, period, :longest)
+  frozen = schedules.lay_out([freeze.when], @regions, region.zone, period, :longest)
   unknown = freeze.when.unknown(region, period, :shortest)
   [
     Bar { cause: :freeze(name), systems: freeze.systems, minutes: frozen },
@@ -287,6 +290,7 @@ fn Policy.freeze_bars(self, name: Text, freeze: Freeze, period: Span) -> List<Ba
 }
 
 fn Policy.window_bars(self, name: Text, system: System, period: Span) -> List<Bar> {
+  proved require @draft.has_all_for_system(system)
   claim every ban: Ban {
     has_ban(result, ban) == (period.has(ban.minute) and @windows_impose(name, system, ban))
   }
@@ -322,23 +326,38 @@ fn Policy.window_bars(self, name: Text, system: System, period: Span) -> List<Ba
 }
 
 fn Policy.open_spans(self, system: System, period: Span) -> List<Span> {
+  proved require @draft.has_all_for_system(system)
   claim every minute in period.start..period.end {
     covers(result, minute)
       == any window in system.windows { @is_open_by(system, window.calendar, minute) }
   }
 
   var open = List<Span>()
-  by_calendar = system.windows.group_by(window => window.calendar)
-  for calendar, windows in by_calendar {
+  calendars = @draft.calendars
+  by_zone = system.windows.group_by(window => zone_of(calendars, window.calendar))
+  for name, windows in by_zone {
     invariant every minute in period.start..period.end {
       covers(open, minute) == any window in system.windows {
-        not _rest.has(window.calendar) and @is_open_by(system, window.calendar, minute)
+        not _rest.has(zone_of(calendars, window.calendar))
+          and @is_open_by(system, window.calendar, minute)
       }
     }
 
-    prove identical(windows, system.windows_on(calendar))
-    open.append(schedules.lay_out(windows, @regions[calendar], period, :as_shown))
+    prove identical(windows, system.windows_in(calendars, name))
+    prove zone_of(calendars, windows[0].calendar) == name
+    zone = @regions[windows[0].calendar].zone
+    prove every window in system.windows {
+      if zone_of(calendars, window.calendar) == name {
+        @regions.get(window.calendar) is some(region) and identical(region.zone, zone)
+      }
+    } by {
+      same_name_same_zone(self, window.calendar, windows[0].calendar)
+    }
+
+    open.append(schedules.lay_out(windows, @regions, zone, period, :as_shown))
   }
 
   open
 }
+
+fn zone_of(calendars: Map<Name, Calendar>, name: Text) -> Text? { calendars.get(name)?.zone }

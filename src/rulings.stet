@@ -17,17 +17,18 @@ internal spec fn Policy.depends(self, system: Text, on: Text) -> Bool {
 
 internal spec fn Policy.is_frozen(self, freeze: Freeze, minute: Int) -> Bool {
   @regions.get(freeze.when.calendar) is some(region)
-    and hold_at([freeze.when], region, :longest, minute)
+    and hold_at([freeze.when], @regions, region.zone, :longest, minute)
 }
 
-// The minute is in those of the system's windows that are on this calendar.
+// The minute is in those of the system's windows that are in this calendar's zone.
 internal spec fn Policy.is_open_by(self, system: System, calendar: Text, minute: Int) -> Bool {
+  windows = system.windows_in(@draft.calendars, zone_of(@draft.calendars, calendar))
   @regions.get(calendar) is some(region)
-    and hold_at(system.windows_on(calendar), region, :as_shown, minute)
+    and hold_at(windows, @regions, region.zone, :as_shown, minute)
 }
 
-spec fn System.windows_on(self, calendar: Text) -> [Schedule] {
-  @windows.filter(window => window.calendar == calendar)
+spec fn System.windows_in(self, calendars: Map<Name, Calendar>, zone: Text?) -> [Schedule] {
+  @windows.filter(window => zone_of(calendars, window.calendar) == zone)
 }
 
 // Another year's freeze would take its longest reading, so what's known takes the shortest.

@@ -80,26 +80,40 @@ pub spec fn Region.follows(self, calendar: Calendar) -> Bool {
   tzdata.load(calendar.zone) is some(named) and identical(named, @zone) and @days.follow(calendar)
 }
 
-// This minute of local time is in the calendar's years, and in one of the schedules.
-pub spec fn is_scheduled(schedules: [Schedule], days: BusinessDays, local: Int) -> Bool {
-  days.first_day * 24 * 60 <= local < (days.last_day + 1) * 24 * 60
-    and any schedule in schedules { schedule.includes(days, local) }
+// Each calendar, under its name.
+pub type Regions = Map<Text, Region>
+
+// This minute of local time is in the schedule, and in the years of its calendar.
+pub spec fn Schedule.has_local(self, regions: Regions, local: Int) -> Bool {
+  regions.get(@calendar) is some(region)
+    and region.days.first_day * 24 * 60 <= local < (region.days.last_day + 1) * 24 * 60
+    and @includes(region.days, local)
+}
+
+pub spec fn is_scheduled(schedules: [Schedule], regions: Regions, local: Int) -> Bool {
+  any schedule in schedules { schedule.has_local(regions, local) }
 }
 
 // The scheduled minutes run from `start` up to `end` without a break, and no further.
-pub spec fn is_run(schedules: [Schedule], days: BusinessDays, start: Int, end: Int) -> Bool {
+pub spec fn is_run(schedules: [Schedule], regions: Regions, start: Int, end: Int) -> Bool {
   start < end
-    and (every local in start..end { is_scheduled(schedules, days, local) })
-    and not is_scheduled(schedules, days, start - 1)
-    and not is_scheduled(schedules, days, end)
+    and (every local in start..end { is_scheduled(schedules, regions, local) })
+    and not is_scheduled(schedules, regions, start - 1)
+    and not is_scheduled(schedules, regions, end)
 }
 
 // This minute in UTC is in some run, once its ends are converted. No period comes into it.
-pub spec fn hold_at(schedules: [Schedule], region: Region, reading: Reading, minute: Int) -> Bool {
+pub spec fn hold_at(
+  schedules: [Schedule],
+  regions: Regions,
+  zone: Zone,
+  reading: Reading,
+  minute: Int,
+) -> Bool {
   any run: Span {
-    is_run(schedules, region.days, run.start, run.end)
-      and clocks.start_of(region.zone, run.start, reading) <= minute
-      and minute < clocks.end_of(region.zone, run.end, reading)
+    is_run(schedules, regions, run.start, run.end)
+      and clocks.start_of(zone, run.start, reading) <= minute
+      and minute < clocks.end_of(zone, run.end, reading)
   }
 }
 
@@ -110,48 +124,50 @@ pub spec fn Schedule.is_known_at(self, region: Region, reading: Reading, minute:
     and minute < clocks.end_of(region.zone, end, reading)
 }
 
-// Returns the minutes of `period` that are in any of the schedules, which all use this region.
+// Returns the minutes of `period` that are in any of the schedules, whose calendars are all in
+// `zone`.
 pub fn lay_out(
   schedules: [Schedule],
-  region: Region,
+  regions: Regions,
+  zone: Zone,
   period: Span,
   reading: Reading,
 ) -> List<Span> {
   claim every minute: Int {
-    covers(result, minute) == (period.has(minute) and hold_at(schedules, region, reading, minute))
+    covers(result, minute)
+      == (period.has(minute) and hold_at(schedules, regions, zone, reading, minute))
   }
 
-  near = Span {
-    start: max(period.start - beyond_any_offset, region.days.first_day * minutes_per_day),
-    end: min(period.end + beyond_any_offset, (region.days.last_day + 1) * minutes_per_day),
-  }
-
-  runs = local_runs(schedules, region.days, near)
-  minutes = runs.map(run => clocks.to_utc(region.zone, run, reading))
+  near = Span { start: period.start - beyond_any_offset, end: period.end + beyond_any_offset }
+  runs = local_runs(schedules, regions, near)
+  minutes = runs.map(run => clocks.to_utc(zone, run, reading))
   prove every minute in period.start..period.end {
-    covers(minutes, minute) == hold_at(schedules, region, reading, minute)
+    covers(minutes, minute) == hold_at(schedules, regions, zone, reading, minute)
   } by {
-    near_runs_decide(schedules, region, reading, near, runs, minute)
+    near_runs_decide(schedules, regions, zone, reading, near, runs, minute)
   }
 
   spans.merged(period, minutes)
 }
 
 // Spans that touch are joined in local time, so that a clock change can't open a gap between them.
-fn local_runs(schedules: [Schedule], days: BusinessDays, near: Span) -> List<Span> {
+fn local_runs(schedules: [Schedule], regions: Regions, near: Span) -> List<Span> {
   claim are_apart(result)
   claim every local: Int {
-    covers(result, local)
-      == (near.has(local) and any schedule in schedules { schedule.includes(days, local) })
+    covers(result, local) == (near.has(local) and is_scheduled(schedules, regions, local))
   }
 
   var found = List<Span>()
   for at, schedule in schedules {
     invariant every local in near.start..near.end {
-      covers(found, local) == any i in 0..at { schedules[i].includes(days, local) }
+      covers(found, local) == any i in 0..at { schedules[i].has_local(regions, local) }
     }
 
-    found.append(schedule.local_spans(days, near))
+    days = regions[schedule.calendar].days
+    found.append(schedule.local_spans(days, Span {
+      start: max(near.start, days.first_day * minutes_per_day),
+      end: min(near.end, (days.last_day + 1) * minutes_per_day),
+    }))
   }
 
   spans.merged(near, found)
@@ -183,22 +199,27 @@ pub fn Schedule.falls_on_some_day(self, days: BusinessDays) -> Bool {
   false
 }
 
-// Returns the spans that reach into `near`, in local time.
+// Returns the parts of its spans that are in `near`, in local time.
 fn Schedule.local_spans(self, days: BusinessDays, near: Span) -> List<Span> {
-  claim every local in near.start..near.end { covers(result, local) == @includes(days, local) }
+  claim every local: Int {
+    covers(result, local) == (near.has(local) and @includes(days, local))
+  }
 
   var found = List<Span>()
   first = @first_day_ending_after(near.start, days)
   for day in first..days.last_day + 1 {
     // The days before `first` end too soon to matter, and those after a `break` start too late.
-    invariant every local in near.start..near.end {
-      covers(found, local) == any done in first..day { @has_span_at(done, days, local) }
+    invariant every local: Int {
+      covers(found, local)
+        == (near.has(local) and any done in first..day { @has_span_at(done, days, local) })
     }
 
     start = @from.on(day, days)
     proof edges.keeps_order(@from, days, day)
     if start >= near.end { break }
-    if @falls_on(day, days) { found.push(Span { start, end: @until.on(day, days) }) }
+    if @falls_on(day, days) {
+      found.push(Span { start: max(start, near.start), end: min(@until.on(day, days), near.end) })
+    }
   }
 
   found

@@ -17,8 +17,13 @@ fn region(name: Str = "Europe/London") -> Region {
   }
 }
 
-fn minutes_in(period: Span, schedule: Schedule) -> List<Span> {
-  lay_out([schedule], region(), period, :longest)
+fn minutes_in(
+  period: Span,
+  schedule: Schedule,
+  here: Region = region(),
+  reading: Reading = :longest,
+) -> List<Span> {
+  lay_out([schedule], Map.of_pairs([("here", here)]), here.zone, period, reading)
 }
 
 test "trading hours skip holidays, and follow summer time" {
@@ -50,7 +55,7 @@ test "a freeze is found however far its own day is from the period" {
 test "whole days leave no gap where the clocks change at midnight" {
   period = between("2027-02-01 00:00", "2027-12-01 00:00")
   (whole_days, santiago) = (schedule(:every_day, "00:00", "24:00"), region("America/Santiago"))
-  expect lay_out([whole_days], santiago, period, :as_shown) == [period]
+  expect minutes_in(period, whole_days, santiago, :as_shown) == [period]
   expect whole_days.unknown(santiago, period, :as_shown) == []
 }
 

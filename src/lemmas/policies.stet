@@ -1,6 +1,15 @@
 // Carries what's proved of a timetable back to the policy that it was laid out from.
 part of policies
 
+proof fn same_name_same_zone(policy: Policy, calendar: Text, other: Text) {
+  spec calendars = policy.draft.calendars
+  claim if zone_of(calendars, calendar) is some(name) and zone_of(calendars, other) == name {
+    policy.regions.get(calendar) is some(region)
+      and policy.regions.get(other) is some(other_region)
+      and identical(region.zone, other_region.zone)
+  }
+}
+
 // These are the systems that the change could disturb.
 internal spec fn Policy.reaches(self, changed: [Text], affected: Affected) -> Bool {
   every system: Text { affected.has(system) == @could_disturb(changed, system) }

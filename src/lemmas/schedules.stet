@@ -104,123 +104,125 @@ proof fn later_day_starts_in_time(
   calendars.walks_back_agree(days, all_days, days.last_day + 1, count - between)
 }
 
-// `runs` are the scheduled minutes of `near`, which has all of the calendar that's close to
-// `minute`.
+// `runs` are the scheduled minutes of `near`, which has all that's close to `minute`.
 spec fn are_runs_around(
   runs: [Span],
   schedules: [Schedule],
-  days: BusinessDays,
+  regions: Regions,
   near: Span,
   minute: Int,
 ) -> Bool {
-  (start, end) = (days.first_day * 24 * 60, (days.last_day + 1) * 24 * 60)
   are_apart(runs)
-    and near.start <= max(minute - beyond_any_offset, start)
-    and near.end >= min(minute + 1 + beyond_any_offset, end)
+    and near.start <= minute - beyond_any_offset
+    and near.end >= minute + 1 + beyond_any_offset
     and every local: Int {
-      covers(runs, local) == (near.has(local) and is_scheduled(schedules, days, local))
+      covers(runs, local) == (near.has(local) and is_scheduled(schedules, regions, local))
     }
 }
 
 // A run that's cut short at an end of `near` is cut too far from the minute to matter.
 proof fn near_runs_decide(
   schedules: [Schedule],
-  region: Region,
+  regions: Regions,
+  zone: Zone,
   reading: Reading,
   near: Span,
   runs: [Span],
   minute: Int,
 ) {
-  require are_runs_around(runs, schedules, region.days, near, minute)
-  claim hold_at(schedules, region, reading, minute)
-    == any run in runs { reads_over(run, region, reading, minute) }
+  require are_runs_around(runs, schedules, regions, near, minute)
+  claim hold_at(schedules, regions, zone, reading, minute)
+    == any run in runs { reads_over(run, zone, reading, minute) }
 
-  days = region.days
   prove every run in runs {
-    if reads_over(run, region, reading, minute) { hold_at(schedules, region, reading, minute) }
+    if reads_over(run, zone, reading, minute) { hold_at(schedules, regions, zone, reading, minute) }
   } by {
-    part_is_in_a_run(schedules, region, reading, near, runs, run, minute)
+    part_is_in_a_run(schedules, regions, zone, reading, near, runs, run, minute)
   }
 
   prove every whole: Span {
-    if is_run(schedules, days, whole.start, whole.end)
-        and reads_over(whole, region, reading, minute) {
-      any run in runs { reads_over(run, region, reading, minute) }
+    if is_run(schedules, regions, whole.start, whole.end)
+        and reads_over(whole, zone, reading, minute) {
+      any run in runs { reads_over(run, zone, reading, minute) }
     }
   } by {
-    run_has_a_part(schedules, region, reading, near, runs, whole, minute)
+    run_has_a_part(schedules, regions, zone, reading, near, runs, whole, minute)
   }
 }
 
-spec fn reads_over(run: Span, region: Region, reading: Reading, minute: Int) -> Bool {
-  clocks.start_of(region.zone, run.start, reading)
-    <= minute
-    < clocks.end_of(region.zone, run.end, reading)
+spec fn reads_over(run: Span, zone: Zone, reading: Reading, minute: Int) -> Bool {
+  clocks.start_of(zone, run.start, reading) <= minute < clocks.end_of(zone, run.end, reading)
 }
 
 proof fn part_is_in_a_run(
   schedules: [Schedule],
-  region: Region,
+  regions: Regions,
+  zone: Zone,
   reading: Reading,
   near: Span,
   runs: [Span],
   part: Span,
   minute: Int,
 ) {
-  require are_runs_around(runs, schedules, region.days, near, minute)
-  require runs.has(part), reads_over(part, region, reading, minute)
-  claim hold_at(schedules, region, reading, minute)
+  require are_runs_around(runs, schedules, regions, near, minute)
+  require runs.has(part), reads_over(part, zone, reading, minute)
+  claim hold_at(schedules, regions, zone, reading, minute)
 
-  days = region.days
   prove every local in part.start..part.end { covers(runs, local) }
   prove covers(runs, part.start) and covers(runs, part.end - 1)
   prove not covers(runs, part.start - 1) and not covers(runs, part.end)
-  prove is_scheduled(schedules, days, part.start)
+  prove is_scheduled(schedules, regions, part.start)
+
   whole = Span {
-    start: run_start(schedules, days, part.start),
-    end: run_end(schedules, days, part.end),
+    start: run_start(schedules, regions, part.start),
+    end: run_end(schedules, regions, part.end),
   }
 
-  prove is_run(schedules, days, whole.start, whole.end)
-  prove reads_over(whole, region, reading, minute)
+  prove is_run(schedules, regions, whole.start, whole.end)
+  prove reads_over(whole, zone, reading, minute)
 }
 
 proof fn run_has_a_part(
   schedules: [Schedule],
-  region: Region,
+  regions: Regions,
+  zone: Zone,
   reading: Reading,
   near: Span,
   runs: [Span],
   whole: Span,
   minute: Int,
 ) {
-  require are_runs_around(runs, schedules, region.days, near, minute)
-  require is_run(schedules, region.days, whole.start, whole.end),
-    reads_over(whole, region, reading, minute)
-  claim any run in runs { reads_over(run, region, reading, minute) }
+  require are_runs_around(runs, schedules, regions, near, minute)
+  require is_run(schedules, regions, whole.start, whole.end),
+    reads_over(whole, zone, reading, minute)
+  claim any run in runs { reads_over(run, zone, reading, minute) }
 
   (start, end) = (max(whole.start, near.start), min(whole.end, near.end))
   spans.run_is_in_one_span(runs, start, end)
 }
 
-spec fn run_start(schedules: [Schedule], days: BusinessDays, local: Int) -> Int {
-  decreases local - days.first_day * 24 * 60
-  claim min(local, days.first_day * 24 * 60) <= result <= local
-    and not is_scheduled(schedules, days, result - 1)
-  claim every each in result..local { is_scheduled(schedules, days, each) }
+spec fn run_start(schedules: [Schedule], regions: Regions, local: Int) -> Int {
+  decreases local - clocks.first_minute
+  claim min(local, clocks.first_minute) <= result <= local
+    and not is_scheduled(schedules, regions, result - 1)
+  claim every each in result..local { is_scheduled(schedules, regions, each) }
 
-  if is_scheduled(schedules, days, local - 1) {
-    run_start(schedules, days, local - 1)
+  if is_scheduled(schedules, regions, local - 1) {
+    run_start(schedules, regions, local - 1)
   } else {
     local
   }
 }
 
-spec fn run_end(schedules: [Schedule], days: BusinessDays, local: Int) -> Int {
-  decreases (days.last_day + 1) * 24 * 60 - local
-  claim local <= result <= max(local, (days.last_day + 1) * 24 * 60)
-    and not is_scheduled(schedules, days, result)
-  claim every each in local..result { is_scheduled(schedules, days, each) }
+spec fn run_end(schedules: [Schedule], regions: Regions, local: Int) -> Int {
+  decreases clocks.last_minute - local
+  claim local <= result <= max(local, clocks.last_minute)
+    and not is_scheduled(schedules, regions, result)
+  claim every each in local..result { is_scheduled(schedules, regions, each) }
 
-  if is_scheduled(schedules, days, local) { run_end(schedules, days, local + 1) } else { local }
+  if is_scheduled(schedules, regions, local) {
+    run_end(schedules, regions, local + 1)
+  } else {
+    local
+  }
 }
