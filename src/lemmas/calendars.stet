@@ -218,7 +218,6 @@ pub proof fn numbering_days_are_between(
   date = time.date_of_epoch_day(day)
   first = Date { ..date, day: 1 }
   last = Date { ..date, day: time.days_in_month(date.year, date.month) }
-  years_have_their_days(days, calendar, date)
   years_have_their_days(days, calendar, first)
   counts_add_up(fuller, day + 1, time.epoch_day(last) + 1, days.first_day)
 }
