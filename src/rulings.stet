@@ -22,13 +22,13 @@ internal spec fn Policy.is_frozen(self, freeze: Freeze, minute: Int) -> Bool {
 
 // The minute is in those of the system's windows that are in this calendar's zone.
 internal spec fn Policy.is_open_by(self, system: System, calendar: Text, minute: Int) -> Bool {
-  windows = system.windows_in(@draft.calendars, zone_of(@draft.calendars, calendar))
+  windows = system.windows_in(@draft.calendars, @draft.calendars.get(calendar)?.zone)
   @regions.get(calendar) is some(region)
     and hold_at(windows, @regions, region.zone, :as_shown, minute)
 }
 
 spec fn System.windows_in(self, calendars: Map<Name, Calendar>, zone: Text?) -> [Schedule] {
-  @windows.filter(window => zone_of(calendars, window.calendar) == zone)
+  @windows.filter(window => calendars.get(window.calendar)?.zone == zone)
 }
 
 // Another year's freeze would take its longest reading, so what's known takes the shortest.
