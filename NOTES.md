@@ -1,9 +1,7 @@
 # Notes
 
 ## Open questions about the spec
-- **Are two names for a zone the same `zone`?** Taken as no, so windows in `US/Eastern` and in
-  `America/New_York` are joined in UTC. If they meet in the hour that's shown twice, an hour is
-  refused between them. Giving both calendars the same name avoids it.
+None.
 
 ## Rules that must always hold
 1. If I start at an offered time, and begin my rollback at the last moment, it finishes inside the
@@ -20,12 +18,25 @@
    some of its years.
 9. No minute is offered while the clocks show a time outside all of an affected system's windows.
 10. A clock change never opens a gap between a system's windows that touch in one zone.
+11. If I'm granted just the minutes that `ask` lists, its start is allowed, and no start in the
+    period could be allowed with fewer.
+12. An exception for one change does nothing for any other, and nothing lifts a firm freeze.
+13. An offered or allowed time is still allowed if every exception that its answer didn't name is
+    withdrawn.
 
 ## Other rules
 - A change could disturb the changed systems and all that depend on them, directly or not, and not
   what they depend on. If it can also harm a system that it calls, list the dependency both ways.
-- An exception names just a freeze and some minutes, so it lifts that freeze for every change, on
-  every system that the freeze covers.
+- An exception lifts its freeze on every system that the freeze covers. If its `change` is left out
+  or `null`, it does so for every change.
+- A change's name has to match exactly, in case and spaces too. `--change` takes any text, even a
+  blank one, which no exception can have.
+- An exception is named even if others lift the same minutes. For a window it's named if it lifts
+  any frozen minute of it, so a start in that window may use fewer.
+- `ask` counts a minute once for each freeze in the way, and takes the earliest of equal starts. It
+  never asks for a firm freeze, for time outside a window, or for time that needs missing holidays,
+  even if only a freeze that could be lifted needs them.
+- If nothing needs lifting, `ask` prints just what `check` does, so it names no short calendar.
 - "No new window" means no new start. A freeze may still cut a window in two, or move a later one
   into the first five.
 - A year that a calendar lacks may have any run of holidays. So a June freeze from `T-10` to `T+10`
@@ -39,6 +50,8 @@
 - Windows that touch or overlap count as one, and so do exceptions to the same freeze. A system's
   windows are joined by the local clock wherever their calendars give the same `zone`. Those in
   different zones are joined in UTC, once their ends have been converted.
+- Two names for a zone aren't the same `zone`, so windows in `US/Eastern` and in `America/New_York`
+  are joined in UTC. If they meet in the hour that's shown twice, an hour is refused between them.
 - If a missing year could reach as far as a time that the clocks skip, a window needs that year's
   holidays as far as the jump, and a freeze as far as its longest reading.
 - A system with an empty list of windows can never be disturbed.
@@ -51,7 +64,9 @@
 - It's refused too if a freeze lists a date that isn't in its `months`, and the first such date as
   listed is named. Otherwise it's refused if a freeze chooses no day in all of its calendar's years.
   A window that never applies is accepted.
-- It's also refused if any calendar, used or not, lists holidays but has a year with none, and the
-  earliest such year is named. Of several mistakes in a policy, any one may be reported.
+- An exception to a firm freeze is refused whichever change it's for, and even if none of its
+  minutes is frozen.
+- A policy is also refused if any calendar, used or not, lists holidays but has a year with none,
+  and the earliest such year is named. Of several mistakes, any one may be reported.
 - Time zones come from the copy of IANA's database that's built in, so the program has to be built
   again when a region changes its clocks.
