@@ -5,6 +5,9 @@
 //     change = Change { systems: ["ledger"], rollout: 45, observation: 60, rollback: 30 }
 //     objections = change_windows.check(policy, change, change_windows.minute_from(Clock.now()))
 //
+// An exception that's for one change applies only if that's passed as `change_name`. It isn't a
+// field of `Change`, since a new field in any of these records would break a caller's patterns.
+//
 // Times are minutes since the start of 1970 in UTC, and lengths are minutes. Nothing here reads a
 // file or the clock. This is all that other projects see, and src/planner.stet has the claims.
 pub module
@@ -41,18 +44,24 @@ pub fn next_windows(
   from: Minute,
   until: Minute,
   count: Count,
+  change_name: Text? = none,
 ) -> Search fails UnknownSystem {
   claim same as planner.next_windows
 
-  planner.next_windows(policy, change, from, until, count)
+  planner.next_windows(policy, change, from, until, count, change_name)
 }
 
 // Returns all that's in the way of starting the change at `start`. If that's nothing, it may go
 // ahead.
-pub fn check(policy: Policy, change: Change, start: Minute) -> List<Objection> fails UnknownSystem {
+pub fn check(
+  policy: Policy,
+  change: Change,
+  start: Minute,
+  change_name: Text? = none,
+) -> List<Objection> fails UnknownSystem {
   claim same as planner.check
 
-  planner.check(policy, change, start)
+  planner.check(policy, change, start, change_name)
 }
 
 // Returns the first minute that doesn't begin before `moment`.

@@ -15,6 +15,7 @@ data Options {
   rollout: Rollout,    // how long the rollout takes, such as 1h30m
   observe: Length,     // how long it's watched before the last chance to roll back
   rollback: Length,    // how long the rollback takes
+  change_name: Text?,  // use the exceptions for this change too, such as CHG-7
   zone: Text = "UTC",  // show times in this zone, such as Europe/London
   command: Command,
 }
@@ -40,7 +41,7 @@ type Length = Duration
 
 type Rollout = Length where it > 0s, "must be at least a minute"
 
-Options is cli.Cli { command as "COMMAND" }
+Options is cli.Cli { change_name as "--change NAME", command as "COMMAND" }
 
 Next is cli.Cli {
   from as "--from TIME", until as "--until TIME", count as "-n --count"
@@ -88,6 +89,7 @@ fn answer(options: Options) -> Answer {
         period.start,
         period.end,
         next.count,
+        options.change_name,
       )
       Answer { report: reports.search(found, period, zone), can_go_ahead: found.windows.size > 0 }
     }
@@ -97,7 +99,8 @@ fn answer(options: Options) -> Answer {
         fail BadOption { message: "the change would end after the year 9999" }
       }
 
-      objections = change_windows.check(Policy.parse(io.read(file.path())), change, start)
+      policy = Policy.parse(io.read(file.path()))
+      objections = change_windows.check(policy, change, start, options.change_name)
       Answer {
         report: reports.verdict(objections, change, start, zone),
         can_go_ahead: objections.is_empty(),

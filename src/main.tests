@@ -254,3 +254,16 @@ test "windows that touch on two calendars of a zone are one, as the clocks go ba
     ])
   })
 }
+
+test "--change brings in that change's exceptions, and may be any name" with scenarios {
+  with_tool(() => {
+    policy = bank_json().replace(`"freeze":`, `"change": "CHG-7", "freeze":`)
+    command = each(
+      "check policy ledger --at 2027-01-30T20:00Z",
+      "next policy ledger --from 2027-01-30T00:00Z --until 2027-02-01T00:00Z",
+    )
+    expect run_on(policy, "{command} --change CHG-7").exit_code == 0
+    expect run_on(policy, "{command} --change CHG-8").exit_code == 1
+    expect run_on(policy, command).exit_code == 1
+  })
+}

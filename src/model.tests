@@ -93,6 +93,15 @@ fn draw_date(edit rng: random.Rng) -> Date { Date.from_day_number(first_day - 2 
 
 fn draw_system(edit rng: random.Rng) -> Name { system_names[rng.below(4)] }
 
+// One of these names begins with the other.
+fn draw_change_name(edit rng: random.Rng) -> Name? {
+  match rng.below(4) {
+    0 => "CHG-7"
+    1 => "CHG-70"
+    else => none
+  }
+}
+
 fn draw_freeze(edit rng: random.Rng, bank: Draft) -> Freeze {
   systems: List<Name> = [draw_system(edit rng), draw_system(edit rng)]
   loop {
@@ -141,7 +150,13 @@ fn draw_bank(edit rng: random.Rng) -> Draft {
       start = first_minute + draw_minute(edit rng, 12 * 24)
       end = start + max(draw_minute(edit rng, 60), 1)
       (from, until) = (Instant { minute: start }, Instant { minute: end })
-      bank.exceptions["e{number}.{copy_number}"] = Exception { freeze: "f{number}", from, until }
+      change = draw_change_name(edit rng)
+      bank.exceptions["e{number}.{copy_number}"] = Exception {
+        freeze: "f{number}",
+        change,
+        from,
+        until,
+      }
     }
   }
 
@@ -279,14 +294,18 @@ fn distances(bank: Draft, change: Change) -> Map<Text, Int> {
 // A reason not to disturb any of `systems`, and whether it holds at each searched minute.
 data Reason { cause: Cause, systems: List<Text>, holds: List<Bool> }
 
-fn reasons(bank: Draft, affected: Map<Text, Int>) -> List<Reason> {
+fn is_granted_to(exception: Exception, change_name: Name?) -> Bool {
+  exception.change is none or exception.change == change_name
+}
+
+fn reasons(bank: Draft, affected: Map<Text, Int>, change_name: Name?) -> List<Reason> {
   var found = List<Reason>()
   for name, freeze in bank.freezes {
     systems: List<Text> = freeze.systems.filter(system => affected.has(system))
     if systems.is_empty() { continue }
     var holds = minutes_of([freeze.when], bank, :longest)
     for _, exception in bank.exceptions {
-      if exception.freeze != name { continue }
+      if exception.freeze != name or not is_granted_to(exception, change_name) { continue }
       (from, until) = (exception.from.minute, exception.until.minute)
       mark(edit holds, from - first_minute, until - first_minute, false)
     }
@@ -305,9 +324,9 @@ fn reasons(bank: Draft, affected: Map<Text, Int>) -> List<Reason> {
 
 fn minutes_taken(change: Change) -> Int { change.rollout + change.observation + change.rollback }
 
-fn expected_windows(bank: Draft, change: Change) -> List<Window> {
+fn expected_windows(bank: Draft, change: Change, change_name: Name?) -> List<Window> {
   var is_clear = List.filled(searched_minutes, true)
-  for reason in reasons(bank, distances(bank, change)) {
+  for reason in reasons(bank, distances(bank, change), change_name) {
     for at, holds in reason.holds {
       if holds { is_clear[at] = false }
     }
@@ -323,17 +342,23 @@ fn expected_windows(bank: Draft, change: Change) -> List<Window> {
     })
 }
 
-fn offered(bank: Draft, change: Change, count: Int = 1000) -> List<Window> {
-  planner.next_windows(Policy(bank), change, first_minute, last_minute, count).windows
+fn offered(
+  bank: Draft,
+  change: Change,
+  count: Int = 1000,
+  change_name: Name? = none,
+) -> List<Window> {
+  planner.next_windows(Policy(bank), change, first_minute, last_minute, count, change_name).windows
 }
 
 test "the windows are the first in which the model finds nothing in the way" (seed: u64) {
   var rng = random.new(seed)
   (bank, change) = (draw_bank(edit rng), draw_change(edit rng))
-  expected = expected_windows(bank, change)
-  expect offered(bank, change) == expected
+  change_name = draw_change_name(edit rng)
+  expected = expected_windows(bank, change, change_name)
+  expect offered(bank, change, change_name: change_name) == expected
   count = 1 + rng.below(expected.size + 1)
-  expect offered(bank, change, count) == expected.first_items(count)
+  expect offered(bank, change, count, change_name) == expected.first_items(count)
 }
 
 // Says of each searched minute whether a clock on the wall shows a time in one of the schedules.
@@ -376,7 +401,7 @@ test "during a window, no clock shows a time that's frozen, or that a system doe
 fn shut_minutes(bank: Draft, name: Name) -> List<Bool> {
   throughout = Change { systems: [name], rollout: searched_minutes, observation: 0, rollback: 0 }
   var found = List.filled(searched_minutes, false)
-  for objection in planner.check(Policy(bank), throughout, first_minute) {
+  for objection in planner.check(Policy(bank), throughout, first_minute, none) {
     if objection.cause is not :outside_windows or objection.chain.size > 1 { continue }
     for span in objection.minutes {
       mark(edit found, span.start - first_minute, span.end - first_minute, true)
@@ -453,12 +478,14 @@ test "each window's first and last starts are allowed, and the minutes next to t
   (bank, change) = (draw_bank(edit rng), draw_change(edit rng))
   policy = Policy(bank)
   for window in offered(bank, change) {
-    expect planner.check(policy, change, window.opens) == []
-    expect planner.check(policy, change, window.latest_start) == []
-    if window.opens > first_minute { expect planner.check(policy, change, window.opens - 1) != [] }
+    expect planner.check(policy, change, window.opens, none) == []
+    expect planner.check(policy, change, window.latest_start, none) == []
+    if window.opens > first_minute {
+      expect planner.check(policy, change, window.opens - 1, none) != []
+    }
 
     if window.closes < last_minute {
-      expect planner.check(policy, change, window.latest_start + 1) != []
+      expect planner.check(policy, change, window.latest_start + 1, none) != []
     }
   }
 }
@@ -469,8 +496,10 @@ test "a rejection gives the model's reasons, each with a shortest chain" (seed: 
   start = draw_minute(edit rng, 11 * 24)
   end = start + minutes_taken(change)
   affected = distances(bank, change)
-  expected = reasons(bank, affected).filter(reason => reason.holds[start..end].has(true))
-  objections = planner.check(Policy(bank), change, first_minute + start)
+  change_name = draw_change_name(edit rng)
+  expected =
+    reasons(bank, affected, change_name).filter(reason => reason.holds[start..end].has(true))
+  objections = planner.check(Policy(bank), change, first_minute + start, change_name)
   expect objections.map(objection => objection.cause) == expected.map(reason => reason.cause)
   for at, objection in objections {
     (reason, chain) = (expected[at], objection.chain)
@@ -542,8 +571,8 @@ test "whatever the holidays of the years that a calendar lacks, its windows stil
   }
 
   (from, until) = ((new_year - 8) * 1440, (new_year + 8) * 1440)
-  suitable = planner.next_windows(Policy(long), change, from, until, 1000).windows
-  for window in planner.next_windows(Policy(short), change, from, until, 1000).windows {
+  suitable = planner.next_windows(Policy(long), change, from, until, 1000, none).windows
+  for window in planner.next_windows(Policy(short), change, from, until, 1000, none).windows {
     expect suitable.any(each => each.opens <= window.opens and window.closes <= each.closes)
   }
 }
@@ -557,7 +586,7 @@ test "a search names just the calendars that check would say are short, for the 
   from = (new_year - 8) * 1440 + draw_minute(edit rng, 16 * 24)
   until = from + 1 + draw_minute(edit rng, 8 * 24)
   count = 1 + rng.below(3)
-  search = planner.next_windows(policy, change, from, until, count)
+  search = planner.next_windows(policy, change, from, until, count, none)
 
   // The search covers the minute after its last window too, in which that might have gone on.
   end = if search.windows.size < count {
@@ -568,7 +597,7 @@ test "a search names just the calendars that check would say are short, for the 
 
   throughout = Change { ..change, rollout: end - from, observation: 0, rollback: 0 }
   var expected = List<Text>()
-  for objection in planner.check(policy, throughout, from) {
+  for objection in planner.check(policy, throughout, from, none) {
     if objection.cause is :beyond_calendar(name) { expected.push_unique(name) }
   }
 
@@ -647,7 +676,7 @@ test "holidays are asked for just as far as some would let another year's day re
   known_from = max(furthest_reach(when, when.until, calendar, first.day_number(), -1), start + 1)
   known_until = min(furthest_reach(when, when.from, calendar, last.day_number(), 1), end - 1)
   throughout = Change { systems: ["a"], rollout: end - start, observation: 0, rollback: 0 }
-  objections = planner.check(Policy(bank), throughout, start - place.before)
+  objections = planner.check(Policy(bank), throughout, start - place.before, none)
   expect objections.first_where(each => each.cause is :beyond_calendar(_))?.minutes == [
     Span { start: start - place.before, end: known_from - place.before },
     Span { start: known_until - place.before, end: end - place.before },

@@ -29,6 +29,7 @@ pub fn next_windows(
   from: Minute,
   until: Minute,
   count: Count,
+  change_name: Text?,
 ) -> Search fails UnknownSystem {
   claim succeeds == policy.has_systems(change.systems)
 
@@ -38,7 +39,7 @@ pub fn next_windows(
       offers(result.windows, start)
         == (from <= start
           and start + change.length() <= until
-          and policy.suits(change, start)
+          and policy.suits(change, start, change_name)
           and not (result.windows.size == count and start > result.windows[count - 1].closes))
     }
   }
@@ -46,9 +47,9 @@ pub fn next_windows(
   claim if succeeds { timetables.are_windows_for(result.windows, change) }
 
   check_systems(policy, change)
-  timetable = policy.timetable(Span { start: from, end: until })
+  timetable = policy.timetable(Span { start: from, end: until }, change_name)
   var windows = timetable.windows(change)
-  proof policies.same_starts_suit(policy, timetable, change)
+  proof policies.same_starts_suit(policy, timetable, change, change_name)
   if windows.size > count { windows.truncate(count) }
 
   // The search needed the minute after its last window too, to see that it had closed.
@@ -62,14 +63,17 @@ pub fn next_windows(
 
 // Returns all that's in the way of starting the change at `start`. If that's nothing, it may go
 // ahead.
-pub fn check(policy: Policy, change: Change, start: Minute) -> List<Objection> fails UnknownSystem {
+pub fn check(policy: Policy, change: Change, start: Minute, change_name: Text?) -> List<Objection>
+    fails UnknownSystem {
   claim succeeds == policy.has_systems(change.systems)
-  claim if succeeds { result.is_empty() == policy.suits(change, start) }
+  claim if succeeds {
+    result.is_empty() == policy.suits(change, start, change_name)
+  }
 
   // Every objection is true, and none is left out.
   claim if succeeds {
     every objection in result {
-      policy.bears_out(objection, change.systems, start, start + change.length())
+      policy.bears_out(objection, change.systems, start, start + change.length(), change_name)
     }
   }
 
@@ -77,7 +81,7 @@ pub fn check(policy: Policy, change: Change, start: Minute) -> List<Objection> f
     every ban: Ban {
       if start <= ban.minute < start + change.length()
           and policy.could_disturb(change.systems, ban.system)
-          and policy.enforces(ban) {
+          and policy.enforces(ban, change_name) {
         any objection in result {
           objection.cause == ban.cause and covers(objection.minutes, ban.minute)
         }
@@ -87,10 +91,10 @@ pub fn check(policy: Policy, change: Change, start: Minute) -> List<Objection> f
 
   check_systems(policy, change)
   needed = Span { start, end: start + change.length() }
-  timetable = policy.timetable(needed)
-  proof policies.same_starts_suit(policy, timetable, change)
+  timetable = policy.timetable(needed, change_name)
+  proof policies.same_starts_suit(policy, timetable, change, change_name)
   found = objections.find(timetable, change.systems, needed)
-  proof policies.objections_are_complete(policy, timetable, change.systems, found)
+  proof policies.objections_are_complete(policy, timetable, change.systems, found, change_name)
   found
 }
 

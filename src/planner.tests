@@ -11,8 +11,14 @@ fn open_spans(search: Search) -> List<Span> {
 }
 
 test "the next windows suit the database and all that depends on it" {
-  search =
-    next_windows(bank(), change_to("database"), at("2027-01-07 12:00"), at("2028-06-01 00:00"), 4)
+  search = next_windows(
+    bank(),
+    change_to("database"),
+    at("2027-01-07 12:00"),
+    at("2028-06-01 00:00"),
+    4,
+    none,
+  )
   expect open_spans(search) == [
     between("2027-01-08 00:00", "2027-01-08 05:00"),
     between("2027-01-09 00:00", "2027-01-09 06:00"),
@@ -23,8 +29,14 @@ test "the next windows suit the database and all that depends on it" {
 }
 
 test "only the exception's hours are open at the month's end" {
-  search =
-    next_windows(bank(), change_to("ledger"), at("2027-01-28 12:00"), at("2027-02-01 21:00"), 5)
+  search = next_windows(
+    bank(),
+    change_to("ledger"),
+    at("2027-01-28 12:00"),
+    at("2027-02-01 21:00"),
+    5,
+    none,
+  )
   expect open_spans(search) == [
     between("2027-01-30 20:00", "2027-01-31 00:00"),
     between("2027-02-01 18:00", "2027-02-01 21:00"),
@@ -32,8 +44,8 @@ test "only the exception's hours are open at the month's end" {
 }
 
 test "a start is rejected if only the last minute of its rollback meets an inherited freeze" {
-  expect check(bank(), change_to("ledger"), at("2027-01-07 20:15")) == []
-  expect check(bank(), change_to("ledger"), at("2027-01-07 20:16")) == [
+  expect check(bank(), change_to("ledger"), at("2027-01-07 20:15"), none) == []
+  expect check(bank(), change_to("ledger"), at("2027-01-07 20:16"), none) == [
     Objection {
       cause: :freeze("dollar-cutoff"),
       chain: ["ledger", "payments"],
@@ -43,8 +55,14 @@ test "a start is rejected if only the last minute of its rollback meets an inher
 }
 
 test "nothing is offered past a calendar's last year, and the calendar is named" {
-  search =
-    next_windows(bank(), change_to("trading"), at("2027-12-31 21:00"), at("2028-06-01 00:00"), 1)
+  search = next_windows(
+    bank(),
+    change_to("trading"),
+    at("2027-12-31 21:00"),
+    at("2028-06-01 00:00"),
+    1,
+    none,
+  )
   expect open_spans(search) == [between("2027-12-31 21:00", "2028-01-01 00:00")]
   expect search.short_calendars == ["london"]
 }
@@ -63,13 +81,13 @@ test "two windows that touch are one, even where the clocks change" {
     between("2027-04-29 16:00", "2027-05-01 21:00"),
     between("2027-10-28 15:00", "2027-10-30 22:00"),
   )
-  search = next_windows(policy, change_to("cards"), weekend.start - 60, weekend.end + 60, 5)
+  search = next_windows(policy, change_to("cards"), weekend.start - 60, weekend.end + 60, 5, none)
   expect open_spans(search) == [weekend]
 }
 
 test "a system that the policy lacks is refused" {
-  expect check(bank(), change_to("legder"), 0) fails UnknownSystem { name: "legder" }
-  expect next_windows(bank(), change_to("legder"), 0, 1000, 1) fails UnknownSystem {
+  expect check(bank(), change_to("legder"), 0, none) fails UnknownSystem { name: "legder" }
+  expect next_windows(bank(), change_to("legder"), 0, 1000, 1, none) fails UnknownSystem {
     name: "legder",
   }
 }
@@ -80,11 +98,11 @@ test "any times and lengths get an answer" (
   rollback: changes.Minutes,
 ) {
   change = Change { ..change_to("database"), rollback }
-  for window in next_windows(bank(), change, from, until, 3).windows {
-    expect check(bank(), change, window.latest_start) == []
+  for window in next_windows(bank(), change, from, until, 3, none).windows {
+    expect check(bank(), change, window.latest_start, none) == []
   }
 
-  _ = check(bank(), change, from)
+  _ = check(bank(), change, from, none)
 }
 
 test "a freeze that no other year's days could bring here doesn't ask for their holidays" {
@@ -104,7 +122,7 @@ test "a freeze that no other year's days could bring here doesn't ask for their 
        "freezes": {"f": {"systems": ["cards"], "when": {"calendar": "c", "on": WHEN}}}}
       `.replace("WHEN", when)
   )
-  expect check(policy, change_to("cards"), at("{start} 12:00")) == []
+  expect check(policy, change_to("cards"), at("{start} 12:00"), none) == []
 }
 
 // Last year's last day reaches to 01:30 on 28 March, which London's clocks skip at 01:00 in UTC.
@@ -127,7 +145,24 @@ test "another year's freeze could last until its longest reading, and its window
       .replace("FREEZE", freeze)
       .replace("LATE", late)
   )
-  search =
-    next_windows(policy, change_to("cards"), at("2027-03-27 00:00"), at("2027-03-29 00:00"), 5)
+  search = next_windows(
+    policy,
+    change_to("cards"),
+    at("2027-03-27 00:00"),
+    at("2027-03-29 00:00"),
+    5,
+    none,
+  )
   expect open_spans(search) == [between(known_from, "2027-03-29 00:00")]
+}
+
+test "an exception for one change applies only under exactly that name" {
+  tied = Policy.parse(bank_json().replace(`"freeze":`, `"change": "CHG-7", "freeze":`))
+  (change, start) = (change_to("ledger"), at("2027-01-30 20:00"))
+  expect check(tied, change, start, "CHG-7") == []
+  expect check(tied, change, start, none).size == 1
+
+  other = each("CHG-70", "CHG-", "chg-7", "CHG-7 ", "")
+  expect check(tied, change, start, other).size == 1
+  expect check(bank(), change, start, other) == []
 }

@@ -25,7 +25,8 @@ pub data System { depends_on: List<Name> = [], windows: List<Schedule> }
 
 pub data Freeze { systems: Names, when: Schedule }
 
-pub data Exception { freeze: Name, from: Instant, until: Instant }
+// If it names a change, it applies to that one alone.
+pub data Exception { freeze: Name, change: Name? = none, from: Instant, until: Instant }
   where from.minute < until.minute, "`until` must be after `from`"
 
 // A policy as it's written, before its names are checked.
@@ -203,15 +204,16 @@ fn missing(path: Str, kind: Str, name: Str) -> InvalidPolicy {
   InvalidPolicy { path, reason: "there is no {kind} named {json.quote(name)}" }
 }
 
-// Works out every window and freeze over `period`. Freezes come first, in the policy's order.
-internal fn Policy.timetable(self, period: Span) -> Timetable {
-  claim result.period == period and @is_laid_out_as(result)
+// Works out every window and freeze over `period`, with the exceptions that apply to the named
+// change. Freezes come first, in the policy's order.
+internal fn Policy.timetable(self, period: Span, change_name: Text?) -> Timetable {
+  claim result.period == period and @is_laid_out_as(result, change_name)
 
   Timetable {
     period,
     dependencies: @all_dependencies(),
     bars: @all_bars(period),
-    exceptions: @all_exceptions(),
+    exceptions: @exceptions_for(change_name),
   }
 }
 
@@ -234,14 +236,20 @@ fn Policy.all_dependencies(self) -> List<Dependency> {
   found
 }
 
-fn Policy.all_exceptions(self) -> List<timetables.Exception> {
-  claim @has_exceptions(result)
+fn Policy.exceptions_for(self, change_name: Text?) -> List<timetables.Exception> {
+  claim @has_exceptions(result, change_name)
 
-  @draft.exceptions.map((_, exception) => timetables.Exception {
-    freeze: exception.freeze,
-    minutes: Span { start: exception.from.minute, end: exception.until.minute },
-  })
+  @draft.exceptions.values()
+    .filter(exception => exception.applies_to(change_name))
+    .map(exception => timetables.Exception { freeze: exception.freeze, minutes: exception.span() })
 }
+
+fn Exception.applies_to(self, change_name: Text?) -> Bool {
+  change = @change else return true
+  change_name is some(given) and given == change
+}
+
+fn Exception.span(self) -> Span { Span { start: @from.minute, end: @until.minute } }
 
 fn Policy.all_bars(self, period: Span) -> List<Bar> {
   claim @has_bars(result, period)

@@ -78,6 +78,9 @@ test "a value that makes no sense is refused" {
     == "exceptions.CAB-1042.until: must be a whole minute with its offset, such as 2027-01-09T22:00Z"
   expect mistake("stress-test", `stress\ntest`)
     == `freezes.stress\ntest: its name must be printable, and not blank`
+  change = each(`""`, `" "`, `"CHG\n7"`)
+  expect mistake(`"freeze":`, `"change": ` + change + `, "freeze":`)
+    == "exceptions.CAB-1042.change: must be printable, and not blank"
   expect mistake(`"last_year": 2027`, `"last_year": 2026`)
     == "calendars.london: first_year is after last_year"
 }

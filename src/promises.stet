@@ -76,10 +76,10 @@ pub proof fn rejected_unless_offered(timetable: Timetable, change: Change, start
 }
 
 // The arguments of one call of `next_windows`.
-pub data Query { change: Change, from: Minute, until: Minute, count: Count }
+pub data Query { change: Change, from: Minute, until: Minute, count: Count, change_name: Text? }
 
 fn Query.windows(self, policy: Policy) -> List<Window> {
-  next_windows(policy, @change, @from, @until, @count).windows
+  next_windows(policy, @change, @from, @until, @count, @change_name).windows
 }
 
 // Whenever a rollback begins, it ends inside the window that `next_windows` offered.
@@ -99,8 +99,8 @@ spec fn is_in_a_window(windows: [Window], minute: Int) -> Bool {
 }
 
 // If a window has a minute of a freeze, on a system at the end of any chain of dependencies, then
-// an exception names both that freeze and that minute. No window has a minute that might be frozen,
-// for all that the freeze's calendar says.
+// an exception for this change names both that freeze and that minute. No window has a minute that
+// might be frozen, for all that the freeze's calendar says.
 pub proof fn no_window_meets_a_freeze(
   policy: Policy,
   query: Query,
@@ -114,7 +114,9 @@ pub proof fn no_window_meets_a_freeze(
       if lists(freeze.systems, system) {
         policy.knows_freeze(freeze, minute)
           and (not policy.is_frozen(freeze, minute) or any _, exception in policy.draft.exceptions {
-            exception.freeze == name and exception.from.minute <= minute < exception.until.minute
+            exception.freeze == name
+              and exception.is_for(query.change_name)
+              and exception.from.minute <= minute < exception.until.minute
           })
       }
     }
@@ -123,12 +125,11 @@ pub proof fn no_window_meets_a_freeze(
   if query.windows(policy) returns windows and is_in_a_window(windows, minute) {
     windows_are_clear(policy, query, chain, system, minute)
     prove every name, freeze in policy.draft.freezes {
-      not policy.enforces(Ban { cause: :freeze(name), system, minute })
-        and not policy.enforces(Ban {
-          cause: :beyond_calendar(freeze.when.calendar),
-          system,
-          minute,
-        })
+      not policy.enforces(Ban { cause: :freeze(name), system, minute }, query.change_name)
+        and not policy.enforces(
+          Ban { cause: :beyond_calendar(freeze.when.calendar), system, minute },
+          query.change_name,
+        )
     }
   }
 }
@@ -152,9 +153,12 @@ pub proof fn every_system_allows_a_window(
   if query.windows(policy) returns windows and is_in_a_window(windows, minute) {
     windows_are_clear(policy, query, chain, system, minute)
     policies.chain_ends_at_a_system(policy, query.change.systems, chain, system)
-    prove not policy.enforces(Ban { cause: :outside_windows, system, minute })
+    prove not policy.enforces(Ban { cause: :outside_windows, system, minute }, query.change_name)
     prove every allowed in policy.draft.systems[system].windows {
-      not policy.enforces(Ban { cause: :beyond_calendar(allowed.calendar), system, minute })
+      not policy.enforces(
+        Ban { cause: :beyond_calendar(allowed.calendar), system, minute },
+        query.change_name,
+      )
     }
   }
 }
@@ -163,12 +167,14 @@ proof fn windows_are_clear(policy: Policy, query: Query, chain: [Text], system: 
   require policy.leads_to(query.change.systems, chain, system)
   claim policy.could_disturb(query.change.systems, system)
   claim if query.windows(policy) returns windows and is_in_a_window(windows, minute) {
-    policy.is_clear(query.change.systems, minute)
+    policy.is_clear(query.change.systems, minute, query.change_name)
   }
 
   if query.windows(policy) returns windows {
     prove every window in windows {
-      if window.opens <= minute < window.closes { policy.is_clear(query.change.systems, minute) }
+      if window.opens <= minute < window.closes {
+        policy.is_clear(query.change.systems, minute, query.change_name)
+      }
     } by {
       prove offers(windows, min(minute, window.latest_start))
     }
@@ -180,7 +186,7 @@ proof fn windows_are_clear(policy: Policy, query: Query, chain: [Text], system: 
 pub proof fn check_agrees_with_the_search(policy: Policy, query: Query, start: Minute) {
   require query.from <= start and start + query.change.length() <= query.until
   claim if query.windows(policy) returns windows
-      and check(policy, query.change, start) returns found {
+      and check(policy, query.change, start, query.change_name) returns found {
     if windows.size < query.count or start <= windows[query.count - 1].closes {
       found.is_empty() == offers(windows, start)
     }
@@ -198,7 +204,7 @@ pub proof fn more_freezes_offer_nothing_new(
   require identical(after.draft, policies.Draft { ..before.draft, freezes: after.draft.freezes })
   require every name, freeze in before.draft.freezes { after.draft.freezes.get(name) == freeze }
   claim if query.windows(after) returns windows
-      and check(before, query.change, start) returns found {
+      and check(before, query.change, start, query.change_name) returns found {
     if offers(windows, start) { found.is_empty() }
   }
 
@@ -214,7 +220,7 @@ pub proof fn more_freezes_offer_nothing_new(
 
   changed = query.change.systems
   prove every ban: Ban {
-    if before.enforces(ban) { after.enforces(ban) }
+    if before.enforces(ban, query.change_name) { after.enforces(ban, query.change_name) }
   }
 
   prove every system: Text {

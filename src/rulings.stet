@@ -70,14 +70,21 @@ internal spec fn Policy.imposes(self, ban: Ban) -> Bool {
     or any name, system in @draft.systems { @windows_impose(name, system, ban) }
 }
 
-internal spec fn Policy.lifts(self, freeze: Text, minute: Int) -> Bool {
+// It's for every change, or for one with exactly this name.
+pub spec fn Exception.is_for(self, change_name: Text?) -> Bool {
+  @change is not some(only) or change_name is some(given) and given == only
+}
+
+internal spec fn Policy.lifts(self, freeze: Text, minute: Int, change_name: Text?) -> Bool {
   any _, exception in @draft.exceptions {
-    exception.freeze == freeze and exception.from.minute <= minute < exception.until.minute
+    exception.freeze == freeze
+      and exception.is_for(change_name)
+      and exception.from.minute <= minute < exception.until.minute
   }
 }
 
-internal spec fn Policy.enforces(self, ban: Ban) -> Bool {
-  @imposes(ban) and not (ban.cause is :freeze(name) and @lifts(name, ban.minute))
+internal spec fn Policy.enforces(self, ban: Ban, change_name: Text?) -> Bool {
+  @imposes(ban) and not (ban.cause is :freeze(name) and @lifts(name, ban.minute, change_name))
 }
 
 // The chain leads from a changed system to `system`, and each in it depends on the one before.
@@ -95,16 +102,16 @@ internal spec fn Policy.could_disturb(self, changed: [Text], system: Text) -> Bo
   any chain: Chain { @leads_to(changed, chain.systems, system) }
 }
 
-internal spec fn Policy.is_clear(self, changed: [Text], minute: Int) -> Bool {
+internal spec fn Policy.is_clear(self, changed: [Text], minute: Int, change_name: Text?) -> Bool {
   not any ban: Ban {
-    ban.minute == minute and @could_disturb(changed, ban.system) and @enforces(ban)
+    ban.minute == minute and @could_disturb(changed, ban.system) and @enforces(ban, change_name)
   }
 }
 
 // Every minute is clear, from the start until a rollback that's begun at the last moment is over.
-internal spec fn Policy.suits(self, change: Change, start: Int) -> Bool {
+internal spec fn Policy.suits(self, change: Change, start: Int, change_name: Text?) -> Bool {
   every minute in start..start + change.rollout + change.observation + change.rollback {
-    @is_clear(change.systems, minute)
+    @is_clear(change.systems, minute, change_name)
   }
 }
 
@@ -116,6 +123,7 @@ internal spec fn Policy.bears_out(
   changed: [Text],
   start: Int,
   end: Int,
+  change_name: Text?,
 ) -> Bool {
   objection.chain.last() is some(system)
     and @leads_to(changed, objection.chain, system)
@@ -123,16 +131,18 @@ internal spec fn Policy.bears_out(
     and are_apart(objection.minutes)
     and every minute: Int {
       if covers(objection.minutes, minute) {
-        start <= minute < end and @enforces(Ban { cause: objection.cause, system, minute })
+        start <= minute < end
+          and @enforces(Ban { cause: objection.cause, system, minute }, change_name)
       }
     }
 }
 
-// The timetable has all of the policy's dependencies, bars and exceptions, and no others.
-internal spec fn Policy.is_laid_out_as(self, timetable: Timetable) -> Bool {
+// The timetable has all of the policy's dependencies and bars, and its exceptions for this change,
+// and no others.
+internal spec fn Policy.is_laid_out_as(self, timetable: Timetable, change_name: Text?) -> Bool {
   @has_dependencies(timetable.dependencies)
     and @has_bars(timetable.bars, timetable.period)
-    and @has_exceptions(timetable.exceptions)
+    and @has_exceptions(timetable.exceptions, change_name)
 }
 
 spec fn Policy.has_dependencies(self, listed: [Dependency]) -> Bool {
@@ -153,10 +163,10 @@ spec fn has_ban(bars: [Bar], ban: Ban) -> Bool {
   }
 }
 
-spec fn Policy.has_exceptions(self, listed: [timetables.Exception]) -> Bool {
+spec fn Policy.has_exceptions(self, listed: [timetables.Exception], change_name: Text?) -> Bool {
   every freeze: Text {
     every minute: Int {
-      @lifts(freeze, minute)
+      @lifts(freeze, minute, change_name)
         == any exception in listed { exception.freeze == freeze and exception.minutes.has(minute) }
     }
   }

@@ -16,7 +16,7 @@ internal spec fn Policy.reaches(self, changed: [Text], affected: Affected) -> Bo
 }
 
 pub proof fn same_systems_are_affected(policy: Policy, timetable: Timetable, changed: [Text]) {
-  require policy.is_laid_out_as(timetable)
+  require policy.has_dependencies(timetable.dependencies)
   claim if affected_by(timetable.dependencies, changed) returns affected {
     policy.reaches(changed, affected)
   }
@@ -106,9 +106,14 @@ proof fn chain_is_affected(
 }
 
 // A ban of the timetable's is in force exactly when the policy enforces it.
-pub proof fn same_ban_is_in_force(policy: Policy, timetable: Timetable, ban: Ban) {
-  require policy.is_laid_out_as(timetable), timetable.period.has(ban.minute)
-  claim policy.enforces(ban) == any bar in timetable.bars {
+pub proof fn same_ban_is_in_force(
+  policy: Policy,
+  timetable: Timetable,
+  ban: Ban,
+  change_name: Text?,
+) {
+  require policy.is_laid_out_as(timetable, change_name), timetable.period.has(ban.minute)
+  claim policy.enforces(ban, change_name) == any bar in timetable.bars {
     bar.cause == ban.cause
       and bar.systems.has(ban.system)
       and is_in_force(bar, timetable.exceptions, ban.minute)
@@ -120,45 +125,56 @@ pub proof fn same_minutes_are_clear(
   timetable: Timetable,
   changed: [Text],
   affected: Affected,
+  change_name: Text?,
 ) {
-  require policy.is_laid_out_as(timetable), policy.reaches(changed, affected)
+  require policy.is_laid_out_as(timetable, change_name), policy.reaches(changed, affected)
   claim every minute in timetable.period.start..timetable.period.end {
-    timetable.is_clear(affected, minute) == policy.is_clear(changed, minute)
+    timetable.is_clear(affected, minute) == policy.is_clear(changed, minute, change_name)
   } by {
     prove every ban: Ban {
-      if ban.minute == minute and affected.has(ban.system) and policy.enforces(ban) {
+      if ban.minute == minute and affected.has(ban.system) and policy.enforces(ban, change_name) {
         not timetable.is_clear(affected, minute)
       }
     }
 
     prove every bar in timetable.bars {
       if is_in_force(bar, timetable.exceptions, minute) and applies(bar, affected) {
-        not policy.is_clear(changed, minute)
+        not policy.is_clear(changed, minute, change_name)
       }
     } by {
       prove every system in bar.systems {
-        if affected.has(system) { not policy.is_clear(changed, minute) }
+        if affected.has(system) { not policy.is_clear(changed, minute, change_name) }
       } by {
-        same_ban_is_in_force(policy, timetable, Ban { cause: bar.cause, system, minute })
+        same_ban_is_in_force(
+          policy,
+          timetable,
+          Ban { cause: bar.cause, system, minute },
+          change_name,
+        )
       }
     }
   }
 }
 
-pub proof fn same_starts_suit(policy: Policy, timetable: Timetable, change: Change) {
-  require policy.is_laid_out_as(timetable)
+pub proof fn same_starts_suit(
+  policy: Policy,
+  timetable: Timetable,
+  change: Change,
+  change_name: Text?,
+) {
+  require policy.is_laid_out_as(timetable, change_name)
   claim if affected_by(timetable.dependencies, change.systems) returns affected {
     every start: Int {
       timetable.suits(affected, change, start)
         == (timetable.period.start <= start
           and start + change.length() <= timetable.period.end
-          and policy.suits(change, start))
+          and policy.suits(change, start, change_name))
     }
   }
 
   if affected_by(timetable.dependencies, change.systems) returns affected {
     same_systems_are_affected(policy, timetable, change.systems)
-    same_minutes_are_clear(policy, timetable, change.systems, affected)
+    same_minutes_are_clear(policy, timetable, change.systems, affected, change_name)
   }
 }
 
@@ -167,21 +183,22 @@ pub proof fn objections_are_complete(
   timetable: Timetable,
   changed: [Text],
   found: [Objection],
+  change_name: Text?,
 ) {
-  require policy.is_laid_out_as(timetable)
+  require policy.is_laid_out_as(timetable, change_name)
   require affected_by(timetable.dependencies, changed) returns _
   require objections.find(timetable, changed, timetable.period) returns _
   require found == objections.find(timetable, changed, timetable.period)
   claim every ban: Ban {
     if timetable.period.has(ban.minute)
         and policy.could_disturb(changed, ban.system)
-        and policy.enforces(ban) {
+        and policy.enforces(ban, change_name) {
       any objection in found {
         objection.cause == ban.cause and covers(objection.minutes, ban.minute)
       }
     }
   } by {
     same_systems_are_affected(policy, timetable, changed)
-    same_ban_is_in_force(policy, timetable, ban)
+    same_ban_is_in_force(policy, timetable, ban, change_name)
   }
 }
