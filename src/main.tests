@@ -267,3 +267,24 @@ test "--change brings in that change's exceptions, and may be any name" with sce
     expect run_on(policy, command).exit_code == 1
   })
 }
+
+// Returns the example with these exceptions in place of its own.
+fn bank_with(exceptions: Str) -> Text {
+  (before, _) = bank_json().cut_text(`"CAB-1042"`)
+  before + exceptions + `}}`
+}
+
+fn with_firm(policy: Str, freeze: Str) -> Text {
+  policy.replace(freeze + `": {`, freeze + `": {"firm": true,`)
+}
+
+test "an exception to a firm freeze is refused, whichever change it's for" with scenarios {
+  with_tool(() => {
+    policy = bank_with(`
+      "CAB-9": {"freeze": "dollar-cutoff", "change": "CHG-9",
+                "from": "2027-01-07T22:30Z", "until": "2027-01-07T23:00Z"}
+      `)
+    expect run_on(with_firm(policy, "dollar-cutoff"), "check policy trading --at 2027-01-09T20:00Z")
+      == refused("invalid policy: exceptions.CAB-9: freeze dollar-cutoff is firm")
+  })
+}

@@ -106,7 +106,9 @@ fn draw_freeze(edit rng: random.Rng, bank: Draft) -> Freeze {
   systems: List<Name> = [draw_system(edit rng), draw_system(edit rng)]
   loop {
     when = draw_schedule(edit rng, bank, rng.below(3))
-    if can_be_a_freeze(when, bank.calendars[when.calendar]) { return Freeze { systems, when } }
+    if can_be_a_freeze(when, bank.calendars[when.calendar]) {
+      return Freeze { systems, when, firm: rng.below(5) == 0 }
+    }
   }
 }
 
@@ -146,6 +148,7 @@ fn draw_bank(edit rng: random.Rng) -> Draft {
 
   for number in 0..rng.below(4) {
     bank.freezes["f{number}"] = draw_freeze(edit rng, bank)
+    if bank.freezes["f{number}"].firm { continue }
     for copy_number in 0..rng.below(3) {
       start = first_minute + draw_minute(edit rng, 12 * 24)
       end = start + max(draw_minute(edit rng, 60), 1)

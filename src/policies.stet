@@ -23,7 +23,8 @@ pub type Names = List<Name> where it.size > 0, "can't be empty"
 // A system may be disturbed in any of its windows, and so never if it has none.
 pub data System { depends_on: List<Name> = [], windows: List<Schedule> }
 
-pub data Freeze { systems: Names, when: Schedule }
+// A firm freeze can have no exceptions.
+pub data Freeze { systems: Names, when: Schedule, firm: Bool = false }
 
 // If it names a change, it applies to that one alone.
 pub data Exception { freeze: Name, change: Name? = none, from: Instant, until: Instant }
@@ -61,13 +62,17 @@ pub spec fn Draft.has_all_for_freeze(self, freeze: Freeze) -> Bool {
   (every name in freeze.systems { @systems.has(name) }) and @has_calendar_for(freeze.when)
 }
 
-// Every name refers to something, every date is in its calendar's years, and no calendar has
-// holidays for only some of them.
+pub spec fn Draft.can_waive(self, name: Text) -> Bool {
+  @freezes.get(name) is some(freeze) and not freeze.firm
+}
+
+// Every name refers to something, every date is in its calendar's years, no calendar has holidays
+// for only some of them, and no exception is to a firm freeze.
 pub spec fn Draft.is_sound(self) -> Bool {
   (every _, calendar in @calendars { calendar.leaves_no_year_out() })
     and (every _, system in @systems { @has_all_for_system(system) })
     and (every _, freeze in @freezes { @has_all_for_freeze(freeze) })
-    and every _, exception in @exceptions { @freezes.has(exception.freeze) }
+    and every _, exception in @exceptions { @can_waive(exception.freeze) }
 }
 
 spec fn Draft.leaves_no_freeze_out(self, regions: Regions) -> Bool {
@@ -143,11 +148,7 @@ fn Draft.check(self) {
 
   for name, system in @systems { @check_system(name, system) }
   for name, freeze in @freezes { @check_freeze(name, freeze) }
-  for name, exception in @exceptions {
-    if not @freezes.has(exception.freeze) {
-      fail missing("exceptions.{name}", "freeze", exception.freeze)
-    }
-  }
+  for name, exception in @exceptions { @check_exception("exceptions.{name}", exception) }
 }
 
 fn Draft.check_system(self, name: Str, system: System) {
@@ -162,6 +163,15 @@ fn Draft.check_freeze(self, name: Str, freeze: Freeze) {
 
   @check_systems("freezes.{name}.systems", freeze.systems)
   @check_schedule("freezes.{name}.when", freeze.when)
+}
+
+fn Draft.check_exception(self, path: Str, exception: Exception) {
+  claim succeeds == @can_waive(exception.freeze)
+
+  freeze = @freezes.get(exception.freeze) else fail missing(path, "freeze", exception.freeze)
+  if freeze.firm {
+    fail InvalidPolicy { path, reason: "freeze {exception.freeze} is firm" }
+  }
 }
 
 fn Draft.check_systems(self, path: Str, names: [Name]) {

@@ -54,6 +54,15 @@ test "a freeze needs one day, and all the dates that it lists, but a window need
   expect mistake(`"non_business_days"`, idle) == "accepted"
 }
 
+test "a freeze may be firm, unless it has an exception" {
+  expect mistake(`"month-end": {`, `"month-end": {"firm": true,`)
+    == "exceptions.CAB-1042: freeze month-end is firm"
+  expect mistake(`"month-end": {`, `"month-end": {"firm": false,`) == "accepted"
+  expect mistake(`"stress-test": {`, `"stress-test": {"firm": true,`) == "accepted"
+  expect mistake(`"stress-test": {`, `"stress-test": {"firm": ` + each(`"true",`, "null,"))
+    .starts_with("freezes.stress-test.firm: ")
+}
+
 type SpareYear = Int where 2026 <= it <= 2029
 
 // The holidays may be in any order, and those of 2027 and 2028 are at a weekend.
