@@ -30,6 +30,7 @@ pub type Search = planner.Search
 pub type Window = timetables.Window
 pub type Objection = objections.Objection
 pub type Cause = timetables.Cause
+pub type UsedException = policies.UsedException
 
 pub type Minute = clocks.Minute
 pub type Minutes = changes.Minutes
@@ -62,6 +63,20 @@ pub fn check(
   claim same as planner.check
 
   planner.check(policy, change, start, change_name)
+}
+
+// Returns a list for each of the times, such as `window.span()` or `change.span_from(start)`, of
+// the exceptions that lift a minute of it which is frozen for this change. They're in the policy's
+// order. Ask about all of a search's windows at once, since each call follows the dependencies.
+pub fn exceptions_used(
+  policy: Policy,
+  change: Change,
+  times: [Span],
+  change_name: Text? = none,
+) -> List<List<UsedException>> fails UnknownSystem {
+  claim same as planner.exceptions_used
+
+  planner.exceptions_used(policy, change, times, change_name)
 }
 
 // Returns the first minute that doesn't begin before `moment`.

@@ -1,5 +1,6 @@
 // A software change: what it touches, and how long it takes.
 import time
+import ./spans { Span }
 
 const minutes_in_all_dates = (time.max_millis - time.min_millis) / 60_000
 
@@ -14,3 +15,6 @@ pub data Change { systems: List<Text>, rollout: Minutes, observation: Minutes, r
 
 // The time from the start of the rollout to the end of a rollback that's begun at the last moment.
 pub fn Change.length(self) -> Int { @rollout + @observation + @rollback }
+
+// Returns the minutes that have to be clear, if the rollout starts at `start`.
+pub fn Change.span_from(self, start: Int) -> Span { Span { start, end: start + @length() } }

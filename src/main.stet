@@ -1,10 +1,11 @@
 // The command: reads a policy, asks the library in change_windows.stet, and prints the answer.
-import change_windows { Change, Count, InvalidPolicy, Minutes, Policy, Span, UnknownSystem }
+import change_windows { Change, Count, InvalidPolicy, Minute, Minutes, Policy, Span, UnknownSystem }
 import cli
 import io
 import json
 import system
 import tzdata
+import zone { Zone }
 import ./clocks { Instant }
 import ./reports
 
@@ -77,36 +78,55 @@ fn Next.period(self, now: Moment) -> Span {
 }
 
 fn answer(options: Options) -> Answer {
-  zone = tzdata.load(options.zone)
+  local = tzdata.load(options.zone)
     else fail BadOption { message: "there is no zone named {json.quote(options.zone)}" }
   match options.command {
     :next(file, systems, next) => {
       period = next.period(Clock.now())
-      policy = Policy.parse(io.read(file.path()))
-      found = change_windows.next_windows(
-        policy,
-        options.change(systems),
-        period.start,
-        period.end,
-        next.count,
-        options.change_name,
-      )
-      Answer { report: reports.search(found, period, zone), can_go_ahead: found.windows.size > 0 }
+      Question(options, file, systems, local).next(period, next.count)
     }
     :check(file, systems, check) => {
-      (change, start) = (options.change(systems), check.at.minute)
-      if start + change.length() > clocks.last_minute {
+      if check.at.minute + options.change(systems).length() > clocks.last_minute {
         fail BadOption { message: "the change would end after the year 9999" }
       }
 
-      policy = Policy.parse(io.read(file.path()))
-      objections = change_windows.check(policy, change, start, options.change_name)
-      Answer {
-        report: reports.verdict(objections, change, start, zone),
-        can_go_ahead: objections.is_empty(),
-      }
+      Question(options, file, systems, local).check(check.at.minute)
     }
   }
+}
+
+// What every command needs to know.
+type Question { policy: Policy, change: Change, change_name: Text?, zone: Zone }
+
+fn Question.new(options: Options, file: cli.File, systems: Systems, local: Zone) -> Question {
+  Question {
+    policy: Policy.parse(io.read(file.path())),
+    change: options.change(systems),
+    change_name: options.change_name,
+    zone: local,
+  }
+}
+
+fn Question.next(self, period: Span, count: Count) -> Answer {
+  found =
+    change_windows.next_windows(@policy, @change, period.start, period.end, count, @change_name)
+  times = found.windows.map(window => window.span())
+  used = change_windows.exceptions_used(@policy, @change, times, @change_name)
+  Answer { report: reports.search(found, used, period, @zone), can_go_ahead: times.size > 0 }
+}
+
+fn Question.check(self, start: Minute) -> Answer {
+  objections = change_windows.check(@policy, @change, start, @change_name)
+  if objections.is_empty() { return @allowed(start) }
+  Answer { report: reports.rejected(objections, @change, start, @zone), can_go_ahead: false }
+}
+
+fn Question.allowed(self, start: Minute) -> Answer {
+  Answer { report: reports.allowed(@used_from(start), @change, start, @zone), can_go_ahead: true }
+}
+
+fn Question.used_from(self, start: Minute) -> List<change_windows.UsedException> {
+  change_windows.exceptions_used(@policy, @change, [@change.span_from(start)], @change_name)[0]
 }
 
 fn report_error(exit_code: u8, message: Str) -> u8 {

@@ -31,6 +31,7 @@ test "next lists windows, in any zone" with scenarios {
       == printed(0, [
         "Window Sun 2027-01-31T05:00+09:00 to Sun 2027-01-31T09:00+09:00",
         "  start by Sun 2027-01-31T06:45+09:00, roll back by Sun 2027-01-31T08:30+09:00",
+        "  exception CAB-1042 lifts month-end",
       ])
   })
 }
@@ -286,5 +287,50 @@ test "an exception to a firm freeze is refused, whichever change it's for" with 
       `)
     expect run_on(with_firm(policy, "dollar-cutoff"), "check policy trading --at 2027-01-09T20:00Z")
       == refused("invalid policy: exceptions.CAB-9: freeze dollar-cutoff is firm")
+  })
+}
+
+const many_exceptions = `
+  "CAB-5": {"freeze": "month-end", "from": "2027-01-30T21:00Z", "until": "2027-01-31T00:00Z"},
+  "CAB-2": {"freeze": "month-end", "change": "CHG-7",
+            "from": "2027-01-30T20:00Z", "until": "2027-01-30T21:30Z"},
+  "CAB-3": {"freeze": "month-end", "change": "CHG-70",
+            "from": "2027-01-30T18:00Z", "until": "2027-01-30T23:00Z"},
+  "CAB-4": {"freeze": "dollar-cutoff", "from": "2027-01-30T00:00Z", "until": "2027-01-31T00:00Z"},
+  "CAB-6": {"freeze": "month-end", "change": "CHG-8",
+            "from": "2027-01-31T00:00Z", "until": "2027-01-31T01:00Z"},
+  "CAB-7": {"freeze": "us-trading-hours", "from": "2027-01-07T00:00Z", "until": "2027-02-07T00:00Z"}
+  `
+
+test "an allowed time or a window names the exceptions that it uses" with scenarios {
+  with_tool(() => {
+    policy = bank_with(many_exceptions)
+    expect run_on(policy, "check policy ledger --change CHG-7 --at 2027-01-30T20:00Z")
+      == printed(0, [
+        "Allowed: Sat 2027-01-30T20:00Z to Sat 2027-01-30T22:15Z",
+        "  roll back by Sat 2027-01-30T21:45Z",
+        "  exception CAB-5 lifts month-end",
+        "  exception CAB-2 lifts month-end",
+      ])
+    expect run_on(policy, "next policy ledger --change CHG-8 --from 2027-01-29T12:00Z -n 2")
+      == printed(0, [
+        "Window Sat 2027-01-30T21:00Z to Sun 2027-01-31T01:00Z",
+        "  start by Sat 2027-01-30T22:45Z, roll back by Sun 2027-01-31T00:30Z",
+        "  exception CAB-5 lifts month-end",
+        "  exception CAB-6 lifts month-end",
+        "Window Mon 2027-02-01T18:00Z to Mon 2027-02-01T22:30Z",
+        "  start by Mon 2027-02-01T20:15Z, roll back by Mon 2027-02-01T22:00Z",
+      ])
+  })
+}
+
+test "a rejection names no exception, even if one lifts part of the time" with scenarios {
+  with_tool(() => {
+    expect run_command("check bank ledger {lengths} --at 2027-01-30T19:59Z") == printed(1, [
+      "Rejected: Sat 2027-01-30T19:59Z to Sat 2027-01-30T22:14Z",
+      "Freeze month-end, on ledger",
+      "  chain: ledger",
+      "  Sat 2027-01-30T19:59Z to Sat 2027-01-30T20:00Z, starting in the rollout",
+    ])
   })
 }

@@ -8,7 +8,7 @@ import ./clocks { Instant }
 import ./edges { Edge }
 import ./helpers
 import ./planner
-import ./policies { Draft, Exception, Freeze, Name, Policy, System }
+import ./policies { Draft, Exception, Freeze, Name, Policy, System, UsedException }
 import ./schedules { Days, Schedule }
 import ./spans { Span }
 import ./timetables { Cause, Window }
@@ -511,6 +511,44 @@ test "a rejection gives the model's reasons, each with a shortest chain" (seed: 
     expect reason.systems.map(name => affected[name]).min() == chain.size - 1
     for i in 1..chain.size { expect bank.systems[chain[i]].depends_on.has(chain[i - 1]) }
   }
+}
+
+fn expected_exceptions(
+  bank: Draft,
+  change: Change,
+  span: Span,
+  change_name: Name?,
+) -> List<UsedException> {
+  affected = distances(bank, change)
+  var used = List<UsedException>()
+  for name, exception in bank.exceptions {
+    freeze = bank.freezes[exception.freeze]
+    if not is_granted_to(exception, change_name) { continue }
+    if not freeze.systems.any(system => affected.has(system)) { continue }
+    is_frozen = minutes_of([freeze.when], bank, :longest)
+    for minute in span.start..span.end {
+      if exception.from.minute <= minute < exception.until.minute
+          and is_frozen[minute - first_minute] {
+        used.push_unique(UsedException { name, freeze: exception.freeze })
+      }
+    }
+  }
+
+  used
+}
+
+test "each time uses the model's exceptions, whatever other times are asked about" (seed: u64) {
+  var rng = random.new(seed)
+  (bank, change) = (draw_bank(edit rng), draw_change(edit rng))
+  change_name = draw_change_name(edit rng)
+  var times = List<Span>()
+  for _ in 0..rng.below(6) {
+    start = first_minute + draw_minute(edit rng, 12 * 24)
+    times.push(Span { start, end: min(start + draw_minute(edit rng, 96), last_minute) })
+  }
+
+  expect planner.exceptions_used(Policy(bank), change, times, change_name)
+    == times.map(span => expected_exceptions(bank, change, span, change_name))
 }
 
 test "adding a freeze to a policy offers no new start" (seed: u64) {

@@ -1,10 +1,10 @@
-// The library's two calls, with the claims on them. change_windows.stet offers them to other
+// The library's calls, with the claims on them. change_windows.stet offers them to other
 // projects. Times are minutes since the start of 1970 in UTC, and clocks.stet converts them.
 import json
 import ./changes { Change }
 import ./clocks { Minute }
 import ./objections { Objection }
-import ./policies { Ban, Policy }
+import ./policies { Ban, Policy, UsedException }
 import ./spans { Span, covers }
 import ./timetables { Window, offers }
 
@@ -90,12 +90,25 @@ pub fn check(policy: Policy, change: Change, start: Minute, change_name: Text?) 
   }
 
   check_systems(policy, change)
-  needed = Span { start, end: start + change.length() }
+  needed = change.span_from(start)
   timetable = policy.timetable(needed, change_name)
   proof policies.same_starts_suit(policy, timetable, change, change_name)
   found = objections.find(timetable, change.systems, needed)
   proof policies.objections_are_complete(policy, timetable, change.systems, found, change_name)
   found
+}
+
+// Returns the exceptions that the change uses in each of the times, in the policy's order.
+pub fn exceptions_used(
+  policy: Policy,
+  change: Change,
+  times: [Span],
+  change_name: Text?,
+) -> List<List<UsedException>> fails UnknownSystem {
+  claim succeeds == policy.has_systems(change.systems)
+
+  check_systems(policy, change)
+  policy.exceptions_used(change.systems, times, change_name)
 }
 
 fn check_systems(policy: Policy, change: Change) {

@@ -86,6 +86,10 @@ test "two windows that touch are one, even where the clocks change" {
 }
 
 test "a system that the policy lacks is refused" {
+  expect exceptions_used(bank(), change_to("legder"), [], none) fails UnknownSystem {
+    name: "legder",
+  }
+
   expect check(bank(), change_to("legder"), 0, none) fails UnknownSystem { name: "legder" }
   expect next_windows(bank(), change_to("legder"), 0, 1000, 1, none) fails UnknownSystem {
     name: "legder",

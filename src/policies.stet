@@ -1,5 +1,5 @@
 // What the tools group supplies: calendars, systems, freezes and exceptions, each under its name.
-part rulings, lemmas/policies
+part rulings, waivers, lemmas/policies
 
 import json { Json }
 import time
@@ -227,6 +227,11 @@ internal fn Policy.timetable(self, period: Span, change_name: Text?) -> Timetabl
   }
 }
 
+// Returns the systems that a change to these could disturb.
+internal fn Policy.affected(self, changed: [Text]) -> Affected {
+  affected_by(@all_dependencies(), changed)
+}
+
 fn Policy.all_dependencies(self) -> List<Dependency> {
   claim @has_dependencies(result)
 
@@ -298,14 +303,24 @@ fn Policy.freeze_bars(self, name: Text, freeze: Freeze, period: Span) -> List<Ba
   }
 
   calendar = freeze.when.calendar
-  region = @regions[calendar]
-  frozen = schedules.lay_out([freeze.when], @regions, region.zone, period, :longest)
-  unknown = freeze.when.unknown(region, period, :shortest)
+  frozen = @frozen_spans(freeze, period)
+  unknown = freeze.when.unknown(@regions[calendar], period, :shortest)
   [
     Bar { cause: :freeze(name), systems: freeze.systems, minutes: frozen },
     Bar { cause: :beyond_calendar(calendar), systems: freeze.systems, minutes: unknown },
   ]
 }
+
+fn Policy.frozen_spans(self, freeze: Freeze, period: Span) -> List<Span> {
+  claim are_apart(result)
+  claim every minute: Int {
+    covers(result, minute) == (period.has(minute) and @is_frozen(freeze, minute))
+  }
+
+  schedules.lay_out([freeze.when], @regions, @regions[freeze.when.calendar].zone, period, :longest)
+}
+
+fn Freeze.is_on_any(self, affected: Affected) -> Bool { @systems.any(name => affected.has(name)) }
 
 fn Policy.window_bars(self, name: Text, system: System, period: Span) -> List<Bar> {
   proved require @draft.has_all_for_system(system)

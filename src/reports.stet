@@ -1,5 +1,5 @@
 // Words the library's answers for people.
-import change_windows { Change, Objection, Search, Span }
+import change_windows { Change, Objection, Search, Span, UsedException }
 import zone { Zone }
 import ./clocks
 
@@ -16,12 +16,14 @@ fn shown_span(span: Span, local: Zone) -> Text {
   "{shown(span.start, local)} to {shown(span.end, local)}"
 }
 
-pub fn search(found: Search, period: Span, local: Zone) -> Text {
+// `used` has the exceptions of each window.
+pub fn search(found: Search, used: [List<UsedException>], period: Span, local: Zone) -> Text {
   var report = ""
-  for window in found.windows {
-    report.add("Window {shown_span(Span { start: window.opens, end: window.closes }, local)}\n")
+  for at, window in found.windows {
+    report.add("Window {shown_span(window.span(), local)}\n")
     report.add("  start by {shown(window.latest_start, local)}, ")
     report.add("roll back by {shown(window.latest_rollback, local)}\n")
+    report.add(exception_lines(used[at]))
   }
 
   if found.windows.is_empty() { report.add("No window from {shown_span(period, local)}\n") }
@@ -33,16 +35,20 @@ pub fn search(found: Search, period: Span, local: Zone) -> Text {
   report
 }
 
-pub fn verdict(objections: [Objection], change: Change, start: Int, local: Zone) -> Text {
-  needed = Span { start, end: start + change.length() }
-  if objections.is_empty() {
-    last_moment = shown(needed.end - change.rollback, local)
-    return "Allowed: {shown_span(needed, local)}\n  roll back by {last_moment}\n"
-  }
+fn exception_lines(used: [UsedException]) -> Text {
+  used.map(exception => "  exception {exception.name} lifts {exception.freeze}\n").join("")
+}
 
+pub fn allowed(used: [UsedException], change: Change, start: Int, local: Zone) -> Text {
+  needed = change.span_from(start)
+  last_moment = shown(needed.end - change.rollback, local)
+  "Allowed: {shown_span(needed, local)}\n  roll back by {last_moment}\n{exception_lines(used)}"
+}
+
+pub fn rejected(objections: [Objection], change: Change, start: Int, local: Zone) -> Text {
   // Several schedules can lack the same calendar's holidays, and a Set says that once.
   reasons = Set.of(objections.map(objection => reason(objection, change, start, local)))
-  "Rejected: {shown_span(needed, local)}\n{reasons.keys().join("")}"
+  "Rejected: {shown_span(change.span_from(start), local)}\n{reasons.keys().join("")}"
 }
 
 fn reason(objection: Objection, change: Change, start: Int, local: Zone) -> Text {

@@ -133,6 +133,7 @@ pub fn lay_out(
   period: Span,
   reading: Reading,
 ) -> List<Span> {
+  claim are_apart(result)
   claim every minute: Int {
     covers(result, minute)
       == (period.has(minute) and hold_at(schedules, regions, zone, reading, minute))

@@ -1,10 +1,17 @@
 // Stretches of time in whole minutes. A set of minutes is a list of spans, in any order, and every
-// operation on such sets is built from `gaps`.
+// operation that makes such a set is built from `gaps`.
 
 // The minutes from `start` up to `end`, which isn't included. It's empty unless `start < end`.
 pub data Span { start: Int, end: Int }
 
 pub spec fn Span.has(self, minute: Int) -> Bool { @start <= minute < @end }
+
+pub fn Span.is_empty(self) -> Bool { @start >= @end }
+
+// Returns the minutes that are in `period` too.
+pub fn Span.within(self, period: Span) -> Span {
+  Span { start: max(@start, period.start), end: min(@end, period.end) }
+}
 
 pub spec fn covers(spans: [Span], minute: Int) -> Bool {
   any span in spans { span.has(minute) }
@@ -71,6 +78,27 @@ pub fn merged(period: Span, spans: [Span]) -> List<Span> {
   }
 
   gaps(period, gaps(period, spans))
+}
+
+// Returns the span from the earliest start to the latest end.
+pub fn around(spans: [Span]) -> Span? {
+  claim (result is none) == spans.is_empty()
+  claim if result is some(whole) {
+    every span in spans { whole.start <= span.start and span.end <= whole.end }
+  }
+
+  start = try spans.min_by(span => span.start)?.start
+  end = try spans.max_by(span => span.end)?.end
+  Span { start, end }
+}
+
+// Returns whether some minute of `period` is in `spans`.
+pub fn meet(spans: [Span], period: Span) -> Bool {
+  proved require are_apart(spans)
+  claim result == any minute in period.start..period.end { covers(spans, minute) }
+
+  next = spans.partition_point(span => span.end <= period.start)
+  next < spans.size and not spans[next].within(period).is_empty()
 }
 
 // Spans that are apart can't share an unbroken run of minutes.

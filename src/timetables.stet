@@ -37,6 +37,8 @@ pub data Timetable {
 // rollback has to begin by `latest_rollback`, and is over by `closes`.
 pub data Window { opens: Int, latest_start: Int, latest_rollback: Int, closes: Int }
 
+pub fn Window.span(self) -> Span { Span { start: @opens, end: @closes } }
+
 pub spec fn is_in_force(bar: Bar, exceptions: [Exception], minute: Int) -> Bool {
   covers(bar.minutes, minute) and not any exception in exceptions {
     bar.cause is :freeze(name) and name == exception.freeze and exception.minutes.has(minute)

@@ -63,7 +63,7 @@ assert lines[::2] == [
     "Window Thu 2027-01-07T23:30Z to Fri 2027-01-08T06:00Z",
 ], lines
 
-run(0, "check", "--at", "2027-01-07T20:45Z")
+assert len(run(0, "check", "--at", "2027-01-07T20:45Z")) == 2
 
 # Each step of the chain passes three systems at most.
 lines = run(1, "check", "--at", "2027-01-09T19:00Z")

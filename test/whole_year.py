@@ -57,8 +57,10 @@ for suits, run in groupby(minutes, suits_database):
     run = list(run)
     if suits and len(run) >= 135:
         expected.append(f"Window {run[0]:%a %FT%RZ} to {run[-1] + timedelta(minutes=1):%a %FT%RZ}")
+        if run[0].date() == date(2027, 1, 30):
+            expected.append("  exception CAB-1042 lifts month-end")
 
 options = "--rollout 45m --observe 1h --rollback 30m -n 1000 --from 2027-01-05T00:00Z --until 2027-12-26T00:00Z"
 printed = subprocess.check_output([os.environ["PROGRAM"], "next", BANK, "database", *options.split()], text=True)
-windows = printed.splitlines()[::2]
+windows = [line for line in printed.splitlines() if not line.startswith("  start by ")]
 assert len(expected) > 300 and windows == expected, sorted(set(windows) ^ set(expected))
