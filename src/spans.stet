@@ -101,6 +101,20 @@ pub fn meet(spans: [Span], period: Span) -> Bool {
   next < spans.size and not spans[next].within(period).is_empty()
 }
 
+// One of the spans has every minute from `start` up to `end`.
+pub spec fn has_room(spans: [Span], start: Int, end: Int) -> Bool {
+  any span in spans { span.start <= start and end <= span.end }
+}
+
+// Returns whether all of `period` is in one of the spans.
+pub fn contain(spans: [Span], period: Span) -> Bool {
+  proved require are_apart(spans), period.start < period.end
+  claim result == has_room(spans, period.start, period.end)
+
+  next = spans.partition_point(span => span.end <= period.start)
+  next < spans.size and spans[next].start <= period.start and period.end <= spans[next].end
+}
+
 // Spans that are apart can't share an unbroken run of minutes.
 pub proof fn run_is_in_one_span(spans: [Span], start: Int, end: Int) {
   require are_apart(spans), start < end
