@@ -1,5 +1,5 @@
-// Finds when a change and its rollback fit between freezes. Read a `Policy`, and then ask
-// `next_windows` or `check` about a `Change`.
+// Finds when a change and its rollback fit between freezes. Read a `Policy`, and then call
+// `next_windows`, `check` or `ask` with a `Change`.
 //
 //     policy = Policy.parse(source)
 //     change = Change { systems: ["ledger"], rollout: 45, observation: 60, rollback: 30 }
@@ -30,6 +30,8 @@ pub type Search = planner.Search
 pub type Window = timetables.Window
 pub type Objection = objections.Objection
 pub type Cause = timetables.Cause
+pub type Inquiry = planner.Inquiry
+pub type Advice = planner.Advice
 pub type UsedException = policies.UsedException
 
 pub type Minute = clocks.Minute
@@ -63,6 +65,22 @@ pub fn check(
   claim same as planner.check
 
   planner.check(policy, change, start, change_name)
+}
+
+// Finds the start between `from` and `until` that needs the fewest minutes of freezes lifted, and
+// the earliest of those. It has to fit in an opening, which is a stretch that exceptions could
+// clear: it's in every affected system's windows, outside their firm freezes, and lacks no
+// holidays.
+pub fn ask(
+  policy: Policy,
+  change: Change,
+  from: Minute,
+  until: Minute,
+  change_name: Text? = none,
+) -> Inquiry fails UnknownSystem {
+  claim same as planner.ask
+
+  planner.ask(policy, change, from, until, change_name)
 }
 
 // Returns a list for each of the times, such as `window.span()` or `change.span_from(start)`, of

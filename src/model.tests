@@ -7,7 +7,7 @@ import ./changes { Change }
 import ./clocks { Instant }
 import ./edges { Edge }
 import ./helpers
-import ./planner
+import ./planner { Advice }
 import ./policies { Draft, Exception, Freeze, Name, Policy, System, UsedException }
 import ./schedules { Days, Schedule }
 import ./spans { Span }
@@ -551,6 +551,92 @@ test "each time uses the model's exceptions, whatever other times are asked abou
     == times.map(span => expected_exceptions(bank, change, span, change_name))
 }
 
+// Tries every start between `from` and `until`, which are counted from the first searched minute.
+// What `check` says of the best one is compared with the model above.
+fn expected_advice(
+  bank: Draft,
+  change: Change,
+  from: Int,
+  until: Int,
+  change_name: Name?,
+) -> Advice {
+  var is_open = List.filled(searched_minutes, true), to_lift = List.filled(searched_minutes, 0)
+  for reason in reasons(bank, distances(bank, change), change_name) {
+    can_be_lifted = reason.cause is :freeze(name) and not bank.freezes[name].firm
+    for at, holds in reason.holds {
+      if not holds { continue }
+      if can_be_lifted { to_lift[at] += 1 } else { is_open[at] = false }
+    }
+  }
+
+  var best: Int? = none, fewest = 0, longest: Span? = none
+  for opening in runs(is_open[from..until], from) {
+    if longest is not some(known) or opening.end - opening.start > known.end - known.start {
+      longest = Span { start: first_minute + opening.start, end: first_minute + opening.end }
+    }
+
+    for start in opening.start..opening.end - minutes_taken(change) + 1 {
+      minutes = to_lift[start..start + minutes_taken(change)].sum()
+      if best is none or minutes < fewest {
+        best = first_minute + start
+        fewest = minutes
+      }
+    }
+  }
+
+  start = best else return :no_help(longest)
+  if fewest == 0 { return :go_ahead(start) }
+  :ask_for(start, planner.check(Policy(bank), change, start, change_name))
+}
+
+data Plea { bank: Draft, change: Change, from: Int, until: Int, change_name: Name? }
+
+// With more freezes and a near deadline, there's often no window.
+fn draw_plea(edit rng: random.Rng) -> Plea {
+  var bank = draw_bank(edit rng)
+  for number in 0..rng.below(6) { bank.freezes["more{number}"] = draw_freeze(edit rng, bank) }
+  from = draw_minute(edit rng, 10 * 24)
+
+  // These are short and close together, so that the best start often meets several.
+  calendar = bank.calendars.keys()[0]
+  for number in 0..rng.below(30) {
+    start = first_minute + place_of(calendar).before + from + draw_minute(edit rng, 12) - 180
+    when = window_between(calendar, start, start + 1 + draw_minute(edit rng, 4))
+    bank.freezes["near{number}"] = Freeze { systems: [draw_system(edit rng)], when }
+  }
+
+  Plea {
+    bank,
+    change: draw_change(edit rng),
+    from,
+    until: from + draw_minute(edit rng, [12, 48][rng.below(2)]),
+    change_name: draw_change_name(edit rng),
+  }
+}
+
+fn Plea.advice(self) -> Advice {
+  (from, until) = (first_minute + @from, first_minute + @until)
+  planner.ask(Policy(@bank), @change, from, until, @change_name).advice
+}
+
+test "ask gives the advice that trying every start in the model does" (seed: u64) {
+  var rng = random.new(seed)
+  plea = draw_plea(edit rng)
+  expect plea.advice()
+    == expected_advice(plea.bank, plea.change, plea.from, plea.until, plea.change_name)
+}
+
+test "generated banks often get each kind of advice" {
+  advice = List.filled_by(100, seed => {
+    var rng = random.new(u64(seed))
+    draw_plea(edit rng).advice()
+  })
+
+  expect advice.count(each => each is :go_ahead(_)) > 10
+  expect advice.count(each => each is :ask_for(_, freezes) and freezes.size > 1) > 5
+  expect advice.count(each => each is :no_help(some(_))) > 5
+}
+
 test "adding a freeze to a policy offers no new start" (seed: u64) {
   var rng = random.new(seed), bank = draw_bank(edit rng)
   change = draw_change(edit rng)
@@ -643,6 +729,7 @@ test "a search names just the calendars that check would say are short, for the 
   }
 
   expect search.short_calendars == expected
+  expect planner.ask(policy, change, from, end, none).short_calendars == expected
 }
 
 // Gives `day`, which is beyond the `outermost` day of the calendar, the holidays that let its span

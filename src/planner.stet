@@ -3,6 +3,8 @@
 import json
 import ./changes { Change }
 import ./clocks { Minute }
+import ./costs
+import ./dependencies { affected_by }
 import ./objections { Objection }
 import ./policies { Ban, Policy, UsedException }
 import ./spans { Span, covers }
@@ -20,6 +22,14 @@ pub UnknownSystem is Shown {
 // `short_calendars` names the calendars that lack a year which the search needed, so there may be
 // more windows, or longer ones, once it's added.
 pub data Search { windows: List<Window>, short_calendars: List<Text> }
+
+pub type Advice =
+  | go_ahead(start: Minute)                           // Nothing needs lifting.
+  | ask_for(start: Minute, freezes: List<Objection>)  // These are what `check` says of that start.
+  | no_help(longest_opening: Span?)                   // No opening is long enough.
+
+// `short_calendars` names the calendars that lack a year which some of the period needs.
+pub data Inquiry { advice: Advice, short_calendars: List<Text> }
 
 // Returns the first `count` windows between `from` and `until`. One that runs past either is cut
 // short there.
@@ -96,6 +106,31 @@ pub fn check(policy: Policy, change: Change, start: Minute, change_name: Text?) 
   found = objections.find(timetable, change.systems, needed)
   proof policies.objections_are_complete(policy, timetable, change.systems, found, change_name)
   found
+}
+
+// Finds the start between `from` and `until` that needs the fewest minutes of freezes lifted.
+pub fn ask(
+  policy: Policy,
+  change: Change,
+  from: Minute,
+  until: Minute,
+  change_name: Text?,
+) -> Inquiry fails UnknownSystem {
+  claim succeeds == policy.has_systems(change.systems)
+
+  check_systems(policy, change)
+  timetable = policy.timetable(Span { start: from, end: until }, change_name)
+  affected = affected_by(timetable.dependencies, change.systems)
+  openings = policy.openings(timetable, affected)
+  cheapest = costs.cheapest_start(openings, timetable.still_frozen(affected), change.length())
+  advice: Advice = if cheapest is some(start) {
+    freezes = check(policy, change, start, change_name)
+    if freezes.is_empty() { :go_ahead(start) } else { :ask_for(start, freezes) }
+  } else {
+    :no_help(openings.max_by(opening => opening.end - opening.start))
+  }
+
+  Inquiry { advice, short_calendars: timetable.short_calendars(change, timetable.period) }
 }
 
 // Returns the exceptions that the change uses in each of the times, in the policy's order.

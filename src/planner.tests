@@ -90,6 +90,7 @@ test "a system that the policy lacks is refused" {
     name: "legder",
   }
 
+  expect ask(bank(), change_to("legder"), 0, 1000, none) fails UnknownSystem { name: "legder" }
   expect check(bank(), change_to("legder"), 0, none) fails UnknownSystem { name: "legder" }
   expect next_windows(bank(), change_to("legder"), 0, 1000, 1, none) fails UnknownSystem {
     name: "legder",
@@ -107,6 +108,8 @@ test "any times and lengths get an answer" (
   }
 
   _ = check(bank(), change, from, none)
+  _ = ask(bank(), change, from, until, none)
+  _ = exceptions_used(bank(), change, [Span { start: from, end: until }], none)
 }
 
 test "a freeze that no other year's days could bring here doesn't ask for their holidays" {
@@ -169,4 +172,12 @@ test "an exception for one change applies only under exactly that name" {
   other = each("CHG-70", "CHG-", "chg-7", "CHG-7 ", "")
   expect check(tied, change, start, other).size == 1
   expect check(bank(), change, start, other) == []
+}
+
+test "no exception is asked for where a freeze that could be lifted lacks its holidays" {
+  (from, until) = (at("2027-12-31 23:00"), at("2028-01-02 00:00"))
+  expect ask(bank(), change_to("trading"), from, until, none) == Inquiry {
+    advice: :no_help(between("2027-12-31 23:00", "2028-01-01 00:00")),
+    short_calendars: ["new-york", "london"],
+  }
 }

@@ -1,5 +1,5 @@
 // What the tools group supplies: calendars, systems, freezes and exceptions, each under its name.
-part rulings, waivers, lemmas/policies
+part rulings, openings, waivers, lemmas/policies
 
 import json { Json }
 import time

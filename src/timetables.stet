@@ -147,6 +147,18 @@ pub fn Bar.in_force(self, exceptions: [Exception], period: Span) -> List<Span> {
   spans.difference(period, @minutes, lifted)
 }
 
+// Returns the minutes in which each freeze is in the way. A minute is in one span for each of them.
+pub fn Timetable.still_frozen(self, affected: Affected) -> List<Span> {
+  var found = List<Span>()
+  for bar in @bars {
+    if bar.cause is :freeze(_) and bar.applies_to(affected) {
+      found.append(bar.in_force(@exceptions, @period))
+    }
+  }
+
+  found
+}
+
 // Names each calendar that keeps the change out of some minute of `span`, for lack of holidays.
 pub fn Timetable.short_calendars(self, change: Change, span: Span) -> List<Text> {
   affected = affected_by(@dependencies, change.systems)
@@ -161,4 +173,6 @@ pub fn Timetable.short_calendars(self, change: Change, span: Span) -> List<Text>
   names
 }
 
-fn Bar.applies_to(self, affected: Affected) -> Bool { @systems.any(system => affected.has(system)) }
+pub fn Bar.applies_to(self, affected: Affected) -> Bool {
+  @systems.any(system => affected.has(system))
+}
