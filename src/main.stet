@@ -24,6 +24,7 @@ data Options {
 type Command =
   | next(policy: cli.File, systems: Systems, Next)    // list the next windows
   | check(policy: cli.File, systems: Systems, Check)  // say whether a start suits, or why not
+  | ask(policy: cli.File, systems: Systems, Ask)      // say which exceptions to ask for
 
 data Next {
   from: Instant?,    // search from this time, and not from now
@@ -33,6 +34,11 @@ data Next {
 
 data Check {
   at: Instant,  // when the rollout would start, such as 2027-01-09T22:00Z
+}
+
+data Ask {
+  from: Instant?,   // search from this time, and not from now
+  until: Instant?,  // be done by this time, and not within 366 days
 }
 
 type Systems = List<Text> where it.size > 0
@@ -49,6 +55,7 @@ Next is cli.Cli {
 }
 
 Check is cli.Cli { at as "--at TIME" }
+Ask is cli.Cli { from as "--from TIME", until as "--until TIME" }
 
 data Answer { report: Text, can_go_ahead: Bool }
 data BadOption { message: Text }
@@ -67,9 +74,9 @@ fn Options.change(self, systems: Systems) -> Change {
   Change { systems, rollout, observation, rollback }
 }
 
-fn Next.period(self, now: Moment) -> Span {
-  start = @from?.minute else clocks.minute_from(now)
-  end = @until?.minute else min(start + default_search_minutes, clocks.last_minute)
+fn searched_period(from: Instant?, until: Instant?, now: Moment) -> Span {
+  start = from?.minute else clocks.minute_from(now)
+  end = until?.minute else min(start + default_search_minutes, clocks.last_minute)
   if end <= start {
     fail BadOption { message: "--until must be after the search starts" }
   }
@@ -82,7 +89,7 @@ fn answer(options: Options) -> Answer {
     else fail BadOption { message: "there is no zone named {json.quote(options.zone)}" }
   match options.command {
     :next(file, systems, next) => {
-      period = next.period(Clock.now())
+      period = searched_period(next.from, next.until, Clock.now())
       Question(options, file, systems, local).next(period, next.count)
     }
     :check(file, systems, check) => {
@@ -91,6 +98,10 @@ fn answer(options: Options) -> Answer {
       }
 
       Question(options, file, systems, local).check(check.at.minute)
+    }
+    :ask(file, systems, ask) => {
+      period = searched_period(ask.from, ask.until, Clock.now())
+      Question(options, file, systems, local).ask(period)
     }
   }
 }
@@ -119,6 +130,18 @@ fn Question.check(self, start: Minute) -> Answer {
   objections = change_windows.check(@policy, @change, start, @change_name)
   if objections.is_empty() { return @allowed(start) }
   Answer { report: reports.rejected(objections, @change, start, @zone), can_go_ahead: false }
+}
+
+fn Question.ask(self, period: Span) -> Answer {
+  inquiry = change_windows.ask(@policy, @change, period.start, period.end, @change_name)
+  var report = match inquiry.advice {
+    :go_ahead(start) => return @allowed(start)
+    :ask_for(start, freezes) => reports.ask_for(freezes, @used_from(start), @change, start, @zone)
+    :no_help(longest_opening) => reports.no_help(longest_opening, period, @zone)
+  }
+
+  report.add(reports.left_out(inquiry.short_calendars))
+  Answer { report, can_go_ahead: false }
 }
 
 fn Question.allowed(self, start: Minute) -> Answer {

@@ -50,9 +50,9 @@ test "next exits with 1 if there's no window, and says if a calendar is why" wit
 }
 
 test "the search starts at the next whole minute, by default" {
-  next = Next { from: none, until: none }
-  expect next.period(Moment.from_ms(60_000)) == Span { start: 1, end: 1 + 366 * 1440 }
-  expect next.period(Moment.from_ms(60_001)).start == 2
+  expect searched_period(none, none, Moment.from_ms(60_000))
+    == Span { start: 1, end: 1 + 366 * 1440 }
+  expect searched_period(none, none, Moment.from_ms(60_001)).start == 2
 }
 
 test "check allows a time, or names all that's in its way" with scenarios {
@@ -332,5 +332,116 @@ test "a rejection names no exception, even if one lifts part of the time" with s
       "  chain: ledger",
       "  Sat 2027-01-30T19:59Z to Sat 2027-01-30T20:00Z, starting in the rollout",
     ])
+  })
+}
+
+const month_end = "--from 2027-01-29T12:00Z --until 2027-01-31T12:00Z"
+
+test "ask prints what check does, if nothing needs lifting" with scenarios {
+  with_tool(() => {
+    expect run_on(
+      bank_with(many_exceptions),
+      "ask policy ledger {month_end} --zone America/New_York",
+    )
+      == printed(0, [
+        "Allowed: Sat 2027-01-30T16:00-05:00 to Sat 2027-01-30T18:15-05:00",
+        "  roll back by Sat 2027-01-30T17:45-05:00",
+        "  exception CAB-5 lifts month-end",
+      ])
+
+    // This period runs past the calendars' years, which check wouldn't mention.
+    expect run_command("ask bank database {lengths} --from 2027-01-07T12:00Z")
+      == run_command("check bank database {lengths} --at 2027-01-08T00:00Z")
+  })
+}
+
+test "ask makes the most of the change's own exceptions" with scenarios {
+  with_tool(() => {
+    policy = bank_with(`
+      "CAB-2": {"freeze": "month-end", "change": "CHG-7",
+                "from": "2027-01-30T20:00Z", "until": "2027-01-30T21:30Z"},
+      "CAB-3": {"freeze": "month-end", "change": "CHG-70",
+                "from": "2027-01-30T18:00Z", "until": "2027-01-30T23:00Z"}
+      `)
+    expect run_on(
+      with_firm(policy, "dollar-cutoff"),
+      "ask policy ledger --change CHG-7 {month_end}",
+    )
+      == printed(1, [
+        "Ask for: Sat 2027-01-30T19:15Z to Sat 2027-01-30T21:30Z",
+        "  roll back by Sat 2027-01-30T21:00Z",
+        "  exception CAB-2 lifts month-end",
+        "Freeze month-end, on ledger",
+        "  chain: ledger",
+        "  Sat 2027-01-30T19:15Z to Sat 2027-01-30T20:00Z, starting in the rollout",
+      ])
+  })
+}
+
+test "ask counts a minute for each freeze in the way" with scenarios {
+  with_tool(() => {
+    policy = with_firm(bank_json(), "us-trading-hours")
+      .replace(`"month-end": {`, `"month-end": {"firm": false,`)
+    expect run_on(policy, "ask policy ledger --from 2027-01-29T21:00Z --until 2027-01-30T02:00Z")
+      == printed(1, [
+        "Ask for: Fri 2027-01-29T23:45Z to Sat 2027-01-30T02:00Z",
+        "  roll back by Sat 2027-01-30T01:30Z",
+        "Freeze dollar-cutoff, on payments",
+        "  chain: ledger -> payments",
+        "  Fri 2027-01-29T23:45Z to Sat 2027-01-30T00:00Z, starting in the rollout",
+        "Freeze month-end, on ledger",
+        "  chain: ledger",
+        "  Fri 2027-01-29T23:45Z to Sat 2027-01-30T02:00Z, starting in the rollout",
+      ])
+  })
+}
+
+test "ask finds the year's one long night, and says what was left out" with scenarios {
+  with_tool(() => {
+    expect run_command(
+      "ask bank database --rollout 6h --observe 4h --rollback 3h --from 2027-01-07T12:00Z"
+    )
+      == printed(1, [
+        "Ask for: Sat 2027-10-30T17:00Z to Sun 2027-10-31T06:00Z",
+        "  roll back by Sun 2027-10-31T03:00Z",
+        "Freeze month-end, on ledger",
+        "  chain: database -> ledger",
+        "  Sat 2027-10-30T17:00Z to Sun 2027-10-31T06:00Z, starting in the rollout",
+        "Some times were left out, because calendar new-york needs another year's holidays",
+        "Some times were left out, because calendar london needs another year's holidays",
+      ])
+  })
+}
+
+test "if no exception can help, ask gives the first of the longest openings, if there's one"
+    with scenarios {
+  with_tool(() => {
+    policy = with_firm(bank_json(), "dollar-cutoff")
+    until = each("01:00", "01:30")
+    expect run_on(policy, "ask policy ledger --from 2027-01-07T21:00Z --until 2027-01-08T{until}Z")
+      == printed(1, [
+        "No exception can help from Thu 2027-01-07T21:00Z to Fri 2027-01-08T{until}Z",
+        "  longest opening: Thu 2027-01-07T21:00Z to Thu 2027-01-07T22:30Z",
+      ])
+    expect run_command("ask bank payments {lengths} --from 2028-02-01T00:00Z") == printed(1, [
+      "No exception can help from Tue 2028-02-01T00:00Z to Thu 2029-02-01T00:00Z",
+      "Some times were left out, because calendar new-york needs another year's holidays",
+      "Some times were left out, because calendar london needs another year's holidays",
+    ])
+  })
+}
+
+test "ask refuses the mistakes that next does, and a count" with scenarios {
+  with_tool(() => {
+    expect run_command("ask bank ledger {lengths} -n 2").exit_code == 2
+    mistake = each(
+      "nowhere ledger",
+      "empty ledger",
+      "bank legder",
+      "bank ledger --zone Mars",
+      "bank ledger --from 2027-01-09T00:00Z --until 2027-01-09T00:00Z",
+    )
+    refusal = run_command("ask {mistake} {lengths}")
+    expect refusal.exit_code == 2 and refusal == run_command("next {mistake} {lengths}")
   })
 }

@@ -27,12 +27,15 @@ pub fn search(found: Search, used: [List<UsedException>], period: Span, local: Z
   }
 
   if found.windows.is_empty() { report.add("No window from {shown_span(period, local)}\n") }
+  report + left_out(found.short_calendars)
+}
 
-  for name in found.short_calendars {
-    report.add("Some times were left out, because calendar {name} needs another year's holidays\n")
-  }
-
-  report
+pub fn left_out(short_calendars: [Text]) -> Text {
+  short_calendars
+    .map(
+      name => "Some times were left out, because calendar {name} needs another year's holidays\n"
+    )
+    .join("")
 }
 
 fn exception_lines(used: [UsedException]) -> Text {
@@ -40,15 +43,42 @@ fn exception_lines(used: [UsedException]) -> Text {
 }
 
 pub fn allowed(used: [UsedException], change: Change, start: Int, local: Zone) -> Text {
-  needed = change.span_from(start)
-  last_moment = shown(needed.end - change.rollback, local)
-  "Allowed: {shown_span(needed, local)}\n  roll back by {last_moment}\n{exception_lines(used)}"
+  "Allowed: {timing(used, change, start, local)}"
 }
 
 pub fn rejected(objections: [Objection], change: Change, start: Int, local: Zone) -> Text {
-  // Several schedules can lack the same calendar's holidays, and a Set says that once.
-  reasons = Set.of(objections.map(objection => reason(objection, change, start, local)))
-  "Rejected: {shown_span(change.span_from(start), local)}\n{reasons.keys().join("")}"
+  needed = shown_span(change.span_from(start), local)
+  "Rejected: {needed}\n{reasons(objections, change, start, local)}"
+}
+
+pub fn ask_for(
+  freezes: [Objection],
+  used: [UsedException],
+  change: Change,
+  start: Int,
+  local: Zone,
+) -> Text {
+  "Ask for: {timing(used, change, start, local)}{reasons(freezes, change, start, local)}"
+}
+
+pub fn no_help(longest_opening: Span?, period: Span, local: Zone) -> Text {
+  var report = "No exception can help from {shown_span(period, local)}\n"
+  if longest_opening is some(opening) {
+    report.add("  longest opening: {shown_span(opening, local)}\n")
+  }
+
+  report
+}
+
+fn timing(used: [UsedException], change: Change, start: Int, local: Zone) -> Text {
+  needed = change.span_from(start)
+  last_moment = shown(needed.end - change.rollback, local)
+  "{shown_span(needed, local)}\n  roll back by {last_moment}\n{exception_lines(used)}"
+}
+
+// Several schedules can lack the same calendar's holidays, and a Set says that once.
+fn reasons(objections: [Objection], change: Change, start: Int, local: Zone) -> Text {
+  Set.of(objections.map(objection => reason(objection, change, start, local))).keys().join("")
 }
 
 fn reason(objection: Objection, change: Change, start: Int, local: Zone) -> Text {

@@ -45,8 +45,8 @@ with open("bank.json", "w") as file:
     json.dump(policy, file)
 
 
-def run(exit_code, command, *options):
-    lengths = "--rollout 45m --observe 1h --rollback 30m".split()
+def run(exit_code, command, *options, rollout="45m"):
+    lengths = f"--rollout {rollout} --observe 1h --rollback 30m".split()
     began = time.monotonic()
     done = subprocess.run(
         [os.environ["PROGRAM"], command, "bank.json", "s0", *lengths, *options],
@@ -72,3 +72,11 @@ assert lines[1] == f"Freeze far, on {last}" and lines[2].count(" -> ") == 1667, 
 # Only the cutoffs that have no exception are named.
 lines = run(1, "check", "--at", "2027-01-07T22:00Z")
 assert lines[1::3] == [f"Freeze cutoff-{n}, on s{n}" for n in range(2000, SYSTEMS)]
+
+lines = run(0, "ask", "--from", "2027-01-07T12:00Z")
+assert lines[0] == "Allowed: Thu 2027-01-07T18:59Z to Thu 2027-01-07T21:14Z", lines
+
+# Only the night when the clocks go back has 13 hours, and it's at the month's end.
+lines = run(1, "ask", "--from", "2027-01-07T12:00Z", rollout="11h30m")
+assert lines[0] == "Ask for: Sat 2027-10-30T17:00Z to Sun 2027-10-31T06:00Z", lines[0]
+assert lines[2::3] == [f"Freeze month-end-{n}, on s{n}" for n in range(SYSTEMS)]

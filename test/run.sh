@@ -49,3 +49,5 @@ opens=$(date -u -d "$(awk 'NR == 1 { print $3 }' out)" +%s)
 # The longest calendar, searched from end to end.
 expect_exit 0 next open.json s $lengths --from 0000-01-01T00:00Z --until 9999-12-31T23:59Z
 expect_text 'Window Mon 0001-01-01T00:00Z to Fri 9999-01-01T00:00Z'
+expect_exit 0 ask open.json s $lengths --from 0000-01-01T00:00Z --until 9999-12-31T23:59Z
+expect_text 'Allowed: Mon 0001-01-01T00:00Z'
