@@ -141,6 +141,11 @@ pub fn exceptions_used(
   change_name: Text?,
 ) -> List<List<UsedException>> fails UnknownSystem {
   claim succeeds == policy.has_systems(change.systems)
+  claim if succeeds {
+    result.size == times.size and every at, span in times {
+      policy.uses_just(result[at], change.systems, span, change_name)
+    }
+  }
 
   check_systems(policy, change)
   policy.exceptions_used(change.systems, times, change_name)

@@ -229,7 +229,11 @@ internal fn Policy.timetable(self, period: Span, change_name: Text?) -> Timetabl
 
 // Returns the systems that a change to these could disturb.
 internal fn Policy.affected(self, changed: [Text]) -> Affected {
-  affected_by(@all_dependencies(), changed)
+  claim @reaches(changed, result)
+
+  listed = @all_dependencies()
+  proof same_systems_are_affected(self, listed, changed)
+  affected_by(listed, changed)
 }
 
 fn Policy.all_dependencies(self) -> List<Dependency> {

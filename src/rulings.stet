@@ -137,6 +137,51 @@ internal spec fn Policy.bears_out(
     }
 }
 
+// The exception applies, its freeze covers an affected system, and it lifts a frozen minute of
+// `span`.
+internal spec fn Policy.uses(
+  self,
+  exception: Exception,
+  changed: [Text],
+  span: Span,
+  change_name: Text?,
+) -> Bool {
+  @concerns(exception, changed, change_name)
+    and any minute in span.start..span.end { @thaws(exception, minute) }
+}
+
+spec fn Policy.concerns(self, exception: Exception, changed: [Text], change_name: Text?) -> Bool {
+  exception.is_for(change_name)
+    and @draft.freezes.get(exception.freeze) is some(freeze)
+    and any system in freeze.systems { @could_disturb(changed, system) }
+}
+
+spec fn Policy.thaws(self, exception: Exception, minute: Int) -> Bool {
+  exception.from.minute <= minute < exception.until.minute
+    and @draft.freezes.get(exception.freeze) is some(freeze)
+    and @is_frozen(freeze, minute)
+}
+
+// These are all the exceptions that are used in `span`, each with its freeze, and no others.
+internal spec fn Policy.uses_just(
+  self,
+  named: [UsedException],
+  changed: [Text],
+  span: Span,
+  change_name: Text?,
+) -> Bool {
+  (every used in named {
+    @draft.exceptions.get(used.name) is some(exception)
+      and used.freeze == exception.freeze
+      and @uses(exception, changed, span, change_name)
+  })
+    and every name, exception in @draft.exceptions {
+      if @uses(exception, changed, span, change_name) {
+        any used in named { used.name == name }
+      }
+    }
+}
+
 // The timetable has all of the policy's dependencies and bars, and its exceptions for this change,
 // and no others.
 internal spec fn Policy.is_laid_out_as(self, timetable: Timetable, change_name: Text?) -> Bool {

@@ -98,6 +98,7 @@ pub fn meet(spans: [Span], period: Span) -> Bool {
   claim result == any minute in period.start..period.end { covers(spans, minute) }
 
   next = spans.partition_point(span => span.end <= period.start)
+  prove if next < spans.size { covers(spans, max(spans[next].start, period.start)) }
   next < spans.size and not spans[next].within(period).is_empty()
 }
 

@@ -15,15 +15,13 @@ internal spec fn Policy.reaches(self, changed: [Text], affected: Affected) -> Bo
   every system: Text { affected.has(system) == @could_disturb(changed, system) }
 }
 
-pub proof fn same_systems_are_affected(policy: Policy, timetable: Timetable, changed: [Text]) {
-  require policy.has_dependencies(timetable.dependencies)
-  claim if affected_by(timetable.dependencies, changed) returns affected {
-    policy.reaches(changed, affected)
-  }
+pub proof fn same_systems_are_affected(policy: Policy, listed: [Dependency], changed: [Text]) {
+  require policy.has_dependencies(listed)
+  claim if affected_by(listed, changed) returns affected { policy.reaches(changed, affected) }
 
-  if affected_by(timetable.dependencies, changed) returns affected {
+  if affected_by(listed, changed) returns affected {
     prove every system, _ in affected { policy.could_disturb(changed, system) } by {
-      routes_make_a_chain(policy, timetable.dependencies, changed, affected, system)
+      routes_make_a_chain(policy, listed, changed, affected, system)
     }
 
     prove every system: Text {
@@ -32,7 +30,7 @@ pub proof fn same_systems_are_affected(policy: Policy, timetable: Timetable, cha
       prove every chain: Chain {
         if policy.leads_to(changed, chain.systems, system) { affected.has(system) }
       } by {
-        chain_is_affected(policy, timetable.dependencies, changed, affected, chain.systems, system)
+        chain_is_affected(policy, listed, changed, affected, chain.systems, system)
       }
     }
   }
@@ -173,7 +171,7 @@ pub proof fn same_starts_suit(
   }
 
   if affected_by(timetable.dependencies, change.systems) returns affected {
-    same_systems_are_affected(policy, timetable, change.systems)
+    same_systems_are_affected(policy, timetable.dependencies, change.systems)
     same_minutes_are_clear(policy, timetable, change.systems, affected, change_name)
   }
 }
@@ -198,7 +196,7 @@ pub proof fn objections_are_complete(
       }
     }
   } by {
-    same_systems_are_affected(policy, timetable, changed)
+    same_systems_are_affected(policy, timetable.dependencies, changed)
     same_ban_is_in_force(policy, timetable, ban, change_name)
   }
 }
