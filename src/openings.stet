@@ -1,10 +1,27 @@
 // Finds the times that exceptions could clear for a change.
 part of policies
 
+spec fn Policy.shuts(self, bar: Bar, affected: Affected, minute: Int) -> Bool {
+  applies(bar, affected)
+    and covers(bar.minutes, minute)
+    and not (bar.cause is :freeze(name) and @draft.can_waive(name))
+}
+
 // Returns the stretches of the timetable's period that exceptions could clear.
 internal fn Policy.openings(self, timetable: Timetable, affected: Affected) -> List<Span> {
+  claim are_apart(result)
+  claim every minute: Int {
+    covers(result, minute)
+      == (timetable.period.has(minute)
+        and not any bar in timetable.bars { @shuts(bar, affected, minute) })
+  }
+
   var barred = List<Span>()
-  for bar in timetable.bars {
+  for at, bar in timetable.bars {
+    invariant every minute: Int {
+      covers(barred, minute) == any i in 0..at { @shuts(timetable.bars[i], affected, minute) }
+    }
+
     if bar.applies_to(affected) and not @could_lift(bar.cause) { barred.extend(bar.minutes) }
   }
 
@@ -13,4 +30,16 @@ internal fn Policy.openings(self, timetable: Timetable, affected: Affected) -> L
 
 fn Policy.could_lift(self, cause: Cause) -> Bool {
   cause is :freeze(name) and not @draft.freezes[name].firm
+}
+
+// These are the openings of the period, in order.
+internal spec fn Policy.has_openings(
+  self,
+  changed: [Text],
+  period: Span,
+  openings: [Span],
+) -> Bool {
+  are_apart(openings) and every minute: Int {
+    covers(openings, minute) == (period.has(minute) and @could_clear(changed, minute))
+  }
 }

@@ -117,20 +117,51 @@ pub fn ask(
   change_name: Text?,
 ) -> Inquiry fails UnknownSystem {
   claim succeeds == policy.has_systems(change.systems)
+  claim if succeeds {
+    match result.advice {
+      :go_ahead(start) | :ask_for(start, _) =>
+        policy.is_best_start(change, Span { start: from, end: until }, start, change_name)
+      :no_help(longest) => policy.has_longest_opening(
+        change.systems,
+        Span { start: from, end: until },
+        longest,
+      ) and (longest is not some(span) or span.end - span.start < change.length())
+    }
+  }
+
+  claim if succeeds and result.advice is :go_ahead(start) {
+    policy.suits(change, start, change_name)
+  }
+
+  claim if succeeds and result.advice is :ask_for(start, freezes) {
+    freezes.size > 0
+      and check(policy, change, start, change_name) returns found
+      and found == freezes
+  }
 
   check_systems(policy, change)
-  timetable = policy.timetable(Span { start: from, end: until }, change_name)
+  period = Span { start: from, end: until }
+  timetable = policy.timetable(period, change_name)
   affected = affected_by(timetable.dependencies, change.systems)
+  proof policies.same_systems_are_affected(policy, timetable.dependencies, change.systems)
   openings = policy.openings(timetable, affected)
-  cheapest = costs.cheapest_start(openings, timetable.still_frozen(affected), change.length())
-  advice: Advice = if cheapest is some(start) {
+  proof policies.same_minutes_could_clear(policy, timetable, change.systems, affected, change_name)
+  prove policy.has_openings(change.systems, period, openings)
+  frozen = timetable.still_frozen(affected)
+  advice: Advice = if costs.cheapest_start(openings, frozen, change.length()) is some(start) {
+    proof policies.same_freezes_are_counted(
+      policy, timetable, change.systems, affected, change_name,
+    )
+    proof policies.cheapest_is_best(policy, change, period, openings, frozen, start, change_name)
     freezes = check(policy, change, start, change_name)
     if freezes.is_empty() { :go_ahead(start) } else { :ask_for(start, freezes) }
   } else {
-    :no_help(openings.max_by(opening => opening.end - opening.start))
+    longest = spans.longest(openings)
+    proof policies.same_stretches_are_open(policy, change.systems, period, openings)
+    :no_help(longest)
   }
 
-  Inquiry { advice, short_calendars: timetable.short_calendars(change, timetable.period) }
+  Inquiry { advice, short_calendars: timetable.short_calendars(change, period) }
 }
 
 // Returns the exceptions that the change uses in each of the times, in the policy's order.

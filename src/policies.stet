@@ -1,5 +1,5 @@
 // What the tools group supplies: calendars, systems, freezes and exceptions, each under its name.
-part rulings, openings, waivers, lemmas/policies
+part rulings, openings, waivers, lemmas/policies, lemmas/openings
 
 import json { Json }
 import time
@@ -7,10 +7,11 @@ import tzdata
 import ./calendars { BusinessDays, Calendar }
 import ./changes { Change }
 import ./clocks { Instant }
+import ./costs { cost, count_of_one_at_most, depth }
 import ./dependencies { Affected, Dependency, affected_by, depends, has_real_routes, is_chain }
 import ./objections { Objection, reports }
 import ./schedules { Region, Regions, Schedule, hold_at }
-import ./spans { Span, are_apart, covers }
+import ./spans { Span, are_apart, covers, has_room }
 import ./timetables { Bar, Cause, Timetable, applies, is_in_force }
 
 // Names are printed in reports, where a line break could pass for another line of the report.
@@ -271,7 +272,7 @@ fn Exception.applies_to(self, change_name: Text?) -> Bool {
 fn Exception.span(self) -> Span { Span { start: @from.minute, end: @until.minute } }
 
 fn Policy.all_bars(self, period: Span) -> List<Bar> {
-  claim @has_bars(result, period)
+  claim @has_bars(result, period) and repeats_no_freeze(result)
 
   var bars = List<Bar>()
   for name, freeze in @draft.freezes {
@@ -281,6 +282,9 @@ fn Policy.all_bars(self, period: Span) -> List<Bar> {
           not _rest.has(done) and @freeze_imposes(done, each, ban)
         })
     }
+
+    invariant repeats_no_freeze(bars)
+    invariant every bar in bars { bar.cause is not :freeze(done) or not _rest.has(done) }
 
     bars.append(@freeze_bars(name, freeze, period))
   }
@@ -295,6 +299,8 @@ fn Policy.all_bars(self, period: Span) -> List<Bar> {
           })
     }
 
+    invariant repeats_no_freeze(bars)
+
     bars.append(@window_bars(name, system, period))
   }
 
@@ -305,6 +311,8 @@ fn Policy.freeze_bars(self, name: Text, freeze: Freeze, period: Span) -> List<Ba
   claim every ban: Ban {
     has_ban(result, ban) == (period.has(ban.minute) and @freeze_imposes(name, freeze, ban))
   }
+
+  claim result.size == 2 and result[0].cause == :freeze(name) and result[1].cause is not :freeze(_)
 
   calendar = freeze.when.calendar
   frozen = @frozen_spans(freeze, period)
@@ -331,6 +339,8 @@ fn Policy.window_bars(self, name: Text, system: System, period: Span) -> List<Ba
   claim every ban: Ban {
     has_ban(result, ban) == (period.has(ban.minute) and @windows_impose(name, system, ban))
   }
+
+  claim every bar in result { bar.cause is not :freeze(_) }
 
   var bars = List<Bar>(), maybe_allowed = @open_spans(system, period)
   spec open = maybe_allowed

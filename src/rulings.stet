@@ -137,6 +137,98 @@ internal spec fn Policy.bears_out(
     }
 }
 
+// Nothing bars this minute but freezes that aren't firm.
+internal spec fn Policy.could_clear(self, changed: [Text], minute: Int) -> Bool {
+  not any ban: Ban {
+    ban.minute == minute
+      and @could_disturb(changed, ban.system)
+      and @imposes(ban)
+      and not (ban.cause is :freeze(name) and @draft.can_waive(name))
+  }
+}
+
+// The minutes from `start` up to `end` are all in one opening of the period.
+internal spec fn Policy.is_in_an_opening(
+  self,
+  changed: [Text],
+  period: Span,
+  start: Int,
+  end: Int,
+) -> Bool {
+  period.start <= start < end <= period.end
+    and every minute in start..end { @could_clear(changed, minute) }
+}
+
+// No opening is longer, and no earlier one is as long. It's none if there's no opening.
+internal spec fn Policy.has_longest_opening(
+  self,
+  changed: [Text],
+  period: Span,
+  longest: Span?,
+) -> Bool {
+  (longest is not some(span) or @is_in_an_opening(changed, period, span.start, span.end))
+    and every other: Span {
+      if @is_in_an_opening(changed, period, other.start, other.end) {
+        longest is some(span)
+          and (span.end - span.start > other.end - other.start
+            or span.end - span.start == other.end - other.start and span.start <= other.start)
+      }
+    }
+}
+
+// The freeze is on some affected system at this minute, and isn't lifted for this change.
+internal spec fn Policy.is_in_the_way(
+  self,
+  freeze: Text,
+  changed: [Text],
+  minute: Int,
+  change_name: Text?,
+) -> Bool {
+  any ban: Ban {
+    ban.minute == minute
+      and ban.cause == :freeze(freeze)
+      and @could_disturb(changed, ban.system)
+      and @enforces(ban, change_name)
+  }
+}
+
+internal spec fn Policy.freezes_in_the_way(
+  self,
+  changed: [Text],
+  minute: Int,
+  change_name: Text?,
+) -> Int {
+  @draft.freezes.keys().count(name => @is_in_the_way(name, changed, minute, change_name))
+}
+
+// A minute counts once for each freeze in the way, however many systems that covers.
+internal spec fn Policy.minutes_to_lift(
+  self,
+  change: Change,
+  start: Int,
+  change_name: Text?,
+) -> Int {
+  range_list(start, start + change.length())
+    .sum(minute => @freezes_in_the_way(change.systems, minute, change_name))
+}
+
+// Of the starts that fit in an opening, none needs fewer minutes lifted, and no earlier one as few.
+internal spec fn Policy.is_best_start(
+  self,
+  change: Change,
+  period: Span,
+  start: Int,
+  change_name: Text?,
+) -> Bool {
+  fewest = @minutes_to_lift(change, start, change_name)
+  @is_in_an_opening(change.systems, period, start, start + change.length()) and every other: Int {
+    if @is_in_an_opening(change.systems, period, other, other + change.length()) {
+      fewest < @minutes_to_lift(change, other, change_name)
+        or fewest == @minutes_to_lift(change, other, change_name) and start <= other
+    }
+  }
+}
+
 // The exception applies, its freeze covers an affected system, and it lifts a frozen minute of
 // `span`.
 internal spec fn Policy.uses(
@@ -187,6 +279,7 @@ internal spec fn Policy.uses_just(
 internal spec fn Policy.is_laid_out_as(self, timetable: Timetable, change_name: Text?) -> Bool {
   @has_dependencies(timetable.dependencies)
     and @has_bars(timetable.bars, timetable.period)
+    and repeats_no_freeze(timetable.bars)
     and @has_exceptions(timetable.exceptions, change_name)
 }
 
@@ -199,6 +292,14 @@ spec fn Policy.has_dependencies(self, listed: [Dependency]) -> Bool {
 spec fn Policy.has_bars(self, bars: [Bar], period: Span) -> Bool {
   every ban: Ban {
     has_ban(bars, ban) == (period.has(ban.minute) and @imposes(ban))
+  }
+}
+
+spec fn repeats_no_freeze(bars: [Bar]) -> Bool {
+  every j in 0..bars.size {
+    every i in 0..j {
+      bars[j].cause is not :freeze(_) or bars[i].cause != bars[j].cause
+    }
   }
 }
 

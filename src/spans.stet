@@ -116,6 +116,19 @@ pub fn contain(spans: [Span], period: Span) -> Bool {
   next < spans.size and spans[next].start <= period.start and period.end <= spans[next].end
 }
 
+// Returns the earliest of the longest spans.
+pub fn longest(spans: [Span]) -> Span? {
+  claim (result is none) == spans.is_empty()
+  claim if result is some(chosen) {
+    spans.has(chosen) and every span in spans {
+      chosen.end - chosen.start > span.end - span.start
+        or chosen.end - chosen.start == span.end - span.start and chosen.start <= span.start
+    }
+  }
+
+  spans.min_by(span => (span.start - span.end, span.start))
+}
+
 // Spans that are apart can't share an unbroken run of minutes.
 pub proof fn run_is_in_one_span(spans: [Span], start: Int, end: Int) {
   require are_apart(spans), start < end

@@ -1,6 +1,7 @@
 // Decides when a change may run. Calendars and time zones have been worked out by now, so this
 // deals only in minutes, which are counted from the start of 1970 in UTC.
 import ./changes { Change }
+import ./costs { depth }
 import ./dependencies { Affected, Dependency, affected_by }
 import ./spans { Span, are_apart, covers }
 
@@ -53,6 +54,10 @@ pub spec fn Timetable.is_clear(self, affected: Affected, minute: Int) -> Bool {
   @period.has(minute) and every bar in @bars {
     not (applies(bar, affected) and is_in_force(bar, @exceptions, minute))
   }
+}
+
+pub spec fn Timetable.is_frozen_by(self, bar: Bar, affected: Affected, minute: Int) -> Bool {
+  bar.cause is :freeze(_) and applies(bar, affected) and is_in_force(bar, @exceptions, minute)
 }
 
 // Every minute is clear, from the start until a rollback that's begun at the last moment is over.
@@ -149,10 +154,20 @@ pub fn Bar.in_force(self, exceptions: [Exception], period: Span) -> List<Span> {
 
 // Returns the minutes in which each freeze is in the way. A minute is in one span for each of them.
 pub fn Timetable.still_frozen(self, affected: Affected) -> List<Span> {
+  claim every minute in @period.start..@period.end {
+    depth(result, minute) == @bars.count(bar => @is_frozen_by(bar, affected, minute))
+  }
+
   var found = List<Span>()
-  for bar in @bars {
+  for at, bar in @bars {
+    invariant every minute in @period.start..@period.end {
+      depth(found, minute) == @bars[..at].count(each => @is_frozen_by(each, affected, minute))
+    }
+
     if bar.cause is :freeze(_) and bar.applies_to(affected) {
-      found.append(bar.in_force(@exceptions, @period))
+      minutes = bar.in_force(@exceptions, @period)
+      proof costs.apart_spans_add_one(found, minutes)
+      found.append(minutes)
     }
   }
 

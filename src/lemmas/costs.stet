@@ -159,3 +159,23 @@ proof fn back(bends: Map<Int, Int>, costly: [Span], length: Int, first: Int, oth
     back(bends, costly, length, first, other - 1)
   }
 }
+
+pub proof fn count_of_one_at_most<T: Exact>(items: [T], passes: fn(T) -> Bool) {
+  require every j in 0..items.size {
+    every i in 0..j { not (passes(items[i]) and passes(items[j])) }
+  }
+
+  decreases items.size
+  claim items.count(passes) == Int(any item in items { passes(item) })
+
+  if items.size > 0 { count_of_one_at_most(items[..items.size - 1], passes) }
+}
+
+pub proof fn apart_spans_add_one(costly: [Span], added: [Span]) {
+  require are_apart(added)
+  claim every minute: Int {
+    depth(costly + added, minute) == depth(costly, minute) + Int(spans.covers(added, minute))
+  } by {
+    count_of_one_at_most(added, span => span.has(minute))
+  }
+}
