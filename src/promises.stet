@@ -1,12 +1,14 @@
 // The harms that must never happen, worded for whoever ships a change. These don't use the
 // definitions of a clear minute, so a mistake in one would show here. They're stated of any
 // timetable first, and then of the library's calls.
+part exception_promises
+
 import ./changes { Change }
 import ./clocks { Minute }
 import ./dependencies { affected_by, is_chain }
-import ./objections
-import ./planner { Count, check, next_windows }
-import ./policies { Ban, Chain, Policy, lists }
+import ./objections { Objection }
+import ./planner { Advice, Count, ask, check, exceptions_used, next_windows }
+import ./policies { Ban, Chain, Policy, UsedException, lists }
 import ./spans { Span, covers }
 import ./timetables { Bar, Timetable, Window, offers }
 
