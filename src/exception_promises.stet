@@ -83,7 +83,6 @@ pub proof fn nothing_lifts_a_firm_freeze(
     }
   }
 
-  policies.chain_disturbs(policy, change.systems, Chain { systems: chain }, system)
   prove every name, freeze in policy.draft.freezes {
     if freeze.firm and lists(freeze.systems, system) and policy.is_frozen(freeze, minute) {
       policy.enforces(Ban { cause: :freeze(name), system, minute }, change_name)
@@ -323,23 +322,10 @@ proof fn only_what_is_in_the_way_is_listed(
   names = policy.draft.freezes.keys()
   prove every objection in freezes {
     policy.could_disturb(plea.change.systems, objection.chain[objection.chain.size - 1])
-  } by {
-    policies.chain_disturbs(
-      policy,
-      plea.change.systems,
-      Chain { systems: objection.chain },
-      objection.chain[objection.chain.size - 1],
-    )
   }
 
   prove every minute in start..start + plea.change.length() {
     names.count(name => is_listed(freezes, name, minute))
       <= policy.freezes_in_the_way(plea.change.systems, minute, plea.change_name)
-  } by {
-    prove every name in names {
-      if is_listed(freezes, name, minute) {
-        policy.is_in_the_way(name, plea.change.systems, minute, plea.change_name)
-      }
-    }
   }
 }

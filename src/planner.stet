@@ -146,7 +146,6 @@ pub fn ask(
   proof policies.same_systems_are_affected(policy, timetable.dependencies, change.systems)
   openings = policy.openings(timetable, affected)
   proof policies.same_minutes_could_clear(policy, timetable, change.systems, affected, change_name)
-  prove policy.has_openings(change.systems, period, openings)
   frozen = timetable.still_frozen(affected)
   advice: Advice = if costs.cheapest_start(openings, frozen, change.length()) is some(start) {
     proof policies.same_freezes_are_counted(

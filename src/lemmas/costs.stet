@@ -83,11 +83,9 @@ proof fn price_is_cost(
   claim prices[at].slope == slope_at(costly, length, prices[at].start)
 
   start = prices[at].start
-  prove follows(prices, bends, at)
   if at == 0 {
     prove every span in costly { span.start >= span.end or start + length <= span.start }
     prove every minute in start - 1..start + length { depth(costly, minute) == 0 }
-    prove cost(costly, start, length) == 0
   } else {
     price_is_cost(prices, bends, costly, length, at - 1)
     prove every each in prices[at - 1].start + 1..start { not bends.has(each) }
@@ -141,6 +139,7 @@ proof fn downhill(bends: Map<Int, Int>, costly: [Span], length: Int, other: Int,
   }
 
   if not bends.has(other) {
+    // The next start costs less, and has the same slope unless it's a bend.
     cost_slides(costly, length, other)
     downhill(bends, costly, length, other + 1, last)
   }
@@ -175,7 +174,5 @@ pub proof fn apart_spans_add_one(costly: [Span], added: [Span]) {
   require are_apart(added)
   claim every minute: Int {
     depth(costly + added, minute) == depth(costly, minute) + Int(spans.covers(added, minute))
-  } by {
-    count_of_one_at_most(added, span => span.has(minute))
   }
 }

@@ -52,12 +52,7 @@ proof fn same_stretch_is_open(
   claim policy.is_in_an_opening(changed, period, start, end)
     == (start < end and has_room(openings, start, end))
 
-  if start < end {
-    spans.run_is_in_one_span(openings, start, end)
-    prove if has_room(openings, start, end) {
-      covers(openings, start) and covers(openings, end - 1)
-    }
-  }
+  if start < end { spans.run_is_in_one_span(openings, start, end) }
 }
 
 spec fn is_bar_for(
@@ -91,8 +86,6 @@ proof fn same_freeze_is_in_the_way(
         and policy.enforces(ban, change_name) {
       any bar in timetable.bars { is_bar_for(timetable, bar, name, affected, minute) }
     }
-  } by {
-    same_ban_is_in_force(policy, timetable, ban, change_name)
   }
 
   prove every bar in timetable.bars {
@@ -129,7 +122,6 @@ pub proof fn same_freezes_are_counted(
       count_of_one_at_most(names, name => is_bar_for(timetable, bar, name, affected, minute))
       if bar.cause is :freeze(name) and timetable.is_frozen_by(bar, affected, minute) {
         same_freeze_is_in_the_way(policy, timetable, changed, affected, name, minute, change_name)
-        prove policy.draft.freezes.has(name)
       }
     }
 
@@ -180,11 +172,5 @@ pub proof fn cheapest_is_best(
 
   prove every other in period.start..period.end - change.length() + 1 {
     cost(frozen, other, change.length()) == policy.minutes_to_lift(change, other, change_name)
-  } by {
-    sum_same(
-      range_list(other, other + change.length()),
-      minute => depth(frozen, minute),
-      minute => policy.freezes_in_the_way(change.systems, minute, change_name),
-    )
   }
 }
