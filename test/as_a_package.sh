@@ -44,6 +44,54 @@ END
 stet build src/main.stet --dev -o caller
 ./caller | diff expected -
 
+# The program above was written before changes had names. This one uses what came with them, and
+# takes apart the older records, which a new field would break.
+cat > named.stet <<'END'
+import bank/change_windows as windows { Change, Policy, Search, UsedException, Window }
+
+const bank: [u8] = embed "bank.json"
+
+fn describe(advice: windows.Advice) -> Text {
+  match advice {
+    :go_ahead(start) => "go ahead at {windows.moment_of(start)}"
+    :ask_for(_, freezes) => "ask to lift {freezes[0].cause}"
+    :no_help(_) => "no help"
+  }
+}
+
+fn main() {
+  policy = Policy.parse(bank.replace(`"freeze":`, `"change": "CHG-7", "freeze":`))
+  change = Change { systems: ["ledger"], rollout: 45, observation: 60, rollback: 30 }
+  noon = windows.minute_from(Moment.from_seconds(1_801_310_400))
+  inquiry: windows.Inquiry = windows.ask(policy, change, noon, noon + 24 * 60)
+  Console.print(describe(inquiry.advice))
+  Console.print(describe(windows.ask(policy, change, noon, noon + 24 * 60, "CHG-7").advice))
+
+  Search { windows: found, short_calendars: _ } =
+    windows.next_windows(policy, change, noon, noon + 24 * 60, 1, "CHG-7")
+  Window { opens, latest_start: _, latest_rollback: _, closes: _ } = found[0]
+  Change { systems, rollout: _, observation: _, rollback: _ } = change
+  Console.print("{windows.check(policy, change, opens, "CHG-7").size} objections to {systems[0]}")
+
+  times = [found[0].span(), change.span_from(opens)]
+  for used in windows.exceptions_used(policy, change, times, "CHG-7") {
+    UsedException { name, freeze } = used[0]
+    Console.print("{name} lifts {freeze}")
+  }
+}
+END
+
+cat > expected <<'END'
+ask to lift freeze month-end
+go ahead at 2027-01-30T20:00:00.000Z
+0 objections to ledger
+CAB-1042 lifts month-end
+CAB-1042 lifts month-end
+END
+
+stet build named.stet --dev -o named
+./named | diff expected -
+
 # The README's example has to compile here too.
 sed -n '/^```stet$/,/^```$/{/^```/!p}' "$library/README.md" > example.stet
 stet check example.stet
