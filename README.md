@@ -2,7 +2,8 @@
 
 Finds when a software change and its rollback fit between a bank's freezes, including those
 inherited from the systems that it could disturb. For a rejected time, it names each freeze in the
-way and the chain of dependencies that brought it in. It's a Stet library with a small command.
+way and the chain of dependencies that brought it in. If a change can't wait for a window, it says
+which exceptions to ask for. It's a Stet library with a small command.
 
 ## The command
 
@@ -24,10 +25,52 @@ way and the chain of dependencies that brought it in. It's a Stet library with a
 `--zone Europe/London` shows local times. The exit code is 0 if there's a window or the time is
 allowed, 1 if not, 2 for a mistake in the policy or the options, and 3 if the output was lost.
 
+## From asking to being allowed
+
+Say that CHG-7, a fix to the ledger, has to be done by 02:00 on a night at the month's end. `ask`
+takes the arguments of `next`, except the count, and `--until` is the deadline:
+
+    $ tmp/main ask examples/bank.json ledger --rollout 45m --observe 1h --rollback 30m --change CHG-7 --from 2027-01-29T21:00Z --until 2027-01-30T02:00Z
+    Ask for: Fri 2027-01-29T23:45Z to Sat 2027-01-30T02:00Z
+      roll back by Sat 2027-01-30T01:30Z
+    Freeze dollar-cutoff, on payments
+      chain: ledger -> payments
+      Fri 2027-01-29T23:45Z to Sat 2027-01-30T00:00Z, starting in the rollout
+    Freeze month-end, on ledger
+      chain: ledger
+      Fri 2027-01-29T23:45Z to Sat 2027-01-30T02:00Z, starting in the rollout
+
+The change board grants those minutes to this change alone, and they're added to the policy's
+`exceptions`:
+
+    "CAB-1043": {"freeze": "dollar-cutoff", "change": "CHG-7",
+                 "from": "2027-01-29T23:45Z", "until": "2027-01-30T00:00Z"},
+    "CAB-1044": {"freeze": "month-end", "change": "CHG-7",
+                 "from": "2027-01-29T23:45Z", "until": "2027-01-30T02:00Z"}
+
+Now that start is allowed, and the answer says why. Without `--change CHG-7`, it's still rejected.
+
+    $ tmp/main check examples/bank.json ledger --rollout 45m --observe 1h --rollback 30m --change CHG-7 --at 2027-01-29T23:45Z
+    Allowed: Fri 2027-01-29T23:45Z to Sat 2027-01-30T02:00Z
+      roll back by Sat 2027-01-30T01:30Z
+      exception CAB-1043 lifts dollar-cutoff
+      exception CAB-1044 lifts month-end
+
+- Every command takes `--change`. Each window, allowed time or time to ask for names the exceptions
+  that it uses, in the policy's order: those that apply to the change, and lift a minute of it
+  that's frozen for an affected system.
+- An *opening* is a stretch of the searched period that exceptions could clear. It's inside every
+  affected system's windows, outside their firm freezes, and needs no missing holidays.
+- Of the starts that fit in an opening, `ask` chooses the one with the fewest minutes still to be
+  lifted, and the earliest of those. A minute counts once for each freeze in the way.
+- If nothing needs lifting, `ask` prints what `check` does, and exits with 0. Otherwise it exits
+  with 1. If no opening is long enough, it prints "No exception can help", and the longest opening.
+
 ## The library
 
 Add this folder to a project with `stet add DIR bank/change_windows`. change_windows.stet has the
-calls. Times are minutes since 1970 in UTC, and lengths are minutes.
+calls. Times are minutes since 1970 in UTC, and lengths are minutes. A call that takes a change
+takes its name too, as a last argument that may be left out.
 
 ```stet
 import io
@@ -45,6 +88,19 @@ fn main() {
   for objection in windows.check(policy, change, now) {
     Console.print("not now: {objection.cause}, through {objection.chain}")
   }
+
+  match windows.ask(policy, change, now, now + 24 * 60, "CHG-7").advice {
+    :go_ahead(start) => {
+      Console.print("start at {windows.moment_of(start)}")
+      for used in windows.exceptions_used(policy, change, [change.span_from(start)], "CHG-7")[0] {
+        Console.print("{used.name} lifts {used.freeze}")
+      }
+    }
+    :ask_for(_, freezes) => for freeze in freezes {
+      Console.print("ask to lift {freeze.cause} from {windows.moment_of(freeze.minutes[0].start)}")
+    }
+    :no_help(_) => Console.print("no exception can help")
+  }
 }
 ```
 
@@ -56,8 +112,8 @@ It's JSON, as in [examples/bank.json](examples/bank.json). Each section maps nam
 |-|-|
 | `calendars` | An IANA `zone`, `first_year`, `last_year`, all the `holidays` of those years, and a `weekend` if it isn't `["sat", "sun"]` |
 | `systems` | `windows`, the schedules in any of which it may be disturbed, and the systems that it `depends_on`, if any |
-| `freezes` | The `systems` that it covers, and a schedule for `when` |
-| `exceptions` (optional) | One `freeze`, and the times `from` and `until`, each with its offset from UTC |
+| `freezes` | The `systems` that it covers, a schedule for `when`, and `"firm": true` if it can't be waived |
+| `exceptions` (optional) | One `freeze` that isn't firm, and the times `from` and `until`, each with its offset from UTC. If it has a `change`, it applies only under exactly that name |
 
 If a calendar lists any holiday, each of its years must have at least one, and one at a weekend
 counts. An empty list means no holidays in any year. A year that's only partly listed can't be
@@ -93,8 +149,8 @@ clear for the changed systems and all that depend on them, by a chain of any len
   searched period, unless it comes after the last of the windows that were asked for. Whenever its
   rollback begins, it ends inside the window.
 - Every minute of a window is in an allowed window of each affected system, and known to the
-  calendars of its windows and freezes. If it's in one of its freezes, an exception names both that
-  freeze and that minute.
+  calendars of its windows and freezes. If it's in one of its freezes, an exception that applies to
+  this change names both that freeze and that minute.
 - Adding freezes to a policy makes no start suit that didn't before.
 - `check` allows exactly the starts that suit, so it agrees with any search that got that far.
 - Each objection has a real chain of dependencies, and only minutes in which its cause is in force.
@@ -102,11 +158,24 @@ clear for the changed systems and all that depend on them, by a chain of any len
   system that it bars.
 - A call is refused exactly when the change names a system that the policy lacks.
 
+**Proved of `ask` and of exceptions,** in the same way:
+
+- `ask` chooses the start described above, and says to go ahead only if `check` would. Otherwise it
+  lists just what `check` does, all of which are freezes that aren't firm. If no start fits, it
+  gives the earliest of the longest openings, if there's any.
+- If you're granted the minutes that it lists, its start is allowed. No start in the period could be
+  allowed with fewer, or at all if it says that no exception can help.
+- Withdrawing exceptions that are for other changes never alters whether a start is allowed, and no
+  allowed time has a minute of an affected system's firm freeze.
+- `exceptions_used` names just the exceptions that each time uses. A start that's allowed within
+  that time still is if all the others are withdrawn.
+- Both calls are refused exactly when the change names a system that the policy lacks.
+
 **Proved of the policy and its schedules,** which is what those rules rest on:
 
 - Once its JSON has been read, a policy is refused exactly when a name or a zone refers to nothing,
   a schedule's date is outside its calendar's years, a freeze falls on no day or misses a date that
-  it lists, or a calendar has holidays for only some of its years.
+  it lists, a calendar has holidays for only some of its years, or an exception is to a firm freeze.
 - Business days are those that are neither weekend nor holiday. `T-1` and the like land where a
   day-by-day walk does, and a month's Nth business day is the one that counting gives. Within a
   calendar's years, no holidays can put an `until` at or before its `from`.
@@ -116,9 +185,9 @@ clear for the changed systems and all that depend on them, by a chain of any len
   a system's windows in one zone. An end that the clocks show once, on a whole minute of UTC, is
   exact. One that they show twice is read on the safe side.
 
-The claims on the calls are in src/planner.stet and promises.stet, in terms that rulings.stet
-defines. The others stand beside the code that they're about. They take Stet's own dates and time
-zones as right.
+The claims on the calls are in src/planner.stet, promises.stet and exception_promises.stet, in
+terms that rulings.stet defines. The others stand beside the code that they're about. They take
+Stet's own dates and time zones as right.
 
 **Checked as a policy is read:** the rules on single values, such as that a name is printable, a
 list isn't empty, a holiday is in its calendar's years and an `until` is after its `from`.
@@ -134,9 +203,11 @@ list isn't empty, a holiday is in its calendar's years and an `until` is after i
 - Which date or year a refusal names.
 - That no more time is refused for missing holidays than some holidays would bear out.
 - That a chain is a shortest one, that a rejection names every system whose windows are shut, and
-  which calendars a search names as short.
+  which calendars a search or `ask` names as short.
+- That exceptions are named in the policy's order, and that no exception or freeze is listed twice.
 - That a call returns, and doesn't panic.
-- The command: its options, its reports and its exit codes.
+- The command: its options, its reports and its exit codes, and that it asks for the exceptions of
+  the same times that it prints.
 
 The tests compare the library with a minute-by-minute model, on generated banks whose clocks change
 during the search, and a year of the example with Python's time zones. For a bank of 5,000 systems
@@ -144,3 +215,4 @@ and 15,000 freezes, a year's search took about 2.5 s and 350 MB, and a check too
 A search works out the whole policy up to `--until`, however few windows it lists, so five years of
 that bank took about five times as much. A check at its month's end, where thousands of freezes
 each have a long chain, took 2 s and 800 MB.
+A year's `ask` took about as long as a year's search, or a third longer if it listed 5,000 freezes.

@@ -445,3 +445,26 @@ test "ask refuses the mistakes that next does, and a count" with scenarios {
     expect refusal.exit_code == 2 and refusal == run_command("next {mistake} {lengths}")
   })
 }
+
+// README.md tells this story.
+test "a change is allowed once it's granted just what ask listed, and no other is" with scenarios {
+  with_tool(() => {
+    ask = "ask policy ledger --change CHG-7 --from 2027-01-29T21:00Z --until 2027-01-30T02:00Z"
+    expect run_on(bank_json(), ask).stdout.starts_with("Ask for: Fri 2027-01-29T23:45Z")
+
+    granted = bank_with(`
+      "CAB-1043": {"freeze": "dollar-cutoff", "change": "CHG-7",
+                   "from": "2027-01-29T23:45Z", "until": "2027-01-30T00:00Z"},
+      "CAB-1044": {"freeze": "month-end", "change": "CHG-7",
+                   "from": "2027-01-29T23:45Z", "until": "2027-01-30T02:00Z"}
+      `)
+    check = "check policy ledger --at 2027-01-29T23:45Z"
+    expect run_on(granted, each(ask, "{check} --change CHG-7")) == printed(0, [
+      "Allowed: Fri 2027-01-29T23:45Z to Sat 2027-01-30T02:00Z",
+      "  roll back by Sat 2027-01-30T01:30Z",
+      "  exception CAB-1043 lifts dollar-cutoff",
+      "  exception CAB-1044 lifts month-end",
+    ])
+    expect run_on(granted, "{check} --change CHG-8") == run_on(bank_json(), check)
+  })
+}
