@@ -1,13 +1,20 @@
 # Notes
 
 ## Open questions about the spec
-None.
+1. **Should a change still reach a live system that depends on it only through a retired one?** Say
+   that ledger is retired, and payments still lists it. If ledger simply weren't there, a change to
+   the database would be offered during payments' cutoff, against rule 2. So for now payments still
+   counts, and its chain shows ledger, since rule 6 needs a real one. If payments no longer needs the
+   database, take ledger out of its `depends_on`.
+2. **May the library's calls gain a failure?** A second type of failure, or a field in
+   `UnknownSystem`, would stop some of today's programs from compiling. So for now the calls refuse a
+   retired system as an `UnknownSystem`, and `check_systems` gives the reason that the command does.
 
 ## Rules that must always hold
 1. If I start at an offered time, and begin my rollback at the last moment, it finishes inside the
    window.
 2. No offered minute is in a freeze, or outside the allowed windows, of any system that my change
-   could disturb, however long the chain of dependencies.
+   could disturb, however long the chain of dependencies, unless that system itself is retired.
 3. An exception lifts only the freeze that it names, for the minutes that it names.
 4. Adding a freeze never creates a new window.
 5. Every time that suits is offered, and a time is rejected exactly when it isn't offered.
@@ -23,10 +30,17 @@ None.
 12. An exception for one change does nothing for any other, and nothing lifts a firm freeze.
 13. An offered or allowed time is still allowed if every exception that its answer didn't name is
     withdrawn.
+14. A retired system's own windows and freezes never hold up a change.
+15. Retiring a system never takes away a start that was allowed for a change to other systems.
 
 ## Other rules
 - A change could disturb the changed systems and all that depend on them, directly or not, and not
   what they depend on. If it can also harm a system that it calls, list the dependency both ways.
+- A chain goes around retired systems if it can, even if that's longer. Of the systems that a freeze
+  covers, one that's reached only through a retired system is named only if there's no other.
+- If a change names several systems that are retired or unknown, the first of them is reported.
+- A retired system still needs its `windows`, which may be empty, and `"retired": null` is refused.
+  So is an exception to a firm freeze that covers only retired systems.
 - An exception lifts its freeze on every system that the freeze covers. If its `change` is left out
   or `null`, it does so for every change.
 - A change's name has to match exactly, in case and spaces too. `--change` takes any text, even a
@@ -54,7 +68,7 @@ None.
   are joined in UTC. If they meet in the hour that's shown twice, an hour is refused between them.
 - If a missing year could reach as far as a time that the clocks skip, a window needs that year's
   holidays as far as the jump, and a freeze as far as its longest reading.
-- A system with an empty list of windows can never be disturbed.
+- A system with an empty list of windows can never be disturbed, unless it's retired.
 - An exception never widens an allowed window, and never stands in for missing holidays.
 - Dependencies may form cycles. If a freeze covers several affected systems, the nearest is named.
 - A month that has no Nth business day has no span for `business_day_of_month: N`.
