@@ -25,6 +25,7 @@ pub type InvalidPolicy = policies.InvalidPolicy
 
 pub type Change = changes.Change
 pub type UnknownSystem = planner.UnknownSystem
+pub type RetiredSystem = planner.RetiredSystem
 
 pub type Search = planner.Search
 pub type Window = timetables.Window
@@ -95,6 +96,14 @@ pub fn exceptions_used(
   claim same as planner.exceptions_used
 
   planner.exceptions_used(policy, change, times, change_name)
+}
+
+// Says why the calls above would refuse the change, if they would. They fail with `UnknownSystem`
+// for a retired system too, and this tells the two apart.
+pub fn check_systems(policy: Policy, change: Change) fails UnknownSystem | RetiredSystem {
+  claim same as planner.check_systems
+
+  planner.check_systems(policy, change)
 }
 
 // Returns the first minute that doesn't begin before `moment`.

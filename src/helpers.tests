@@ -9,3 +9,7 @@ pub fn between(start: Str, end: Str) -> Span { Span { start: at(start), end: at(
 const bank_bytes: [u8] = embed "../examples/bank.json"
 
 pub fn bank_json() -> Text { bank_bytes.utf8() else panic("the example is UTF-8") }
+
+pub fn with_retired(policy: Str, system: Str) -> Text {
+  policy.replace(system + `": {`, system + `": {"retired": true,`)
+}

@@ -110,12 +110,9 @@ fn answer(options: Options) -> Answer {
 type Question { policy: Policy, change: Change, change_name: Text?, zone: Zone }
 
 fn Question.new(options: Options, file: cli.File, systems: Systems, local: Zone) -> Question {
-  Question {
-    policy: Policy.parse(io.read(file.path())),
-    change: options.change(systems),
-    change_name: options.change_name,
-    zone: local,
-  }
+  (policy, change) = (Policy.parse(io.read(file.path())), options.change(systems))
+  change_windows.check_systems(policy, change)
+  Question { policy, change, change_name: options.change_name, zone: local }
 }
 
 fn Question.next(self, period: Span, count: Count) -> Answer {
@@ -167,6 +164,7 @@ fn main() -> u8 {
       io.Error(unread) => "{unread}"
       InvalidPolicy(invalid) => "invalid policy: {invalid}"
       UnknownSystem(unknown) => "{unknown}"
+      change_windows.RetiredSystem(retired) => "{retired}"
     })
   }
 

@@ -1,6 +1,6 @@
 // These tests run the real main on a simulated machine.
 import server/scenarios { CommandResult, run_command, write_file }
-import ./helpers { bank_json }
+import ./helpers { bank_json, with_retired }
 
 const lengths = "--rollout 45m --observe 1h --rollback 30m"
 
@@ -466,5 +466,30 @@ test "a change is allowed once it's granted just what ask listed, and no other i
       "  exception CAB-1044 lifts month-end",
     ])
     expect run_on(granted, "{check} --change CHG-8") == run_on(bank_json(), check)
+  })
+}
+
+test "a retired system can't be changed, even beside others" with scenarios {
+  with_tool(() => {
+    systems = each("trading", "ledger trading", "trading legder")
+    command = each(
+      "check policy {systems} --at 2027-01-07T19:00Z",
+      "next policy {systems}",
+      "ask policy {systems}",
+    )
+    expect run_on(with_retired(bank_json(), "trading"), command)
+      == refused(`system "trading" is retired`)
+  })
+}
+
+test "a retired system's entry and freezes are checked like any others" with scenarios {
+  with_tool(() => {
+    (path, rest) = each(
+      ("systems.trading.windows[0]", `", "on": "every_day"`),
+      ("freezes.us-trading-hours.when", `", "on": "business_days", "from": "09:30"`),
+    )
+    policy = with_retired(bank_json(), "trading").replace("new-york" + rest, "new-yrok" + rest)
+    expect run_on(policy, "check policy database --at 2027-01-07T19:00Z")
+      == refused("invalid policy: {path}: " + `there is no calendar named "new-yrok"`)
   })
 }

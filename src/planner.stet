@@ -19,6 +19,12 @@ pub UnknownSystem is Shown {
   fn text(self) -> Text { "there is no system named {json.quote(@name)}" }
 }
 
+pub data RetiredSystem { name: Text }
+
+pub RetiredSystem is Shown {
+  fn text(self) -> Text { "system {json.quote(@name)} is retired" }
+}
+
 // `short_calendars` names the calendars that lack a year which the search needed, so there may be
 // more windows, or longer ones, once it's added.
 pub data Search { windows: List<Window>, short_calendars: List<Text> }
@@ -41,7 +47,7 @@ pub fn next_windows(
   count: Count,
   change_name: Text?,
 ) -> Search fails UnknownSystem {
-  claim succeeds == policy.has_systems(change.systems)
+  claim succeeds == policy.can_change(change.systems)
 
   // A start is offered exactly when it suits, unless it comes after `count` other windows.
   claim if succeeds {
@@ -56,7 +62,7 @@ pub fn next_windows(
 
   claim if succeeds { timetables.are_windows_for(result.windows, change) }
 
-  check_systems(policy, change)
+  check_known(policy, change)
   timetable = policy.timetable(Span { start: from, end: until }, change_name)
   var windows = timetable.windows(change)
   proof policies.same_starts_suit(policy, timetable, change, change_name)
@@ -75,7 +81,7 @@ pub fn next_windows(
 // ahead.
 pub fn check(policy: Policy, change: Change, start: Minute, change_name: Text?) -> List<Objection>
     fails UnknownSystem {
-  claim succeeds == policy.has_systems(change.systems)
+  claim succeeds == policy.can_change(change.systems)
   claim if succeeds {
     result.is_empty() == policy.suits(change, start, change_name)
   }
@@ -99,7 +105,7 @@ pub fn check(policy: Policy, change: Change, start: Minute, change_name: Text?) 
     }
   }
 
-  check_systems(policy, change)
+  check_known(policy, change)
   needed = change.span_from(start)
   timetable = policy.timetable(needed, change_name)
   proof policies.same_starts_suit(policy, timetable, change, change_name)
@@ -116,7 +122,7 @@ pub fn ask(
   until: Minute,
   change_name: Text?,
 ) -> Inquiry fails UnknownSystem {
-  claim succeeds == policy.has_systems(change.systems)
+  claim succeeds == policy.can_change(change.systems)
   claim if succeeds {
     match result.advice {
       :go_ahead(start) | :ask_for(start, _) =>
@@ -139,7 +145,7 @@ pub fn ask(
       and found == freezes
   }
 
-  check_systems(policy, change)
+  check_known(policy, change)
   period = Span { start: from, end: until }
   timetable = policy.timetable(period, change_name)
   affected = affected_by(timetable.dependencies, change.systems)
@@ -170,21 +176,29 @@ pub fn exceptions_used(
   times: [Span],
   change_name: Text?,
 ) -> List<List<UsedException>> fails UnknownSystem {
-  claim succeeds == policy.has_systems(change.systems)
+  claim succeeds == policy.can_change(change.systems)
   claim if succeeds {
     result.size == times.size and every at, span in times {
       policy.uses_just(result[at], change.systems, span, change_name)
     }
   }
 
-  check_systems(policy, change)
+  check_known(policy, change)
   policy.exceptions_used(change.systems, times, change_name)
 }
 
-fn check_systems(policy: Policy, change: Change) {
-  claim succeeds == policy.has_systems(change.systems)
+// Refuses the first of the change's systems that the policy lacks or has retired.
+pub fn check_systems(policy: Policy, change: Change) fails UnknownSystem | RetiredSystem {
+  claim succeeds == policy.can_change(change.systems)
 
   for name in change.systems {
-    if not policy.draft.systems.has(name) { fail UnknownSystem { name } }
+    system = policy.draft.systems.get(name) else fail UnknownSystem { name }
+    if system.retired { fail RetiredSystem { name } }
   }
+}
+
+// The other calls refuse a retired system as if it weren't there. A second type of failure, or a
+// new field in this one, would stop their callers' matches and patterns from compiling.
+fn check_known(policy: Policy, change: Change) fails UnknownSystem {
+  check_systems(policy, change) catch RetiredSystem { name } { fail UnknownSystem { name } }
 }

@@ -1,4 +1,4 @@
-import ./helpers { at, bank_json, between }
+import ./helpers { at, bank_json, between, with_retired }
 
 fn bank() -> Policy { Policy.parse(bank_json()) }
 
@@ -95,6 +95,19 @@ test "a system that the policy lacks is refused" {
   expect next_windows(bank(), change_to("legder"), 0, 1000, 1, none) fails UnknownSystem {
     name: "legder",
   }
+}
+
+test "a retired system is refused as if the policy lacked it, and check_systems says why" {
+  policy = Policy.parse(with_retired(bank_json(), "trading"))
+  change = Change { ..change_to("ledger"), systems: ["ledger", "trading"] }
+  expect exceptions_used(policy, change, [], none) fails UnknownSystem { name: "trading" }
+  expect ask(policy, change, 0, 1000, none) fails UnknownSystem { name: "trading" }
+  expect check(policy, change, 0, none) fails UnknownSystem { name: "trading" }
+  expect next_windows(policy, change, 0, 1000, 1, none) fails UnknownSystem { name: "trading" }
+
+  expect check_systems(policy, change) fails RetiredSystem { name: "trading" }
+  expect check_systems(policy, change_to("legder")) fails UnknownSystem { name: "legder" }
+  expect check_systems(policy, change_to("ledger")) succeeds
 }
 
 test "any times and lengths get an answer" (

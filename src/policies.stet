@@ -21,8 +21,9 @@ pub type Name = Text
 
 pub type Names = List<Name> where it.size > 0, "can't be empty"
 
-// A system may be disturbed in any of its windows, and so never if it has none.
-pub data System { depends_on: List<Name> = [], windows: List<Schedule> }
+// A system may be disturbed in any of its windows, and so never if it has none. A retired one has
+// been switched off, and can't be changed.
+pub data System { depends_on: List<Name> = [], windows: List<Schedule>, retired: Bool = false }
 
 // A firm freeze can have no exceptions.
 pub data Freeze { systems: Names, when: Schedule, firm: Bool = false }

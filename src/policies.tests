@@ -63,6 +63,12 @@ test "a freeze may be firm, unless it has an exception" {
     .starts_with("freezes.stress-test.firm: ")
 }
 
+test "a system may be retired, by true or false alone" {
+  expect mistake(`"trading": {`, `"trading": {"retired": ` + each("true,", "false,")) == "accepted"
+  expect mistake(`"trading": {`, `"trading": {"retired": ` + each(`"true",`, "null,"))
+    .starts_with("systems.trading.retired: ")
+}
+
 type SpareYear = Int where 2026 <= it <= 2029
 
 // The holidays may be in any order, and those of 2027 and 2028 are at a weekend.

@@ -11,6 +11,14 @@ internal spec fn Policy.has_systems(self, names: [Text]) -> Bool {
   every name in names { @draft.systems.has(name) }
 }
 
+internal spec fn Policy.is_retired(self, system: Text) -> Bool {
+  @draft.systems.get(system) is some(entry) and entry.retired
+}
+
+internal spec fn Policy.can_change(self, names: [Text]) -> Bool {
+  @has_systems(names) and every name in names { not @is_retired(name) }
+}
+
 internal spec fn Policy.depends(self, system: Text, on: Text) -> Bool {
   any name, entry in @draft.systems { name == system and lists(entry.depends_on, on) }
 }

@@ -92,6 +92,32 @@ END
 stet build named.stet --dev -o named
 ./named | diff expected -
 
+# A caller that knows only of UnknownSystem still compiles, and is refused a retired system.
+cat > retired.stet <<'END'
+import bank/change_windows as windows { Change, Policy, RetiredSystem, UnknownSystem }
+
+const bank: [u8] = embed "bank.json"
+
+fn is_allowed(policy: Policy, change: Change) -> Bool fails UnknownSystem {
+  windows.check(policy, change, 0).is_empty()
+}
+
+fn main() {
+  policy = Policy.parse(bank.replace(`"trading": {`, `"trading": {"retired": true,`))
+  change = Change { systems: ["ledger", "trading"], rollout: 45, observation: 60, rollback: 30 }
+  _ = is_allowed(policy, change) catch UnknownSystem { name } { Console.print("no {name}") }
+  windows.check_systems(policy, change) catch RetiredSystem(retired) { Console.print("{retired}") }
+}
+END
+
+cat > expected <<'END'
+no trading
+system "trading" is retired
+END
+
+stet build retired.stet --dev -o retired
+./retired | diff expected -
+
 # The README's example has to compile here too.
 sed -n '/^```stet$/,/^```$/{/^```/!p}' "$library/README.md" > example.stet
 stet check example.stet
