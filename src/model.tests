@@ -175,6 +175,21 @@ fn draw_change(edit rng: random.Rng) -> Change {
   }
 }
 
+// Half of the time, this retires some of the systems that the change doesn't name.
+fn retire_some(edit rng: random.Rng, edit bank: Draft, change: Change) {
+  if rng.below(2) == 0 { return }
+  for name, edit system in bank.systems {
+    if not change.systems.has(name) and rng.below(2) == 0 { system.retired = true }
+  }
+}
+
+fn draw_bank_and_change(edit rng: random.Rng) -> (Draft, Change) {
+  var bank = draw_bank(edit rng)
+  change = draw_change(edit rng)
+  retire_some(edit rng, edit bank, change)
+  (bank, change)
+}
+
 fn is_business_day(calendar: Calendar, day: Int) -> Bool {
   // 1970 began on a Thursday.
   not calendar.weekend.has(Weekday.all[(day + 3) % 7])
@@ -280,7 +295,8 @@ fn runs(flags: [Bool], first: Int) -> List<Span> {
   found
 }
 
-// Returns the fewest dependencies between a changed system and each that it could disturb.
+// Returns the fewest dependencies between a changed system and each that it could disturb. A
+// retired system isn't one of those, but what depends on it still is.
 fn distances(bank: Draft, change: Change) -> Map<Text, Int> {
   var found = Map.of(change.systems, name => (name, 0))
   for distance in 1..bank.systems.size {
@@ -291,6 +307,7 @@ fn distances(bank: Draft, change: Change) -> Map<Text, Int> {
     }
   }
 
+  found.retain((name, _) => not bank.systems[name].retired)
   found
 }
 
@@ -356,7 +373,7 @@ fn offered(
 
 test "the windows are the first in which the model finds nothing in the way" (seed: u64) {
   var rng = random.new(seed)
-  (bank, change) = (draw_bank(edit rng), draw_change(edit rng))
+  (bank, change) = draw_bank_and_change(edit rng)
   change_name = draw_change_name(edit rng)
   expected = expected_windows(bank, change, change_name)
   expect offered(bank, change, change_name: change_name) == expected
@@ -385,6 +402,7 @@ test "during a window, no clock shows a time that's frozen, or that a system doe
   var rng = random.new(seed), bank = draw_bank(edit rng)
   bank.exceptions.clear()
   change = draw_change(edit rng)
+  retire_some(edit rng, edit bank, change)
   affected = distances(bank, change)
   taken =
     offered(bank, change).map(window => (window.opens - first_minute, window.closes - first_minute))
@@ -478,7 +496,7 @@ test "each window's first and last starts are allowed, and the minutes next to t
   seed: u64,
 ) {
   var rng = random.new(seed)
-  (bank, change) = (draw_bank(edit rng), draw_change(edit rng))
+  (bank, change) = draw_bank_and_change(edit rng)
   policy = Policy(bank)
   for window in offered(bank, change) {
     expect planner.check(policy, change, window.opens, none) == []
@@ -495,7 +513,7 @@ test "each window's first and last starts are allowed, and the minutes next to t
 
 test "a rejection gives the model's reasons, each with a shortest chain" (seed: u64) {
   var rng = random.new(seed)
-  (bank, change) = (draw_bank(edit rng), draw_change(edit rng))
+  (bank, change) = draw_bank_and_change(edit rng)
   start = draw_minute(edit rng, 11 * 24)
   end = start + minutes_taken(change)
   affected = distances(bank, change)
@@ -539,7 +557,7 @@ fn expected_exceptions(
 
 test "each time uses the model's exceptions, whatever other times are asked about" (seed: u64) {
   var rng = random.new(seed)
-  (bank, change) = (draw_bank(edit rng), draw_change(edit rng))
+  (bank, change) = draw_bank_and_change(edit rng)
   change_name = draw_change_name(edit rng)
   var times = List<Span>()
   for _ in 0..rng.below(6) {
@@ -605,9 +623,11 @@ fn draw_plea(edit rng: random.Rng) -> Plea {
     bank.freezes["near{number}"] = Freeze { systems: [draw_system(edit rng)], when }
   }
 
+  change = draw_change(edit rng)
+  retire_some(edit rng, edit bank, change)
   Plea {
     bank,
-    change: draw_change(edit rng),
+    change,
     from,
     until: from + draw_minute(edit rng, [12, 48][rng.below(2)]),
     change_name: draw_change_name(edit rng),
@@ -646,6 +666,17 @@ test "adding a freeze to a policy offers no new start" (seed: u64) {
     expect before.any(
       each => each.opens <= window.opens and window.latest_start <= each.latest_start
     )
+  }
+}
+
+test "retiring systems takes away no start" (seed: u64) {
+  var rng = random.new(seed), bank = draw_bank(edit rng)
+  change = draw_change(edit rng)
+  before = offered(bank, change)
+  retire_some(edit rng, edit bank, change)
+  after = offered(bank, change)
+  for window in before {
+    expect after.any(each => each.opens <= window.opens and window.closes <= each.closes)
   }
 }
 

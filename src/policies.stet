@@ -22,7 +22,7 @@ pub type Name = Text
 pub type Names = List<Name> where it.size > 0, "can't be empty"
 
 // A system may be disturbed in any of its windows, and so never if it has none. A retired one has
-// been switched off, and can't be changed.
+// been switched off, so it can't be changed, and its own windows and freezes don't count.
 pub data System { depends_on: List<Name> = [], windows: List<Schedule>, retired: Bool = false }
 
 // A firm freeze can have no exceptions.
@@ -302,7 +302,7 @@ fn Policy.all_bars(self, period: Span) -> List<Bar> {
 
     invariant repeats_no_freeze(bars)
 
-    bars.append(@window_bars(name, system, period))
+    if not system.retired { bars.append(@window_bars(name, system, period)) }
   }
 
   bars
@@ -315,12 +315,12 @@ fn Policy.freeze_bars(self, name: Text, freeze: Freeze, period: Span) -> List<Ba
 
   claim result.size == 2 and result[0].cause == :freeze(name) and result[1].cause is not :freeze(_)
 
-  calendar = freeze.when.calendar
+  (calendar, systems) = (freeze.when.calendar, @live_systems(freeze))
   frozen = @frozen_spans(freeze, period)
   unknown = freeze.when.unknown(@regions[calendar], period, :shortest)
   [
-    Bar { cause: :freeze(name), systems: freeze.systems, minutes: frozen },
-    Bar { cause: :beyond_calendar(calendar), systems: freeze.systems, minutes: unknown },
+    Bar { cause: :freeze(name), systems, minutes: frozen },
+    Bar { cause: :beyond_calendar(calendar), systems, minutes: unknown },
   ]
 }
 
@@ -333,10 +333,17 @@ fn Policy.frozen_spans(self, freeze: Freeze, period: Span) -> List<Span> {
   schedules.lay_out([freeze.when], @regions, @regions[freeze.when.calendar].zone, period, :longest)
 }
 
-fn Freeze.is_on_any(self, affected: Affected) -> Bool { @systems.any(name => affected.has(name)) }
+// Returns the systems that the freeze covers, less any that are retired.
+fn Policy.live_systems(self, freeze: Freeze) -> List<Text> {
+  claim every system: Text {
+    result.has(system) == (lists(freeze.systems, system) and not @is_retired(system))
+  }
+
+  freeze.systems.filter(name => not @draft.systems[name].retired)
+}
 
 fn Policy.window_bars(self, name: Text, system: System, period: Span) -> List<Bar> {
-  proved require @draft.has_all_for_system(system)
+  proved require @draft.has_all_for_system(system) and not system.retired
   claim every ban: Ban {
     has_ban(result, ban) == (period.has(ban.minute) and @windows_impose(name, system, ban))
   }

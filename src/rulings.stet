@@ -53,7 +53,7 @@ internal spec fn Policy.knows_window(self, window: Schedule, minute: Int) -> Boo
 pub data Ban { cause: Cause, system: Text, minute: Int }
 
 internal spec fn Policy.freeze_imposes(self, name: Text, freeze: Freeze, ban: Ban) -> Bool {
-  lists(freeze.systems, ban.system) and match ban.cause {
+  lists(freeze.systems, ban.system) and not @is_retired(ban.system) and match ban.cause {
     :freeze(named) => named == name and @is_frozen(freeze, ban.minute)
     :outside_windows => false
     :beyond_calendar(calendar) =>
@@ -62,7 +62,7 @@ internal spec fn Policy.freeze_imposes(self, name: Text, freeze: Freeze, ban: Ba
 }
 
 internal spec fn Policy.windows_impose(self, name: Text, system: System, ban: Ban) -> Bool {
-  name == ban.system and match ban.cause {
+  name == ban.system and not system.retired and match ban.cause {
     :freeze(_) => false
     :outside_windows => every window in system.windows {
       @knows_window(window, ban.minute) and not @is_open_by(system, window.calendar, ban.minute)
@@ -106,6 +106,7 @@ internal spec fn Policy.leads_to(self, changed: [Text], chain: [Text], system: T
 // Unlike a list in the code, this can be of any length.
 pub spec data Chain { systems: List<Text> }
 
+// The chain may pass through a retired system, or end at one, though nothing is imposed on that.
 internal spec fn Policy.could_disturb(self, changed: [Text], system: Text) -> Bool {
   any chain: Chain { @leads_to(changed, chain.systems, system) }
 }
@@ -237,8 +238,8 @@ internal spec fn Policy.is_best_start(
   }
 }
 
-// The exception applies, its freeze covers an affected system, and it lifts a frozen minute of
-// `span`.
+// The exception applies, its freeze covers an affected system that isn't retired, and it lifts a
+// frozen minute of `span`.
 internal spec fn Policy.uses(
   self,
   exception: Exception,
@@ -253,7 +254,7 @@ internal spec fn Policy.uses(
 spec fn Policy.concerns(self, exception: Exception, changed: [Text], change_name: Text?) -> Bool {
   exception.is_for(change_name)
     and @draft.freezes.get(exception.freeze) is some(freeze)
-    and any system in freeze.systems { @could_disturb(changed, system) }
+    and any system in freeze.systems { @could_disturb(changed, system) and not @is_retired(system) }
 }
 
 spec fn Policy.thaws(self, exception: Exception, minute: Int) -> Bool {

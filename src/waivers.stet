@@ -91,7 +91,8 @@ fn Policy.waivers(self, changed: [Text], period: Span, change_name: Text?) -> Li
 
     freeze = @draft.freezes[exception.freeze]
     granted = exception.span().within(period)
-    if exception.applies_to(change_name) and freeze.is_on_any(affected) and not granted.is_empty() {
+    is_on_affected = @live_systems(freeze).any(system => affected.has(system))
+    if exception.applies_to(change_name) and is_on_affected and not granted.is_empty() {
       found.push(Waiver {
         exception: UsedException { name, freeze: exception.freeze },
         minutes: @frozen_spans(freeze, granted),
