@@ -1,5 +1,6 @@
 // Compares the library with a model that asks about one minute at a time, in small generated banks.
 // The model follows README.md's words, and calls nothing of the library's.
+import arrays
 import random
 import time { Date }
 import ./calendars { Calendar, Weekday }
@@ -311,6 +312,24 @@ fn distances(bank: Draft, change: Change) -> Map<Text, Int> {
   found
 }
 
+// Deletes the retired systems, each mention of them, and whatever is left with nothing to cover.
+fn without_retired(bank: Draft) -> Draft {
+  var rest = copy bank
+  rest.systems.retain((_, system) => not system.retired)
+  for _, edit system in rest.systems {
+    system.depends_on.retain(name => not bank.systems[name].retired)
+  }
+
+  rest.freezes.clear()
+  for name, freeze in bank.freezes {
+    systems = freeze.systems.filter(system => not bank.systems[system].retired)
+    if systems.size > 0 { rest.freezes[name] = Freeze { ..freeze, systems } }
+  }
+
+  rest.exceptions.retain((_, exception) => rest.freezes.has(exception.freeze))
+  rest
+}
+
 // A reason not to disturb any of `systems`, and whether it holds at each searched minute.
 data Reason { cause: Cause, systems: List<Text>, holds: List<Bool> }
 
@@ -516,7 +535,7 @@ test "a rejection gives the model's reasons, each with a shortest chain" (seed: 
   (bank, change) = draw_bank_and_change(edit rng)
   start = draw_minute(edit rng, 11 * 24)
   end = start + minutes_taken(change)
-  affected = distances(bank, change)
+  (affected, by_live_systems) = (distances(bank, change), distances(without_retired(bank), change))
   change_name = draw_change_name(edit rng)
   expected =
     reasons(bank, affected, change_name).filter(reason => reason.holds[start..end].has(true))
@@ -526,9 +545,51 @@ test "a rejection gives the model's reasons, each with a shortest chain" (seed: 
     (reason, chain) = (expected[at], objection.chain)
     expect objection.minutes == runs(reason.holds[start..end], first_minute + start)
     expect change.systems.has(chain[0]) and reason.systems.has(chain[chain.size - 1])
-    expect reason.systems.map(name => affected[name]).min() == chain.size - 1
     for i in 1..chain.size { expect bank.systems[chain[i]].depends_on.has(chain[i - 1]) }
+    if reason.systems.filter_map(name => by_live_systems.get(name)).min() is some(fewest) {
+      expect fewest == chain.size - 1 and not chain.any(name => bank.systems[name].retired)
+    } else {
+      expect reason.systems.map(name => affected[name]).min() == chain.size - 1
+    }
   }
+}
+
+fn reaches_past_a_retired_system(bank: Draft, change: Change) -> Bool {
+  distances(bank, change).size > distances(without_retired(bank), change).size
+}
+
+test "deleting the retired systems alters no answer, unless it cuts a live one off" (seed: u64) {
+  var rng = random.new(seed)
+  (bank, change) = draw_bank_and_change(edit rng)
+  if reaches_past_a_retired_system(bank, change) { return }
+
+  // At the year's end, the calendars fall short.
+  new_year = Date { year: 2028, month: 1, day: 1 }.day_number() * 1440
+  from = [first_minute, new_year - 6 * 1440][rng.below(2)]
+  until = from + draw_minute(edit rng, 12 * 24)
+  throughout = Change { ..change, rollout: searched_minutes }
+  times = [Span { start: from, end: until }]
+  [kept, deleted] = arrays.map(
+    [Policy(bank), Policy(without_retired(bank))],
+    policy => (
+      planner.next_windows(policy, change, from, until, 1000, none),
+      planner.check(policy, throughout, from, none),
+      planner.ask(policy, change, from, until, none),
+      planner.exceptions_used(policy, change, times, none),
+    ),
+  )
+  expect kept == deleted
+}
+
+test "some generated changes reach a live system only through a retired one" {
+  var found = 0
+  for seed in 0..500 {
+    var rng = random.new(u64(seed))
+    (bank, change) = draw_bank_and_change(edit rng)
+    if reaches_past_a_retired_system(bank, change) { found += 1 }
+  }
+
+  expect 5 < found < 100
 }
 
 fn expected_exceptions(

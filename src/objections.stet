@@ -1,5 +1,5 @@
 // Says why a time is rejected.
-import ./dependencies { Affected, affected_by, chain_to, is_chain }
+import ./dependencies { Affected, affected_by, chain_to, follows_routes, is_chain }
 import ./spans { Span, are_apart, covers }
 import ./timetables { Bar, Cause, Timetable, applies, is_in_force }
 
@@ -21,6 +21,7 @@ pub spec fn reports(objection: Objection, bar: Bar, timetable: Timetable, asked:
 
 // Returns an objection for each bar in the way of changing these systems during `asked`, in the
 // timetable's order. If a bar covers several affected systems, the chain leads to the nearest.
+// It only passes through a retired system if none of them can be reached without one.
 pub fn find(timetable: Timetable, changed: [Text], asked: Span) -> List<Objection> {
   require timetable.period.start <= asked.start and asked.end <= timetable.period.end
   spec reached = affected_by(timetable.dependencies, changed)
@@ -46,6 +47,8 @@ pub fn find(timetable: Timetable, changed: [Text], asked: Span) -> List<Objectio
     == every minute in asked.start..asked.end { timetable.is_clear(reached, minute) }
 
   affected = affected_by(timetable.dependencies, changed)
+  live = timetable.dependencies.filter(dependency => not timetable.retired.has(dependency.system))
+  by_live_systems = affected_by(live, changed)
   var found = List<Objection>()
   for at, bar in timetable.bars {
     invariant every objection in found {
@@ -64,10 +67,14 @@ pub fn find(timetable: Timetable, changed: [Text], asked: Span) -> List<Objectio
       }
     }
 
-    system = nearest(bar, affected) else continue
+    if not bar.applies_to(affected) { continue }
     minutes = bar.in_force(timetable.exceptions, asked)
     if minutes.is_empty() { continue }
-    objection = Objection { cause: bar.cause, chain: chain_to(affected, system), minutes }
+    chain = chain_to_nearest(
+      bar,
+      if bar.applies_to(by_live_systems) { by_live_systems } else { affected },
+    )
+    objection = Objection { cause: bar.cause, chain, minutes }
     prove covers(objection.minutes, objection.minutes[0].start)
     prove is_chain(timetable.dependencies, changed, objection.chain)
     found.push(objection)
@@ -76,9 +83,12 @@ pub fn find(timetable: Timetable, changed: [Text], asked: Span) -> List<Objectio
   found
 }
 
-fn nearest(bar: Bar, affected: Affected) -> Text? {
-  claim (result is not none) == applies(bar, affected)
-  claim if result is some(system) { bar.systems.has(system) and affected.has(system) }
+fn chain_to_nearest(bar: Bar, affected: Affected) -> List<Text> {
+  proved require applies(bar, affected)
+  claim result.size > 0 and bar.systems.has(result[result.size - 1])
+  claim follows_routes(affected, result)
 
-  bar.systems.filter(system => affected.has(system)).min_by(system => affected[system].distance)
+  reached = bar.systems.filter(system => affected.has(system))
+  nearest = reached.min_by(system => affected[system].distance) else panic("the bar applies")
+  chain_to(affected, nearest)
 }

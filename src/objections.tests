@@ -40,3 +40,21 @@ test "a bar that only touches the time, or is on an unaffected system, is no obj
   expect find(bank(), ["database"], span(300, 400))
     == [Objection { cause: :outside_windows, chain: ["database"], minutes: [span(300, 400)] }]
 }
+
+test "a chain goes around a retired system if it can, even if that's longer" {
+  var timetable = bank()
+  timetable.retired.add("gateway")
+  timetable.dependencies.extend([
+    Dependency { system: "gateway", on: "database" },
+    Dependency { system: "cards", on: "gateway" },
+    Dependency { system: "app", on: "gateway" },
+    Dependency { system: "app", on: "payments" },
+  ])
+  (systems, chain): (List<Text>, List<Text>) = each(
+    (["app"], ["database", "ledger", "payments", "app"]),
+    (["cards", "app"], ["database", "ledger", "payments", "app"]),
+    (["cards"], ["database", "gateway", "cards"]),
+  )
+  timetable.bars = [Bar { cause: :freeze("launch"), systems, minutes: [span(0, 10)] }]
+  expect find(timetable, ["database"], span(0, 10))[0].chain == chain
+}

@@ -226,6 +226,7 @@ internal fn Policy.timetable(self, period: Span, change_name: Text?) -> Timetabl
     dependencies: @all_dependencies(),
     bars: @all_bars(period),
     exceptions: @exceptions_for(change_name),
+    retired: Set.of(@draft.systems.keys().filter(name => @draft.systems[name].retired)),
   }
 }
 

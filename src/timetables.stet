@@ -26,12 +26,14 @@ pub data Bar { cause: Cause, systems: List<Text>, minutes: List<Span> }
 
 pub data Exception { freeze: Text, minutes: Span }
 
-// A policy, laid out over `period`. It says nothing of other times, so none is offered.
+// A policy, laid out over `period`. It says nothing of other times, so none is offered. No bar is
+// on a `retired` system, but the dependencies still lead through it to those that depend on it.
 pub data Timetable {
   period: Span,
   dependencies: List<Dependency>,
   bars: List<Bar>,
   exceptions: List<Exception>,
+  retired: Set<Text> = Set(),
 }
 
 // A change may start at any minute from `opens` to `latest_start`. If it starts at the latest, its
