@@ -66,7 +66,8 @@ pub proof fn other_changes_exceptions_do_nothing(
   }
 }
 
-// No allowed time has a minute of a firm freeze, whatever the exceptions and the change's name.
+// No allowed time has a minute of a live system's firm freeze, whatever the exceptions and the
+// change's name.
 pub proof fn nothing_lifts_a_firm_freeze(
   policy: Policy,
   change: Change,
@@ -77,6 +78,7 @@ pub proof fn nothing_lifts_a_firm_freeze(
   minute: Int,
 ) {
   require policy.leads_to(change.systems, chain, system), start <= minute < start + change.length()
+  require not policy.is_retired(system)
   claim if check(policy, change, start, change_name) returns found and found.is_empty() {
     every _, freeze in policy.draft.freezes {
       not (freeze.firm and lists(freeze.systems, system) and policy.is_frozen(freeze, minute))

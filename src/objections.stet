@@ -1,5 +1,5 @@
 // Says why a time is rejected.
-import ./dependencies { Affected, affected_by, chain_to, follows_routes, is_chain }
+import ./dependencies { Affected, affected_by, chain_to, follows_routes, has_real_routes, is_chain }
 import ./spans { Span, are_apart, covers }
 import ./timetables { Bar, Cause, Timetable, applies, is_in_force }
 
@@ -47,8 +47,7 @@ pub fn find(timetable: Timetable, changed: [Text], asked: Span) -> List<Objectio
     == every minute in asked.start..asked.end { timetable.is_clear(reached, minute) }
 
   affected = affected_by(timetable.dependencies, changed)
-  live = timetable.dependencies.filter(dependency => not timetable.retired.has(dependency.system))
-  by_live_systems = affected_by(live, changed)
+  by_live_systems = live_routes(timetable, changed)
   var found = List<Objection>()
   for at, bar in timetable.bars {
     invariant every objection in found {
@@ -67,6 +66,9 @@ pub fn find(timetable: Timetable, changed: [Text], asked: Span) -> List<Objectio
       }
     }
 
+    invariant found.is_empty()
+      or any minute in asked.start..asked.end { not timetable.is_clear(affected, minute) }
+
     if not bar.applies_to(affected) { continue }
     minutes = bar.in_force(timetable.exceptions, asked)
     if minutes.is_empty() { continue }
@@ -81,6 +83,14 @@ pub fn find(timetable: Timetable, changed: [Text], asked: Span) -> List<Objectio
   }
 
   found
+}
+
+// Returns the systems that the change reaches without passing through a retired one.
+fn live_routes(timetable: Timetable, changed: [Text]) -> Affected {
+  claim has_real_routes(timetable.dependencies, changed, result)
+
+  live = timetable.dependencies.filter(dependency => not timetable.retired.has(dependency.system))
+  affected_by(live, changed)
 }
 
 fn chain_to_nearest(bar: Bar, affected: Affected) -> List<Text> {

@@ -1,7 +1,7 @@
 // The harms that must never happen, worded for whoever ships a change. These don't use the
 // definitions of a clear minute, so a mistake in one would show here. They're stated of any
 // timetable first, and then of the library's calls.
-part exception_promises
+part exception_promises, retirement_promises
 
 import ./changes { Change }
 import ./clocks { Minute }
@@ -100,9 +100,10 @@ spec fn is_in_a_window(windows: [Window], minute: Int) -> Bool {
   any window in windows { window.opens <= minute < window.closes }
 }
 
-// If a window has a minute of a freeze, on a system at the end of any chain of dependencies, then
-// an exception for this change names both that freeze and that minute. No window has a minute that
-// might be frozen, for all that the freeze's calendar says.
+// If a window has a minute of a freeze, on a live system at the end of any chain of dependencies,
+// even one through retired systems, then an exception for this change names both that freeze and
+// that minute. No window has a minute that might be frozen, for all that the freeze's calendar
+// says.
 pub proof fn no_window_meets_a_freeze(
   policy: Policy,
   query: Query,
@@ -110,7 +111,7 @@ pub proof fn no_window_meets_a_freeze(
   system: Text,
   minute: Int,
 ) {
-  require policy.leads_to(query.change.systems, chain, system)
+  require policy.leads_to(query.change.systems, chain, system), not policy.is_retired(system)
   claim if query.windows(policy) returns windows and is_in_a_window(windows, minute) {
     every name, freeze in policy.draft.freezes {
       if lists(freeze.systems, system) {
@@ -136,7 +137,7 @@ pub proof fn no_window_meets_a_freeze(
   }
 }
 
-// Every minute of a window is allowed by each system at the end of any chain of dependencies,
+// Every minute of a window is allowed by each live system at the end of any chain of dependencies,
 // whatever the exceptions, and none of that system's calendars falls short there.
 pub proof fn every_system_allows_a_window(
   policy: Policy,
@@ -145,7 +146,7 @@ pub proof fn every_system_allows_a_window(
   system: Text,
   minute: Int,
 ) {
-  require policy.leads_to(query.change.systems, chain, system)
+  require policy.leads_to(query.change.systems, chain, system), not policy.is_retired(system)
   claim if query.windows(policy) returns windows and is_in_a_window(windows, minute) {
     policy.draft.systems.get(system) is some(entry)
       and (every allowed in entry.windows { policy.knows_window(allowed, minute) })
