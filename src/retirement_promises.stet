@@ -35,7 +35,6 @@ pub proof fn only_live_systems_hold_a_change_up(
     } by {
       minute = objection.minutes[0].start
       system = objection.chain[objection.chain.size - 1]
-      prove covers(objection.minutes, minute)
       ban_is_from_a_live_system(policy, Ban { cause: objection.cause, system, minute })
     }
   }
