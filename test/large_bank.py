@@ -80,3 +80,21 @@ assert lines[0] == "Allowed: Thu 2027-01-07T18:59Z to Thu 2027-01-07T21:14Z", li
 lines = run(1, "ask", "--from", "2027-01-07T12:00Z", rollout="11h30m")
 assert lines[0] == "Ask for: Sat 2027-10-30T17:00Z to Sun 2027-10-31T06:00Z", lines[0]
 assert lines[2::3] == [f"Freeze month-end-{n}, on s{n}" for n in range(SYSTEMS)]
+
+# With every other system retired, just the live ones' cutoffs are named, by chains of live systems.
+for n in range(1, SYSTEMS, 2):
+    policy["systems"][f"s{n}"]["retired"] = True
+
+with open("bank.json", "w") as file:
+    json.dump(policy, file)
+
+lines = run(1, "check", "--at", "2027-01-07T22:00Z")
+assert lines[1::3] == [f"Freeze cutoff-{n}, on s{n}" for n in range(2000, SYSTEMS, 2)]
+assert lines[-2] == "  chain: " + " -> ".join(f"s{n}" for n in range(0, SYSTEMS, 2))
+
+# Only retired systems' hours last until 18:59.
+lines = run(0, "next", "--from", "2027-01-07T12:00Z", "-n", "1")
+assert lines[0] == "Window Thu 2027-01-07T18:58Z to Thu 2027-01-07T23:00Z", lines
+
+lines = run(1, "ask", "--from", "2027-01-07T12:00Z", rollout="11h30m")
+assert lines[2::3] == [f"Freeze month-end-{n}, on s{n}" for n in range(0, SYSTEMS, 2)]
