@@ -4,11 +4,12 @@
 1. **Should a change still reach a live system that depends on it only through a retired one?** Say
    that ledger is retired, and payments still lists it. If ledger simply weren't there, a change to
    the database would be offered during payments' cutoff, against rule 2. So for now payments still
-   counts, and its chain shows ledger, since rule 6 needs a real one. If payments no longer needs the
-   database, take ledger out of its `depends_on`.
+   counts, and its chain shows ledger, since rule 6 needs a real one. If payments no longer needs
+   the database, take ledger out of its `depends_on`.
 2. **May the library's calls gain a failure?** A second type of failure, or a field in
-   `UnknownSystem`, would stop some of today's programs from compiling. So for now the calls refuse a
-   retired system as an `UnknownSystem`, and `check_systems` gives the reason that the command does.
+   `UnknownSystem`, would stop some of today's programs from compiling. So for now the calls refuse
+   a retired system as an `UnknownSystem`, and `check_systems` gives the reason that the command
+   does.
 
 ## Rules that must always hold
 1. If I start at an offered time, and begin my rollback at the last moment, it finishes inside the

@@ -66,11 +66,26 @@ Now that start is allowed, and the answer says why. Without `--change CHG-7`, it
 - If nothing needs lifting, `ask` prints what `check` does, and exits with 0. Otherwise it exits
   with 1. If no opening is long enough, it prints "No exception can help", and the longest opening.
 
+## Retiring a system
+
+When a system is switched off, add `"retired": true` to its entry. Its name may stay wherever the
+policy mentions it, and its entry and freezes are still checked for mistakes.
+
+- Its windows don't count, even if it has none, and nor do holidays that only it would need.
+- A freeze that covers no other affected system doesn't count, firm or not, and its exceptions
+  aren't named. One that does applies as before, and the nearest of those systems is named.
+- Naming it as a system to change is a mistake: `system "trading" is retired`.
+- A live system that depends on it is still affected by a change to what it depended on. If ledger
+  is retired, payments' cutoff still holds up the database, until ledger is taken out of payments'
+  `depends_on`. A retired system is only ever shown in such a chain, when no other leads there.
+
 ## The library
 
 Add this folder to a project with `stet add DIR bank/change_windows`. change_windows.stet has the
 calls. Times are minutes since 1970 in UTC, and lengths are minutes. A call that takes a change
-takes its name too, as a last argument that may be left out.
+takes its name too, as a last argument that may be left out. It fails with `UnknownSystem` if the
+change names a system that's unknown or retired. To tell those apart, as the command does, first
+call `check_systems`, which fails with `RetiredSystem` for a retired one.
 
 ```stet
 import io
@@ -111,7 +126,7 @@ It's JSON, as in [examples/bank.json](examples/bank.json). Each section maps nam
 | Section | Each entry has |
 |-|-|
 | `calendars` | An IANA `zone`, `first_year`, `last_year`, all the `holidays` of those years, and a `weekend` if it isn't `["sat", "sun"]` |
-| `systems` | `windows`, the schedules in any of which it may be disturbed, and the systems that it `depends_on`, if any |
+| `systems` | `windows`, the schedules in any of which it may be disturbed, the systems that it `depends_on`, if any, and `"retired": true` if it's been switched off |
 | `freezes` | The `systems` that it covers, a schedule for `when`, and `"firm": true` if it can't be waived |
 | `exceptions` (optional) | One `freeze` that isn't firm, and the times `from` and `until`, each with its offset from UTC. If it has a `change`, it applies only under exactly that name |
 
@@ -143,7 +158,8 @@ A schedule chooses some days of a calendar, and gives each a span of local time.
 
 **Proved of `next_windows` and `check`,** for every policy that has been read, and each call that
 returns. A start *suits* if every minute, up to the end of a rollback begun at the last moment, is
-clear for the changed systems and all that depend on them, by a chain of any length.
+clear for the changed systems and all that depend on them, by a chain of any length. Those are the
+*affected* systems, less any that are retired, though a chain may pass through one.
 
 - The windows are the first ones, in order. A start is offered exactly when it suits and fits in the
   searched period, unless it comes after the last of the windows that were asked for. Whenever its
@@ -156,7 +172,10 @@ clear for the changed systems and all that depend on them, by a chain of any len
 - Each objection has a real chain of dependencies, and only minutes in which its cause is in force.
   Every freeze or other cause in the way is named, with all of those minutes, for at least one
   system that it bars.
-- A call is refused exactly when the change names a system that the policy lacks.
+- No objection is to a retired system's own windows or freezes, or for holidays that just they need.
+- Retiring systems takes away no start that was allowed for a change to others.
+- A call is refused exactly when the change names a system that the policy lacks or has retired. So
+  is `check_systems`.
 
 **Proved of `ask` and of exceptions,** in the same way:
 
@@ -169,7 +188,8 @@ clear for the changed systems and all that depend on them, by a chain of any len
   allowed time has a minute of an affected system's firm freeze.
 - `exceptions_used` names just the exceptions that each time uses. A start that's allowed within
   that time still is if all the others are withdrawn.
-- Both calls are refused exactly when the change names a system that the policy lacks.
+- Both calls are refused exactly when the change names a system that the policy lacks or has
+  retired.
 
 **Proved of the policy and its schedules,** which is what those rules rest on:
 
@@ -185,9 +205,9 @@ clear for the changed systems and all that depend on them, by a chain of any len
   a system's windows in one zone. An end that the clocks show once, on a whole minute of UTC, is
   exact. One that they show twice is read on the safe side.
 
-The claims on the calls are in src/planner.stet, promises.stet and exception_promises.stet, in
-terms that rulings.stet defines. The others stand beside the code that they're about. They take
-Stet's own dates and time zones as right.
+The claims on the calls are in src/planner.stet, promises.stet, exception_promises.stet and
+retirement_promises.stet, in terms that rulings.stet defines. The others stand beside the code that
+they're about. They take Stet's own dates and time zones as right.
 
 **Checked as a policy is read:** the rules on single values, such as that a name is printable, a
 list isn't empty, a holiday is in its calendar's years and an `until` is after its `from`.
@@ -202,8 +222,11 @@ list isn't empty, a holiday is in its calendar's years and an `until` is after i
   windows which touch in one zone have no gap on the night of a clock change.
 - Which date or year a refusal names.
 - That no more time is refused for missing holidays than some holidays would bear out.
-- That a chain is a shortest one, that a rejection names every system whose windows are shut, and
-  which calendars a search or `ask` names as short.
+- That a chain goes around retired systems if it can, and is a shortest one of those that do, or
+  else of all. That a rejection names every system whose windows are shut, and which calendars a
+  search or `ask` names as short.
+- That deleting the retired systems would alter no answer, unless it cut a live system off.
+- Which system a refusal names, and whether as unknown or as retired.
 - That exceptions are named in the policy's order, and that no exception or freeze is listed twice.
 - That a call returns, and doesn't panic.
 - The command: its options, its reports and its exit codes, and that it asks for the exceptions of
