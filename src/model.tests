@@ -1,6 +1,5 @@
 // Compares the library with a model that asks about one minute at a time, in small generated banks.
 // The model follows README.md's words, and calls nothing of the library's.
-import arrays
 import random
 import time { Date }
 import ./calendars { Calendar, Weekday }
@@ -567,18 +566,19 @@ test "deleting the retired systems alters no answer, unless it cuts a live one o
   new_year = Date { year: 2028, month: 1, day: 1 }.day_number() * 1440
   from = [first_minute, new_year - 6 * 1440][rng.below(2)]
   until = from + draw_minute(edit rng, 12 * 24)
+  (kept, deleted) = (Policy(bank), Policy(without_retired(bank)))
+  expect planner.next_windows(kept, change, from, until, 1000, none)
+    == planner.next_windows(deleted, change, from, until, 1000, none)
+  expect planner.ask(kept, change, from, until, none)
+    == planner.ask(deleted, change, from, until, none)
+
   throughout = Change { ..change, rollout: searched_minutes }
+  expect planner.check(kept, throughout, from, none)
+    == planner.check(deleted, throughout, from, none)
+
   times = [Span { start: from, end: until }]
-  [kept, deleted] = arrays.map(
-    [Policy(bank), Policy(without_retired(bank))],
-    policy => (
-      planner.next_windows(policy, change, from, until, 1000, none),
-      planner.check(policy, throughout, from, none),
-      planner.ask(policy, change, from, until, none),
-      planner.exceptions_used(policy, change, times, none),
-    ),
-  )
-  expect kept == deleted
+  expect planner.exceptions_used(kept, change, times, none)
+    == planner.exceptions_used(deleted, change, times, none)
 }
 
 test "some generated changes reach a live system only through a retired one" {
