@@ -156,81 +156,99 @@ A schedule chooses some days of a calendar, and gives each a span of local time.
 
 ## What's proved, and what's tested
 
-**Proved of `next_windows` and `check`,** for every policy that has been read, and each call that
-returns. A start *suits* if every minute, up to the end of a rollback begun at the last moment, is
-clear for the changed systems and all that depend on them, by a chain of any length. Those are the
-*affected* systems, less any that are retired, though a chain may pass through one.
+The proofs start once a policy's JSON has been read, and end at the library's answers. They take
+Stet's own dates and time zones as right. All of them share one gap: **where the clocks change, it's
+partly only tested that a window or a freeze gets the right minutes in UTC.** The rules below are
+proved of the minutes that it gets.
 
-- The windows are the first ones, in order. A start is offered exactly when it suits and fits in the
-  searched period, unless it comes after the last of the windows that were asked for. Whenever its
-  rollback begins, it ends inside the window.
-- Every minute of a window is in an allowed window of each affected system, and known to the
-  calendars of its windows and freezes. If it's in one of its freezes, an exception that applies to
-  this change names both that freeze and that minute.
-- Adding freezes to a policy makes no start suit that didn't before.
-- `check` allows exactly the starts that suit, so it agrees with any search that got that far.
-- Each objection has a real chain of dependencies, and only minutes in which its cause is in force.
-  Every freeze or other cause in the way is named, with all of those minutes, for at least one
-  system that it bars.
-- No objection is to a retired system's own windows or freezes, or for holidays that just they need.
+The *affected* systems are the changed ones and all that depend on them, by a chain of any length.
+A retired system isn't affected, though a chain may pass through it. A minute is *clear* if, for
+each affected system:
+
+- it's in one of that system's allowed windows,
+- any freeze on it is lifted then, by an exception to that freeze which applies to this change, and
+- none of its windows or freezes needs holidays that are missing.
+
+A start *suits* if every minute is clear, up to the end of a rollback begun at the last moment.
+
+**Proved of `next_windows` and `check`:**
+
+- `check` allows exactly the starts that suit.
+- A search offers exactly the starts that suit and fit in its period, earliest first, until it has
+  as many windows as you asked for. Every minute of a window is clear.
+- A rollback that begins by the end of the observation ends inside the window.
+- Adding freezes to a policy allows no start that wasn't allowed before.
+- Each objection has a real chain of dependencies, and lists only minutes that its cause bars.
+- A rejection names every freeze or other cause in the way, and all the minutes that it bars. If a
+  cause bars several systems, at least one of them is named.
+- A retired system's own windows and freezes never hold up a change, and nor do holidays that only
+  they need.
 - Retiring systems takes away no start that was allowed for a change to others.
-- A call is refused exactly when the change names a system that the policy lacks or has retired. So
-  is `check_systems`.
 
-**Proved of `ask` and of exceptions,** in the same way:
+**Proved of `ask` and of exceptions:**
 
-- `ask` chooses the start described above, and says to go ahead only if `check` would. Otherwise it
-  lists just what `check` does, all of which are freezes that aren't firm. If no start fits, it
-  gives the earliest of the longest openings, if there's any.
+- Of the starts that fit in an opening, `ask` chooses the one with the fewest minutes to lift, and
+  the earliest of those. If none fits, it gives the earliest of the longest openings, if any.
+- It says to go ahead exactly when `check` allows that start. Otherwise it lists what `check` does,
+  and those are all freezes that aren't firm.
 - If you're granted the minutes that it lists, its start is allowed. No start in the period could be
-  allowed with fewer, or at all if it says that no exception can help.
-- Withdrawing exceptions that are for other changes never alters whether a start is allowed, and no
-  allowed time has a minute of an affected system's firm freeze.
-- `exceptions_used` names just the exceptions that each time uses. A start that's allowed within
-  that time still is if all the others are withdrawn.
-- Both calls are refused exactly when the change names a system that the policy lacks or has
-  retired.
+  allowed with fewer. If it says that no exception can help, none can.
+- An exception for one change has no effect on whether another is allowed.
+- Nothing lifts a firm freeze.
+- `exceptions_used` names exactly the exceptions that each time uses. If all the others are
+  withdrawn, a change that was allowed within that time still is.
+
+**Proved of those four calls, and of `check_systems`:** each refuses a change exactly when it names
+a system that's unknown or retired.
 
 **Proved of the policy and its schedules,** which is what those rules rest on:
 
-- Once its JSON has been read, a policy is refused exactly when a name or a zone refers to nothing,
-  a schedule's date is outside its calendar's years, a freeze falls on no day or misses a date that
-  it lists, a calendar has holidays for only some of its years, or an exception is to a firm freeze.
-- Business days are those that are neither weekend nor holiday. `T-1` and the like land where a
-  day-by-day walk does, and a month's Nth business day is the one that counting gives. Within a
-  calendar's years, no holidays can put an `until` at or before its `from`.
-- In local time, a schedule has just the minutes of its chosen days' spans, however far they reach.
-  Where it's taken as known, no holidays of the years that its calendar lacks could change that.
-- Each unbroken run of those minutes is converted to UTC by its two ends, and a run takes in all of
-  a system's windows in one zone. An end that the clocks show once, on a whole minute of UTC, is
-  exact. One that they show twice is read on the safe side.
+- Once its JSON has been read, a policy is refused for each of these, and for nothing else:
+  - a name or a zone that refers to nothing
+  - a schedule's date that's outside its calendar's years
+  - a freeze that falls on no day, or misses a date that it lists
+  - a calendar with holidays for only some of its years
+  - an exception to a firm freeze
+- Business days are those that are neither weekend nor holiday. `T-1` and the like, and a month's
+  Nth business day, are what counting those days one by one gives.
+- Within a calendar's years, no holidays can put an `until` at or before its `from`.
+- In local time, a schedule has exactly the minutes from `from` to `until` of each day that it
+  chooses, however far they reach.
+- If a schedule doesn't ask for another year's holidays at some local time, they couldn't change
+  what it says of that time.
+- A system's windows in one zone are joined by the local clock. Then each unbroken stretch of a
+  window or a freeze is converted to UTC by its two ends.
+- An end that the clocks show once is converted exactly, unless it's from the days when its zone's
+  offset had seconds. One that they show twice makes a freeze longer, and a window shorter.
 
 The claims on the calls are in src/planner.stet, promises.stet, exception_promises.stet and
 retirement_promises.stet, in terms that rulings.stet defines. The others stand beside the code that
-they're about. They take Stet's own dates and time zones as right.
+they're about.
 
 **Checked as a policy is read:** the rules on single values, such as that a name is printable, a
 list isn't empty, a holiday is in its calendar's years and an `until` is after its `from`.
 
 **Only tested:**
 
-- Reading the JSON, and texts such as `T-1 17:00`.
-- An end that the clocks skip, and that converting a run's ends puts the minutes between them on the
-  safe side. That's tried in every zone, at its first four clock changes from 2027 on. That a
-  window's skipped end is the moment of the jump is tried at every zone's jumps up to 2040.
-- That a system is open whenever its clocks show an allowed time, if they show it once, and that
-  windows which touch in one zone have no gap on the night of a clock change.
-- Which date or year a refusal names.
-- That no more time is refused for missing holidays than some holidays would bear out.
-- That a chain goes around retired systems if it can, and is a shortest one of those that do, or
-  else of all. That a rejection names every system whose windows are shut, and which calendars a
-  search or `ask` names as short.
+- Reading the JSON, and texts such as `T-1 17:00` or an exception's times.
+- The rest of what happens when the clocks change:
+  - A freeze keeps every minute whose local time is in it, and a window gains none from outside it,
+    even if the clocks skip one of its ends. That's tried in every zone, at its first four clock
+    changes from 2027 on.
+  - A window's skipped end is the moment of the jump. That's tried at every zone's jumps up to 2040.
+  - A system is open whenever its clocks show an allowed time, if they show it once.
+  - Windows that touch in one zone have no gap between them.
+- That a time is refused for missing holidays only if some holidays could matter there, and which
+  calendars a search or `ask` says need another year.
+- That a chain is the shortest that avoids retired systems, or the shortest of all if none does.
+- That a rejection names every system whose windows are shut.
 - That deleting the retired systems would alter no answer, unless it cut a live system off.
-- Which system a refusal names, and whether as unknown or as retired.
+- Which date, year or system a refusal names, and whether it calls a system unknown or retired.
 - That exceptions are named in the policy's order, and that no exception or freeze is listed twice.
+- The library's helpers for times: `minute_from`, `moment_of` and a window's `span`.
 - That a call returns, and doesn't panic.
-- The command: its options, its reports and its exit codes, and that it asks for the exceptions of
-  the same times that it prints.
+- The command: its options, its reports and its exit codes, and that the exceptions it prints are
+  for the times that they're printed under.
 
 The tests compare the library with a minute-by-minute model, on generated banks whose clocks change
 during the search, and a year of the example with Python's time zones. For a bank of 5,000 systems
