@@ -56,3 +56,56 @@ These refuse good times, or cost a lot:
    `next s0 -n 1 --from 2027-01-07T12:00Z --until 2051-01-01T00:00Z` took 27 s and 7.5 GB to find
    that evening's window, against 1 s without `--until`. For an added system that has no freezes
    and that nothing depends on, it still took 22 s and 2.6 GB.
+
+## 2027-01-07, a second review of the same code
+
+**No bug found.** I looked where the review above didn't.
+
+### What I tried
+- Every zone that changes its clocks, in nine years from 2024 to 9998, with the ends of windows and
+  freezes set around each change: about 11,000 searches, judged by what the clocks show each minute.
+  Fifteen names differed from Python's older zones, such as Vancouver, Winnipeg and Casablanca. They
+  agreed once I used the offsets that the program prints. I couldn't check the built-in zones.
+- 6,000 variants of the example, with the printed answers fed back in, in five `--zone`s. Each
+  window's first and last start was allowed with only its named exceptions. Granting what `ask`
+  printed allowed its start for that change alone, and with a minute less no start was allowed.
+- 40,000 extreme policies, with zones that skip a day, seven-day weekends, `T-3652424` and the first
+  and last years. None panicked or hung.
+- The policy through a pipe or a link, cut short at every byte, and rewritten during 2,000 checks.
+  No part of a file was taken for a whole one. A full or closed output exits with 3.
+- About 200 more odd options, times, lengths and JSON shapes, such as an option on both sides of the
+  command, `--change -h`, two kinds of `on` at once, and a repeated name that's spelled by an escape.
+- The library from 185 tasks that share a policy. `check` agreed with `next_windows` at each start
+  of a whole year, and `ask` took the first. A caller can't edit a `Policy`, or decode one unchecked.
+- Large banks of other shapes: 20,000 systems, a million dependencies, 5,000 changed systems, long
+  lists of dates, and 20,000 exceptions to freezes on every system. None took over 5 s or 1.4 GB.
+
+### For the owner to decide
+README.md or NOTES.md allows each of these too. The policy and the lengths are as above.
+
+These allow a time that was meant to be frozen:
+
+9. **`"change": null` opens an exception to every change.** Give it to CAB-1042, as an export might
+   if the change's number were missing. `check ledger --change CHG-8 --at 2027-01-30T20:00Z` is
+   allowed, though it does name the exception. A blank `change` and `"retired": null` are refused.
+10. **A zone whose sign is backward.** Give new-york the `zone` `Etc/GMT-5`, which in IANA's names is
+    five hours *ahead* of UTC. `check payments --at 2027-01-07T22:30Z` is allowed with no warning,
+    and covers the whole cutoff. As with `EST` in 3, it's a real name.
+
+These refuse good times, or give a misleading reason:
+
+11. **A June freeze stops an urgent fix in January.** Add a freeze on ledger with the month end's
+    calendar and `on`, `"months": [6]`, from `T-10 17:00` until `T+10 09:00`. It isn't firm, but
+    `ask ledger --from 2027-01-07T12:00Z --until 2027-01-12T00:00Z` says "No exception can help", and
+    nothing is offered before January 15. The answer names london, but not the year that it lacks,
+    which is 2026. README.md's advice is to add *next* year's holidays. The owner has settled that a
+    missing year may have any run of holidays.
+12. **One system that's never open hides behind the calendars.** Give trading `"windows": []`, or a
+    window on `{"business_day_of_month": 31}`. `next database --from 2027-01-07T12:00Z` finds no
+    window, and says only that both calendars need another year's holidays, which wouldn't help.
+    `ask` doesn't name trading either. Only `check` does.
+13. **An old extra window shuts a system that's always open.** Give payments a second window for
+    2026-06-06 alone, on a calendar that ends with 2026. The same search finds no window all year,
+    though a window can only add time. It's 6 again, for a window, and the calendar is named.
+14. **Calendars that never end slow every call.** Forty with no holidays, from 1970 to 9998, made one
+    `check` of a 40-system bank take 3.8 s and 750 MB.
