@@ -600,3 +600,15 @@ test "a live system keeps its freezes, even if it's reached only through a retir
     ])
   })
 }
+
+test "a null doesn't pass for a field that's left out" with scenarios {
+  with_tool(() => {
+    policy = bank_json().replace(`"freeze":`, `"change": null, "freeze":`)
+    expect run_on(policy, "check policy ledger --change CHG-8 --at 2027-01-30T20:00Z")
+      == refused("invalid policy: exceptions.CAB-1042.change: is null")
+
+    no_months = bank_json().replace(`"D+1 06:00"`, `"D+1 06:00", "months": null`)
+    expect run_on(no_months, "check policy ledger --at 2027-01-08T00:00Z")
+      == refused("invalid policy: systems.ledger.windows[0].months: is null")
+  })
+}
