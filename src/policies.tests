@@ -69,6 +69,30 @@ test "a system may be retired, by true or false alone" {
     .starts_with("systems.trading.retired: ")
 }
 
+// Returns the steps to each value in the JSON, starting with the whole of it.
+fn every_place(node: json.Node) -> List<List<Text>> {
+  var places: List<List<Text>> = [[]]
+  for member in node.as_object() else json.no_members {
+    for steps in every_place(member.value) { places.push([Text(member.name)] + steps) }
+  }
+
+  for at, item in (node.as_list() else json.no_items).list() {
+    for steps in every_place(item) { places.push(["{at}"] + steps) }
+  }
+
+  places
+}
+
+// The draft is generated from its type, so a field that's added later is tried too.
+test "a null is refused in place of any value of a policy" (draft: Draft) {
+  written = json.parse(json.encode(draft))
+  for steps in every_place(written.root()) {
+    var tree = written.tree()
+    expect tree.put_at(steps.map(step => step[..]), :null)
+    expect Policy.parse(tree.json()) fails InvalidPolicy { reason: "is null", .. }
+  }
+}
+
 type SpareYear = Int where 2026 <= it <= 2029
 
 // The holidays may be in any order, and those of 2027 and 2028 are at a weekend.
