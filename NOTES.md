@@ -33,6 +33,7 @@
     withdrawn.
 14. A retired system's own windows and freezes never hold up a change.
 15. Retiring a system never takes away a start that was allowed for a change to other systems.
+16. A policy with a `null` is never accepted.
 
 ## Other rules
 - A change could disturb the changed systems and all that depend on them, directly or not, and not
@@ -40,10 +41,10 @@
 - A chain goes around retired systems if it can, even if that's longer. Of the systems that a freeze
   covers, one that's reached only through a retired system is named only if there's no other.
 - If a change names several systems that are retired or unknown, the first of them is reported.
-- A retired system still needs its `windows`, which may be empty, and `"retired": null` is refused.
-  So is an exception to a firm freeze that covers only retired systems.
-- An exception lifts its freeze on every system that the freeze covers. If its `change` is left out
-  or `null`, it does so for every change.
+- A retired system still needs its `windows`, which may be empty. An exception to a firm freeze is
+  refused even if that covers only retired systems.
+- An exception lifts its freeze on every system that the freeze covers. If its `change` is left out,
+  it does so for every change.
 - A change's name has to match exactly, in case and spaces too. `--change` takes any text, even a
   blank one, which no exception can have.
 - An exception is named even if others lift the same minutes. For a window it's named if it lifts

@@ -122,6 +122,7 @@ fn main() {
 ## The policy
 
 It's JSON, as in [examples/bank.json](examples/bank.json). Each section maps names to entries.
+An optional field may be left out, but `null` is refused everywhere.
 
 | Section | Each entry has |
 |-|-|

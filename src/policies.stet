@@ -32,6 +32,8 @@ pub data Freeze { systems: Names, when: Schedule, firm: Bool = false }
 pub data Exception { freeze: Name, change: Name? = none, from: Instant, until: Instant }
   where from.minute < until.minute, "`until` must be after `from`"
 
+Exception is Json { null_is_none = false }
+
 // A policy as it's written, before its names are checked.
 pub data Draft {
   calendars: Map<Name, Calendar>,
@@ -92,7 +94,8 @@ pub type Policy { internal readonly draft: Draft, internal readonly regions: Reg
   }
   claim @draft.leaves_no_freeze_out(@regions)
 
-// Reads JSON. An unknown field or a repeated name is refused, since either could hide a freeze.
+// Reads JSON. An unknown field, a repeated name or a null is refused, since any of them could hide
+// a freeze. A record with an optional field has to refuse its null itself, by `null_is_none`.
 pub fn Policy.parse(source: [u8]) -> Policy fails InvalidPolicy {
   draft = json.decode_strict<Draft>(source) catch e {
     fail InvalidPolicy { path: e.path, reason: "{e.reason}" }

@@ -1,6 +1,7 @@
 // Works out the minutes of a recurring freeze or window.
 part reach, lemmas/schedules
 
+import json { Json }
 import time { Date }
 import tzdata
 import zone { Zone }
@@ -28,6 +29,8 @@ pub type Days =
 pub data Schedule { calendar: Text, on: Days, months: Months? = none, from: Edge, until: Edge }
   where from.is_always_before(until),
     "`until` must always be after `from`. For the next day, write D+1"
+
+Schedule is Json { null_is_none = false }
 
 pub spec fn Schedule.chooses(self, day: Int, days: BusinessDays) -> Bool {
   date = time.date_of_epoch_day(day)
