@@ -612,3 +612,38 @@ test "a null doesn't pass for a field that's left out" with scenarios {
       == refused("invalid policy: systems.ledger.windows[0].months: is null")
   })
 }
+
+test "a calendar's zone has to name a place, even if nothing uses the calendar" with scenarios {
+  with_tool(() => {
+    fixed = bank_json().replace("America/New_York", "EST")
+    expect run_on(fixed, "check policy payments --at 2027-07-07T20:15Z")
+      == refused(`invalid policy: calendars.new-york: zone "EST" doesn't name a place`)
+
+    spare = `"spare": {"zone": "Etc/GMT-5", "first_year": 2027, "last_year": 2027, "holidays": []},`
+    expect run_on(with_calendar(bank_json(), spare), "check policy payments --at 2027-01-08T00:00Z")
+      == refused(`invalid policy: calendars.spare: zone "Etc/GMT-5" doesn't name a place`)
+  })
+}
+
+fn with_calendar(policy: Str, entry: Str) -> Text {
+  policy.replace(`"calendars": {`, `"calendars": {` + entry)
+}
+
+test "a calendar may be in UTC or under a place's older name, and --zone may be any zone"
+    with scenarios {
+  with_tool(() => {
+    servers = `"servers": {"zone": "ZONE", "first_year": 2027, "last_year": 2027, "holidays": []},`
+    policy = with_calendar(bank_json(), servers.replace("ZONE", each("UTC", "Etc/UTC")))
+      .replace("America/New_York", "US/Eastern")
+      .replace(
+        `"london", "on": "every_day", "from": "00:00"`,
+        `"servers", "on": "every_day", "from": "00:00"`,
+      )
+    expect run_on(policy, "check policy payments --at 2027-07-07T20:15Z --zone EST") == printed(1, [
+      "Rejected: Wed 2027-07-07T15:15-05:00 to Wed 2027-07-07T17:30-05:00",
+      "Freeze dollar-cutoff, on payments",
+      "  chain: payments",
+      "  Wed 2027-07-07T16:30-05:00 to Wed 2027-07-07T17:30-05:00, starting in the observation",
+    ])
+  })
+}
