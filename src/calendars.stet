@@ -43,6 +43,11 @@ pub spec fn Calendar.leaves_no_year_out(self) -> Bool {
   @holidays.size == 0 or every year in @first_year..@last_year + 1 { @has_holiday_in(year) }
 }
 
+// Other zones may mislead: EST has no summer time, and Etc/GMT-5 is five hours ahead of UTC.
+pub fn Calendar.is_in_utc_or_a_place(self) -> Bool {
+  @zone is "UTC" | "Etc/UTC" or @zone.has('/') and not @zone.starts_with("Etc/")
+}
+
 // `fuller` is this calendar with any more years, which may have any holidays.
 pub spec fn Calendar.is_part_of(self, fuller: Calendar) -> Bool {
   fuller.has_year(@first_year)

@@ -70,10 +70,12 @@ pub spec fn Draft.can_waive(self, name: Text) -> Bool {
   @freezes.get(name) is some(freeze) and not freeze.firm
 }
 
-// Every name refers to something, every date is in its calendar's years, no calendar has holidays
-// for only some of them, and no exception is to a firm freeze.
+// Every name refers to something, every zone is UTC or a place, every date is in its calendar's
+// years, no calendar has holidays for only some of them, and no exception is to a firm freeze.
 pub spec fn Draft.is_sound(self) -> Bool {
-  (every _, calendar in @calendars { calendar.leaves_no_year_out() })
+  (every _, calendar in @calendars {
+    calendar.is_in_utc_or_a_place() and calendar.leaves_no_year_out()
+  })
     and (every _, system in @systems { @has_all_for_system(system) })
     and (every _, freeze in @freezes { @has_all_for_freeze(freeze) })
     and every _, exception in @exceptions { @can_waive(exception.freeze) }

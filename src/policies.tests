@@ -26,6 +26,28 @@ test "a name that refers to nothing is refused" {
   expect mistake("Europe/London", "London") == `calendars.london: there is no zone named "London"`
 }
 
+// These are the first parts of all the names that are for places.
+const areas = "Africa America Antarctica Arctic Asia Atlantic Australia Europe Indian Pacific"
+  + " Brazil Canada Chile Mexico US"
+
+test "of all the zones that there are, a calendar may have just UTC and those of places" {
+  for name in tzdata.names() {
+    is_place = areas.words().any(area => name.starts_with("{area}/"))
+    expect mistake("America/New_York", name)
+      == if is_place or name is "UTC" | "Etc/UTC" {
+        "accepted"
+      } else {
+        `calendars.new-york: zone "NAME" doesn't name a place`.replace("NAME", name)
+      }
+  }
+}
+
+test "a zone that doesn't exist is called unknown, whatever its name looks like" {
+  name = each("est", "utc", "etc/GMT-5", "Etc/GMT-50", "America/Gotham", "")
+  expect mistake("America/New_York", name)
+    == `calendars.new-york: there is no zone named "NAME"`.replace("NAME", name)
+}
+
 test "a slip that would hide a freeze is refused" {
   expect mistake(`"stress-test"`, `"month-end"`) == "freezes.month-end: appears twice"
   expect mistake("depends_on", "depends")
