@@ -33,7 +33,8 @@
     withdrawn.
 14. A retired system's own windows and freezes never hold up a change.
 15. Retiring a system never takes away a start that was allowed for a change to other systems.
-16. A policy with a `null` is never accepted.
+16. A policy with a `null`, or with a calendar's zone that is neither UTC nor a place, is never
+    accepted.
 
 ## Other rules
 - A change could disturb the changed systems and all that depend on them, directly or not, and not

@@ -131,6 +131,10 @@ An optional field may be left out, but `null` is refused everywhere.
 | `freezes` | The `systems` that it covers, a schedule for `when`, and `"firm": true` if it can't be waived |
 | `exceptions` (optional) | One `freeze` that isn't firm, and the times `from` and `until`, each with its offset from UTC. If it has a `change`, it applies only under exactly that name |
 
+Every calendar's zone, used or not, must be `UTC`, `Etc/UTC`, or a name that has a `/` and doesn't
+begin with `Etc/`, such as `America/New_York`. So `EST`, `GMT`, `Japan` and `Etc/GMT-5` are refused,
+though `--zone` takes them. Naming the wrong place can't be noticed.
+
 If a calendar lists any holiday, each of its years must have at least one, and one at a weekend
 counts. An empty list means no holidays in any year. A year that's only partly listed can't be
 noticed, and its missing holidays are taken for business days.
@@ -206,6 +210,7 @@ a system that's unknown or retired.
 
 - Once its JSON has been read, a policy is refused for each of these, and for nothing else:
   - a name or a zone that refers to nothing
+  - a calendar's zone that's neither UTC nor a place
   - a schedule's date that's outside its calendar's years
   - a freeze that falls on no day, or misses a date that it lists
   - a calendar with holidays for only some of its years

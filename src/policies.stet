@@ -148,6 +148,11 @@ fn Draft.check(self) {
   claim succeeds == @is_sound()
 
   for name, calendar in @calendars {
+    if not calendar.is_in_utc_or_a_place() {
+      reason = "zone {json.quote(calendar.zone)} doesn't name a place"
+      fail InvalidPolicy { path: "calendars.{name}", reason }
+    }
+
     if calendar.first_year_left_out() is some(year) {
       fail InvalidPolicy { path: "calendars.{name}.holidays", reason: "there are none for {year}" }
     }
