@@ -97,13 +97,21 @@ test "a system that the policy lacks is refused" {
   }
 }
 
-test "a retired system is refused as if the policy lacked it, and check_systems says why" {
+// Returns the reason that each of the calls gives for refusing the change.
+fn refusals(policy: Policy, change: Change) -> List<Text> {
+  var reasons = List<Text>()
+  _ = next_windows(policy, change, 0, 1000, 1, none) catch e { reasons.push("{e}") }
+  _ = check(policy, change, 0, none) catch e { reasons.push("{e}") }
+  _ = ask(policy, change, 0, 1000, none) catch e { reasons.push("{e}") }
+  _ = exceptions_used(policy, change, [], none) catch e { reasons.push("{e}") }
+  check_systems(policy, change) catch e { reasons.push("{e}") }
+  reasons
+}
+
+test "every call says that a retired system is retired" {
   policy = Policy.parse(with_retired(bank_json(), "trading"))
   change = Change { ..change_to("ledger"), systems: ["ledger", "trading"] }
-  expect exceptions_used(policy, change, [], none) fails UnknownSystem { name: "trading" }
-  expect ask(policy, change, 0, 1000, none) fails UnknownSystem { name: "trading" }
-  expect check(policy, change, 0, none) fails UnknownSystem { name: "trading" }
-  expect next_windows(policy, change, 0, 1000, 1, none) fails UnknownSystem { name: "trading" }
+  expect refusals(policy, change) == List.filled(5, Text(`system "trading" is retired`))
 
   expect check_systems(policy, change) fails RetiredSystem { name: "trading" }
   expect check_systems(policy, change_to("legder")) fails UnknownSystem { name: "legder" }
