@@ -1,15 +1,7 @@
 # Notes
 
 ## Open questions about the spec
-1. **Should a change still reach a live system that depends on it only through a retired one?** Say
-   that ledger is retired, and payments still lists it. If ledger simply weren't there, a change to
-   the database would be offered during payments' cutoff, against rule 2. So for now payments still
-   counts, and its chain shows ledger, since rule 6 needs a real one. If payments no longer needs
-   the database, take ledger out of its `depends_on`.
-2. **May the library's calls gain a failure?** A second type of failure, or a field in
-   `UnknownSystem`, would stop some of today's programs from compiling. So for now the calls refuse
-   a retired system as an `UnknownSystem`, and `check_systems` gives the reason that the command
-   does.
+None.
 
 ## Rules that must always hold
 1. If I start at an offered time, and begin my rollback at the last moment, it finishes inside the
@@ -35,6 +27,7 @@
 15. Retiring a system never takes away a start that was allowed for a change to other systems.
 16. A policy with a `null`, or with a calendar's zone that is neither UTC nor a place, is never
     accepted.
+17. The library and the command give the same reason for refusing a system.
 
 ## Other rules
 - A change could disturb the changed systems and all that depend on them, directly or not, and not

@@ -84,8 +84,8 @@ policy mentions it, and its entry and freezes are still checked for mistakes.
 Add this folder to a project with `stet add DIR bank/change_windows`. change_windows.stet has the
 calls. Times are minutes since 1970 in UTC, and lengths are minutes. A call that takes a change
 takes its name too, as a last argument that may be left out. It fails with `UnknownSystem` if the
-change names a system that's unknown or retired. To tell those apart, as the command does, first
-call `check_systems`, which fails with `RetiredSystem` for a retired one.
+change names a system that the policy lacks, or with `RetiredSystem` if it names a retired one, and
+the command prints those same reasons. `check_systems` makes that check and no other.
 
 ```stet
 import io
@@ -204,7 +204,7 @@ A start *suits* if every minute is clear, up to the end of a rollback begun at t
   withdrawn, a change that was allowed within that time still is.
 
 **Proved of those four calls, and of `check_systems`:** each refuses a change exactly when it names
-a system that's unknown or retired.
+a system that's unknown or retired. It names the first such system, and says which of the two it is.
 
 **Proved of the policy and its schedules,** which is what those rules rest on:
 
@@ -249,7 +249,7 @@ list isn't empty, a holiday is in its calendar's years and an `until` is after i
 - That a chain is the shortest that avoids retired systems, or the shortest of all if none does.
 - That a rejection names every system whose windows are shut.
 - That deleting the retired systems would alter no answer, unless it cut a live system off.
-- Which date, year or system a refusal names, and whether it calls a system unknown or retired.
+- The words of each refusal, and which date, year or name the refusal of a policy gives.
 - That exceptions are named in the policy's order, and that no exception or freeze is listed twice.
 - The library's helpers for times: `minute_from`, `moment_of` and a window's `span`.
 - That a call returns, and doesn't panic.

@@ -49,7 +49,7 @@ pub fn next_windows(
   until: Minute,
   count: Count,
   change_name: Text? = none,
-) -> Search fails UnknownSystem {
+) -> Search fails UnknownSystem | RetiredSystem {
   claim same as planner.next_windows
 
   planner.next_windows(policy, change, from, until, count, change_name)
@@ -62,7 +62,7 @@ pub fn check(
   change: Change,
   start: Minute,
   change_name: Text? = none,
-) -> List<Objection> fails UnknownSystem {
+) -> List<Objection> fails UnknownSystem | RetiredSystem {
   claim same as planner.check
 
   planner.check(policy, change, start, change_name)
@@ -78,7 +78,7 @@ pub fn ask(
   from: Minute,
   until: Minute,
   change_name: Text? = none,
-) -> Inquiry fails UnknownSystem {
+) -> Inquiry fails UnknownSystem | RetiredSystem {
   claim same as planner.ask
 
   planner.ask(policy, change, from, until, change_name)
@@ -92,14 +92,13 @@ pub fn exceptions_used(
   change: Change,
   times: [Span],
   change_name: Text? = none,
-) -> List<List<UsedException>> fails UnknownSystem {
+) -> List<List<UsedException>> fails UnknownSystem | RetiredSystem {
   claim same as planner.exceptions_used
 
   planner.exceptions_used(policy, change, times, change_name)
 }
 
-// Says why the calls above would refuse the change, if they would. They fail with `UnknownSystem`
-// for a retired system too, and this tells the two apart.
+// Fails as the calls above would, if the change names a system that's unknown or retired.
 pub fn check_systems(policy: Policy, change: Change) fails UnknownSystem | RetiredSystem {
   claim same as planner.check_systems
 

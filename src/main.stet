@@ -111,7 +111,6 @@ type Question { policy: Policy, change: Change, change_name: Text?, zone: Zone }
 
 fn Question.new(options: Options, file: cli.File, systems: Systems, local: Zone) -> Question {
   (policy, change) = (Policy.parse(io.read(file.path())), options.change(systems))
-  change_windows.check_systems(policy, change)
   Question { policy, change, change_name: options.change_name, zone: local }
 }
 

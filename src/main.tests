@@ -587,7 +587,6 @@ test "no time is left out for holidays that only a retired system needs" with sc
   })
 }
 
-// NOTES.md has an open question about this.
 test "a live system keeps its freezes, even if it's reached only through a retired one"
     with scenarios {
   with_tool(() => {

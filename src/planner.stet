@@ -46,8 +46,10 @@ pub fn next_windows(
   until: Minute,
   count: Count,
   change_name: Text?,
-) -> Search fails UnknownSystem {
+) -> Search fails UnknownSystem | RetiredSystem {
   claim succeeds == policy.can_change(change.systems)
+  claim if fails UnknownSystem(e) { policy.refuses_as_unknown(change.systems, e.name) }
+  claim if fails RetiredSystem(e) { policy.refuses_as_retired(change.systems, e.name) }
 
   // A start is offered exactly when it suits, unless it comes after `count` other windows.
   claim if succeeds {
@@ -62,7 +64,7 @@ pub fn next_windows(
 
   claim if succeeds { timetables.are_windows_for(result.windows, change) }
 
-  check_known(policy, change)
+  check_systems(policy, change)
   timetable = policy.timetable(Span { start: from, end: until }, change_name)
   var windows = timetable.windows(change)
   proof policies.same_starts_suit(policy, timetable, change, change_name)
@@ -80,8 +82,10 @@ pub fn next_windows(
 // Returns all that's in the way of starting the change at `start`. If that's nothing, it may go
 // ahead.
 pub fn check(policy: Policy, change: Change, start: Minute, change_name: Text?) -> List<Objection>
-    fails UnknownSystem {
+    fails UnknownSystem | RetiredSystem {
   claim succeeds == policy.can_change(change.systems)
+  claim if fails UnknownSystem(e) { policy.refuses_as_unknown(change.systems, e.name) }
+  claim if fails RetiredSystem(e) { policy.refuses_as_retired(change.systems, e.name) }
   claim if succeeds {
     result.is_empty() == policy.suits(change, start, change_name)
   }
@@ -105,7 +109,7 @@ pub fn check(policy: Policy, change: Change, start: Minute, change_name: Text?) 
     }
   }
 
-  check_known(policy, change)
+  check_systems(policy, change)
   needed = change.span_from(start)
   timetable = policy.timetable(needed, change_name)
   proof policies.same_starts_suit(policy, timetable, change, change_name)
@@ -121,8 +125,10 @@ pub fn ask(
   from: Minute,
   until: Minute,
   change_name: Text?,
-) -> Inquiry fails UnknownSystem {
+) -> Inquiry fails UnknownSystem | RetiredSystem {
   claim succeeds == policy.can_change(change.systems)
+  claim if fails UnknownSystem(e) { policy.refuses_as_unknown(change.systems, e.name) }
+  claim if fails RetiredSystem(e) { policy.refuses_as_retired(change.systems, e.name) }
   claim if succeeds {
     match result.advice {
       :go_ahead(start) | :ask_for(start, _) =>
@@ -145,7 +151,7 @@ pub fn ask(
       and found == freezes
   }
 
-  check_known(policy, change)
+  check_systems(policy, change)
   period = Span { start: from, end: until }
   timetable = policy.timetable(period, change_name)
   affected = affected_by(timetable.dependencies, change.systems)
@@ -175,30 +181,28 @@ pub fn exceptions_used(
   change: Change,
   times: [Span],
   change_name: Text?,
-) -> List<List<UsedException>> fails UnknownSystem {
+) -> List<List<UsedException>> fails UnknownSystem | RetiredSystem {
   claim succeeds == policy.can_change(change.systems)
+  claim if fails UnknownSystem(e) { policy.refuses_as_unknown(change.systems, e.name) }
+  claim if fails RetiredSystem(e) { policy.refuses_as_retired(change.systems, e.name) }
   claim if succeeds {
     result.size == times.size and every at, span in times {
       policy.uses_just(result[at], change.systems, span, change_name)
     }
   }
 
-  check_known(policy, change)
+  check_systems(policy, change)
   policy.exceptions_used(change.systems, times, change_name)
 }
 
 // Refuses the first of the change's systems that the policy lacks or has retired.
 pub fn check_systems(policy: Policy, change: Change) fails UnknownSystem | RetiredSystem {
   claim succeeds == policy.can_change(change.systems)
+  claim if fails UnknownSystem(e) { policy.refuses_as_unknown(change.systems, e.name) }
+  claim if fails RetiredSystem(e) { policy.refuses_as_retired(change.systems, e.name) }
 
   for name in change.systems {
     system = policy.draft.systems.get(name) else fail UnknownSystem { name }
     if system.retired { fail RetiredSystem { name } }
   }
-}
-
-// The other calls refuse a retired system as if it weren't there. A second type of failure, or a
-// new field in this one, would stop their callers' matches and patterns from compiling.
-fn check_known(policy: Policy, change: Change) fails UnknownSystem {
-  check_systems(policy, change) catch RetiredSystem { name } { fail UnknownSystem { name } }
 }

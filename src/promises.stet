@@ -7,9 +7,7 @@ import ./changes { Change }
 import ./clocks { Minute }
 import ./dependencies { affected_by, is_chain }
 import ./objections { Objection }
-import ./planner {
-  Advice, Count, UnknownSystem, ask, check, check_systems, exceptions_used, next_windows,
-}
+import ./planner { Advice, Count, ask, check, exceptions_used, next_windows }
 import ./policies { Ban, Chain, Policy, UsedException, lists }
 import ./spans { Span, covers }
 import ./timetables { Bar, Timetable, Window, offers }

@@ -80,25 +80,3 @@ pub proof fn retiring_takes_no_start_away(
     if after.could_disturb(change.systems, system) { before.could_disturb(change.systems, system) }
   }
 }
-
-// Every call names the first of the change's systems that's unknown or retired, and says which.
-pub proof fn refusals_give_the_true_reason(
-  policy: Policy,
-  change: Change,
-  from: Minute,
-  until: Minute,
-  count: Count,
-  times: [Span],
-  change_name: Text?,
-  name: Text,
-) {
-  require change.systems.first_where(each => not policy.can_change([each])) == name
-
-  claim [
-    next_windows(policy, change, from, until, count, change_name) fails UnknownSystem { name },
-    check(policy, change, from, change_name) fails UnknownSystem { name },
-    ask(policy, change, from, until, change_name) fails UnknownSystem { name },
-    exceptions_used(policy, change, times, change_name) fails UnknownSystem { name },
-    check_systems(policy, change) fails UnknownSystem { name },
-  ].all(says_so => says_so == not policy.draft.systems.has(name))
-}

@@ -19,6 +19,21 @@ internal spec fn Policy.can_change(self, names: [Text]) -> Bool {
   @has_systems(names) and every name in names { not @is_retired(name) }
 }
 
+// The system is the first of `names` that can't be changed.
+spec fn Policy.refuses_first(self, names: [Text], system: Text) -> Bool {
+  any at, name in names {
+    name == system and @can_change(names[..at]) and not @can_change([name])
+  }
+}
+
+internal spec fn Policy.refuses_as_unknown(self, names: [Text], system: Text) -> Bool {
+  @refuses_first(names, system) and not @draft.systems.has(system)
+}
+
+internal spec fn Policy.refuses_as_retired(self, names: [Text], system: Text) -> Bool {
+  @refuses_first(names, system) and @is_retired(system)
+}
+
 internal spec fn Policy.depends(self, system: Text, on: Text) -> Bool {
   any name, entry in @draft.systems { name == system and lists(entry.depends_on, on) }
 }

@@ -92,32 +92,41 @@ END
 stet build named.stet --dev -o named
 ./named | diff expected -
 
-# A caller that knows only of UnknownSystem still compiles, and is refused a retired system.
+# A caller can tell a retired system from an unknown one, by the call's own failure.
 cat > retired.stet <<'END'
 import bank/change_windows as windows { Change, Policy, RetiredSystem, UnknownSystem }
 
 const bank: [u8] = embed "bank.json"
 
-fn is_allowed(policy: Policy, change: Change) -> Bool fails UnknownSystem {
-  windows.check(policy, change, 0).is_empty()
-}
-
 fn main() {
   policy = Policy.parse(bank.replace(`"trading": {`, `"trading": {"retired": true,`))
-  change = Change { systems: ["ledger", "trading"], rollout: 45, observation: 60, rollback: 30 }
-  _ = is_allowed(policy, change) catch UnknownSystem { name } { Console.print("no {name}") }
-  windows.check_systems(policy, change) catch RetiredSystem(retired) { Console.print("{retired}") }
+  for system in ["trading", "tarding"] {
+    change = Change { systems: ["ledger", system], rollout: 45, observation: 60, rollback: 30 }
+    _ = windows.check(policy, change, 0) catch e {
+      match e {
+        UnknownSystem { name } => Console.print("no {name}")
+        RetiredSystem { name } => Console.print("no more {name}")
+      }
+    }
+
+    windows.check_systems(policy, change) catch e { Console.print("{e}") }
+  }
 }
 END
 
 cat > expected <<'END'
-no trading
+no more trading
 system "trading" is retired
+no tarding
+there is no system named "tarding"
 END
 
 stet build retired.stet --dev -o retired
 ./retired | diff expected -
 
-# The README's example has to compile here too.
+# The README's example has to build here too, and to stop with the command's reason.
 sed -n '/^```stet$/,/^```$/{/^```/!p}' "$library/README.md" > example.stet
-stet check example.stet
+stet build example.stet --dev -o example
+sed 's/"ledger": {/&"retired": true,/' "$library/examples/bank.json" > bank.json
+if ./example 2> reason; then exit 1; fi
+grep -F 'system "ledger" is retired' reason
