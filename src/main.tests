@@ -646,3 +646,69 @@ test "a calendar may be in UTC or under a place's older name, and --zone may be 
     ])
   })
 }
+
+// Returns the example with a freeze on payments for one date of a calendar that ends with 2026.
+fn bank_frozen_once(date: Str, from: Str, until: Str) -> Text {
+  calendar = `
+    "london-2026": {"zone": "Europe/London", "first_year": 2026, "last_year": 2026,
+                    "holidays": ["2026-01-01", "2026-12-25"]},
+    `
+  freeze = `
+    "migration": {"systems": ["payments"], "when":
+      {"calendar": "london-2026", "on": {"dates": ["DATE"]}, "from": "FROM", "until": "UNTIL"}},
+    `
+  with_calendar(bank_json(), calendar)
+    .replace(`"freezes": {`, `"freezes": {` + freeze)
+    .replace("DATE", date)
+    .replace("FROM", from)
+    .replace("UNTIL", until)
+}
+
+test "a freeze and a window for one day last June leave this year's windows as they were"
+    with scenarios {
+  with_tool(() => {
+    extra = `
+      , {"calendar": "london-2026", "on": {"dates": ["2026-06-06"]},
+         "from": "00:00", "until": "24:00"}
+      `
+    policy = bank_frozen_once("2026-06-06", "T-1 17:00", "T+1 09:00")
+      .replace(`"D+1 06:00"}`, `"D+1 06:00"}` + each("", extra))
+    expect run_on(policy, "next policy database --from 2027-01-07T12:00Z -n 2") == printed(0, [
+      "Window Fri 2027-01-08T00:00Z to Fri 2027-01-08T05:00Z",
+      "  start by Fri 2027-01-08T02:45Z, roll back by Fri 2027-01-08T04:30Z",
+      "Window Sat 2027-01-09T00:00Z to Sat 2027-01-09T06:00Z",
+      "  start by Sat 2027-01-09T03:45Z, roll back by Sat 2027-01-09T05:30Z",
+    ])
+  })
+}
+
+test "a freeze on a listed date keeps the plain days that take it past its calendar"
+    with scenarios {
+  with_tool(() => {
+    policy = bank_frozen_once("2026-12-31", "00:00", "D+1 24:00")
+    expect run_on(policy, "check policy payments --at 2027-01-01T23:00Z") == printed(1, [
+      "Rejected: Fri 2027-01-01T23:00Z to Sat 2027-01-02T01:15Z",
+      "Freeze migration, on payments",
+      "  chain: payments",
+      "  Fri 2027-01-01T23:00Z to Sat 2027-01-02T00:00Z, starting in the rollout",
+    ])
+  })
+}
+
+test "a freeze on a listed date needs holidays if its business days run off its calendar"
+    with scenarios {
+  with_tool(() => {
+    (date, from, until) =
+      each(("2026-12-31", "00:00", "T+1 09:00"), ("2026-01-02", "T-1 17:00", "24:00"))
+    expect run_on(
+      bank_frozen_once(date, from, until),
+      "check policy payments --at 2027-01-09T12:00Z",
+    )
+      == printed(1, [
+        "Rejected: Sat 2027-01-09T12:00Z to Sat 2027-01-09T14:15Z",
+        "Calendar london-2026 needs another year's holidays, for payments",
+        "  chain: payments",
+        "  Sat 2027-01-09T12:00Z to Sat 2027-01-09T14:15Z, starting in the rollout",
+      ])
+  })
+}
