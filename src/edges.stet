@@ -54,6 +54,8 @@ pub spec fn Edge.minute_for(self, day: Int, business_days: BusinessDays) -> Int 
   @day_for(day, business_days) * 24 * 60 + @minute
 }
 
+pub spec fn Edge.counts_business_days(self) -> Bool { @unit is :business_days and @count != 0 }
+
 // Returns the local minute of this edge for `day`.
 pub fn Edge.on(self, day: Int, business_days: BusinessDays) -> Int {
   claim result == @minute_for(day, business_days)

@@ -767,6 +767,12 @@ test "many generated banks have an edge at a time that the clocks skip or repeat
   expect in_doubt > 25
 }
 
+fn with_more_years(calendar: Calendar) -> Calendar {
+  // Every year needs a holiday, and June's is too far away to matter.
+  holidays = List.filled_by(3, at => Date { year: 2026 + at, month: 6, day: 15 })
+  Calendar { ..calendar, first_year: 2026, last_year: 2028, holidays: calendar.holidays + holidays }
+}
+
 test "whatever the holidays of the years that a calendar lacks, its windows still suit" (
   seed: u64,
 ) {
@@ -776,13 +782,7 @@ test "whatever the holidays of the years that a calendar lacks, its windows stil
   new_year = Date { year, month: 1, day: 1 }.day_number()
   var long = copy short
   for _, edit calendar in long.calendars {
-    calendar.first_year = 2026
-    calendar.last_year = 2028
-    for each_year in 2026..=2028 {
-      // Every year needs a holiday, and June's is too far away to matter.
-      calendar.holidays.push(Date { year: each_year, month: 6, day: 15 })
-    }
-
+    calendar = with_more_years(calendar)
     for day in new_year - 8..new_year + 8 {
       date = Date.from_day_number(day)
       if date.year != 2027 and rng.below(2) == 0 { calendar.holidays.push(date) }
@@ -901,4 +901,110 @@ test "holidays are asked for just as far as some would let another year's day re
     Span { start: start - place.before, end: known_from - place.before },
     Span { start: known_until - place.before, end: end - place.before },
   ]
+}
+
+// Returns a day within a few of the start or the end of 2027.
+fn draw_outer_date(edit rng: random.Rng) -> Date {
+  if rng.below(2) == 0 {
+    Date { year: 2027, month: 1, day: 1 + rng.below(6) }
+  } else {
+    Date { year: 2027, month: 12, day: 31 - rng.below(6) }
+  }
+}
+
+// Returns a schedule for a few dates at the ends of 2027, on one of the bank's calendars.
+fn draw_one_off(edit rng: random.Rng, bank: Draft) -> Schedule {
+  Schedule {
+    ..draw_schedule(edit rng, bank, 1 + rng.below(4)),
+    on: :dates(List.filled_by(1 + rng.below(3), _ => draw_outer_date(edit rng))),
+    months: if rng.below(5) == 0 { [[1, 12][rng.below(2)]] } else { none },
+  }
+}
+
+// Returns the twelve days around the start or the end of 2027.
+fn draw_new_year(edit rng: random.Rng) -> Span {
+  midnight = Date { year: 2027 + rng.below(2), month: 1, day: 1 }.day_number() * 1440
+  Span { start: midnight - searched_minutes / 2, end: midnight + searched_minutes / 2 }
+}
+
+fn is_in_2027(local: Int) -> Bool { Date.from_day_number(local / 1440).year == 2027 }
+
+test "listed dates have their own minutes, and need holidays only if business days run off" (
+  seed: u64,
+) {
+  var rng = random.new(seed), bank = Draft { calendars: Map(), systems: Map(), freezes: Map() }
+  place = [Place.riyadh, Place.hawaii][rng.below(2)]
+  holidays = List.filled_by(rng.below(4), _ => draw_outer_date(edit rng))
+  calendar = Calendar { ..draw_calendar(edit rng, place), holidays }
+  bank.calendars[place.name] = calendar
+  (when, period) = (draw_one_off(edit rng, bank), draw_new_year(edit rng))
+  bank.systems["a"] = System { windows: [when] }
+  is_freeze = can_be_a_freeze(when, calendar)
+  if is_freeze { bank.freezes["f"] = Freeze { systems: ["a"], when } }
+
+  :dates(dates) = when.on else panic("a one-off lists its dates")
+  var is_own = List.filled(searched_minutes, false), runs_off = false
+  for day in dates.map(date => date.day_number()).filter(day => is_chosen(when, calendar, day)) {
+    (start, end) = (local_minute(when.from, calendar, day), local_minute(when.until, calendar, day))
+    mark(edit is_own, start - period.start, end - period.start, true)
+    for (edge, local) in [(when.from, start), (when.until, end)] {
+      if edge.unit is :business_days and not is_in_2027(local - edge.minute) { runs_off = true }
+    }
+  }
+
+  is_unknown =
+    List.filled_by(searched_minutes, at => runs_off and not is_in_2027(period.start + at))
+  is_frozen =
+    List.filled_by(searched_minutes, at => is_freeze and is_own[at] and not is_unknown[at])
+  is_shut = List.filled_by(searched_minutes, at => not is_own[at] and not is_unknown[at])
+
+  start = period.start - place.before
+  throughout = Change { systems: ["a"], rollout: searched_minutes, observation: 0, rollback: 0 }
+  objections = planner.check(Policy(bank), throughout, start, none)
+  for (cause, holds) in [
+    (Cause.freeze("f"), is_frozen),
+    (Cause.outside_windows, is_shut),
+    (Cause.beyond_calendar(place.name), is_unknown),
+  ] {
+    expect (objections.first_where(each => each.cause == cause)?.minutes else [])
+      == runs(holds, start)
+  }
+}
+
+test "listed dates that count no business days give the same answers, whatever their years" (
+  seed: u64,
+) {
+  var rng = random.new(seed)
+  var (short, change) = draw_bank_and_change(edit rng)
+  for _, edit calendar in short.calendars { calendar = with_more_years(calendar) }
+
+  // This calendar has just 2027, and nothing but the one-offs uses it.
+  var own = Draft { calendars: Map(), systems: Map(), freezes: Map() }
+  place = place_of(short.calendars.keys()[0])
+  own.calendars[place.name] = draw_calendar(edit rng, place)
+  short.calendars["once"] = own.calendars[place.name]
+  for number in 0..8 {
+    when = Schedule { ..draw_one_off(edit rng, own), calendar: "once", months: none }
+    if [when.from, when.until].any(edge => edge.unit is :business_days and edge.count != 0) {
+      continue
+    }
+
+    if rng.below(2) == 0 {
+      short.systems[draw_system(edit rng)].windows.push(when)
+    } else {
+      short.freezes["once{number}"] = Freeze { systems: [draw_system(edit rng)], when }
+    }
+  }
+
+  var long = copy short
+  long.calendars["once"] = with_more_years(short.calendars["once"])
+  (few, many, period) = (Policy(short), Policy(long), draw_new_year(edit rng))
+  expect planner.next_windows(few, change, period.start, period.end, 1000, none)
+    == planner.next_windows(many, change, period.start, period.end, 1000, none)
+  expect planner.ask(few, change, period.start, period.end, none)
+    == planner.ask(many, change, period.start, period.end, none)
+
+  throughout = Change { ..change, rollout: searched_minutes }
+  expect planner.check(few, throughout, period.start, none)
+    == planner.check(many, throughout, period.start, none)
 }

@@ -311,3 +311,30 @@ pub proof fn other_years_cannot_matter(
     }
   }
 }
+
+// Listed dates that count no business days have these minutes and no others, and never ask for
+// holidays. Neither claim depends on the calendar's years.
+pub proof fn listed_dates_keep_their_own_minutes(
+  schedule: Schedule,
+  dates: Dates,
+  regions: Regions,
+  calendar: Calendar,
+) {
+  require schedule.on == :dates(dates), schedule.fits(calendar)
+  require not schedule.from.counts_business_days(), not schedule.until.counts_business_days()
+  require regions.get(schedule.calendar) is some(region) and region.follows(calendar)
+  claim every reading: Reading {
+    every minute: Int {
+      schedule.is_known_at(regions[schedule.calendar], reading, minute)
+    }
+  }
+
+  claim every local: Int {
+    schedule.has_local(regions, local) == any date in dates {
+      (from, until, day) = (schedule.from, schedule.until, time.epoch_day(date))
+      (schedule.months is not some(months) or months.has(date.month))
+        and (day + from.count) * 24 * 60 + from.minute <= local
+        and local < (day + until.count) * 24 * 60 + until.minute
+    }
+  }
+}
