@@ -13,6 +13,13 @@ pub const beyond_any_offset = 8 * minutes_per_day
 // A minute in the years 0 to 9999.
 pub type Minute = Int where first_minute <= it <= last_minute
 
+// A schedule's ends may be as far from a date as any two dates are from each other.
+pub const longest_reach = last_minute + 1 - first_minute
+
+type LocalMinute = Int where first_minute - longest_reach <= it <= last_minute + longest_reach
+
+const minutes_in_400_years = 146_097 * minutes_per_day
+
 // A minute as it's written, such as 2027-01-09T22:00Z or 2027-01-09T17:00-05:00.
 pub data Instant { minute: Minute }
 
@@ -47,7 +54,7 @@ pub type Reading =
 pub spec fn start_of(region: Zone, local: Int, reading: Reading) -> Int {
   claim local - beyond_any_offset < result < local + beyond_any_offset
 
-  minute = Minute.of(local) else return local
+  minute = LocalMinute.of(local) else return local
   range = doubt(region, minute, reading) else return local
   if reading is :longest { range.earliest } else { range.latest }
 }
@@ -55,7 +62,7 @@ pub spec fn start_of(region: Zone, local: Int, reading: Reading) -> Int {
 pub spec fn end_of(region: Zone, local: Int, reading: Reading) -> Int {
   claim local - beyond_any_offset < result < local + beyond_any_offset
 
-  minute = Minute.of(local) else return local
+  minute = LocalMinute.of(local) else return local
   range = doubt(region, minute, reading) else return local
   if reading is :longest { range.latest } else { range.earliest }
 }
@@ -79,13 +86,14 @@ data Doubt { earliest: Int, latest: Int }
 
 // Returns the range of minutes that a local time could mean. Some old offsets have seconds too.
 // It's none only if the zone contradicts itself, by skipping a time without a jump.
-fn doubt(region: Zone, local: Minute, reading: Reading) -> Doubt? {
+fn doubt(region: Zone, local: LocalMinute, reading: Reading) -> Doubt? {
   claim if result is some(range) {
     local - beyond_any_offset < range.earliest < local + beyond_any_offset
       and local - beyond_any_offset < range.latest < local + beyond_any_offset
   }
 
-  (earliest, latest) = match region.to_moment(wall_time(local)) {
+  shift = cycles_beyond_the_dates(local) * minutes_in_400_years
+  (earliest, latest) = match region.to_moment(wall_time(local - shift)) {
     :unique(moment) => (moment, moment)
     :skipped(before, after) if reading is :as_shown => {
       jump = try region.next_change(before)
@@ -95,7 +103,18 @@ fn doubt(region: Zone, local: Minute, reading: Reading) -> Doubt? {
     :ambiguous(first, last) | :skipped(first, last) => (first, last)
   }
 
-  Doubt { earliest: minute_of(earliest), latest: minute_from(latest) }
+  Doubt { earliest: minute_of(earliest) + shift, latest: minute_from(latest) + shift }
+}
+
+// Dates and weekdays repeat every 400 years, and so do a zone's first and last rules. So a time
+// outside the years 0 to 9999 is read as the one that's this many cycles earlier, inside them.
+fn cycles_beyond_the_dates(local: LocalMinute) -> Int {
+  if local > last_minute { return (local - last_minute).ceil_div(minutes_in_400_years) }
+  if local < first_minute {
+    return (local - first_minute).floor_div(minutes_in_400_years)
+  }
+
+  0
 }
 
 fn wall_time(local: Minute) -> LocalTime {

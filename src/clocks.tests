@@ -32,6 +32,25 @@ test "as it's shown, a span starts or ends at the jump over a time that the cloc
   expect to_utc(new_york, Span { start: skipped, end: skipped + 120 }, :as_shown).start == jump
 }
 
+test "a time outside the years 0 to 9999 has the offset that the zone's rules would give it" {
+  (new_york, summer) = (named("America/New_York"), last_minute + 180 * minutes_per_day)
+  expect to_utc(new_york, Span { start: last_minute + 1, end: summer }, each(Reading.all))
+    == Span { start: last_minute + 1 + 5 * 60, end: summer + 4 * 60 }
+
+  furthest = Span { start: first_minute - longest_reach, end: last_minute + longest_reach }
+  expect to_utc(named("Etc/GMT-5"), furthest, :longest)
+    == Span { start: furthest.start - 5 * 60, end: furthest.end - 5 * 60 }
+}
+
+test "every zone can convert the times at and just past the ends of those years" {
+  for name in tzdata.names() {
+    for last_inside in [first_minute, last_minute] {
+      found = to_utc(named(name), Span { start: last_inside - 1, end: last_inside + 1 }, :longest)
+      expect 2 <= found.end - found.start <= 3  // An offset with seconds adds a minute.
+    }
+  }
+}
+
 // This has the jumps of a whole day, and those that aren't on a whole minute.
 test "the jump is found for each time that any zone has skipped, or will by 2040" {
   var jumps = 0
