@@ -12,8 +12,8 @@ None.
 4. Adding a freeze never creates a new window.
 5. Every time that suits is offered, and a time is rejected exactly when it isn't offered.
 6. A rejection names each freeze in the way, with a real chain of dependencies that brought it in.
-7. Nothing is offered on a guess: not where a calendar's holidays aren't known, and not from a
-   policy with a misspelled name.
+7. Nothing is offered on a guess: not where a schedule needs holidays that aren't known, and not
+   from a policy with a misspelled name.
 8. Every freeze of an accepted policy falls on some day, and no calendar of it has holidays for only
    some of its years.
 9. No minute is offered while the clocks show a time outside all of an affected system's windows.
@@ -28,6 +28,8 @@ None.
 16. A policy with a `null`, or with a calendar's zone that is neither UTC nor a place, is never
     accepted.
 17. The library and the command give the same reason for refusing a system.
+18. A freeze or window on listed dates that counts no business days gives the same answers however
+    many years its calendar has.
 
 ## Other rules
 - A change could disturb the changed systems and all that depend on them, directly or not, and not
@@ -62,6 +64,9 @@ None.
   different zones are joined in UTC, once their ends have been converted.
 - Two names for a zone aren't the same `zone`, so windows in `US/Eastern` and in `America/New_York`
   are joined in UTC. If they meet in the hour that's shown twice, an hour is refused between them.
+- If business days run off the calendar from one listed date, in either direction, the schedule asks
+  for holidays at all times before and after the calendar's years. Nothing is counted from a date
+  that a window lists outside its `months`, and `T+0` counts nothing.
 - If a missing year could reach as far as a time that the clocks skip, a window needs that year's
   holidays as far as the jump, and a freeze as far as its longest reading.
 - A system with an empty list of windows can never be disturbed, unless it's retired.

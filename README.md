@@ -155,9 +155,13 @@ A schedule chooses some days of a calendar, and gives each a span of local time.
   takes the shortest for a time that's shown twice, and a skipped time means the moment of the jump.
 - A system's windows that touch or overlap count as one. They're joined by the local clock if their
   calendars give the same `zone`, and otherwise in UTC.
-- Nothing is offered outside the years of a calendar that an affected system uses, or as far into
-  them as some holidays would let a day outside reach, as December's month end reaches into January.
-  The answer names the calendar, so add next year's holidays early.
+- A list of `dates` is taken to be complete, so a past one-off may stay in the policy. It has exactly
+  its own minutes, even where `D+1` or `D-1` takes them outside its calendar's years, and never asks
+  for holidays. That's unless counting business days from one of its dates runs off the calendar.
+  Then nothing is offered outside the calendar's years.
+- With any other schedule that an affected system has, nothing is offered outside its calendar's
+  years, or as far into them as some holidays would let a day outside reach, as December's month end
+  reaches into January. The answer names the calendar, so add next year's holidays early.
 
 ## What's proved, and what's tested
 
@@ -222,10 +226,13 @@ a system that's unknown or retired. It names the first such system, and says whi
   chooses, however far they reach.
 - If a schedule doesn't ask for another year's holidays at some local time, they couldn't change
   what it says of that time.
+- Listed dates that count no business days never ask for holidays, and have the same local minutes
+  however many years their calendar has.
 - A system's windows in one zone are joined by the local clock. Then each unbroken stretch of a
   window or a freeze is converted to UTC by its two ends.
 - An end that the clocks show once is converted exactly, unless it's from the days when its zone's
-  offset had seconds. One that they show twice makes a freeze longer, and a window shorter.
+  offset had seconds. One that they show twice makes a freeze longer, and a window shorter. Both are
+  only tested for an end outside the years 1 to 9998.
 
 The claims on the calls are in src/planner.stet, promises.stet, exception_promises.stet and
 retirement_promises.stet, in terms that rulings.stet defines. The others stand beside the code that
@@ -244,8 +251,11 @@ list isn't empty, a holiday is in its calendar's years and an `until` is after i
   - A window's skipped end is the moment of the jump. That's tried at every zone's jumps up to 2040.
   - A system is open whenever its clocks show an allowed time, if they show it once.
   - Windows that touch in one zone have no gap between them.
-- That a time is refused for missing holidays only if some holidays could matter there, and which
-  calendars a search or `ask` says need another year.
+- That a time in a calendar's years is refused for missing holidays only if some could matter there,
+  and which calendars a search or `ask` says need another year.
+- That listed dates whose business days stay inside their calendar never ask for holidays.
+- That whole answers, and not just the minutes of listed dates that count no business days, are the
+  same however many years the calendar of those dates has.
 - That a chain is the shortest that avoids retired systems, or the shortest of all if none does.
 - That a rejection names every system whose windows are shut.
 - That deleting the retired systems would alter no answer, unless it cut a live system off.

@@ -56,6 +56,12 @@ pub spec fn Edge.minute_for(self, day: Int, business_days: BusinessDays) -> Int 
 
 pub spec fn Edge.counts_business_days(self) -> Bool { @unit is :business_days and @count != 0 }
 
+// Counting business days from `day` goes past the first or the last day of the calendar.
+pub spec fn Edge.runs_off(self, day: Int, business_days: BusinessDays) -> Bool {
+  @counts_business_days()
+    and not business_days.first_day <= @day_for(day, business_days) <= business_days.last_day
+}
+
 // Returns the local minute of this edge for `day`.
 pub fn Edge.on(self, day: Int, business_days: BusinessDays) -> Int {
   claim result == @minute_for(day, business_days)
@@ -66,6 +72,15 @@ pub fn Edge.on(self, day: Int, business_days: BusinessDays) -> Int {
   }
 
   shifted * minutes_per_day + @minute
+}
+
+// Whether this edge is the same for `day`, whatever the holidays of the years that the calendar
+// lacks.
+pub fn Edge.is_settled(self, day: Int, business_days: BusinessDays) -> Bool {
+  claim result == not @runs_off(day, business_days)
+
+  if @unit is :days or @count == 0 { return true }
+  business_days.first_day <= business_days.step(day, @count) <= business_days.last_day
 }
 
 // Whether this edge comes before `other`, wherever the weekends and holidays fall. They push a

@@ -84,9 +84,6 @@ test "check allows a time, or names all that's in its way" with scenarios {
       "Calendar new-york needs another year's holidays, for trading",
       "  chain: trading",
       "  Mon 2028-01-10T05:00Z to Mon 2028-01-10T07:15Z, starting in the rollout",
-      "Calendar london needs another year's holidays, for trading",
-      "  chain: trading",
-      "  Mon 2028-01-10T05:00Z to Mon 2028-01-10T07:15Z, starting in the rollout",
     ])
   })
 }

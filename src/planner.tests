@@ -63,8 +63,8 @@ test "nothing is offered past a calendar's last year, and the calendar is named"
     1,
     none,
   )
-  expect open_spans(search) == [between("2027-12-31 21:00", "2028-01-01 00:00")]
-  expect search.short_calendars == ["london"]
+  expect open_spans(search) == [between("2027-12-31 21:00", "2028-01-01 05:00")]
+  expect search.short_calendars == ["new-york"]
 }
 
 // Cairo's clocks skip the midnight at which this weekend begins, and go back at another.
@@ -184,6 +184,32 @@ test "another year's freeze could last until its longest reading, and its window
   expect open_spans(search) == [between(known_from, "2027-03-29 00:00")]
 }
 
+test "listed dates keep their minutes even past the first and last years that there are" {
+  (date, from, until, day, start, end) = each(
+    ("9998-12-31", "D+365 12:00", "D+365 24:00", "9999-12-31", "03:00", "15:00"),
+    ("9998-12-31", "D+365 12:00", "D+3652424 24:00", "9999-12-31", "03:00", "23:59"),
+    ("0001-01-01", "D-3652424 00:00", "D-366 12:00", "0000-01-01", "00:00", "02:42"),
+  )
+  policy = Policy.parse(
+    `
+      {"calendars": {"c": {"zone": "Asia/Tokyo", "first_year": YEAR, "last_year": YEAR,
+                           "holidays": []}},
+       "systems": {"cards": {"windows": [{"calendar": "c", "on": {"dates": ["DATE"]},
+                                          "from": "D-3652424 00:00", "until": "D+3652424 24:00"}]}},
+       "freezes": {"f": {"systems": ["cards"], "when":
+        {"calendar": "c", "on": {"dates": ["DATE"]}, "from": "FROM", "until": "UNTIL"}}}}
+      `
+      .replace("YEAR", if date.starts_with("9998") { "9998" } else { "1" })
+      .replace("DATE", date)
+      .replace("FROM", from)
+      .replace("UNTIL", until)
+  )
+  a_day = Change { systems: ["cards"], rollout: 24 * 60 - 1, observation: 0, rollback: 0 }
+  frozen = between("{day} {start}", "{day} {end}")
+  expect check(policy, a_day, at("{day} 00:00"), none)
+    == [Objection { cause: :freeze("f"), chain: ["cards"], minutes: [frozen] }]
+}
+
 test "an exception for one change applies only under exactly that name" {
   tied = Policy.parse(bank_json().replace(`"freeze":`, `"change": "CHG-7", "freeze":`))
   (change, start) = (change_to("ledger"), at("2027-01-30 20:00"))
@@ -197,7 +223,8 @@ test "an exception for one change applies only under exactly that name" {
 
 test "no exception is asked for where a freeze that could be lifted lacks its holidays" {
   (from, until) = (at("2027-12-31 23:00"), at("2028-01-02 00:00"))
-  expect ask(bank(), change_to("trading"), from, until, none) == Inquiry {
+  weekly = Policy.parse(bank_json().replace(`{"dates": ["2027-02-13"]}`, `{"weekdays": ["sun"]}`))
+  expect ask(weekly, change_to("trading"), from, until, none) == Inquiry {
     advice: :no_help(between("2027-12-31 23:00", "2028-01-01 00:00")),
     short_calendars: ["new-york", "london"],
   }

@@ -59,8 +59,18 @@ pub spec fn Schedule.includes(self, days: BusinessDays, local: Int) -> Bool {
   any day in days.first_day..days.last_day + 1 { @has_span_at(day, days, local) }
 }
 
-// The minutes of local time that are in the calendar's years, and that no day outside them could
-// reach, as last December's month end reaches into January.
+// A list of dates is taken to be complete. So unless business days that are counted from one run
+// off the calendar, the schedule is known at all times, even outside the calendar's years.
+pub spec fn Schedule.needs_no_other_year(self, days: BusinessDays) -> Bool {
+  @on is :dates(dates) and every date in dates {
+    day = time.epoch_day(date)
+    not (@chooses(day, days) and (@from.runs_off(day, days) or @until.runs_off(day, days)))
+  }
+}
+
+// Any other schedule is known just for these minutes of local time. They're in the calendar's
+// years, and no day outside them could reach them, as last December's month end reaches into
+// January.
 pub spec fn Schedule.known_from(self, days: BusinessDays) -> Int {
   start = days.first_day * 24 * 60
   if @on is :dates(_) { start } else { max(start, @latest_end_before(days)) }
@@ -69,6 +79,10 @@ pub spec fn Schedule.known_from(self, days: BusinessDays) -> Int {
 pub spec fn Schedule.known_until(self, days: BusinessDays) -> Int {
   end = (days.last_day + 1) * 24 * 60
   if @on is :dates(_) { end } else { min(end, @earliest_start_after(days)) }
+}
+
+spec fn Schedule.is_known_locally(self, days: BusinessDays, local: Int) -> Bool {
+  @needs_no_other_year(days) or @known_from(days) <= local < @known_until(days)
 }
 
 // Any dates that the schedule lists are in the calendar's years.
@@ -86,10 +100,11 @@ pub spec fn Region.follows(self, calendar: Calendar) -> Bool {
 // Each calendar, under its name.
 pub type Regions = Map<Text, Region>
 
-// This minute of local time is in the schedule, and in the years of its calendar.
+// This minute of local time is in the schedule, and in the years of its calendar if it needs those.
 pub spec fn Schedule.has_local(self, regions: Regions, local: Int) -> Bool {
   regions.get(@calendar) is some(region)
-    and region.days.first_day * 24 * 60 <= local < (region.days.last_day + 1) * 24 * 60
+    and (@needs_no_other_year(region.days)
+      or region.days.first_day * 24 * 60 <= local < (region.days.last_day + 1) * 24 * 60)
     and @includes(region.days, local)
 }
 
@@ -122,9 +137,10 @@ pub spec fn hold_at(
 
 pub spec fn Schedule.is_known_at(self, region: Region, reading: Reading, minute: Int) -> Bool {
   (start, end) = (@known_from(region.days), @known_until(region.days))
-  start < end
-    and clocks.start_of(region.zone, start, reading) <= minute
-    and minute < clocks.end_of(region.zone, end, reading)
+  @needs_no_other_year(region.days)
+    or start < end
+      and clocks.start_of(region.zone, start, reading) <= minute
+      and minute < clocks.end_of(region.zone, end, reading)
 }
 
 // Returns the minutes of `period` that are in any of the schedules, whose calendars are all in
@@ -168,10 +184,8 @@ fn local_runs(schedules: [Schedule], regions: Regions, near: Span) -> List<Span>
     }
 
     days = regions[schedule.calendar].days
-    found.append(schedule.local_spans(days, Span {
-      start: max(near.start, days.first_day * minutes_per_day),
-      end: min(near.end, (days.last_day + 1) * minutes_per_day),
-    }))
+    reached = if schedule.is_always_known(days) { near } else { near.within(years_of(days)) }
+    found.append(schedule.local_spans(days, reached))
   }
 
   spans.merged(near, found)
@@ -184,7 +198,24 @@ pub fn Schedule.unknown(self, region: Region, period: Span, reading: Reading) ->
     covers(result, minute) == (period.has(minute) and not @is_known_at(region, reading, minute))
   }
 
+  if @is_always_known(region.days) { return [] }
   spans.gaps(period, @known(region, reading))
+}
+
+fn Schedule.is_always_known(self, days: BusinessDays) -> Bool {
+  claim result == @needs_no_other_year(days)
+
+  :dates(dates) = @on else return false
+  dates.all(date => {
+    day = date.day_number()
+    is_idle = @months is some(months) and not months.has(date.month)
+    is_idle or @from.is_settled(day, days) and @until.is_settled(day, days)
+  })
+}
+
+// Returns the calendar's years, in local time.
+fn years_of(days: BusinessDays) -> Span {
+  Span { start: days.first_day * minutes_per_day, end: (days.last_day + 1) * minutes_per_day }
 }
 
 pub fn Schedule.first_date_outside_months(self) -> Date? {
@@ -268,11 +299,7 @@ fn Schedule.known(self, region: Region, reading: Reading) -> List<Span> {
 fn Schedule.known_locally(self, days: BusinessDays) -> Span {
   claim result.start == @known_from(days) and result.end == @known_until(days)
 
-  var local = Span {
-    start: days.first_day * minutes_per_day,
-    end: (days.last_day + 1) * minutes_per_day,
-  }
-
+  var local = years_of(days)
   if @on is not :dates(_) {
     local.start = max(local.start, @latest_end_before(days))
     local.end = min(local.end, @earliest_start_after(days))
@@ -290,14 +317,14 @@ pub proof fn other_years_cannot_matter(
 ) {
   require schedule.fits(calendar), calendar.is_part_of(fuller)
   claim if BusinessDays(calendar) returns days and BusinessDays(fuller) returns all_days {
-    if schedule.known_from(days) <= local < schedule.known_until(days) {
+    if schedule.is_known_locally(days, local) {
       schedule.includes(days, local) == schedule.includes(all_days, local)
     }
   }
 
   if BusinessDays(calendar) returns days and BusinessDays(fuller) returns all_days {
     calendars.more_years_keep_the_days(days, calendar, all_days, fuller)
-    if schedule.known_from(days) <= local < schedule.known_until(days) {
+    if schedule.is_known_locally(days, local) {
       prove every day in all_days.first_day..all_days.last_day + 1 {
         schedule.has_span_at(day, all_days, local)
           == (days.first_day <= day <= days.last_day and schedule.has_span_at(day, days, local))
@@ -336,5 +363,15 @@ pub proof fn listed_dates_keep_their_own_minutes(
         and (day + from.count) * 24 * 60 + from.minute <= local
         and local < (day + until.count) * 24 * 60 + until.minute
     }
+  }
+
+  days = regions[schedule.calendar].days
+  prove every date in dates {
+    day = time.epoch_day(date)
+    days.first_day <= day <= days.last_day
+      and schedule.chooses(day, days)
+        == (schedule.months is not some(months) or months.has(date.month))
+  } by {
+    calendars.years_have_their_days(days, calendar, date)
   }
 }

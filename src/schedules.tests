@@ -68,7 +68,10 @@ test "time is unknown as far as a day in another year could reach" {
   ]
 
   once = schedule(:dates([date("2027-06-01")]), "T-2 17:00", "T+2 09:00")
-  expect once.unknown(region(), period, :shortest) == [
+  expect once.unknown(region(), period, :shortest) == []
+
+  too_late = Schedule { ..once, on: :dates([date("2027-06-01"), date("2027-12-30")]) }
+  expect too_late.unknown(region(), period, :shortest) == [
     between("2026-12-01 00:00", "2027-01-01 00:00"),
     between("2028-01-01 00:00", "2028-02-01 00:00"),
   ]

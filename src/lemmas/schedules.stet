@@ -10,7 +10,7 @@ proof fn days_inside_agree(
   local: Int,
 ) {
   require days.follow(calendar), days.are_part_of(all_days), days.first_day <= day <= days.last_day
-  require days.first_day * 24 * 60 <= local < (days.last_day + 1) * 24 * 60
+  require years_of(days).has(local) or schedule.needs_no_other_year(days)
   claim schedule.has_span_at(day, days, local) == schedule.has_span_at(day, all_days, local)
 
   date = time.date_of_epoch_day(day)
@@ -18,13 +18,16 @@ proof fn days_inside_agree(
     calendars.numbers_agree(days, calendar, all_days, date, nth)
   }
 
-  edges_agree(schedule.from, days, all_days, day, local)
-  edges_agree(schedule.until, days, all_days, day, local)  // Either edge may run off the calendar.
+  if schedule.chooses(day, days) {
+    // Either edge may run off the calendar.
+    edges_agree(schedule.from, days, all_days, day, local)
+    edges_agree(schedule.until, days, all_days, day, local)
+  }
 }
 
 proof fn edges_agree(edge: Edge, days: BusinessDays, all_days: BusinessDays, day: Int, local: Int) {
   require days.are_part_of(all_days), days.first_day <= day <= days.last_day
-  require days.first_day * 24 * 60 <= local < (days.last_day + 1) * 24 * 60
+  require years_of(days).has(local) or not edge.runs_off(day, days)
   claim (edge.minute_for(day, days) <= local) == (edge.minute_for(day, all_days) <= local)
 
   calendars.walks_on_agree(days, all_days, day, edge.count)
@@ -45,7 +48,7 @@ proof fn days_outside_fall_short(
     days.are_part_of(all_days),
     schedule.fits(calendar)
   require all_days.first_day <= day <= all_days.last_day, not days.first_day <= day <= days.last_day
-  require schedule.known_from(days) <= local < schedule.known_until(days)
+  require schedule.is_known_locally(days, local)
   claim not schedule.has_span_at(day, all_days, local)
 
   if schedule.on is :dates(_) {
@@ -201,9 +204,13 @@ proof fn run_has_a_part(
   spans.run_is_in_one_span(runs, start, end)
 }
 
+// No schedule has a minute outside these.
+const earliest_local = clocks.first_minute - clocks.longest_reach
+const latest_local = clocks.last_minute + clocks.longest_reach
+
 spec fn run_start(schedules: [Schedule], regions: Regions, local: Int) -> Int {
-  decreases local - clocks.first_minute
-  claim min(local, clocks.first_minute) <= result <= local
+  decreases local - earliest_local
+  claim min(local, earliest_local) <= result <= local
     and not is_scheduled(schedules, regions, result - 1)
   claim every each in result..local { is_scheduled(schedules, regions, each) }
 
@@ -215,9 +222,8 @@ spec fn run_start(schedules: [Schedule], regions: Regions, local: Int) -> Int {
 }
 
 spec fn run_end(schedules: [Schedule], regions: Regions, local: Int) -> Int {
-  decreases clocks.last_minute - local
-  claim local <= result <= max(local, clocks.last_minute)
-    and not is_scheduled(schedules, regions, result)
+  decreases latest_local - local
+  claim local <= result <= max(local, latest_local) and not is_scheduled(schedules, regions, result)
   claim every each in local..result { is_scheduled(schedules, regions, each) }
 
   if is_scheduled(schedules, regions, local) {
