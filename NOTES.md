@@ -51,9 +51,8 @@ None.
 - If nothing needs lifting, `ask` prints just what `check` does, so it names no short calendar.
 - "No new window" means no new start. A freeze may still cut a window in two, or move a later one
   into the first five.
-- A year that a calendar lacks may have any run of holidays. So a June freeze from `T-10` to `T+10`
-  also shuts the first and last ten business days of its calendar, until the years next to those are
-  added.
+- Unless it lists its dates, a June freeze from `T-10` also shuts the last ten business days of its
+  calendar, until the next year is added.
 - The rollout, the observation and the rollback run back to back, and all of their minutes have to
   be clear, since a rollback may begin at any of them.
 - Times and lengths are whole minutes, and others are refused. A rollout takes at least a minute.

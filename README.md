@@ -161,7 +161,17 @@ A schedule chooses some days of a calendar, and gives each a span of local time.
   Then nothing is offered outside the calendar's years.
 - With any other schedule that an affected system has, nothing is offered outside its calendar's
   years, or as far into them as some holidays would let a day outside reach, as December's month end
-  reaches into January. The answer names the calendar, so add next year's holidays early.
+  reaches into January. The answer names the calendar, but not the year that it lacks.
+
+So add next year's holidays early. **Last year's are needed too,** early in a calendar's first year,
+if a schedule's `until` could reach there from a day of last year:
+
+- `T+10` could reach the tenth business day of January, whatever the schedule's `months`, since a
+  missing year might have any run of holidays. So a June freeze from `T-10 17:00` until `T+10 09:00`
+  shuts the example's ledger up to 15 January 2027, and `ask` says that no exception can help.
+  Adding 2026 to the calendar mends that, and adding 2028 doesn't.
+- `D+1` and the like reach only that many days past a day that the schedule could choose.
+- Listed dates need last year's if counting back from one, as `T-1` does, runs off the calendar.
 
 ## What's proved, and what's tested
 

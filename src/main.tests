@@ -709,3 +709,33 @@ test "a freeze on a listed date needs holidays if its business days run off its 
       ])
   })
 }
+
+// README.md explains this.
+test "a June freeze that counts business days needs last year's holidays in January"
+    with scenarios {
+  with_tool(() => {
+    freeze = `
+      "half-year": {"systems": ["ledger"], "when": {"calendar": "london", "months": [6],
+        "on": {"business_day_of_month": -1}, "from": "T-10 17:00", "until": "T+10 09:00"}},
+      `
+    policy = bank_json().replace(`"freezes": {`, `"freezes": {` + freeze)
+    with_next_year = policy
+      .replace(`"last_year": 2027`, `"last_year": 2028`)
+      .replace(`"2027-01-01"`, `"2027-01-01", "2028-12-25"`)
+    ask = "ask policy ledger --from 2027-01-07T12:00Z --until 2027-01-12T00:00Z"
+    expect run_on(each(policy, with_next_year), ask) == printed(1, [
+      "No exception can help from Thu 2027-01-07T12:00Z to Tue 2027-01-12T00:00Z",
+      "Some times were left out, because calendar london needs another year's holidays",
+    ])
+    expect run_on(policy, "next policy ledger --from 2027-01-07T12:00Z -n 1").stdout
+      .starts_with("Window Fri 2027-01-15T18:00Z")
+
+    with_last_year = policy
+      .replace(`"first_year": 2027`, `"first_year": 2026`)
+      .replace(`"2027-01-01"`, `"2026-12-25", "2027-01-01"`)
+    expect run_on(with_last_year, ask) == printed(0, [
+      "Allowed: Thu 2027-01-07T18:00Z to Thu 2027-01-07T20:15Z",
+      "  roll back by Thu 2027-01-07T19:45Z",
+    ])
+  })
+}
