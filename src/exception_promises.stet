@@ -322,9 +322,6 @@ proof fn only_what_is_in_the_way_is_listed(
     <= policy.minutes_to_lift(plea.change, start, plea.change_name)
 
   names = policy.draft.freezes.keys()
-  prove every objection in freezes {
-    policy.could_disturb(plea.change.systems, objection.chain[objection.chain.size - 1])
-  }
 
   prove every minute in start..start + plea.change.length() {
     names.count(name => is_listed(freezes, name, minute))

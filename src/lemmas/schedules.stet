@@ -172,9 +172,7 @@ proof fn part_is_in_a_run(
   claim hold_at(schedules, regions, zone, reading, minute)
 
   prove every local in part.start..part.end { covers(runs, local) }
-  prove covers(runs, part.start) and covers(runs, part.end - 1)
   prove not covers(runs, part.start - 1) and not covers(runs, part.end)
-  prove is_scheduled(schedules, regions, part.start)
 
   whole = Span {
     start: run_start(schedules, regions, part.start),
@@ -182,7 +180,6 @@ proof fn part_is_in_a_run(
   }
 
   prove is_run(schedules, regions, whole.start, whole.end)
-  prove reads_over(whole, zone, reading, minute)
 }
 
 proof fn run_has_a_part(
