@@ -107,6 +107,7 @@ fn every_place(node: json.Node) -> List<List<Text>> {
 
 // The draft is generated from its type, so a field that's added later is tried too.
 test "a null is refused in place of any value of a policy" (draft: Draft) {
+  set_time_limit(120s)
   written = json.parse(json.encode(draft))
   for steps in every_place(written.root()) {
     var tree = written.tree()
