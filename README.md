@@ -155,10 +155,10 @@ A schedule chooses some days of a calendar, and gives each a span of local time.
   takes the shortest for a time that's shown twice, and a skipped time means the moment of the jump.
 - A system's windows that touch or overlap count as one. They're joined by the local clock if their
   calendars give the same `zone`, and otherwise in UTC.
-- A list of `dates` is taken to be complete, so a past one-off may stay in the policy. It has exactly
-  its own minutes, even where `D+1` or `D-1` takes them outside its calendar's years, and never asks
-  for holidays. That's unless counting business days from one of its dates runs off the calendar.
-  Then nothing is offered outside the calendar's years.
+- A list of `dates` is taken to be complete, so a past one-off may stay in the policy. It needs a
+  missing year only if counting business days from one of its dates runs off its calendar, and then
+  nothing is offered outside the calendar's years. Otherwise it has exactly its own minutes, even
+  where `D+1` or `D-1` takes them outside those years, and never asks for holidays.
 - With any other schedule that an affected system has, nothing is offered outside its calendar's
   years, or as far into them as some holidays would let a day outside reach, as December's month end
   reaches into January. The answer names the calendar, but not the year that it lacks.
@@ -171,7 +171,7 @@ if a schedule's `until` could reach there from a day of last year:
   shuts the example's ledger up to 15 January 2027, and `ask` says that no exception can help.
   Adding 2026 to the calendar mends that, and adding 2028 doesn't.
 - `D+1` and the like reach only that many days past a day that the schedule could choose.
-- Listed dates need last year's if counting back from one, as `T-1` does, runs off the calendar.
+- Listed dates need last year's only if counting back from one, as `T-1` does, leaves the calendar.
 
 ## What's proved, and what's tested
 
@@ -241,8 +241,8 @@ a system that's unknown or retired. It names the first such system, and says whi
 - A system's windows in one zone are joined by the local clock. Then each unbroken stretch of a
   window or a freeze is converted to UTC by its two ends.
 - An end that the clocks show once is converted exactly, unless it's from the days when its zone's
-  offset had seconds. One that they show twice makes a freeze longer, and a window shorter. Both are
-  only tested for an end outside the years 1 to 9998.
+  offset had seconds. One that they show twice makes a freeze longer, and a window shorter. That's
+  for ends in the years 1 to 9998, and a few beyond them are tested.
 
 The claims on the calls are in src/planner.stet, promises.stet, exception_promises.stet and
 retirement_promises.stet, in terms that rulings.stet defines. The others stand beside the code that
@@ -253,7 +253,9 @@ list isn't empty, a holiday is in its calendar's years and an `until` is after i
 
 **Only tested:**
 
-- Reading the JSON, and texts such as `T-1 17:00` or an exception's times.
+- Reading the JSON, and texts such as `T-1 17:00` or an exception's times. That a `null` is refused
+  is tried in place of every value of generated policies.
+- Which zones count as places, which is tried for every zone that there is.
 - The rest of what happens when the clocks change:
   - A freeze keeps every minute whose local time is in it, and a window gains none from outside it,
     even if the clocks skip one of its ends. That's tried in every zone, at its first four clock
