@@ -10,6 +10,14 @@ const bank_bytes: [u8] = embed "../examples/bank.json"
 
 pub fn bank_json() -> Text { bank_bytes.utf8() else panic("the example is UTF-8") }
 
-pub fn with_retired(policy: Str, system: Str) -> Text {
-  policy.replace(system + `": {`, system + `": {"retired": true,`)
+// Adds an entry, which ends with its comma, at the start of a section such as "freezes".
+pub fn with_entry(policy: Str, section: Str, entry: Str) -> Text {
+  opening = `"` + section + `": {`
+  policy.replace(opening, opening + entry)
+}
+
+// Gives the named system or freeze a flag, such as "retired" or "firm".
+pub fn with_flag(policy: Str, name: Str, flag: Str, value: Bool = true) -> Text {
+  opening = `"` + name + `": {`
+  policy.replace(opening, opening + `"` + flag + `": ` + "{value},")
 }

@@ -1,6 +1,6 @@
 // These tests run the real main on a simulated machine.
 import server/scenarios { CommandResult, run_command, write_file }
-import ./helpers { bank_json, with_retired }
+import ./helpers { bank_json, with_entry, with_flag }
 
 const lengths = "--rollout 45m --observe 1h --rollback 30m"
 
@@ -272,17 +272,14 @@ fn bank_with(exceptions: Str) -> Text {
   before + exceptions + `}}`
 }
 
-fn with_firm(policy: Str, freeze: Str) -> Text {
-  policy.replace(freeze + `": {`, freeze + `": {"firm": true,`)
-}
-
 test "an exception to a firm freeze is refused, whichever change it's for" with scenarios {
   with_tool(() => {
     policy = bank_with(`
       "CAB-9": {"freeze": "dollar-cutoff", "change": "CHG-9",
                 "from": "2027-01-07T22:30Z", "until": "2027-01-07T23:00Z"}
       `)
-    expect run_on(with_firm(policy, "dollar-cutoff"), "check policy trading --at 2027-01-09T20:00Z")
+    firm = with_flag(policy, "dollar-cutoff", "firm")
+    expect run_on(firm, "check policy trading --at 2027-01-09T20:00Z")
       == refused("invalid policy: exceptions.CAB-9: freeze dollar-cutoff is firm")
   })
 }
@@ -360,25 +357,22 @@ test "ask makes the most of the change's own exceptions" with scenarios {
       "CAB-3": {"freeze": "month-end", "change": "CHG-70",
                 "from": "2027-01-30T18:00Z", "until": "2027-01-30T23:00Z"}
       `)
-    expect run_on(
-      with_firm(policy, "dollar-cutoff"),
-      "ask policy ledger --change CHG-7 {month_end}",
-    )
-      == printed(1, [
-        "Ask for: Sat 2027-01-30T19:15Z to Sat 2027-01-30T21:30Z",
-        "  roll back by Sat 2027-01-30T21:00Z",
-        "  exception CAB-2 lifts month-end",
-        "Freeze month-end, on ledger",
-        "  chain: ledger",
-        "  Sat 2027-01-30T19:15Z to Sat 2027-01-30T20:00Z, starting in the rollout",
-      ])
+    firm = with_flag(policy, "dollar-cutoff", "firm")
+    expect run_on(firm, "ask policy ledger --change CHG-7 {month_end}") == printed(1, [
+      "Ask for: Sat 2027-01-30T19:15Z to Sat 2027-01-30T21:30Z",
+      "  roll back by Sat 2027-01-30T21:00Z",
+      "  exception CAB-2 lifts month-end",
+      "Freeze month-end, on ledger",
+      "  chain: ledger",
+      "  Sat 2027-01-30T19:15Z to Sat 2027-01-30T20:00Z, starting in the rollout",
+    ])
   })
 }
 
 test "ask counts a minute for each freeze in the way" with scenarios {
   with_tool(() => {
-    policy = with_firm(bank_json(), "us-trading-hours")
-      .replace(`"month-end": {`, `"month-end": {"firm": false,`)
+    policy =
+      with_flag(with_flag(bank_json(), "us-trading-hours", "firm"), "month-end", "firm", false)
     expect run_on(policy, "ask policy ledger --from 2027-01-29T21:00Z --until 2027-01-30T02:00Z")
       == printed(1, [
         "Ask for: Fri 2027-01-29T23:45Z to Sat 2027-01-30T02:00Z",
@@ -413,7 +407,7 @@ test "ask finds the year's one long night, and says what was left out" with scen
 test "if no exception can help, ask gives the first of the longest openings, if there's one"
     with scenarios {
   with_tool(() => {
-    policy = with_firm(bank_json(), "dollar-cutoff")
+    policy = with_flag(bank_json(), "dollar-cutoff", "firm")
     until = each("01:00", "01:30")
     expect run_on(policy, "ask policy ledger --from 2027-01-07T21:00Z --until 2027-01-08T{until}Z")
       == printed(1, [
@@ -474,7 +468,7 @@ test "a retired system can't be changed, even beside others" with scenarios {
       "next policy {systems}",
       "ask policy {systems}",
     )
-    expect run_on(with_retired(bank_json(), "trading"), command)
+    expect run_on(with_flag(bank_json(), "trading", "retired"), command)
       == refused(`system "trading" is retired`)
   })
 }
@@ -485,7 +479,8 @@ test "a retired system's entry and freezes are checked like any others" with sce
       ("systems.trading.windows[0]", `", "on": "every_day"`),
       ("freezes.us-trading-hours.when", `", "on": "business_days", "from": "09:30"`),
     )
-    policy = with_retired(bank_json(), "trading").replace("new-york" + rest, "new-yrok" + rest)
+    policy =
+      with_flag(bank_json(), "trading", "retired").replace("new-york" + rest, "new-yrok" + rest)
     expect run_on(policy, "check policy database --at 2027-01-07T19:00Z")
       == refused("invalid policy: {path}: " + `there is no calendar named "new-yrok"`)
   })
@@ -494,7 +489,8 @@ test "a retired system's entry and freezes are checked like any others" with sce
 test "a retired system's windows and freezes hold nothing up, even if it has none" with scenarios {
   with_tool(() => {
     always_open = `{"calendar": "new-york", "on": "every_day", "from": "00:00", "until": "24:00"}`
-    policy = with_retired(bank_json(), "trading").replace(always_open, each(always_open, ""))
+    policy =
+      with_flag(bank_json(), "trading", "retired").replace(always_open, each(always_open, ""))
     expect run_on(policy, "next policy database --from 2027-01-07T12:00Z -n 2") == printed(0, [
       "Window Thu 2027-01-07T19:00Z to Thu 2027-01-07T22:30Z",
       "  start by Thu 2027-01-07T20:15Z, roll back by Thu 2027-01-07T22:00Z",
@@ -514,7 +510,7 @@ test "a retired system's windows and freezes hold nothing up, even if it has non
 
 test "a system whose `retired` is false still holds a change up" with scenarios {
   with_tool(() => {
-    policy = bank_json().replace(`"trading": {`, `"trading": {"retired": false,`)
+    policy = with_flag(bank_json(), "trading", "retired", false)
     expect run_on(policy, "check policy database --at 2027-01-07T19:00Z") == printed(1, [
       "Rejected: Thu 2027-01-07T19:00Z to Thu 2027-01-07T21:15Z",
       "Freeze us-trading-hours, on trading",
@@ -526,7 +522,8 @@ test "a system whose `retired` is false still holds a change up" with scenarios 
 
 test "a retired system's firm freeze doesn't cut an opening short" with scenarios {
   with_tool(() => {
-    write_file("policy", with_firm(with_retired(bank_json(), "trading"), "us-trading-hours"))
+    retired = with_flag(bank_json(), "trading", "retired")
+    write_file("policy", with_flag(retired, "us-trading-hours", "firm"))
     period = "--from 2027-01-07T12:00Z --until 2027-01-07T23:30Z"
     expect run_command("ask policy database --rollout 2h --observe 1h --rollback 1h {period}")
       == printed(1, [
@@ -547,12 +544,12 @@ test "an exception to a retired system's freeze isn't named" with scenarios {
       "CAB-2": {"freeze": "dollar-cutoff",
                 "from": "2027-01-07T22:30Z", "until": "2027-01-07T23:00Z"}
       `)
-    expect run_on(with_retired(policy, "trading"), "check policy database --at 2027-01-07T20:30Z")
-      == printed(0, [
-        "Allowed: Thu 2027-01-07T20:30Z to Thu 2027-01-07T22:45Z",
-        "  roll back by Thu 2027-01-07T22:15Z",
-        "  exception CAB-2 lifts dollar-cutoff",
-      ])
+    retired = with_flag(policy, "trading", "retired")
+    expect run_on(retired, "check policy database --at 2027-01-07T20:30Z") == printed(0, [
+      "Allowed: Thu 2027-01-07T20:30Z to Thu 2027-01-07T22:45Z",
+      "  roll back by Thu 2027-01-07T22:15Z",
+      "  exception CAB-2 lifts dollar-cutoff",
+    ])
   })
 }
 
@@ -570,10 +567,9 @@ test "no time is left out for holidays that only a retired system needs" with sc
       "yen-cutoff": {"systems": ["yen-gateway"], "when":
         {"calendar": "tokyo", "on": "business_days", "from": "14:00", "until": "15:00"}},
       `
-    policy = bank_json()
-      .replace(`"calendars": {`, `"calendars": {` + calendar)
-      .replace(`"systems": {`, `"systems": {` + gateway)
-      .replace(`"freezes": {`, `"freezes": {` + freeze)
+    var policy = with_entry(bank_json(), "calendars", calendar)
+    policy = with_entry(policy, "systems", gateway)
+    policy = with_entry(policy, "freezes", freeze)
     expect run_on(policy, "next policy ledger --from 2027-01-07T12:00Z --until 2027-01-08T12:00Z")
       == printed(0, [
         "Window Thu 2027-01-07T18:00Z to Thu 2027-01-07T22:30Z",
@@ -587,7 +583,7 @@ test "no time is left out for holidays that only a retired system needs" with sc
 test "a live system keeps its freezes, even if it's reached only through a retired one"
     with scenarios {
   with_tool(() => {
-    policy = with_retired(bank_json(), "ledger")
+    policy = with_flag(bank_json(), "ledger", "retired")
     expect run_on(policy, "check policy database --at 2027-01-28T21:00Z") == printed(1, [
       "Rejected: Thu 2027-01-28T21:00Z to Thu 2027-01-28T23:15Z",
       "Freeze dollar-cutoff, on payments",
@@ -616,20 +612,17 @@ test "a calendar's zone has to name a place, even if nothing uses the calendar" 
       == refused(`invalid policy: calendars.new-york: zone "EST" doesn't name a place`)
 
     spare = `"spare": {"zone": "Etc/GMT-5", "first_year": 2027, "last_year": 2027, "holidays": []},`
-    expect run_on(with_calendar(bank_json(), spare), "check policy payments --at 2027-01-08T00:00Z")
+    unused = with_entry(bank_json(), "calendars", spare)
+    expect run_on(unused, "check policy payments --at 2027-01-08T00:00Z")
       == refused(`invalid policy: calendars.spare: zone "Etc/GMT-5" doesn't name a place`)
   })
-}
-
-fn with_calendar(policy: Str, entry: Str) -> Text {
-  policy.replace(`"calendars": {`, `"calendars": {` + entry)
 }
 
 test "a calendar may be in UTC or under a place's older name, and --zone may be any zone"
     with scenarios {
   with_tool(() => {
     servers = `"servers": {"zone": "ZONE", "first_year": 2027, "last_year": 2027, "holidays": []},`
-    policy = with_calendar(bank_json(), servers.replace("ZONE", each("UTC", "Etc/UTC")))
+    policy = with_entry(bank_json(), "calendars", servers.replace("ZONE", each("UTC", "Etc/UTC")))
       .replace("America/New_York", "US/Eastern")
       .replace(
         `"london", "on": "every_day", "from": "00:00"`,
@@ -654,8 +647,7 @@ fn bank_frozen_once(date: Str, from: Str, until: Str) -> Text {
     "migration": {"systems": ["payments"], "when":
       {"calendar": "london-2026", "on": {"dates": ["DATE"]}, "from": "FROM", "until": "UNTIL"}},
     `
-  with_calendar(bank_json(), calendar)
-    .replace(`"freezes": {`, `"freezes": {` + freeze)
+  with_entry(with_entry(bank_json(), "calendars", calendar), "freezes", freeze)
     .replace("DATE", date)
     .replace("FROM", from)
     .replace("UNTIL", until)
@@ -718,7 +710,7 @@ test "a June freeze that counts business days needs last year's holidays in Janu
       "half-year": {"systems": ["ledger"], "when": {"calendar": "london", "months": [6],
         "on": {"business_day_of_month": -1}, "from": "T-10 17:00", "until": "T+10 09:00"}},
       `
-    policy = bank_json().replace(`"freezes": {`, `"freezes": {` + freeze)
+    policy = with_entry(bank_json(), "freezes", freeze)
     with_next_year = policy
       .replace(`"last_year": 2027`, `"last_year": 2028`)
       .replace(`"2027-01-01"`, `"2027-01-01", "2028-12-25"`)

@@ -1,4 +1,4 @@
-import ./helpers { at, bank_json, between, with_retired }
+import ./helpers { at, bank_json, between, with_flag }
 
 fn bank() -> Policy { Policy.parse(bank_json()) }
 
@@ -109,7 +109,7 @@ fn refusals(policy: Policy, change: Change) -> List<Text> {
 }
 
 test "every call says that a retired system is retired" {
-  policy = Policy.parse(with_retired(bank_json(), "trading"))
+  policy = Policy.parse(with_flag(bank_json(), "trading", "retired"))
   change = Change { ..change_to("ledger"), systems: ["ledger", "trading"] }
   expect refusals(policy, change) == List.filled(5, Text(`system "trading" is retired`))
 
