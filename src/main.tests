@@ -49,6 +49,14 @@ test "next exits with 1 if there's no window, and says if a calendar is why" wit
   })
 }
 
+test "next offers nothing if the period ends a minute too soon for the rollback" with scenarios {
+  with_tool(() => {
+    expect run_command(
+      "next bank ledger {lengths} --from 2027-02-13T00:00Z --until 2027-02-15T02:14Z"
+    ) == printed(1, ["No window from Sat 2027-02-13T00:00Z to Mon 2027-02-15T02:14Z"])
+  })
+}
+
 test "the search starts at the next whole minute, by default" {
   expect searched_period(none, none, Moment.from_ms(60_000))
     == Span { start: 1, end: 1 + 366 * 1440 }
@@ -84,6 +92,23 @@ test "check allows a time, or names all that's in its way" with scenarios {
       "Calendar new-york needs another year's holidays, for trading",
       "  chain: trading",
       "  Mon 2028-01-10T05:00Z to Mon 2028-01-10T07:15Z, starting in the rollout",
+    ])
+  })
+}
+
+test "a rejection names the freezes first, and then the windows that are shut" with scenarios {
+  with_tool(() => {
+    expect run_command("check bank database {lengths} --at 2027-01-28T18:30Z") == printed(1, [
+      "Rejected: Thu 2027-01-28T18:30Z to Thu 2027-01-28T20:45Z",
+      "Freeze us-trading-hours, on trading",
+      "  chain: database -> trading",
+      "  Thu 2027-01-28T18:30Z to Thu 2027-01-28T20:45Z, starting in the rollout",
+      "Freeze month-end, on ledger",
+      "  chain: database -> ledger",
+      "  Thu 2027-01-28T18:30Z to Thu 2027-01-28T20:45Z, starting in the rollout",
+      "Outside the allowed windows of database",
+      "  chain: database",
+      "  Thu 2027-01-28T18:30Z to Thu 2027-01-28T19:00Z, starting in the rollout",
     ])
   })
 }
@@ -473,6 +498,15 @@ test "a retired system can't be changed, even beside others" with scenarios {
   })
 }
 
+test "an unknown system is the one that's refused, if it comes before a retired one"
+    with scenarios {
+  with_tool(() => {
+    policy = with_flag(bank_json(), "trading", "retired")
+    expect run_on(policy, "ask policy ledger legder trading --from 2027-01-07T12:00Z")
+      == refused(`there is no system named "legder"`)
+  })
+}
+
 test "a retired system's entry and freezes are checked like any others" with scenarios {
   with_tool(() => {
     (path, rest) = each(
@@ -593,6 +627,30 @@ test "a live system keeps its freezes, even if it's reached only through a retir
   })
 }
 
+test "a chain goes the long way around a retired system, and through it only if it must"
+    with scenarios {
+  with_tool(() => {
+    detour = `
+      "router": {"depends_on": ["database", "trading"], "windows": [
+        {"calendar": "london", "on": "every_day", "from": "00:00", "until": "24:00"}]},
+      "gateway": {"depends_on": ["router"], "windows": [
+        {"calendar": "london", "on": "every_day", "from": "00:00", "until": "24:00"}]},
+      `
+    (before, some(trading)) = bank_json().cut_text(`"trading": {`) else panic("it has trading")
+    rerouted = before + `"trading": {` + trading.replace(`["database"]`, `["ledger", "gateway"]`)
+    policy = with_flag(with_entry(rerouted, "systems", detour), "ledger", "retired")
+    expect run_on(policy, "check policy database --at 2027-01-07T20:45Z") == printed(1, [
+      "Rejected: Thu 2027-01-07T20:45Z to Thu 2027-01-07T23:00Z",
+      "Freeze dollar-cutoff, on payments",
+      "  chain: database -> ledger -> payments",
+      "  Thu 2027-01-07T22:30Z to Thu 2027-01-07T23:00Z, starting in the rollback",
+      "Freeze us-trading-hours, on trading",
+      "  chain: database -> router -> gateway -> trading",
+      "  Thu 2027-01-07T20:45Z to Thu 2027-01-07T21:00Z, starting in the rollout",
+    ])
+  })
+}
+
 test "a null doesn't pass for a field that's left out" with scenarios {
   with_tool(() => {
     policy = bank_json().replace(`"freeze":`, `"change": null, "freeze":`)
@@ -637,17 +695,18 @@ test "a calendar may be in UTC or under a place's older name, and --zone may be 
   })
 }
 
+const london_2026 = `
+  "london-2026": {"zone": "Europe/London", "first_year": 2026, "last_year": 2026,
+                  "holidays": ["2026-01-01", "2026-12-25"]},
+  `
+
 // Returns the example with a freeze on payments for one date of a calendar that ends with 2026.
 fn bank_frozen_once(date: Str, from: Str, until: Str) -> Text {
-  calendar = `
-    "london-2026": {"zone": "Europe/London", "first_year": 2026, "last_year": 2026,
-                    "holidays": ["2026-01-01", "2026-12-25"]},
-    `
   freeze = `
     "migration": {"systems": ["payments"], "when":
       {"calendar": "london-2026", "on": {"dates": ["DATE"]}, "from": "FROM", "until": "UNTIL"}},
     `
-  with_entry(with_entry(bank_json(), "calendars", calendar), "freezes", freeze)
+  with_entry(with_entry(bank_json(), "calendars", london_2026), "freezes", freeze)
     .replace("DATE", date)
     .replace("FROM", from)
     .replace("UNTIL", until)
@@ -702,6 +761,55 @@ test "a freeze on a listed date needs holidays if its business days run off its 
   })
 }
 
+test "one listed date that runs off its calendar leaves out the times beyond its years"
+    with scenarios {
+  with_tool(() => {
+    policy = bank_json()
+      .replace(`["2027-02-13"]`, `["2027-02-13", "2027-12-31"]`)
+      .replace("D+1 24:00", "T+1 09:00")
+    expect run_on(policy, "next policy trading --from 2027-12-30T15:00Z --until 2028-01-02T00:00Z")
+      == printed(0, [
+        "Window Thu 2027-12-30T21:00Z to Fri 2027-12-31T00:00Z",
+        "  start by Thu 2027-12-30T21:45Z, roll back by Thu 2027-12-30T23:30Z",
+        "Some times were left out, because calendar new-york needs another year's holidays",
+        "Some times were left out, because calendar london needs another year's holidays",
+      ])
+  })
+}
+
+test "a date that a window lists outside its months can't run off its calendar" with scenarios {
+  with_tool(() => {
+    always_open = `{"calendar": "london", "on": "every_day", "from": "00:00", "until": "24:00"}`
+    extra = `
+      , {"calendar": "london-2026", "on": {"dates": ["2026-06-06", "2026-12-31"]}, "months": [6],
+         "from": "00:00", "until": "T+1 09:00"}
+      `
+    policy =
+      with_entry(bank_json(), "calendars", london_2026).replace(always_open, always_open + extra)
+    expect run_on(policy, "check policy payments --at 2027-01-09T12:00Z") == printed(0, [
+      "Allowed: Sat 2027-01-09T12:00Z to Sat 2027-01-09T14:15Z",
+      "  roll back by Sat 2027-01-09T13:45Z",
+    ])
+  })
+}
+
+test "a rejection names a short calendar once for each system that needs it" with scenarios {
+  with_tool(() => {
+    expect run_command("check bank ledger {lengths} --at 2028-01-10T20:00Z") == printed(1, [
+      "Rejected: Mon 2028-01-10T20:00Z to Mon 2028-01-10T22:15Z",
+      "Calendar new-york needs another year's holidays, for payments",
+      "  chain: ledger -> payments",
+      "  Mon 2028-01-10T20:00Z to Mon 2028-01-10T22:15Z, starting in the rollout",
+      "Calendar london needs another year's holidays, for ledger",
+      "  chain: ledger",
+      "  Mon 2028-01-10T20:00Z to Mon 2028-01-10T22:15Z, starting in the rollout",
+      "Calendar london needs another year's holidays, for payments",
+      "  chain: ledger -> payments",
+      "  Mon 2028-01-10T20:00Z to Mon 2028-01-10T22:15Z, starting in the rollout",
+    ])
+  })
+}
+
 // README.md explains this.
 test "a June freeze that counts business days needs last year's holidays in January"
     with scenarios {
@@ -719,8 +827,11 @@ test "a June freeze that counts business days needs last year's holidays in Janu
       "No exception can help from Thu 2027-01-07T12:00Z to Tue 2027-01-12T00:00Z",
       "Some times were left out, because calendar london needs another year's holidays",
     ])
-    expect run_on(policy, "next policy ledger --from 2027-01-07T12:00Z -n 1").stdout
-      .starts_with("Window Fri 2027-01-15T18:00Z")
+    expect run_on(policy, "next policy ledger --from 2027-01-07T12:00Z -n 1") == printed(0, [
+      "Window Fri 2027-01-15T18:00Z to Fri 2027-01-15T22:30Z",
+      "  start by Fri 2027-01-15T20:15Z, roll back by Fri 2027-01-15T22:00Z",
+      "Some times were left out, because calendar london needs another year's holidays",
+    ])
 
     with_last_year = policy
       .replace(`"first_year": 2027`, `"first_year": 2026`)
