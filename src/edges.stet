@@ -74,13 +74,12 @@ pub fn Edge.on(self, day: Int, business_days: BusinessDays) -> Int {
   shifted * minutes_per_day + @minute
 }
 
-// Whether this edge is the same for `day`, whatever the holidays of the years that the calendar
-// lacks.
-pub fn Edge.is_settled(self, day: Int, business_days: BusinessDays) -> Bool {
-  claim result == not @runs_off(day, business_days)
+// Whether this edge runs off the calendar from `day`, and so depends on another year's holidays.
+pub fn Edge.steps_off(self, day: Int, business_days: BusinessDays) -> Bool {
+  claim result == @runs_off(day, business_days)
 
-  if @unit is :days or @count == 0 { return true }
-  business_days.first_day <= business_days.step(day, @count) <= business_days.last_day
+  if @unit is :days or @count == 0 { return false }
+  not business_days.first_day <= business_days.step(day, @count) <= business_days.last_day
 }
 
 // Whether this edge comes before `other`, wherever the weekends and holidays fall. They push a

@@ -1,5 +1,6 @@
-// Works out the minutes of a recurring freeze or window.
-part reach, lemmas/schedules
+// Works out the minutes of a freeze or a window. known.stet says at which times that can be done,
+// since a calendar has the holidays of only some years.
+part known, lemmas/schedules
 
 import json { Json }
 import time { Date }
@@ -59,32 +60,6 @@ pub spec fn Schedule.includes(self, days: BusinessDays, local: Int) -> Bool {
   any day in days.first_day..days.last_day + 1 { @has_span_at(day, days, local) }
 }
 
-// A list of dates is taken to be complete. So unless business days that are counted from one run
-// off the calendar, the schedule is known at all times, even outside the calendar's years.
-pub spec fn Schedule.needs_no_other_year(self, days: BusinessDays) -> Bool {
-  @on is :dates(dates) and every date in dates {
-    day = time.epoch_day(date)
-    not (@chooses(day, days) and (@from.runs_off(day, days) or @until.runs_off(day, days)))
-  }
-}
-
-// Any other schedule is known just for these minutes of local time. They're in the calendar's
-// years, and no day outside them could reach them, as last December's month end reaches into
-// January.
-pub spec fn Schedule.known_from(self, days: BusinessDays) -> Int {
-  start = days.first_day * 24 * 60
-  if @on is :dates(_) { start } else { max(start, @latest_end_before(days)) }
-}
-
-pub spec fn Schedule.known_until(self, days: BusinessDays) -> Int {
-  end = (days.last_day + 1) * 24 * 60
-  if @on is :dates(_) { end } else { min(end, @earliest_start_after(days)) }
-}
-
-spec fn Schedule.is_known_locally(self, days: BusinessDays, local: Int) -> Bool {
-  @needs_no_other_year(days) or @known_from(days) <= local < @known_until(days)
-}
-
 // Any dates that the schedule lists are in the calendar's years.
 pub spec fn Schedule.fits(self, calendar: Calendar) -> Bool {
   @on is not :dates(dates) or every date in dates { calendar.has_year(date.year) }
@@ -100,11 +75,10 @@ pub spec fn Region.follows(self, calendar: Calendar) -> Bool {
 // Each calendar, under its name.
 pub type Regions = Map<Text, Region>
 
-// This minute of local time is in the schedule, and in the years of its calendar if it needs those.
+// The schedule is laid out at this minute of local time, and has it.
 pub spec fn Schedule.has_local(self, regions: Regions, local: Int) -> Bool {
   regions.get(@calendar) is some(region)
-    and (@needs_no_other_year(region.days)
-      or region.days.first_day * 24 * 60 <= local < (region.days.last_day + 1) * 24 * 60)
+    and @is_laid_out_at(region.days, local)
     and @includes(region.days, local)
 }
 
@@ -133,14 +107,6 @@ pub spec fn hold_at(
       and clocks.start_of(zone, run.start, reading) <= minute
       and minute < clocks.end_of(zone, run.end, reading)
   }
-}
-
-pub spec fn Schedule.is_known_at(self, region: Region, reading: Reading, minute: Int) -> Bool {
-  (start, end) = (@known_from(region.days), @known_until(region.days))
-  @needs_no_other_year(region.days)
-    or start < end
-      and clocks.start_of(region.zone, start, reading) <= minute
-      and minute < clocks.end_of(region.zone, end, reading)
 }
 
 // Returns the minutes of `period` that are in any of the schedules, whose calendars are all in
@@ -184,44 +150,19 @@ fn local_runs(schedules: [Schedule], regions: Regions, near: Span) -> List<Span>
     }
 
     days = regions[schedule.calendar].days
-    reached = if schedule.is_always_known(days) { near } else { near.within(years_of(days)) }
-    found.append(schedule.local_spans(days, reached))
+    found.append(schedule.local_spans(days, schedule.part_to_lay_out(days, near)))
   }
 
   spans.merged(near, found)
 }
 
-// Returns the minutes of `period` for which the answer may depend on a year that the calendar
-// lacks. `reading` is for the span that's known.
-pub fn Schedule.unknown(self, region: Region, period: Span, reading: Reading) -> List<Span> {
-  claim every minute: Int {
-    covers(result, minute) == (period.has(minute) and not @is_known_at(region, reading, minute))
-  }
-
-  if @is_always_known(region.days) { return [] }
-  spans.gaps(period, @known(region, reading))
-}
-
-fn Schedule.is_always_known(self, days: BusinessDays) -> Bool {
-  claim result == @needs_no_other_year(days)
-
-  :dates(dates) = @on else return false
-  dates.all(date => {
-    day = date.day_number()
-    is_idle = @months is some(months) and not months.has(date.month)
-    is_idle or @from.is_settled(day, days) and @until.is_settled(day, days)
-  })
-}
-
-// Returns the calendar's years, in local time.
-fn years_of(days: BusinessDays) -> Span {
-  Span { start: days.first_day * minutes_per_day, end: (days.last_day + 1) * minutes_per_day }
+fn Schedule.has_month_of(self, date: Date) -> Bool {
+  @months is not some(months) or months.has(date.month)
 }
 
 pub fn Schedule.first_date_outside_months(self) -> Date? {
   :dates(dates) = @on else return none
-  months = try @months
-  dates.first_where(date => not months.has(date.month))
+  dates.first_where(date => not @has_month_of(date))
 }
 
 pub fn Schedule.falls_on_some_day(self, days: BusinessDays) -> Bool {
@@ -280,7 +221,7 @@ fn Schedule.falls_on(self, day: Int, days: BusinessDays) -> Bool {
   claim if days.first_day <= day <= days.last_day { result == @chooses(day, days) }
 
   date = Date.from_day_number(day)
-  if @months is some(months) and not months.has(date.month) { return false }
+  if not @has_month_of(date) { return false }
   match @on {
     :every_day => true
     :business_days => days.has(day)
@@ -288,90 +229,5 @@ fn Schedule.falls_on(self, day: Int, days: BusinessDays) -> Bool {
     :business_day_of_month(nth) => days.is_nth_of_month(date, nth)
     :weekdays(weekdays) => weekdays.has(weekday_of(date))
     :dates(dates) => dates.has(date)
-  }
-}
-
-fn Schedule.known(self, region: Region, reading: Reading) -> List<Span> {
-  local = @known_locally(region.days)
-  if local.start < local.end { [clocks.to_utc(region.zone, local, reading)] } else { [] }
-}
-
-fn Schedule.known_locally(self, days: BusinessDays) -> Span {
-  claim result.start == @known_from(days) and result.end == @known_until(days)
-
-  var local = years_of(days)
-  if @on is not :dates(_) {
-    local.start = max(local.start, @latest_end_before(days))
-    local.end = min(local.end, @earliest_start_after(days))
-  }
-
-  local
-}
-
-// At a local time that's taken as known, no holidays of other years could change the answer.
-pub proof fn other_years_cannot_matter(
-  schedule: Schedule,
-  calendar: Calendar,
-  fuller: Calendar,
-  local: Int,
-) {
-  require schedule.fits(calendar), calendar.is_part_of(fuller)
-  claim if BusinessDays(calendar) returns days and BusinessDays(fuller) returns all_days {
-    if schedule.is_known_locally(days, local) {
-      schedule.includes(days, local) == schedule.includes(all_days, local)
-    }
-  }
-
-  if BusinessDays(calendar) returns days and BusinessDays(fuller) returns all_days {
-    calendars.more_years_keep_the_days(days, calendar, all_days, fuller)
-    if schedule.is_known_locally(days, local) {
-      prove every day in all_days.first_day..all_days.last_day + 1 {
-        schedule.has_span_at(day, all_days, local)
-          == (days.first_day <= day <= days.last_day and schedule.has_span_at(day, days, local))
-      } by {
-        if days.first_day <= day <= days.last_day {
-          days_inside_agree(schedule, days, calendar, all_days, day, local)
-        } else {
-          days_outside_fall_short(schedule, days, calendar, all_days, fuller, day, local)
-        }
-      }
-    }
-  }
-}
-
-// Listed dates that count no business days have these minutes and no others, and never ask for
-// holidays. Neither claim depends on the calendar's years.
-pub proof fn listed_dates_keep_their_own_minutes(
-  schedule: Schedule,
-  dates: Dates,
-  regions: Regions,
-  calendar: Calendar,
-) {
-  require schedule.on == :dates(dates), schedule.fits(calendar)
-  require not schedule.from.counts_business_days(), not schedule.until.counts_business_days()
-  require regions.get(schedule.calendar) is some(region) and region.follows(calendar)
-  claim every reading: Reading {
-    every minute: Int {
-      schedule.is_known_at(regions[schedule.calendar], reading, minute)
-    }
-  }
-
-  claim every local: Int {
-    schedule.has_local(regions, local) == any date in dates {
-      (from, until, day) = (schedule.from, schedule.until, time.epoch_day(date))
-      (schedule.months is not some(months) or months.has(date.month))
-        and (day + from.count) * 24 * 60 + from.minute <= local
-        and local < (day + until.count) * 24 * 60 + until.minute
-    }
-  }
-
-  days = regions[schedule.calendar].days
-  prove every date in dates {
-    day = time.epoch_day(date)
-    days.first_day <= day <= days.last_day
-      and schedule.chooses(day, days)
-        == (schedule.months is not some(months) or months.has(date.month))
-  } by {
-    calendars.years_have_their_days(days, calendar, date)
   }
 }

@@ -10,7 +10,7 @@ proof fn days_inside_agree(
   local: Int,
 ) {
   require days.follow(calendar), days.are_part_of(all_days), days.first_day <= day <= days.last_day
-  require years_of(days).has(local) or schedule.needs_no_other_year(days)
+  require years_of(days).has(local) or schedule.when_known(days) is :always
   claim schedule.has_span_at(day, days, local) == schedule.has_span_at(day, all_days, local)
 
   date = time.date_of_epoch_day(day)
@@ -72,8 +72,9 @@ proof fn earlier_day_ends_in_time(
 ) {
   require days.follow(calendar), days.are_part_of(all_days), schedule.on is not :dates(_)
   require all_days.first_day <= day < days.first_day, schedule.chooses(day, all_days)
-  claim schedule.until.minute_for(day, all_days) <= schedule.known_from(days)
-    or schedule.known_from(days) >= (days.last_day + 1) * 24 * 60
+  claim schedule.known_limits(days) is some(limits)
+    and (schedule.until.minute_for(day, all_days) <= limits.start
+      or limits.start >= (days.last_day + 1) * 24 * 60)
 
   between = if schedule.on is :business_day_of_month(nth) { max(-nth - 1, 0) } else { 0 }
   if schedule.on is :business_day_of_month(nth) {
@@ -94,8 +95,9 @@ proof fn later_day_starts_in_time(
 ) {
   require days.follow(calendar), days.are_part_of(all_days), schedule.on is not :dates(_)
   require days.last_day < day <= all_days.last_day, schedule.chooses(day, all_days)
-  claim schedule.from.minute_for(day, all_days) >= schedule.known_until(days)
-    or schedule.known_until(days) <= days.first_day * 24 * 60
+  claim schedule.known_limits(days) is some(limits)
+    and (schedule.from.minute_for(day, all_days) >= limits.end
+      or limits.end <= days.first_day * 24 * 60)
 
   between = if schedule.on is :business_day_of_month(nth) { max(nth - 1, 0) } else { 0 }
   if schedule.on is :business_day_of_month(nth) {
