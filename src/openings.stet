@@ -1,6 +1,8 @@
 // Finds the times that exceptions could clear for a change.
 part of policies
 
+import ./timetables { applies }
+
 spec fn Policy.shuts(self, bar: Bar, affected: Affected, minute: Int) -> Bool {
   applies(bar, affected)
     and covers(bar.minutes, minute)

@@ -2,6 +2,11 @@
 // on `Policy.timetable` and on the library's calls are written with them.
 part of policies
 
+import ./changes { Change }
+import ./objections { Objection }
+import ./schedules { hold_at }
+import ./timetables { Cause }
+
 // This is `has`, for a text that may not be a Name.
 pub spec fn lists(names: [Name], text: Text) -> Bool {
   any name in names { name == text }
@@ -296,48 +301,4 @@ internal spec fn Policy.uses_just(
         any used in named { used.name == name }
       }
     }
-}
-
-// The timetable has all of the policy's dependencies and bars, and its exceptions for this change,
-// and no others.
-internal spec fn Policy.is_laid_out_as(self, timetable: Timetable, change_name: Text?) -> Bool {
-  @has_dependencies(timetable.dependencies)
-    and @has_bars(timetable.bars, timetable.period)
-    and repeats_no_freeze(timetable.bars)
-    and @has_exceptions(timetable.exceptions, change_name)
-}
-
-spec fn Policy.has_dependencies(self, listed: [Dependency]) -> Bool {
-  every system: Text {
-    every on: Text { depends(listed, system, on) == @depends(system, on) }
-  }
-}
-
-spec fn Policy.has_bars(self, bars: [Bar], period: Span) -> Bool {
-  every ban: Ban {
-    has_ban(bars, ban) == (period.has(ban.minute) and @imposes(ban))
-  }
-}
-
-spec fn repeats_no_freeze(bars: [Bar]) -> Bool {
-  every j in 0..bars.size {
-    every i in 0..j {
-      bars[j].cause is not :freeze(_) or bars[i].cause != bars[j].cause
-    }
-  }
-}
-
-spec fn has_ban(bars: [Bar], ban: Ban) -> Bool {
-  any bar in bars {
-    bar.cause == ban.cause and bar.systems.has(ban.system) and covers(bar.minutes, ban.minute)
-  }
-}
-
-spec fn Policy.has_exceptions(self, listed: [timetables.Exception], change_name: Text?) -> Bool {
-  every freeze: Text {
-    every minute: Int {
-      @lifts(freeze, minute, change_name)
-        == any exception in listed { exception.freeze == freeze and exception.minutes.has(minute) }
-    }
-  }
 }

@@ -1,6 +1,9 @@
 // Carries what's proved of openings and costs back to the policy.
 part of policies
 
+import ../costs { cost, count_of_one_at_most, depth }
+import ../spans { has_room }
+
 pub proof fn same_minutes_could_clear(
   policy: Policy,
   timetable: Timetable,

@@ -1,6 +1,9 @@
 // Carries what's proved of a timetable back to the policy that it was laid out from.
 part of policies
 
+import ../dependencies { has_real_routes }
+import ../timetables { is_in_force }
+
 proof fn same_name_same_zone(policy: Policy, calendar: Text, other: Text) {
   spec calendars = policy.draft.calendars
   claim if zone_of(calendars, calendar) is some(name) and zone_of(calendars, other) == name {
