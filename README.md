@@ -128,7 +128,7 @@ An optional field may be left out, but `null` is refused everywhere.
 |-|-|
 | `calendars` | An IANA `zone`, `first_year`, `last_year`, all the `holidays` of those years, and a `weekend` if it isn't `["sat", "sun"]` |
 | `systems` | `windows`, the schedules in any of which it may be disturbed, the systems that it `depends_on`, if any, and `"retired": true` if it's been switched off |
-| `freezes` | The `systems` that it covers, a schedule for `when`, and `"firm": true` if it can't be waived |
+| `freezes` | The `systems` that it covers, a schedule for `when`, and `"firm": true` if it can't be lifted |
 | `exceptions` (optional) | One `freeze` that isn't firm, and the times `from` and `until`, each with its offset from UTC. If it has a `change`, it applies only under exactly that name |
 
 Every calendar's zone, used or not, must be `UTC`, `Etc/UTC`, or a name that has a `/` and doesn't

@@ -158,13 +158,13 @@ spec fn is_listed(freezes: [Objection], name: Text, minute: Int) -> Bool {
 pub proof fn all_that_is_listed_can_be_granted(policy: Policy, plea: Plea) {
   claim if plea.advice(policy) returns advice and advice is :ask_for(_, freezes) {
     every objection in freezes {
-      objection.cause is :freeze(name) and policy.draft.can_waive(name)
+      objection.cause is :freeze(name) and policy.draft.can_lift(name)
     }
   }
 
   if plea.advice(policy) returns advice and advice is :ask_for(start, freezes) {
     prove every objection in freezes {
-      objection.cause is :freeze(name) and policy.draft.can_waive(name)
+      objection.cause is :freeze(name) and policy.draft.can_lift(name)
     } by {
       minute = objection.minutes[0].start
       system = objection.chain[objection.chain.size - 1]
@@ -229,15 +229,21 @@ spec fn minutes_listed(policy: Policy, change: Change, start: Int, freezes: [Obj
     .sum(minute => policy.draft.freezes.keys().count(name => is_listed(freezes, name, minute)))
 }
 
-spec fn is_granted(before: Policy, after: Policy, plea: Plea, name: Text, minute: Int) -> Bool {
+spec fn is_newly_lifted(
+  before: Policy,
+  after: Policy,
+  plea: Plea,
+  name: Text,
+  minute: Int,
+) -> Bool {
   after.lifts(name, minute, plea.change_name) and not before.lifts(name, minute, plea.change_name)
 }
 
 // The same count of what `after` lifts and `before` didn't, while the change runs.
-spec fn minutes_granted(before: Policy, after: Policy, plea: Plea, start: Int) -> Int {
+spec fn minutes_newly_lifted(before: Policy, after: Policy, plea: Plea, start: Int) -> Int {
   range_list(start, start + plea.change.length()).sum(
     minute => before.draft.freezes.keys()
-      .count(name => is_granted(before, after, plea, name, minute))
+      .count(name => is_newly_lifted(before, after, plea, name, minute))
   )
 }
 
@@ -257,7 +263,7 @@ pub proof fn no_start_needs_fewer_minutes(
     match advice {
       :go_ahead(_) => true
       :ask_for(start, freezes) => minutes_listed(before, plea.change, start, freezes)
-        <= minutes_granted(before, after, plea, other)
+        <= minutes_newly_lifted(before, after, plea, other)
       :no_help(_) => false
     }
   }
@@ -284,19 +290,19 @@ proof fn allowed_start_was_paid_for(before: Policy, after: Policy, plea: Plea, s
   }
 
   claim before.minutes_to_lift(plea.change, start, plea.change_name)
-    <= minutes_granted(before, after, plea, start)
+    <= minutes_newly_lifted(before, after, plea, start)
 
   same_bans(before, after, plea.change.systems)
   names = before.draft.freezes.keys()
   prove every minute in start..start + plea.change.length() {
     before.could_clear(plea.change.systems, minute)
       and before.freezes_in_the_way(plea.change.systems, minute, plea.change_name)
-        <= names.count(name => is_granted(before, after, plea, name, minute))
+        <= names.count(name => is_newly_lifted(before, after, plea, name, minute))
   } by {
     prove after.is_clear(plea.change.systems, minute, plea.change_name)
     prove every name in names {
       if before.is_in_the_way(name, plea.change.systems, minute, plea.change_name) {
-        is_granted(before, after, plea, name, minute)
+        is_newly_lifted(before, after, plea, name, minute)
       }
     }
   }

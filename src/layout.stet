@@ -3,7 +3,7 @@ part of policies
 
 import ./dependencies { Affected, Dependency, affected_by, depends }
 import ./spans { Span, are_apart, covers }
-import ./timetables { Bar, Timetable }
+import ./timetables { Bar, Lift, Timetable }
 
 // The timetable has all of the policy's dependencies and bars, and its exceptions for this change,
 // and no others.
@@ -11,7 +11,7 @@ internal spec fn Policy.is_laid_out_as(self, timetable: Timetable, change_name: 
   @has_dependencies(timetable.dependencies)
     and @has_bars(timetable.bars, timetable.period)
     and repeats_no_freeze(timetable.bars)
-    and @has_exceptions(timetable.exceptions, change_name)
+    and @has_lifts(timetable.lifts, change_name)
 }
 
 spec fn Policy.has_dependencies(self, listed: [Dependency]) -> Bool {
@@ -40,11 +40,11 @@ spec fn has_ban(bars: [Bar], ban: Ban) -> Bool {
   }
 }
 
-spec fn Policy.has_exceptions(self, listed: [timetables.Exception], change_name: Text?) -> Bool {
+spec fn Policy.has_lifts(self, listed: [Lift], change_name: Text?) -> Bool {
   every freeze: Text {
     every minute: Int {
       @lifts(freeze, minute, change_name)
-        == any exception in listed { exception.freeze == freeze and exception.minutes.has(minute) }
+        == any lift in listed { lift.freeze == freeze and lift.minutes.has(minute) }
     }
   }
 }
@@ -58,7 +58,7 @@ internal fn Policy.timetable(self, period: Span, change_name: Text?) -> Timetabl
     period,
     dependencies: @all_dependencies(),
     bars: @all_bars(period),
-    exceptions: @exceptions_for(change_name),
+    lifts: @lifts_for(change_name),
     retired: Set.of(@draft.systems.keys().filter(name => @draft.systems[name].retired)),
   }
 }
@@ -91,12 +91,12 @@ fn Policy.all_dependencies(self) -> List<Dependency> {
   found
 }
 
-fn Policy.exceptions_for(self, change_name: Text?) -> List<timetables.Exception> {
-  claim @has_exceptions(result, change_name)
+fn Policy.lifts_for(self, change_name: Text?) -> List<Lift> {
+  claim @has_lifts(result, change_name)
 
   @draft.exceptions.values()
     .filter(exception => exception.applies_to(change_name))
-    .map(exception => timetables.Exception { freeze: exception.freeze, minutes: exception.span() })
+    .map(exception => Lift { freeze: exception.freeze, minutes: exception.span() })
 }
 
 fn Exception.applies_to(self, change_name: Text?) -> Bool {

@@ -332,7 +332,7 @@ fn without_retired(bank: Draft) -> Draft {
 // A reason not to disturb any of `systems`, and whether it holds at each searched minute.
 data Reason { cause: Cause, systems: List<Text>, holds: List<Bool> }
 
-fn is_granted_to(exception: Exception, change_name: Name?) -> Bool {
+fn is_for_change(exception: Exception, change_name: Name?) -> Bool {
   exception.change is none or exception.change == change_name
 }
 
@@ -343,7 +343,7 @@ fn reasons(bank: Draft, affected: Map<Text, Int>, change_name: Name?) -> List<Re
     if systems.is_empty() { continue }
     var holds = minutes_of([freeze.when], bank, :longest)
     for _, exception in bank.exceptions {
-      if exception.freeze != name or not is_granted_to(exception, change_name) { continue }
+      if exception.freeze != name or not is_for_change(exception, change_name) { continue }
       (from, until) = (exception.from.minute, exception.until.minute)
       mark(edit holds, from - first_minute, until - first_minute, false)
     }
@@ -602,7 +602,7 @@ fn expected_exceptions(
   var used = List<UsedException>()
   for name, exception in bank.exceptions {
     freeze = bank.freezes[exception.freeze]
-    if not is_granted_to(exception, change_name) { continue }
+    if not is_for_change(exception, change_name) { continue }
     if not freeze.systems.any(system => affected.has(system)) { continue }
     is_frozen = minutes_of([freeze.when], bank, :longest)
     for minute in span.start..span.end {

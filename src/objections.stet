@@ -15,7 +15,7 @@ pub spec fn reports(objection: Objection, bar: Bar, timetable: Timetable, asked:
     and bar.systems.has(objection.chain[objection.chain.size - 1])
     and every minute: Int {
       covers(objection.minutes, minute)
-        == (asked.has(minute) and is_in_force(bar, timetable.exceptions, minute))
+        == (asked.has(minute) and is_in_force(bar, timetable.lifts, minute))
     }
 }
 
@@ -37,7 +37,7 @@ pub fn find(timetable: Timetable, changed: [Text], asked: Span) -> List<Objectio
   // None is left out.
   claim every bar in timetable.bars {
     every minute in asked.start..asked.end {
-      if applies(bar, reached) and is_in_force(bar, timetable.exceptions, minute) {
+      if applies(bar, reached) and is_in_force(bar, timetable.lifts, minute) {
         any objection in result { reports(objection, bar, timetable, asked) }
       }
     }
@@ -60,7 +60,7 @@ pub fn find(timetable: Timetable, changed: [Text], asked: Span) -> List<Objectio
     invariant every i in 0..at {
       every minute in asked.start..asked.end {
         if applies(timetable.bars[i], affected)
-            and is_in_force(timetable.bars[i], timetable.exceptions, minute) {
+            and is_in_force(timetable.bars[i], timetable.lifts, minute) {
           any objection in found { reports(objection, timetable.bars[i], timetable, asked) }
         }
       }
@@ -70,7 +70,7 @@ pub fn find(timetable: Timetable, changed: [Text], asked: Span) -> List<Objectio
       or any minute in asked.start..asked.end { not timetable.is_clear(affected, minute) }
 
     if not bar.applies_to(affected) { continue }
-    minutes = bar.in_force(timetable.exceptions, asked)
+    minutes = bar.in_force(timetable.lifts, asked)
     if minutes.is_empty() { continue }
     chain = chain_to_nearest(
       bar,

@@ -1,5 +1,5 @@
 import ./dependencies { Dependency }
-import ./timetables { Exception }
+import ./timetables { Lift }
 
 fn span(start: Int, end: Int) -> Span { Span { start, end } }
 
@@ -15,7 +15,7 @@ fn bank() -> Timetable {
       Bar { cause: :freeze("audit"), systems: ["payments", "ledger"], minutes: [span(150, 300)] },
       Bar { cause: :outside_windows, systems: ["database"], minutes: [span(290, 400)] },
     ],
-    exceptions: [Exception { freeze: "audit", minutes: span(160, 170) }],
+    lifts: [Lift { freeze: "audit", minutes: span(160, 170) }],
   }
 }
 

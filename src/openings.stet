@@ -6,7 +6,7 @@ import ./timetables { applies }
 spec fn Policy.shuts(self, bar: Bar, affected: Affected, minute: Int) -> Bool {
   applies(bar, affected)
     and covers(bar.minutes, minute)
-    and not (bar.cause is :freeze(name) and @draft.can_waive(name))
+    and not (bar.cause is :freeze(name) and @draft.can_lift(name))
 }
 
 // Returns the stretches of the timetable's period that exceptions could clear.
@@ -24,13 +24,13 @@ internal fn Policy.openings(self, timetable: Timetable, affected: Affected) -> L
       covers(barred, minute) == any i in 0..at { @shuts(timetable.bars[i], affected, minute) }
     }
 
-    if bar.applies_to(affected) and not @could_lift(bar.cause) { barred.extend(bar.minutes) }
+    if bar.applies_to(affected) and not @is_liftable(bar.cause) { barred.extend(bar.minutes) }
   }
 
   spans.gaps(timetable.period, barred)
 }
 
-fn Policy.could_lift(self, cause: Cause) -> Bool {
+fn Policy.is_liftable(self, cause: Cause) -> Bool {
   cause is :freeze(name) and not @draft.freezes[name].firm
 }
 

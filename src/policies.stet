@@ -1,9 +1,9 @@
 // Reads and checks a policy, which is what the tools group supplies: calendars, systems, freezes
 // and exceptions, each under its name. What's done with one afterward is in the module's parts.
-part rulings   // What a policy means, in the terms that the claims use.
-part layout    // Lays it out as a timetable.
-part openings  // Finds the times that exceptions could clear.
-part waivers   // Finds the exceptions that a time uses.
+part rulings          // What a policy means, in the terms that the claims use.
+part layout           // Lays it out as a timetable.
+part openings         // Finds the times that exceptions could clear.
+part used_exceptions  // Finds the exceptions that a time uses.
 part lemmas/policies, lemmas/openings
 
 import json { Json }
@@ -65,7 +65,7 @@ pub spec fn Draft.has_all_for_freeze(self, freeze: Freeze) -> Bool {
   (every name in freeze.systems { @systems.has(name) }) and @has_calendar_for(freeze.when)
 }
 
-pub spec fn Draft.can_waive(self, name: Text) -> Bool {
+pub spec fn Draft.can_lift(self, name: Text) -> Bool {
   @freezes.get(name) is some(freeze) and not freeze.firm
 }
 
@@ -77,7 +77,7 @@ pub spec fn Draft.is_sound(self) -> Bool {
   })
     and (every _, system in @systems { @has_all_for_system(system) })
     and (every _, freeze in @freezes { @has_all_for_freeze(freeze) })
-    and every _, exception in @exceptions { @can_waive(exception.freeze) }
+    and every _, exception in @exceptions { @can_lift(exception.freeze) }
 }
 
 spec fn Draft.leaves_no_freeze_out(self, regions: Regions) -> Bool {
@@ -165,19 +165,19 @@ fn Draft.check(self) {
 fn Draft.check_system(self, name: Str, system: System) {
   claim succeeds == @has_all_for_system(system)
 
-  @check_systems("systems.{name}.depends_on", system.depends_on)
+  @check_system_names("systems.{name}.depends_on", system.depends_on)
   for at, window in system.windows { @check_schedule("systems.{name}.windows[{at}]", window) }
 }
 
 fn Draft.check_freeze(self, name: Str, freeze: Freeze) {
   claim succeeds == @has_all_for_freeze(freeze)
 
-  @check_systems("freezes.{name}.systems", freeze.systems)
+  @check_system_names("freezes.{name}.systems", freeze.systems)
   @check_schedule("freezes.{name}.when", freeze.when)
 }
 
 fn Draft.check_exception(self, path: Str, exception: Exception) {
-  claim succeeds == @can_waive(exception.freeze)
+  claim succeeds == @can_lift(exception.freeze)
 
   freeze = @freezes.get(exception.freeze) else fail missing(path, "freeze", exception.freeze)
   if freeze.firm {
@@ -185,7 +185,7 @@ fn Draft.check_exception(self, path: Str, exception: Exception) {
   }
 }
 
-fn Draft.check_systems(self, path: Str, names: [Name]) {
+fn Draft.check_system_names(self, path: Str, names: [Name]) {
   claim succeeds == every name in names { @systems.has(name) }
 
   for name in names {

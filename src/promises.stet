@@ -34,9 +34,8 @@ pub proof fn only_an_exception_gets_past(
   require covers(bar.minutes, minute)
   claim every window in timetable.windows(change) {
     if window.opens <= minute < window.closes {
-      any exception in timetable.exceptions {
-        bar.cause == :freeze(exception.freeze)
-          and exception.minutes.start <= minute < exception.minutes.end
+      any lift in timetable.lifts {
+        bar.cause == :freeze(lift.freeze) and lift.minutes.start <= minute < lift.minutes.end
       }
     }
   }

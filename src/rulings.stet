@@ -172,7 +172,7 @@ internal spec fn Policy.could_clear(self, changed: [Text], minute: Int) -> Bool 
     ban.minute == minute
       and @could_disturb(changed, ban.system)
       and @imposes(ban)
-      and not (ban.cause is :freeze(name) and @draft.can_waive(name))
+      and not (ban.cause is :freeze(name) and @draft.can_lift(name))
   }
 }
 
@@ -268,7 +268,7 @@ internal spec fn Policy.uses(
   change_name: Text?,
 ) -> Bool {
   @concerns(exception, changed, change_name)
-    and any minute in span.start..span.end { @thaws(exception, minute) }
+    and any minute in span.start..span.end { @lifts_frozen_minute(exception, minute) }
 }
 
 spec fn Policy.concerns(self, exception: Exception, changed: [Text], change_name: Text?) -> Bool {
@@ -277,7 +277,7 @@ spec fn Policy.concerns(self, exception: Exception, changed: [Text], change_name
     and any system in freeze.systems { @could_disturb(changed, system) and not @is_retired(system) }
 }
 
-spec fn Policy.thaws(self, exception: Exception, minute: Int) -> Bool {
+spec fn Policy.lifts_frozen_minute(self, exception: Exception, minute: Int) -> Bool {
   exception.from.minute <= minute < exception.until.minute
     and @draft.freezes.get(exception.freeze) is some(freeze)
     and @is_frozen(freeze, minute)

@@ -24,7 +24,8 @@ pub Cause is Shown {
 // Some minutes in which none of these systems may be disturbed.
 pub data Bar { cause: Cause, systems: List<Text>, minutes: List<Span> }
 
-pub data Exception { freeze: Text, minutes: Span }
+// The minutes in which an exception lifts a freeze, for the change that's being planned.
+pub data Lift { freeze: Text, minutes: Span }
 
 // A policy, laid out over `period`. It says nothing of other times, so none is offered. No bar is
 // on a `retired` system, but the dependencies still lead through it to those that depend on it.
@@ -32,7 +33,7 @@ pub data Timetable {
   period: Span,
   dependencies: List<Dependency>,
   bars: List<Bar>,
-  exceptions: List<Exception>,
+  lifts: List<Lift>,
   retired: Set<Text> = Set(),
 }
 
@@ -42,9 +43,9 @@ pub data Window { opens: Int, latest_start: Int, latest_rollback: Int, closes: I
 
 pub fn Window.span(self) -> Span { Span { start: @opens, end: @closes } }
 
-pub spec fn is_in_force(bar: Bar, exceptions: [Exception], minute: Int) -> Bool {
-  covers(bar.minutes, minute) and not any exception in exceptions {
-    bar.cause is :freeze(name) and name == exception.freeze and exception.minutes.has(minute)
+pub spec fn is_in_force(bar: Bar, lifts: [Lift], minute: Int) -> Bool {
+  covers(bar.minutes, minute) and not any lift in lifts {
+    bar.cause is :freeze(name) and name == lift.freeze and lift.minutes.has(minute)
   }
 }
 
@@ -54,12 +55,12 @@ pub spec fn applies(bar: Bar, affected: Affected) -> Bool {
 
 pub spec fn Timetable.is_clear(self, affected: Affected, minute: Int) -> Bool {
   @period.has(minute) and every bar in @bars {
-    not (applies(bar, affected) and is_in_force(bar, @exceptions, minute))
+    not (applies(bar, affected) and is_in_force(bar, @lifts, minute))
   }
 }
 
 pub spec fn Timetable.is_frozen_by(self, bar: Bar, affected: Affected, minute: Int) -> Bool {
-  bar.cause is :freeze(_) and applies(bar, affected) and is_in_force(bar, @exceptions, minute)
+  bar.cause is :freeze(_) and applies(bar, affected) and is_in_force(bar, @lifts, minute)
 }
 
 // Every minute is clear, from the start until a rollback that's begun at the last moment is over.
@@ -131,26 +132,25 @@ fn Timetable.clear_spans(self, affected: Affected) -> List<Span> {
     invariant every minute: Int {
       covers(barred, minute)
         == (@period.has(minute) and any i in 0..at {
-          applies(@bars[i], affected) and is_in_force(@bars[i], @exceptions, minute)
+          applies(@bars[i], affected) and is_in_force(@bars[i], @lifts, minute)
         })
     }
 
-    if bar.applies_to(affected) { barred.append(bar.in_force(@exceptions, @period)) }
+    if bar.applies_to(affected) { barred.append(bar.in_force(@lifts, @period)) }
   }
 
   spans.gaps(@period, barred)
 }
 
 // Returns the minutes of `period` that are barred, and that no exception lifts.
-pub fn Bar.in_force(self, exceptions: [Exception], period: Span) -> List<Span> {
+pub fn Bar.in_force(self, lifts: [Lift], period: Span) -> List<Span> {
   claim are_apart(result)
   claim every minute: Int {
-    covers(result, minute) == (period.has(minute) and is_in_force(self, exceptions, minute))
+    covers(result, minute) == (period.has(minute) and is_in_force(self, lifts, minute))
   }
 
-  lifted = exceptions
-    .filter(exception => @cause is :freeze(name) and name == exception.freeze)
-    .map(exception => exception.minutes)
+  lifted =
+    lifts.filter(lift => @cause is :freeze(name) and name == lift.freeze).map(lift => lift.minutes)
   spans.difference(period, @minutes, lifted)
 }
 
@@ -167,7 +167,7 @@ pub fn Timetable.still_frozen(self, affected: Affected) -> List<Span> {
     }
 
     if bar.cause is :freeze(_) and bar.applies_to(affected) {
-      minutes = bar.in_force(@exceptions, @period)
+      minutes = bar.in_force(@lifts, @period)
       proof costs.apart_spans_add_one(found, minutes)
       found.append(minutes)
     }

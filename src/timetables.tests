@@ -7,12 +7,12 @@ fn bar(cause: Cause, system: Str, start: Int, end: Int) -> Bar {
 }
 
 // The minutes from 0 to 1000, for payments, which depends on ledger, which depends on database.
-fn timetable(bars: [Bar], exceptions: [Exception] = []) -> Timetable {
+fn timetable(bars: [Bar], lifts: [Lift] = []) -> Timetable {
   dependencies = [
     Dependency { system: "payments", on: "ledger" },
     Dependency { system: "ledger", on: "database" },
   ]
-  Timetable { period: span(0, 1000), dependencies, bars, exceptions }
+  Timetable { period: span(0, 1000), dependencies, bars, lifts }
 }
 
 fn open_spans(timetable: Timetable) -> List<(Int, Int)> {
@@ -37,12 +37,11 @@ test "an exception lifts its own freeze for its own minutes, and nothing else" {
     bar(:outside_windows, "ledger", 400, 500),
     bar(:beyond_calendar("month-end"), "ledger", 600, 700),
   ]
-  exception = Exception { freeze: "month-end", minutes: span(100, 800) }
-  expect open_spans(timetable(bars, [exception]))
-    == [(100, 200), (300, 400), (500, 600), (700, 800)]
+  lift = Lift { freeze: "month-end", minutes: span(100, 800) }
+  expect open_spans(timetable(bars, [lift])) == [(100, 200), (300, 400), (500, 600), (700, 800)]
 }
 
 test "exceptions that touch make one window" {
-  exceptions = [span(130, 160), span(100, 130)].map(minutes => Exception { freeze: "f", minutes })
-  expect open_spans(timetable([bar(:freeze("f"), "ledger", 0, 1000)], exceptions)) == [(100, 160)]
+  lifts = [span(130, 160), span(100, 130)].map(minutes => Lift { freeze: "f", minutes })
+  expect open_spans(timetable([bar(:freeze("f"), "ledger", 0, 1000)], lifts)) == [(100, 160)]
 }

@@ -117,7 +117,7 @@ pub proof fn same_ban_is_in_force(
   claim policy.enforces(ban, change_name) == any bar in timetable.bars {
     bar.cause == ban.cause
       and bar.systems.has(ban.system)
-      and is_in_force(bar, timetable.exceptions, ban.minute)
+      and is_in_force(bar, timetable.lifts, ban.minute)
   }
 }
 
@@ -139,7 +139,7 @@ pub proof fn same_minutes_are_clear(
     }
 
     prove every bar in timetable.bars {
-      if is_in_force(bar, timetable.exceptions, minute) and applies(bar, affected) {
+      if is_in_force(bar, timetable.lifts, minute) and applies(bar, affected) {
         not policy.is_clear(changed, minute, change_name)
       }
     } by {
