@@ -1,5 +1,6 @@
-// Finds the systems that a change could disturb: those that it changes, and all that depend on
-// them, directly or not. Dependencies may form cycles.
+// Finds the systems that a change reaches: those that it changes, and all that depend on them,
+// directly or not. Dependencies may form cycles. A retired system is reached like any other, so
+// that chains lead through it. The affected systems are those that are reached and aren't retired.
 
 // `system` depends on `on`, so a change to `on` could disturb it.
 pub data Dependency { system: Text, on: Text }
@@ -7,8 +8,8 @@ pub data Dependency { system: Text, on: Text }
 // How a change reaches a system. `via` is the system before it, and is none for a changed one.
 pub data Route { via: Text?, distance: Size }
 
-// Each system that a change could disturb, with a shortest route to it.
-pub type Affected = Map<Text, Route>
+// Each system that a change reaches, with a shortest route to it.
+pub type Reached = Map<Text, Route>
 
 pub spec fn depends(dependencies: [Dependency], system: Text, on: Text) -> Bool {
   any dependency in dependencies { dependency.system == system and dependency.on == on }
@@ -22,22 +23,18 @@ pub spec fn is_chain(dependencies: [Dependency], changed: [Text], chain: [Text])
 }
 
 // Each route leads back to a changed system, by dependencies that exist.
-pub spec fn has_real_routes(
-  dependencies: [Dependency],
-  changed: [Text],
-  affected: Affected,
-) -> Bool {
-  every system, route in affected {
+pub spec fn has_real_routes(dependencies: [Dependency], changed: [Text], reached: Reached) -> Bool {
+  every system, route in reached {
     match route.via {
       none => changed.has(system)
       some(via) => depends(dependencies, system, via)
-        and affected.get(via) is some(before)
+        and reached.get(via) is some(before)
         and before.distance < route.distance
     }
   }
 }
 
-pub fn affected_by(dependencies: [Dependency], changed: [Text]) -> Affected {
+pub fn reached_by(dependencies: [Dependency], changed: [Text]) -> Reached {
   // No system is missed, and none is brought in without a reason.
   claim every system in changed { result.has(system) }
   claim every dependency in dependencies {
@@ -47,42 +44,42 @@ pub fn affected_by(dependencies: [Dependency], changed: [Text]) -> Affected {
   claim has_real_routes(dependencies, changed, result)
 
   dependents = dependents_by_system(dependencies)
-  var affected = Map<Text, Route>(), queue = List<Text>(), next: Size = 0
+  var reached = Map<Text, Route>(), queue = List<Text>(), next: Size = 0
   for system in changed {
-    if affected.has(system) { continue }
-    affected[system] = Route { via: none, distance: 0 }
+    if reached.has(system) { continue }
+    reached[system] = Route { via: none, distance: 0 }
     queue.push(system)
   }
 
   while next < queue.size {
-    invariant has_real_routes(dependencies, changed, affected)
-    invariant every system in changed { affected.has(system) }
-    invariant every system: Text { affected.has(system) == queue.has(system) }
+    invariant has_real_routes(dependencies, changed, reached)
+    invariant every system in changed { reached.has(system) }
+    invariant every system: Text { reached.has(system) == queue.has(system) }
     invariant every i in 0..next {
       every system: Text {
-        if depends(dependencies, system, queue[i]) { affected.has(system) }
+        if depends(dependencies, system, queue[i]) { reached.has(system) }
       }
     }
 
     via = queue[next]
     next += 1
-    distance = affected[via].distance + 1
+    distance = reached[via].distance + 1
     systems = dependents.get(via) else continue
     spec before = queue
     for at, system in systems {
-      invariant has_real_routes(dependencies, changed, affected)
-      invariant affected.get(via) is some(route) and route.distance < distance
+      invariant has_real_routes(dependencies, changed, reached)
+      invariant reached.get(via) is some(route) and route.distance < distance
       invariant before.is_prefix_of(queue)
-      invariant every other: Text { affected.has(other) == queue.has(other) }
-      invariant every i in 0..at { affected.has(systems[i]) }
+      invariant every other: Text { reached.has(other) == queue.has(other) }
+      invariant every i in 0..at { reached.has(systems[i]) }
 
-      if affected.has(system) { continue }
-      affected[system] = Route { via, distance }
+      if reached.has(system) { continue }
+      reached[system] = Route { via, distance }
       queue.push(system)
     }
   }
 
-  affected
+  reached
 }
 
 fn dependents_by_system(dependencies: [Dependency]) -> Map<Text, List<Text>> {
@@ -101,15 +98,15 @@ fn dependents_by_system(dependencies: [Dependency]) -> Map<Text, List<Text>> {
 }
 
 // Returns the systems that lead from a changed one to `system`, including both.
-pub fn chain_to(affected: Affected, system: Text) -> List<Text> {
-  require affected.has(system)
+pub fn chain_to(reached: Reached, system: Text) -> List<Text> {
+  require reached.has(system)
   claim result.size > 0 and result[result.size - 1] == system
-  claim follows_routes(affected, result)
+  claim follows_routes(reached, result)
 
   var backward: List<Text> = [system]
-  while affected[backward[backward.size - 1]].via is some(via) {
+  while reached[backward[backward.size - 1]].via is some(via) {
     invariant every i in 1..backward.size {
-      affected.get(backward[i - 1]) is some(route) and route.via == backward[i]
+      reached.get(backward[i - 1]) is some(route) and route.via == backward[i]
     }
 
     backward.push(via)
@@ -118,9 +115,9 @@ pub fn chain_to(affected: Affected, system: Text) -> List<Text> {
   backward.reversed()
 }
 
-pub spec fn follows_routes(affected: Affected, chain: [Text]) -> Bool {
+pub spec fn follows_routes(reached: Reached, chain: [Text]) -> Bool {
   every i in 0..chain.size {
-    affected.get(chain[i]) is some(route)
+    reached.get(chain[i]) is some(route)
       and if i == 0 { route.via is none } else { route.via == chain[i - 1] }
   }
 }

@@ -4,21 +4,21 @@ fn listed(pairs: [(Str, Str)]) -> List<Dependency> {
 
 test "a change reaches what depends on it, and not what it depends on" {
   dependencies = listed([("ledger", "database"), ("payments", "ledger"), ("app", "payments")])
-  affected = affected_by(dependencies, ["ledger"])
-  expect affected.keys() == ["ledger", "payments", "app"]
-  expect chain_to(affected, "app") == ["ledger", "payments", "app"]
-  expect chain_to(affected, "ledger") == ["ledger"]
+  reached = reached_by(dependencies, ["ledger"])
+  expect reached.keys() == ["ledger", "payments", "app"]
+  expect chain_to(reached, "app") == ["ledger", "payments", "app"]
+  expect chain_to(reached, "ledger") == ["ledger"]
 }
 
 test "the chain is a shortest one, from whichever changed system is nearest" {
   dependencies = listed([("b", "a"), ("c", "b"), ("d", "c"), ("d", "a"), ("c", "z")])
-  affected = affected_by(dependencies, ["a", "z", "a"])
-  expect chain_to(affected, "d") == ["a", "d"]
-  expect chain_to(affected, "c") == ["z", "c"]
+  reached = reached_by(dependencies, ["a", "z", "a"])
+  expect chain_to(reached, "d") == ["a", "d"]
+  expect chain_to(reached, "c") == ["z", "c"]
 }
 
 test "dependencies may form a cycle" {
-  affected = affected_by(listed([("a", "a"), ("b", "a"), ("a", "b")]), ["b"])
-  expect affected.keys() == ["b", "a"]
-  expect chain_to(affected, "a") == ["b", "a"]
+  reached = reached_by(listed([("a", "a"), ("b", "a"), ("a", "b")]), ["b"])
+  expect reached.keys() == ["b", "a"]
+  expect chain_to(reached, "a") == ["b", "a"]
 }

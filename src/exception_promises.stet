@@ -17,7 +17,7 @@ proof fn same_lifts_allow(
   require differ_in_exceptions(before, after)
   require every ban: Ban {
     if start <= ban.minute < start + change.length()
-        and before.could_disturb(change.systems, ban.system)
+        and before.reaches(change.systems, ban.system)
         and before.imposes(ban) {
       ban.cause is :freeze(name) and after.lifts(name, ban.minute, change_name)
     }
@@ -32,7 +32,7 @@ proof fn same_bans(before: Policy, after: Policy, changed: [Text]) {
   require differ_in_exceptions(before, after)
   claim every ban: Ban { before.imposes(ban) == after.imposes(ban) }
   claim every system: Text {
-    before.could_disturb(changed, system) == after.could_disturb(changed, system)
+    before.reaches(changed, system) == after.reaches(changed, system)
   }
 
   prove identical(before.regions, after.regions)
@@ -122,7 +122,7 @@ pub proof fn unnamed_exceptions_can_be_withdrawn(
       and before.suits(change, start, change_name) {
     prove every ban: Ban {
       if start <= ban.minute < start + change.length()
-          and before.could_disturb(change.systems, ban.system)
+          and before.reaches(change.systems, ban.system)
           and before.imposes(ban) {
         ban.cause is :freeze(name) and after.lifts(name, ban.minute, change_name)
       }
@@ -168,7 +168,7 @@ pub proof fn all_that_is_listed_can_be_granted(policy: Policy, plea: Plea) {
     } by {
       minute = objection.minutes[0].start
       system = objection.chain[objection.chain.size - 1]
-      policies.chain_disturbs(
+      policies.chain_reaches(
         policy,
         plea.change.systems,
         Chain { systems: objection.chain },
@@ -208,7 +208,7 @@ pub proof fn listed_minutes_are_enough(before: Policy, after: Policy, plea: Plea
       }) {
     prove every ban: Ban {
       if start <= ban.minute < start + plea.change.length()
-          and before.could_disturb(plea.change.systems, ban.system)
+          and before.reaches(plea.change.systems, ban.system)
           and before.imposes(ban) {
         ban.cause is :freeze(name) and after.lifts(name, ban.minute, plea.change_name)
       }

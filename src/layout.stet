@@ -1,7 +1,7 @@
 // Lays a policy out as a timetable, which has only minutes, and no calendars or zones.
 part of policies
 
-import ./dependencies { Affected, Dependency, affected_by, depends }
+import ./dependencies { Reached, Dependency, reached_by, depends }
 import ./spans { Span, are_apart, covers }
 import ./timetables { Bar, Lift, Timetable }
 
@@ -63,13 +63,13 @@ internal fn Policy.timetable(self, period: Span, change_name: Text?) -> Timetabl
   }
 }
 
-// Returns the systems that a change to these could disturb.
-internal fn Policy.affected(self, changed: [Text]) -> Affected {
-  claim @reaches(changed, result)
+// Returns the systems that a change to these reaches, retired or not.
+internal fn Policy.reached(self, changed: [Text]) -> Reached {
+  claim @reaches_just(changed, result)
 
   listed = @all_dependencies()
-  proof same_systems_are_affected(self, listed, changed)
-  affected_by(listed, changed)
+  proof same_systems_are_reached(self, listed, changed)
+  reached_by(listed, changed)
 }
 
 fn Policy.all_dependencies(self) -> List<Dependency> {

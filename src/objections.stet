@@ -1,5 +1,5 @@
 // Says why a time is rejected.
-import ./dependencies { Affected, affected_by, chain_to, follows_routes, has_real_routes, is_chain }
+import ./dependencies { Reached, reached_by, chain_to, follows_routes, has_real_routes, is_chain }
 import ./spans { Span, are_apart, covers }
 import ./timetables { Bar, Cause, Timetable, applies, is_in_force }
 
@@ -24,7 +24,7 @@ pub spec fn reports(objection: Objection, bar: Bar, timetable: Timetable, asked:
 // It only passes through a retired system if none of them can be reached without one.
 pub fn find(timetable: Timetable, changed: [Text], asked: Span) -> List<Objection> {
   require timetable.period.start <= asked.start and asked.end <= timetable.period.end
-  spec reached = affected_by(timetable.dependencies, changed)
+  spec reached = reached_by(timetable.dependencies, changed)
 
   // Every objection is true.
   claim every objection in result {
@@ -46,7 +46,7 @@ pub fn find(timetable: Timetable, changed: [Text], asked: Span) -> List<Objectio
   claim result.is_empty()
     == every minute in asked.start..asked.end { timetable.is_clear(reached, minute) }
 
-  affected = affected_by(timetable.dependencies, changed)
+  by_any_systems = reached_by(timetable.dependencies, changed)
   by_live_systems = live_routes(timetable, changed)
   var found = List<Objection>()
   for at, bar in timetable.bars {
@@ -59,7 +59,7 @@ pub fn find(timetable: Timetable, changed: [Text], asked: Span) -> List<Objectio
 
     invariant every i in 0..at {
       every minute in asked.start..asked.end {
-        if applies(timetable.bars[i], affected)
+        if applies(timetable.bars[i], by_any_systems)
             and is_in_force(timetable.bars[i], timetable.lifts, minute) {
           any objection in found { reports(objection, timetable.bars[i], timetable, asked) }
         }
@@ -67,14 +67,14 @@ pub fn find(timetable: Timetable, changed: [Text], asked: Span) -> List<Objectio
     }
 
     invariant found.is_empty()
-      or any minute in asked.start..asked.end { not timetable.is_clear(affected, minute) }
+      or any minute in asked.start..asked.end { not timetable.is_clear(by_any_systems, minute) }
 
-    if not bar.applies_to(affected) { continue }
+    if not bar.applies_to(by_any_systems) { continue }
     minutes = bar.in_force(timetable.lifts, asked)
     if minutes.is_empty() { continue }
     chain = chain_to_nearest(
       bar,
-      if bar.applies_to(by_live_systems) { by_live_systems } else { affected },
+      if bar.applies_to(by_live_systems) { by_live_systems } else { by_any_systems },
     )
     objection = Objection { cause: bar.cause, chain, minutes }
     prove covers(objection.minutes, objection.minutes[0].start)
@@ -86,19 +86,19 @@ pub fn find(timetable: Timetable, changed: [Text], asked: Span) -> List<Objectio
 }
 
 // Returns the systems that the change reaches without passing through a retired one.
-fn live_routes(timetable: Timetable, changed: [Text]) -> Affected {
+fn live_routes(timetable: Timetable, changed: [Text]) -> Reached {
   claim has_real_routes(timetable.dependencies, changed, result)
 
   live = timetable.dependencies.filter(dependency => not timetable.retired.has(dependency.system))
-  affected_by(live, changed)
+  reached_by(live, changed)
 }
 
-fn chain_to_nearest(bar: Bar, affected: Affected) -> List<Text> {
-  proved require applies(bar, affected)
+fn chain_to_nearest(bar: Bar, reached: Reached) -> List<Text> {
+  proved require applies(bar, reached)
   claim result.size > 0 and bar.systems.has(result[result.size - 1])
-  claim follows_routes(affected, result)
+  claim follows_routes(reached, result)
 
-  reached = bar.systems.filter(system => affected.has(system))
-  nearest = reached.min_by(system => affected[system].distance) else panic("the bar applies")
-  chain_to(affected, nearest)
+  barred = bar.systems.filter(system => reached.has(system))
+  nearest = barred.min_by(system => reached[system].distance) else panic("the bar applies")
+  chain_to(reached, nearest)
 }

@@ -3,28 +3,28 @@ part of policies
 
 import ./timetables { applies }
 
-spec fn Policy.shuts(self, bar: Bar, affected: Affected, minute: Int) -> Bool {
-  applies(bar, affected)
+spec fn Policy.shuts(self, bar: Bar, reached: Reached, minute: Int) -> Bool {
+  applies(bar, reached)
     and covers(bar.minutes, minute)
     and not (bar.cause is :freeze(name) and @draft.can_lift(name))
 }
 
 // Returns the stretches of the timetable's period that exceptions could clear.
-internal fn Policy.openings(self, timetable: Timetable, affected: Affected) -> List<Span> {
+internal fn Policy.openings(self, timetable: Timetable, reached: Reached) -> List<Span> {
   claim are_apart(result)
   claim every minute: Int {
     covers(result, minute)
       == (timetable.period.has(minute)
-        and not any bar in timetable.bars { @shuts(bar, affected, minute) })
+        and not any bar in timetable.bars { @shuts(bar, reached, minute) })
   }
 
   var barred = List<Span>()
   for at, bar in timetable.bars {
     invariant every minute: Int {
-      covers(barred, minute) == any i in 0..at { @shuts(timetable.bars[i], affected, minute) }
+      covers(barred, minute) == any i in 0..at { @shuts(timetable.bars[i], reached, minute) }
     }
 
-    if bar.applies_to(affected) and not @is_liftable(bar.cause) { barred.extend(bar.minutes) }
+    if bar.applies_to(reached) and not @is_liftable(bar.cause) { barred.extend(bar.minutes) }
   }
 
   spans.gaps(timetable.period, barred)

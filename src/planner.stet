@@ -4,7 +4,7 @@ import json
 import ./changes { Change }
 import ./clocks { Minute }
 import ./costs
-import ./dependencies { affected_by }
+import ./dependencies { reached_by }
 import ./objections { Objection }
 import ./policies { Ban, Policy, UsedException }
 import ./spans { Span, covers }
@@ -100,7 +100,7 @@ pub fn check(policy: Policy, change: Change, start: Minute, change_name: Text?) 
   claim if succeeds {
     every ban: Ban {
       if start <= ban.minute < start + change.length()
-          and policy.could_disturb(change.systems, ban.system)
+          and policy.reaches(change.systems, ban.system)
           and policy.enforces(ban, change_name) {
         any objection in result {
           objection.cause == ban.cause and covers(objection.minutes, ban.minute)
@@ -154,15 +154,13 @@ pub fn ask(
   check_systems(policy, change)
   period = Span { start: from, end: until }
   timetable = policy.timetable(period, change_name)
-  affected = affected_by(timetable.dependencies, change.systems)
-  proof policies.same_systems_are_affected(policy, timetable.dependencies, change.systems)
-  openings = policy.openings(timetable, affected)
-  proof policies.same_minutes_could_clear(policy, timetable, change.systems, affected, change_name)
-  frozen = timetable.still_frozen(affected)
+  reached = reached_by(timetable.dependencies, change.systems)
+  proof policies.same_systems_are_reached(policy, timetable.dependencies, change.systems)
+  openings = policy.openings(timetable, reached)
+  proof policies.same_minutes_could_clear(policy, timetable, change.systems, reached, change_name)
+  frozen = timetable.still_frozen(reached)
   advice: Advice = if costs.cheapest_start(openings, frozen, change.length()) is some(start) {
-    proof policies.same_freezes_are_counted(
-      policy, timetable, change.systems, affected, change_name,
-    )
+    proof policies.same_freezes_are_counted(policy, timetable, change.systems, reached, change_name)
     proof policies.cheapest_is_best(policy, change, period, openings, frozen, start, change_name)
     freezes = check(policy, change, start, change_name)
     if freezes.is_empty() { :go_ahead(start) } else { :ask_for(start, freezes) }

@@ -5,7 +5,7 @@ part exception_promises, retirement_promises
 
 import ./changes { Change }
 import ./clocks { Minute }
-import ./dependencies { affected_by, is_chain }
+import ./dependencies { reached_by, is_chain }
 import ./objections { Objection }
 import ./planner { Advice, Count, ask, check, exceptions_used, next_windows }
 import ./policies { Ban, Chain, Policy, UsedException, lists }
@@ -41,9 +41,9 @@ pub proof fn only_an_exception_gets_past(
   }
 
   if timetable.windows(change) returns windows {
-    if affected_by(timetable.dependencies, change.systems) returns affected {
+    if reached_by(timetable.dependencies, change.systems) returns reached {
       prove every window in windows {
-        if window.opens <= minute < window.closes { timetable.is_clear(affected, minute) }
+        if window.opens <= minute < window.closes { timetable.is_clear(reached, minute) }
       } by {
         prove offers(windows, min(minute, window.latest_start))
       }
@@ -167,7 +167,7 @@ pub proof fn every_system_allows_a_window(
 
 proof fn windows_are_clear(policy: Policy, query: Query, chain: [Text], system: Text, minute: Int) {
   require policy.leads_to(query.change.systems, chain, system)
-  claim policy.could_disturb(query.change.systems, system)
+  claim policy.reaches(query.change.systems, system)
   claim if query.windows(policy) returns windows and is_in_a_window(windows, minute) {
     policy.is_clear(query.change.systems, minute, query.change_name)
   }
@@ -226,6 +226,6 @@ pub proof fn more_freezes_offer_nothing_new(
   }
 
   prove every system: Text {
-    if before.could_disturb(changed, system) { after.could_disturb(changed, system) }
+    if before.reaches(changed, system) { after.reaches(changed, system) }
   }
 }

@@ -77,6 +77,6 @@ pub proof fn retiring_takes_no_start_away(
   }
 
   prove every system: Text {
-    if after.could_disturb(change.systems, system) { before.could_disturb(change.systems, system) }
+    if after.reaches(change.systems, system) { before.reaches(change.systems, system) }
   }
 }

@@ -126,14 +126,15 @@ internal spec fn Policy.leads_to(self, changed: [Text], chain: [Text], system: T
 // Unlike a list in the code, this can be of any length.
 pub spec data Chain { systems: List<Text> }
 
-// The chain may pass through a retired system, or end at one, though nothing is imposed on that.
-internal spec fn Policy.could_disturb(self, changed: [Text], system: Text) -> Bool {
+// The chain may pass through a retired system, or end at one. That one is reached but isn't
+// affected, since nothing is imposed on it.
+internal spec fn Policy.reaches(self, changed: [Text], system: Text) -> Bool {
   any chain: Chain { @leads_to(changed, chain.systems, system) }
 }
 
 internal spec fn Policy.is_clear(self, changed: [Text], minute: Int, change_name: Text?) -> Bool {
   not any ban: Ban {
-    ban.minute == minute and @could_disturb(changed, ban.system) and @enforces(ban, change_name)
+    ban.minute == minute and @reaches(changed, ban.system) and @enforces(ban, change_name)
   }
 }
 
@@ -170,7 +171,7 @@ internal spec fn Policy.bears_out(
 internal spec fn Policy.could_clear(self, changed: [Text], minute: Int) -> Bool {
   not any ban: Ban {
     ban.minute == minute
-      and @could_disturb(changed, ban.system)
+      and @reaches(changed, ban.system)
       and @imposes(ban)
       and not (ban.cause is :freeze(name) and @draft.can_lift(name))
   }
@@ -216,7 +217,7 @@ internal spec fn Policy.is_in_the_way(
   any ban: Ban {
     ban.minute == minute
       and ban.cause == :freeze(freeze)
-      and @could_disturb(changed, ban.system)
+      and @reaches(changed, ban.system)
       and @enforces(ban, change_name)
   }
 }
@@ -258,8 +259,8 @@ internal spec fn Policy.is_best_start(
   }
 }
 
-// The exception applies, its freeze covers an affected system that isn't retired, and it lifts a
-// frozen minute of `span`.
+// The exception applies, its freeze covers an affected system, and it lifts a frozen minute of
+// `span`.
 internal spec fn Policy.uses(
   self,
   exception: Exception,
@@ -274,7 +275,7 @@ internal spec fn Policy.uses(
 spec fn Policy.concerns(self, exception: Exception, changed: [Text], change_name: Text?) -> Bool {
   exception.is_for(change_name)
     and @draft.freezes.get(exception.freeze) is some(freeze)
-    and any system in freeze.systems { @could_disturb(changed, system) and not @is_retired(system) }
+    and any system in freeze.systems { @reaches(changed, system) and not @is_retired(system) }
 }
 
 spec fn Policy.lifts_frozen_minute(self, exception: Exception, minute: Int) -> Bool {

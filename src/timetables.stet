@@ -2,7 +2,7 @@
 // deals only in minutes, which are counted from the start of 1970 in UTC.
 import ./changes { Change }
 import ./costs { depth }
-import ./dependencies { Affected, Dependency, affected_by }
+import ./dependencies { Reached, Dependency, reached_by }
 import ./spans { Span, are_apart, covers }
 
 // Why a system can't be disturbed at some time.
@@ -49,24 +49,24 @@ pub spec fn is_in_force(bar: Bar, lifts: [Lift], minute: Int) -> Bool {
   }
 }
 
-pub spec fn applies(bar: Bar, affected: Affected) -> Bool {
-  any system in bar.systems { affected.has(system) }
+pub spec fn applies(bar: Bar, reached: Reached) -> Bool {
+  any system in bar.systems { reached.has(system) }
 }
 
-pub spec fn Timetable.is_clear(self, affected: Affected, minute: Int) -> Bool {
+pub spec fn Timetable.is_clear(self, reached: Reached, minute: Int) -> Bool {
   @period.has(minute) and every bar in @bars {
-    not (applies(bar, affected) and is_in_force(bar, @lifts, minute))
+    not (applies(bar, reached) and is_in_force(bar, @lifts, minute))
   }
 }
 
-pub spec fn Timetable.is_frozen_by(self, bar: Bar, affected: Affected, minute: Int) -> Bool {
-  bar.cause is :freeze(_) and applies(bar, affected) and is_in_force(bar, @lifts, minute)
+pub spec fn Timetable.is_frozen_by(self, bar: Bar, reached: Reached, minute: Int) -> Bool {
+  bar.cause is :freeze(_) and applies(bar, reached) and is_in_force(bar, @lifts, minute)
 }
 
 // Every minute is clear, from the start until a rollback that's begun at the last moment is over.
-pub spec fn Timetable.suits(self, affected: Affected, change: Change, start: Int) -> Bool {
+pub spec fn Timetable.suits(self, reached: Reached, change: Change, start: Int) -> Bool {
   every minute in start..start + change.rollout + change.observation + change.rollback {
-    @is_clear(affected, minute)
+    @is_clear(reached, minute)
   }
 }
 
@@ -88,13 +88,13 @@ pub spec fn are_windows_for(windows: [Window], change: Change) -> Bool {
 
 // Returns every window for the change, earliest first.
 pub fn Timetable.windows(self, change: Change) -> List<Window> {
-  spec affected = affected_by(@dependencies, change.systems)
-  claim every start: Int { offers(result, start) == @suits(affected, change, start) }
+  spec reached = reached_by(@dependencies, change.systems)
+  claim every start: Int { offers(result, start) == @suits(reached, change, start) }
   claim are_windows_for(result, change)
 
-  clear = @clear_spans(affected_by(@dependencies, change.systems))
+  clear = @clear_spans(reached_by(@dependencies, change.systems))
   prove every start: Int {
-    @suits(affected, change, start)
+    @suits(reached, change, start)
       == any span in clear { span.start <= start and start + change.length() <= span.end }
   } by {
     spans.run_is_in_one_span(clear, start, start + change.length())
@@ -123,20 +123,20 @@ fn windows_in(clear: [Span], change: Change) -> List<Window> {
   windows
 }
 
-fn Timetable.clear_spans(self, affected: Affected) -> List<Span> {
+fn Timetable.clear_spans(self, reached: Reached) -> List<Span> {
   claim are_apart(result)
-  claim every minute: Int { covers(result, minute) == @is_clear(affected, minute) }
+  claim every minute: Int { covers(result, minute) == @is_clear(reached, minute) }
 
   var barred = List<Span>()
   for at, bar in @bars {
     invariant every minute: Int {
       covers(barred, minute)
         == (@period.has(minute) and any i in 0..at {
-          applies(@bars[i], affected) and is_in_force(@bars[i], @lifts, minute)
+          applies(@bars[i], reached) and is_in_force(@bars[i], @lifts, minute)
         })
     }
 
-    if bar.applies_to(affected) { barred.append(bar.in_force(@lifts, @period)) }
+    if bar.applies_to(reached) { barred.append(bar.in_force(@lifts, @period)) }
   }
 
   spans.gaps(@period, barred)
@@ -155,18 +155,18 @@ pub fn Bar.in_force(self, lifts: [Lift], period: Span) -> List<Span> {
 }
 
 // Returns the minutes in which each freeze is in the way. A minute is in one span for each of them.
-pub fn Timetable.still_frozen(self, affected: Affected) -> List<Span> {
+pub fn Timetable.still_frozen(self, reached: Reached) -> List<Span> {
   claim every minute in @period.start..@period.end {
-    depth(result, minute) == @bars.count(bar => @is_frozen_by(bar, affected, minute))
+    depth(result, minute) == @bars.count(bar => @is_frozen_by(bar, reached, minute))
   }
 
   var found = List<Span>()
   for at, bar in @bars {
     invariant every minute in @period.start..@period.end {
-      depth(found, minute) == @bars[..at].count(each => @is_frozen_by(each, affected, minute))
+      depth(found, minute) == @bars[..at].count(each => @is_frozen_by(each, reached, minute))
     }
 
-    if bar.cause is :freeze(_) and bar.applies_to(affected) {
+    if bar.cause is :freeze(_) and bar.applies_to(reached) {
       minutes = bar.in_force(@lifts, @period)
       proof costs.apart_spans_add_one(found, minutes)
       found.append(minutes)
@@ -178,11 +178,11 @@ pub fn Timetable.still_frozen(self, affected: Affected) -> List<Span> {
 
 // Names each calendar that keeps the change out of some minute of `span`, for lack of holidays.
 pub fn Timetable.short_calendars(self, change: Change, span: Span) -> List<Text> {
-  affected = affected_by(@dependencies, change.systems)
+  reached = reached_by(@dependencies, change.systems)
   var names = List<Text>()
   for bar in @bars {
     :beyond_calendar(name) = bar.cause else continue
-    if bar.applies_to(affected) and not spans.merged(span, bar.minutes).is_empty() {
+    if bar.applies_to(reached) and not spans.merged(span, bar.minutes).is_empty() {
       names.push_unique(name)
     }
   }
@@ -190,6 +190,6 @@ pub fn Timetable.short_calendars(self, change: Change, span: Span) -> List<Text>
   names
 }
 
-pub fn Bar.applies_to(self, affected: Affected) -> Bool {
-  @systems.any(system => affected.has(system))
+pub fn Bar.applies_to(self, reached: Reached) -> Bool {
+  @systems.any(system => reached.has(system))
 }

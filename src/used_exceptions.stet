@@ -84,7 +84,7 @@ fn Policy.usable_exceptions(
     }
   }
 
-  affected = @affected(changed)
+  reached = @reached(changed)
   var found = List<UsableException>()
   for name, exception in @draft.exceptions {
     invariant every usable in found { @is_usable(usable, changed, period, change_name) }
@@ -96,7 +96,7 @@ fn Policy.usable_exceptions(
 
     freeze = @draft.freezes[exception.freeze]
     in_period = exception.span().within(period)
-    is_on_affected = @live_systems(freeze).any(system => affected.has(system))
+    is_on_affected = @live_systems(freeze).any(system => reached.has(system))
     if exception.applies_to(change_name) and is_on_affected and not in_period.is_empty() {
       found.push(UsableException {
         exception: UsedException { name, freeze: exception.freeze },

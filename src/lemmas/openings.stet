@@ -8,19 +8,19 @@ pub proof fn same_minutes_could_clear(
   policy: Policy,
   timetable: Timetable,
   changed: [Text],
-  affected: Affected,
+  reached: Reached,
   change_name: Text?,
 ) {
-  require policy.is_laid_out_as(timetable, change_name), policy.reaches(changed, affected)
+  require policy.is_laid_out_as(timetable, change_name), policy.reaches_just(changed, reached)
   claim every minute in timetable.period.start..timetable.period.end {
     policy.could_clear(changed, minute)
-      == not any bar in timetable.bars { policy.shuts(bar, affected, minute) }
+      == not any bar in timetable.bars { policy.shuts(bar, reached, minute) }
   } by {
     prove every bar in timetable.bars {
-      if policy.shuts(bar, affected, minute) { not policy.could_clear(changed, minute) }
+      if policy.shuts(bar, reached, minute) { not policy.could_clear(changed, minute) }
     } by {
       prove every system in bar.systems {
-        if affected.has(system) { not policy.could_clear(changed, minute) }
+        if reached.has(system) { not policy.could_clear(changed, minute) }
       } by {
         prove has_ban(timetable.bars, Ban { cause: bar.cause, system, minute })
       }
@@ -62,42 +62,42 @@ spec fn is_bar_for(
   timetable: Timetable,
   bar: Bar,
   name: Text,
-  affected: Affected,
+  reached: Reached,
   minute: Int,
 ) -> Bool {
-  bar.cause == :freeze(name) and timetable.is_frozen_by(bar, affected, minute)
+  bar.cause == :freeze(name) and timetable.is_frozen_by(bar, reached, minute)
 }
 
 proof fn same_freeze_is_in_the_way(
   policy: Policy,
   timetable: Timetable,
   changed: [Text],
-  affected: Affected,
+  reached: Reached,
   name: Text,
   minute: Int,
   change_name: Text?,
 ) {
-  require policy.is_laid_out_as(timetable, change_name), policy.reaches(changed, affected)
+  require policy.is_laid_out_as(timetable, change_name), policy.reaches_just(changed, reached)
   require timetable.period.has(minute)
   claim policy.is_in_the_way(name, changed, minute, change_name)
-    == any bar in timetable.bars { is_bar_for(timetable, bar, name, affected, minute) }
+    == any bar in timetable.bars { is_bar_for(timetable, bar, name, reached, minute) }
 
   prove every ban: Ban {
     if ban.minute == minute
         and ban.cause == :freeze(name)
-        and affected.has(ban.system)
+        and reached.has(ban.system)
         and policy.enforces(ban, change_name) {
-      any bar in timetable.bars { is_bar_for(timetable, bar, name, affected, minute) }
+      any bar in timetable.bars { is_bar_for(timetable, bar, name, reached, minute) }
     }
   }
 
   prove every bar in timetable.bars {
-    if is_bar_for(timetable, bar, name, affected, minute) {
+    if is_bar_for(timetable, bar, name, reached, minute) {
       policy.is_in_the_way(name, changed, minute, change_name)
     }
   } by {
     prove every system in bar.systems {
-      if affected.has(system) { policy.is_in_the_way(name, changed, minute, change_name) }
+      if reached.has(system) { policy.is_in_the_way(name, changed, minute, change_name) }
     } by {
       same_ban_is_in_force(policy, timetable, Ban { cause: bar.cause, system, minute }, change_name)
     }
@@ -109,41 +109,38 @@ pub proof fn same_freezes_are_counted(
   policy: Policy,
   timetable: Timetable,
   changed: [Text],
-  affected: Affected,
+  reached: Reached,
   change_name: Text?,
 ) {
-  require policy.is_laid_out_as(timetable, change_name), policy.reaches(changed, affected)
+  require policy.is_laid_out_as(timetable, change_name), policy.reaches_just(changed, reached)
   claim every minute in timetable.period.start..timetable.period.end {
-    timetable.bars.count(bar => timetable.is_frozen_by(bar, affected, minute))
+    timetable.bars.count(bar => timetable.is_frozen_by(bar, reached, minute))
       == policy.freezes_in_the_way(changed, minute, change_name)
   } by {
     names = policy.draft.freezes.keys()
     prove every bar in timetable.bars {
-      names.count(name => is_bar_for(timetable, bar, name, affected, minute))
-        == Int(timetable.is_frozen_by(bar, affected, minute))
+      names.count(name => is_bar_for(timetable, bar, name, reached, minute))
+        == Int(timetable.is_frozen_by(bar, reached, minute))
     } by {
-      count_of_one_at_most(names, name => is_bar_for(timetable, bar, name, affected, minute))
-      if bar.cause is :freeze(name) and timetable.is_frozen_by(bar, affected, minute) {
-        same_freeze_is_in_the_way(policy, timetable, changed, affected, name, minute, change_name)
+      count_of_one_at_most(names, name => is_bar_for(timetable, bar, name, reached, minute))
+      if bar.cause is :freeze(name) and timetable.is_frozen_by(bar, reached, minute) {
+        same_freeze_is_in_the_way(policy, timetable, changed, reached, name, minute, change_name)
       }
     }
 
     prove every name in names {
-      timetable.bars.count(bar => is_bar_for(timetable, bar, name, affected, minute))
+      timetable.bars.count(bar => is_bar_for(timetable, bar, name, reached, minute))
         == Int(policy.is_in_the_way(name, changed, minute, change_name))
     } by {
-      count_of_one_at_most(
-        timetable.bars,
-        bar => is_bar_for(timetable, bar, name, affected, minute),
-      )
-      same_freeze_is_in_the_way(policy, timetable, changed, affected, name, minute, change_name)
+      count_of_one_at_most(timetable.bars, bar => is_bar_for(timetable, bar, name, reached, minute))
+      same_freeze_is_in_the_way(policy, timetable, changed, reached, name, minute, change_name)
     }
 
     sum_by_rows_or_columns(
       timetable.bars,
       names,
-      (bar, name) => Int(is_bar_for(timetable, bar, name, affected, minute)),
-      bar => Int(timetable.is_frozen_by(bar, affected, minute)),
+      (bar, name) => Int(is_bar_for(timetable, bar, name, reached, minute)),
+      bar => Int(timetable.is_frozen_by(bar, reached, minute)),
       name => Int(policy.is_in_the_way(name, changed, minute, change_name)),
     )
   }

@@ -13,27 +13,27 @@ proof fn same_name_same_zone(policy: Policy, calendar: Text, other: Text) {
   }
 }
 
-// These are the systems that the change could disturb.
-internal spec fn Policy.reaches(self, changed: [Text], affected: Affected) -> Bool {
-  every system: Text { affected.has(system) == @could_disturb(changed, system) }
+// These are the systems that the change reaches, and no others.
+internal spec fn Policy.reaches_just(self, changed: [Text], reached: Reached) -> Bool {
+  every system: Text { reached.has(system) == @reaches(changed, system) }
 }
 
-pub proof fn same_systems_are_affected(policy: Policy, listed: [Dependency], changed: [Text]) {
+pub proof fn same_systems_are_reached(policy: Policy, listed: [Dependency], changed: [Text]) {
   require policy.has_dependencies(listed)
-  claim if affected_by(listed, changed) returns affected { policy.reaches(changed, affected) }
+  claim if reached_by(listed, changed) returns reached { policy.reaches_just(changed, reached) }
 
-  if affected_by(listed, changed) returns affected {
-    prove every system, _ in affected { policy.could_disturb(changed, system) } by {
-      routes_make_a_chain(policy, listed, changed, affected, system)
+  if reached_by(listed, changed) returns reached {
+    prove every system, _ in reached { policy.reaches(changed, system) } by {
+      routes_make_a_chain(policy, listed, changed, reached, system)
     }
 
     prove every system: Text {
-      if policy.could_disturb(changed, system) { affected.has(system) }
+      if policy.reaches(changed, system) { reached.has(system) }
     } by {
       prove every chain: Chain {
-        if policy.leads_to(changed, chain.systems, system) { affected.has(system) }
+        if policy.leads_to(changed, chain.systems, system) { reached.has(system) }
       } by {
-        chain_is_affected(policy, listed, changed, affected, chain.systems, system)
+        chain_is_reached(policy, listed, changed, reached, chain.systems, system)
       }
     }
   }
@@ -43,31 +43,31 @@ proof fn routes_make_a_chain(
   policy: Policy,
   listed: [Dependency],
   changed: [Text],
-  affected: Affected,
+  reached: Reached,
   system: Text,
 ) {
   require policy.has_dependencies(listed),
-    has_real_routes(listed, changed, affected),
-    affected.has(system)
-  decreases affected[system].distance
-  claim policy.could_disturb(changed, system)
+    has_real_routes(listed, changed, reached),
+    reached.has(system)
+  decreases reached[system].distance
+  claim policy.reaches(changed, system)
 
-  if affected[system].via is some(via) {
-    routes_make_a_chain(policy, listed, changed, affected, via)
+  if reached[system].via is some(via) {
+    routes_make_a_chain(policy, listed, changed, reached, via)
     prove policy.depends(system, via)
     prove every chain: Chain {
-      if policy.leads_to(changed, chain.systems, via) { policy.could_disturb(changed, system) }
+      if policy.leads_to(changed, chain.systems, via) { policy.reaches(changed, system) }
     } by {
-      chain_disturbs(policy, changed, Chain { systems: chain.systems + [system] }, system)
+      chain_reaches(policy, changed, Chain { systems: chain.systems + [system] }, system)
     }
   } else {
-    chain_disturbs(policy, changed, Chain { systems: [system] }, system)
+    chain_reaches(policy, changed, Chain { systems: [system] }, system)
   }
 }
 
-pub proof fn chain_disturbs(policy: Policy, changed: [Text], chain: Chain, system: Text) {
+pub proof fn chain_reaches(policy: Policy, changed: [Text], chain: Chain, system: Text) {
   require policy.leads_to(changed, chain.systems, system)
-  claim policy.could_disturb(changed, system)
+  claim policy.reaches(changed, system)
 }
 
 pub proof fn chain_ends_at_a_system(policy: Policy, changed: [Text], chain: [Text], system: Text) {
@@ -77,29 +77,29 @@ pub proof fn chain_ends_at_a_system(policy: Policy, changed: [Text], chain: [Tex
   if chain.size > 1 { prove policy.depends(system, chain[chain.size - 2]) }
 }
 
-proof fn chain_is_affected(
+proof fn chain_is_reached(
   policy: Policy,
   listed: [Dependency],
   changed: [Text],
-  affected: Affected,
+  reached: Reached,
   chain: [Text],
   system: Text,
 ) {
   require policy.has_dependencies(listed), policy.leads_to(changed, chain, system)
-  require every each in changed { affected.has(each) }
+  require every each in changed { reached.has(each) }
   require every dependency in listed {
-    if affected.has(dependency.on) { affected.has(dependency.system) }
+    if reached.has(dependency.on) { reached.has(dependency.system) }
   }
 
   decreases chain.size
-  claim affected.has(system)
+  claim reached.has(system)
 
   if chain.size > 1 {
-    chain_is_affected(
+    chain_is_reached(
       policy,
       listed,
       changed,
-      affected,
+      reached,
       chain[..chain.size - 1],
       chain[chain.size - 2],
     )
@@ -125,26 +125,26 @@ pub proof fn same_minutes_are_clear(
   policy: Policy,
   timetable: Timetable,
   changed: [Text],
-  affected: Affected,
+  reached: Reached,
   change_name: Text?,
 ) {
-  require policy.is_laid_out_as(timetable, change_name), policy.reaches(changed, affected)
+  require policy.is_laid_out_as(timetable, change_name), policy.reaches_just(changed, reached)
   claim every minute in timetable.period.start..timetable.period.end {
-    timetable.is_clear(affected, minute) == policy.is_clear(changed, minute, change_name)
+    timetable.is_clear(reached, minute) == policy.is_clear(changed, minute, change_name)
   } by {
     prove every ban: Ban {
-      if ban.minute == minute and affected.has(ban.system) and policy.enforces(ban, change_name) {
-        not timetable.is_clear(affected, minute)
+      if ban.minute == minute and reached.has(ban.system) and policy.enforces(ban, change_name) {
+        not timetable.is_clear(reached, minute)
       }
     }
 
     prove every bar in timetable.bars {
-      if is_in_force(bar, timetable.lifts, minute) and applies(bar, affected) {
+      if is_in_force(bar, timetable.lifts, minute) and applies(bar, reached) {
         not policy.is_clear(changed, minute, change_name)
       }
     } by {
       prove every system in bar.systems {
-        if affected.has(system) { not policy.is_clear(changed, minute, change_name) }
+        if reached.has(system) { not policy.is_clear(changed, minute, change_name) }
       } by {
         same_ban_is_in_force(
           policy,
@@ -164,18 +164,18 @@ pub proof fn same_starts_suit(
   change_name: Text?,
 ) {
   require policy.is_laid_out_as(timetable, change_name)
-  claim if affected_by(timetable.dependencies, change.systems) returns affected {
+  claim if reached_by(timetable.dependencies, change.systems) returns reached {
     every start: Int {
-      timetable.suits(affected, change, start)
+      timetable.suits(reached, change, start)
         == (timetable.period.start <= start
           and start + change.length() <= timetable.period.end
           and policy.suits(change, start, change_name))
     }
   }
 
-  if affected_by(timetable.dependencies, change.systems) returns affected {
-    same_systems_are_affected(policy, timetable.dependencies, change.systems)
-    same_minutes_are_clear(policy, timetable, change.systems, affected, change_name)
+  if reached_by(timetable.dependencies, change.systems) returns reached {
+    same_systems_are_reached(policy, timetable.dependencies, change.systems)
+    same_minutes_are_clear(policy, timetable, change.systems, reached, change_name)
   }
 }
 
@@ -187,19 +187,19 @@ pub proof fn objections_are_complete(
   change_name: Text?,
 ) {
   require policy.is_laid_out_as(timetable, change_name)
-  require affected_by(timetable.dependencies, changed) returns _
+  require reached_by(timetable.dependencies, changed) returns _
   require objections.find(timetable, changed, timetable.period) returns _
   require found == objections.find(timetable, changed, timetable.period)
   claim every ban: Ban {
     if timetable.period.has(ban.minute)
-        and policy.could_disturb(changed, ban.system)
+        and policy.reaches(changed, ban.system)
         and policy.enforces(ban, change_name) {
       any objection in found {
         objection.cause == ban.cause and covers(objection.minutes, ban.minute)
       }
     }
   } by {
-    same_systems_are_affected(policy, timetable.dependencies, changed)
+    same_systems_are_reached(policy, timetable.dependencies, changed)
     same_ban_is_in_force(policy, timetable, ban, change_name)
   }
 }
