@@ -193,3 +193,19 @@ pub fn Timetable.short_calendars(self, change: Change, span: Span) -> List<Text>
 pub fn Bar.applies_to(self, reached: Reached) -> Bool {
   @systems.any(system => reached.has(system))
 }
+
+// `after` has all the bars of `before`, in any order, and any others as well. This adds to
+// `more_freezes_offer_nothing_new` in promises.stet, which is only about freezes: nor does a bar
+// for a shut window or for missing holidays offer anything new.
+pub proof fn more_bars_offer_nothing_new(
+  before: Timetable,
+  after: Timetable,
+  change: Change,
+  start: Int,
+) {
+  require after == Timetable { ..before, bars: after.bars }
+  require every bar in before.bars { after.bars.has(bar) }
+  claim if before.windows(change) returns earlier {
+    if offers(after.windows(change), start) { offers(earlier, start) }
+  }
+}
