@@ -141,13 +141,6 @@ pub proof fn unnamed_exceptions_can_be_withdrawn(
   }
 }
 
-// The arguments of one call of `ask`.
-pub data Plea { change: Change, from: Minute, until: Minute, change_name: Text? }
-
-fn Plea.advice(self, policy: Policy) -> Advice {
-  ask(policy, @change, @from, @until, @change_name).advice
-}
-
 spec fn is_listed(freezes: [Objection], name: Text, minute: Int) -> Bool {
   any objection in freezes {
     objection.cause == :freeze(name) and covers(objection.minutes, minute)
@@ -155,14 +148,14 @@ spec fn is_listed(freezes: [Objection], name: Text, minute: Int) -> Bool {
 }
 
 // I'm never told to ask for what the policy would refuse.
-pub proof fn all_that_is_listed_can_be_granted(policy: Policy, plea: Plea) {
-  claim if plea.advice(policy) returns advice and advice is :ask_for(_, freezes) {
+pub proof fn all_that_is_listed_can_be_granted(policy: Policy, query: Query) {
+  claim if query.advice(policy) returns advice and advice is :ask_for(_, freezes) {
     every objection in freezes {
       objection.cause is :freeze(name) and policy.draft.can_lift(name)
     }
   }
 
-  if plea.advice(policy) returns advice and advice is :ask_for(start, freezes) {
+  if query.advice(policy) returns advice and advice is :ask_for(start, freezes) {
     prove every objection in freezes {
       objection.cause is :freeze(name) and policy.draft.can_lift(name)
     } by {
@@ -170,56 +163,56 @@ pub proof fn all_that_is_listed_can_be_granted(policy: Policy, plea: Plea) {
       system = objection.chain[objection.chain.size - 1]
       policies.chain_reaches(
         policy,
-        plea.change.systems,
+        query.change.systems,
         Chain { systems: objection.chain },
         system,
       )
       prove covers(objection.minutes, minute)
       prove policy.imposes(Ban { cause: objection.cause, system, minute })
-      prove policy.could_clear(plea.change.systems, minute)
+      prove policy.could_clear(query.change.systems, minute)
     }
   }
 }
 
 // `after` has the exceptions of `before`, and lifts the listed minutes too.
-pub proof fn listed_minutes_are_enough(before: Policy, after: Policy, plea: Plea) {
+pub proof fn listed_minutes_are_enough(before: Policy, after: Policy, query: Query) {
   require differ_in_exceptions(before, after)
   require every name, exception in before.draft.exceptions {
     after.draft.exceptions.get(name) == exception
   }
 
-  claim if plea.advice(before) returns advice
+  claim if query.advice(before) returns advice
       and advice is :ask_for(start, freezes)
       and (every name: Text {
         every minute: Int {
-          if is_listed(freezes, name, minute) { after.lifts(name, minute, plea.change_name) }
+          if is_listed(freezes, name, minute) { after.lifts(name, minute, query.change_name) }
         }
       })
-      and check(after, plea.change, start, plea.change_name) returns found {
+      and check(after, query.change, start, query.change_name) returns found {
     found.is_empty()
   }
 
-  if plea.advice(before) returns advice
+  if query.advice(before) returns advice
       and advice is :ask_for(start, freezes)
       and (every name: Text {
         every minute: Int {
-          if is_listed(freezes, name, minute) { after.lifts(name, minute, plea.change_name) }
+          if is_listed(freezes, name, minute) { after.lifts(name, minute, query.change_name) }
         }
       }) {
     prove every ban: Ban {
-      if start <= ban.minute < start + plea.change.length()
-          and before.reaches(plea.change.systems, ban.system)
+      if start <= ban.minute < start + query.change.length()
+          and before.reaches(query.change.systems, ban.system)
           and before.imposes(ban) {
-        ban.cause is :freeze(name) and after.lifts(name, ban.minute, plea.change_name)
+        ban.cause is :freeze(name) and after.lifts(name, ban.minute, query.change_name)
       }
     } by {
-      prove before.could_clear(plea.change.systems, ban.minute)
-      prove if ban.cause is :freeze(name) and before.enforces(ban, plea.change_name) {
+      prove before.could_clear(query.change.systems, ban.minute)
+      prove if ban.cause is :freeze(name) and before.enforces(ban, query.change_name) {
         is_listed(freezes, name, ban.minute)
       }
     }
 
-    same_lifts_allow(before, after, plea.change, start, plea.change_name)
+    same_lifts_allow(before, after, query.change, start, query.change_name)
   }
 }
 
@@ -232,18 +225,18 @@ spec fn minutes_listed(policy: Policy, change: Change, start: Int, freezes: [Obj
 spec fn is_newly_lifted(
   before: Policy,
   after: Policy,
-  plea: Plea,
+  query: Query,
   name: Text,
   minute: Int,
 ) -> Bool {
-  after.lifts(name, minute, plea.change_name) and not before.lifts(name, minute, plea.change_name)
+  after.lifts(name, minute, query.change_name) and not before.lifts(name, minute, query.change_name)
 }
 
 // The same count of what `after` lifts and `before` didn't, while the change runs.
-spec fn minutes_newly_lifted(before: Policy, after: Policy, plea: Plea, start: Int) -> Int {
-  range_list(start, start + plea.change.length()).sum(
+spec fn minutes_newly_lifted(before: Policy, after: Policy, query: Query, start: Int) -> Int {
+  range_list(start, start + query.change.length()).sum(
     minute => before.draft.freezes.keys()
-      .count(name => is_newly_lifted(before, after, plea, name, minute))
+      .count(name => is_newly_lifted(before, after, query, name, minute))
   )
 }
 
@@ -252,57 +245,57 @@ spec fn minutes_newly_lifted(before: Policy, after: Policy, plea: Plea, start: I
 pub proof fn no_start_needs_fewer_minutes(
   before: Policy,
   after: Policy,
-  plea: Plea,
+  query: Query,
   other: Minute,
 ) {
   require differ_in_exceptions(before, after)
-  require plea.from <= other and other + plea.change.length() <= plea.until
-  claim if plea.advice(before) returns advice
-      and check(after, plea.change, other, plea.change_name) returns found
+  require query.from <= other and other + query.change.length() <= query.until
+  claim if query.advice(before) returns advice
+      and check(after, query.change, other, query.change_name) returns found
       and found.is_empty() {
     match advice {
       :go_ahead(_) => true
-      :ask_for(start, freezes) => minutes_listed(before, plea.change, start, freezes)
-        <= minutes_newly_lifted(before, after, plea, other)
+      :ask_for(start, freezes) => minutes_listed(before, query.change, start, freezes)
+        <= minutes_newly_lifted(before, after, query, other)
       :no_help(_) => false
     }
   }
 
-  if plea.advice(before) returns advice and after.suits(plea.change, other, plea.change_name) {
-    allowed_start_was_paid_for(before, after, plea, other)
-    span = Span { start: other, end: other + plea.change.length() }
+  if query.advice(before) returns advice and after.suits(query.change, other, query.change_name) {
+    allowed_start_was_paid_for(before, after, query, other)
+    span = Span { start: other, end: other + query.change.length() }
     prove before.is_in_an_opening(
-      plea.change.systems,
-      Span { start: plea.from, end: plea.until },
+      query.change.systems,
+      Span { start: query.from, end: query.until },
       span.start,
       span.end,
     )
     if advice is :ask_for(start, freezes) {
-      only_what_is_in_the_way_is_listed(before, plea, start, freezes)
+      only_what_is_in_the_way_is_listed(before, query, start, freezes)
     }
   }
 }
 
-proof fn allowed_start_was_paid_for(before: Policy, after: Policy, plea: Plea, start: Int) {
-  require differ_in_exceptions(before, after), after.suits(plea.change, start, plea.change_name)
-  claim every minute in start..start + plea.change.length() {
-    before.could_clear(plea.change.systems, minute)
+proof fn allowed_start_was_paid_for(before: Policy, after: Policy, query: Query, start: Int) {
+  require differ_in_exceptions(before, after), after.suits(query.change, start, query.change_name)
+  claim every minute in start..start + query.change.length() {
+    before.could_clear(query.change.systems, minute)
   }
 
-  claim before.minutes_to_lift(plea.change, start, plea.change_name)
-    <= minutes_newly_lifted(before, after, plea, start)
+  claim before.minutes_to_lift(query.change, start, query.change_name)
+    <= minutes_newly_lifted(before, after, query, start)
 
-  same_bans(before, after, plea.change.systems)
+  same_bans(before, after, query.change.systems)
   names = before.draft.freezes.keys()
-  prove every minute in start..start + plea.change.length() {
-    before.could_clear(plea.change.systems, minute)
-      and before.freezes_in_the_way(plea.change.systems, minute, plea.change_name)
-        <= names.count(name => is_newly_lifted(before, after, plea, name, minute))
+  prove every minute in start..start + query.change.length() {
+    before.could_clear(query.change.systems, minute)
+      and before.freezes_in_the_way(query.change.systems, minute, query.change_name)
+        <= names.count(name => is_newly_lifted(before, after, query, name, minute))
   } by {
-    prove after.is_clear(plea.change.systems, minute, plea.change_name)
+    prove after.is_clear(query.change.systems, minute, query.change_name)
     prove every name in names {
-      if before.is_in_the_way(name, plea.change.systems, minute, plea.change_name) {
-        is_newly_lifted(before, after, plea, name, minute)
+      if before.is_in_the_way(name, query.change.systems, minute, query.change_name) {
+        is_newly_lifted(before, after, query, name, minute)
       }
     }
   }
@@ -310,27 +303,27 @@ proof fn allowed_start_was_paid_for(before: Policy, after: Policy, plea: Plea, s
 
 proof fn only_what_is_in_the_way_is_listed(
   policy: Policy,
-  plea: Plea,
+  query: Query,
   start: Int,
   freezes: [Objection],
 ) {
   require every objection in freezes {
     policy.bears_out(
       objection,
-      plea.change.systems,
+      query.change.systems,
       start,
-      start + plea.change.length(),
-      plea.change_name,
+      start + query.change.length(),
+      query.change_name,
     )
   }
 
-  claim minutes_listed(policy, plea.change, start, freezes)
-    <= policy.minutes_to_lift(plea.change, start, plea.change_name)
+  claim minutes_listed(policy, query.change, start, freezes)
+    <= policy.minutes_to_lift(query.change, start, query.change_name)
 
   names = policy.draft.freezes.keys()
 
-  prove every minute in start..start + plea.change.length() {
+  prove every minute in start..start + query.change.length() {
     names.count(name => is_listed(freezes, name, minute))
-      <= policy.freezes_in_the_way(plea.change.systems, minute, plea.change_name)
+      <= policy.freezes_in_the_way(query.change.systems, minute, query.change_name)
   }
 }

@@ -11,11 +11,15 @@ import ./policies { Ban, Chain, Policy, UsedException, lists }
 import ./spans { Span, covers }
 import ./timetables { Window, offers }
 
-// The arguments of one call of `next_windows`.
+// The arguments of one call of `next_windows`, or of `ask`, which takes all but the count.
 pub data Query { change: Change, from: Minute, until: Minute, count: Count, change_name: Text? }
 
 fn Query.windows(self, policy: Policy) -> List<Window> {
   next_windows(policy, @change, @from, @until, @count, @change_name).windows
+}
+
+fn Query.advice(self, policy: Policy) -> Advice {
+  ask(policy, @change, @from, @until, @change_name).advice
 }
 
 // Whenever a rollback begins, it ends inside the window that `next_windows` offered.
