@@ -105,8 +105,9 @@ pub fn check_systems(policy: Policy, change: Change) fails UnknownSystem | Retir
   planner.check_systems(policy, change)
 }
 
-// Returns the first minute that doesn't begin before `moment`.
-pub fn minute_from(moment: Moment) -> Int { clocks.minute_from(moment) }
+// Rounds up, to the first minute that doesn't begin before `moment`, so that a search from now
+// offers no start that has already passed.
+pub fn minute_from(moment: Moment) -> Int { clocks.minute_rounded_up(moment) }
 
 // Returns the moment at which `minute` begins.
 pub fn moment_of(minute: Minute) -> Moment { clocks.moment_of(minute) }

@@ -14,9 +14,13 @@ pub const beyond_any_offset = 8 * minutes_per_day
 pub type Minute = Int where first_minute <= it <= last_minute
 
 // A schedule's ends may be as far from a date as any two dates are from each other.
-pub const longest_reach = last_minute + 1 - first_minute
+const longest_reach = last_minute + 1 - first_minute
 
-type LocalMinute = Int where first_minute - longest_reach <= it <= last_minute + longest_reach
+// So no schedule has a minute outside these.
+pub const earliest_local = first_minute - longest_reach
+pub const latest_local = last_minute + longest_reach
+
+type LocalMinute = Int where earliest_local <= it <= latest_local
 
 const minutes_in_400_years = 146_097 * minutes_per_day
 
@@ -30,7 +34,7 @@ pub Instant is Shown, FromText {
 
   fn read(text: Str) -> Instant? {
     moment = try zone.parse_iso8601(text)?.moment()
-    minute = minute_of(moment)
+    minute = minute_rounded_down(moment)
     if moment_of(minute) != moment { return none }
     Instant { minute: try Minute.of(minute) }
   }
@@ -39,10 +43,10 @@ pub Instant is Shown, FromText {
 pub fn moment_of(minute: Int) -> Moment { Moment.from_ms(minute * 60_000) }
 
 // Returns the minute that `moment` is in.
-pub fn minute_of(moment: Moment) -> Int { moment.ms().floor_div(60_000) }
+pub fn minute_rounded_down(moment: Moment) -> Int { moment.ms().floor_div(60_000) }
 
 // Returns the first minute that doesn't begin before `moment`.
-pub fn minute_from(moment: Moment) -> Int { moment.micros().ceil_div(60_000_000) }
+pub fn minute_rounded_up(moment: Moment) -> Int { moment.micros().ceil_div(60_000_000) }
 
 // How to take a span whose start or end is a time that the clocks show twice, or skip.
 pub type Reading =
@@ -54,17 +58,28 @@ pub type Reading =
 pub spec fn start_of(region: Zone, local: Int, reading: Reading) -> Int {
   claim local - beyond_any_offset < result < local + beyond_any_offset
 
-  minute = LocalMinute.of(local) else return local
-  range = doubt(region, minute, reading) else return local
-  if reading is :longest { range.earliest } else { range.latest }
+  (earliest, latest) = could_mean(region, local, reading)
+  if reading is :longest { earliest } else { latest }
 }
 
 pub spec fn end_of(region: Zone, local: Int, reading: Reading) -> Int {
   claim local - beyond_any_offset < result < local + beyond_any_offset
 
-  minute = LocalMinute.of(local) else return local
-  range = doubt(region, minute, reading) else return local
-  if reading is :longest { range.latest } else { range.earliest }
+  (earliest, latest) = could_mean(region, local, reading)
+  if reading is :longest { latest } else { earliest }
+}
+
+// The earliest and the latest minutes in UTC that a local time could mean.
+//
+// A spec function needs a value for every input, even a time that no schedule could have, or a zone
+// that contradicts itself. `local` is only a placeholder for those, which keeps the claims above
+// true. It's never an answer: `to_utc` panics there, since a guess could offer a frozen minute.
+spec fn could_mean(region: Zone, local: Int, reading: Reading) -> (Int, Int) {
+  if LocalMinute.of(local) is some(minute) and doubt(region, minute, reading) is some(range) {
+    (range.earliest, range.latest)
+  } else {
+    (local, local)
+  }
 }
 
 // Converts a span of minutes since the zone's clocks showed 1970-01-01 00:00.
@@ -103,7 +118,10 @@ fn doubt(region: Zone, local: LocalMinute, reading: Reading) -> Doubt? {
     :ambiguous(first, last) | :skipped(first, last) => (first, last)
   }
 
-  Doubt { earliest: minute_of(earliest) + shift, latest: minute_from(latest) + shift }
+  Doubt {
+    earliest: minute_rounded_down(earliest) + shift,
+    latest: minute_rounded_up(latest) + shift,
+  }
 }
 
 // Dates and weekdays repeat every 400 years, and so do a zone's first and last rules. So a time

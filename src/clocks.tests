@@ -58,13 +58,13 @@ test "the jump is found for each time that any zone has skipped, or will by 2040
     region = named(name)
     var moment = moment_of(at("0001-01-01 00:00"))
     while region.next_change(moment) is some(jump) and jump < moment_of(at("2040-01-01 00:00")) {
-      from = minute_from(jump + Duration.from_seconds(region.offset_at(moment).seconds))
-      to = minute_from(jump + Duration.from_seconds(region.offset_at(jump).seconds))
+      from = minute_rounded_up(jump + Duration.from_seconds(region.offset_at(moment).seconds))
+      to = minute_rounded_up(jump + Duration.from_seconds(region.offset_at(jump).seconds))
       if from < to {
         expect to_utc(region, Span { start: from, end: to - 1 }, :as_shown)
-          == Span { start: minute_from(jump), end: minute_of(jump) }
+          == Span { start: minute_rounded_up(jump), end: minute_rounded_down(jump) }
         expect to_utc(region, Span { start: to - 1, end: from }, :as_shown)
-          == Span { start: minute_from(jump), end: minute_of(jump) }
+          == Span { start: minute_rounded_up(jump), end: minute_rounded_down(jump) }
         jumps += 1
       }
 
@@ -111,7 +111,7 @@ test "the same holds to the minute in every zone, at each of its next four clock
     var moment = moment_of(at("2027-01-01 00:00"))
     for _ in 0..4 {
       moment = region.next_change(moment) else break
-      expect_safe_readings(region, minute_of(moment))
+      expect_safe_readings(region, minute_rounded_down(moment))
       changes += 1
     }
   }

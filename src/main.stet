@@ -75,7 +75,7 @@ fn Options.change(self, systems: Systems) -> Change {
 }
 
 fn searched_period(from: Instant?, until: Instant?, now: Moment) -> Span {
-  start = from?.minute else clocks.minute_from(now)
+  start = from?.minute else clocks.minute_rounded_up(now)
   end = until?.minute else min(start + default_search_minutes, clocks.last_minute)
   if end <= start {
     fail BadOption { message: "--until must be after the search starts" }

@@ -1,6 +1,8 @@
 // Why a schedule's minutes depend neither on the period that's laid out, nor on other years.
 part of schedules
 
+import ../clocks { earliest_local, latest_local }
+
 proof fn days_inside_agree(
   schedule: Schedule,
   days: BusinessDays,
@@ -202,10 +204,6 @@ proof fn run_has_a_part(
   (start, end) = (max(whole.start, near.start), min(whole.end, near.end))
   spans.run_is_in_one_span(runs, start, end)
 }
-
-// No schedule has a minute outside these.
-const earliest_local = clocks.first_minute - clocks.longest_reach
-const latest_local = clocks.last_minute + clocks.longest_reach
 
 spec fn run_start(schedules: [Schedule], regions: Regions, local: Int) -> Int {
   decreases local - earliest_local
