@@ -1,4 +1,4 @@
-fn date(text: Str) -> Date { Date.parse(text) else panic("not a date") }
+import ./helpers { date }
 
 fn day(text: Str) -> Int { date(text).day_number() }
 

@@ -75,6 +75,25 @@ test "the jump is found for each time that any zone has skipped, or will by 2040
   expect jumps > 10_000
 }
 
+fn shown_at(region: Zone, minute: Int) -> Int {
+  minute + region.offset_at(moment_of(minute)).seconds / 60
+}
+
+// `shown` has the minutes in UTC to try, each with the local time that the clocks show then.
+fn expect_safe_readings(region: Zone, local: Span, shown: [(Int, Int)]) {
+  longest = to_utc(region, local, :longest)
+  shortest = to_utc(region, local, :shortest)
+  as_shown = to_utc(region, local, :as_shown)
+  for (minute, on_the_clock) in shown {
+    if local.start <= on_the_clock < local.end {
+      expect longest.start <= minute < longest.end
+    } else {
+      expect not shortest.start <= minute < shortest.end
+      expect not as_shown.start <= minute < as_shown.end
+    }
+  }
+}
+
 // Clocks that change by an hour, by half an hour, at midnight and by a whole day.
 test "the longest reading has each minute that the clocks show in a span, and the others no other" {
   (name, day) = each(
@@ -87,19 +106,24 @@ test "the longest reading has each minute that the clocks show in a span, and th
   )
   region = named(name)
   midnight = at("{day} 00:00")
+  minutes = List.filled_by(240, n => midnight - 1800 + 15 * n)
+  shown = minutes.map(minute => (minute, shown_at(region, minute)))
   for start in midnight - 120..midnight + 240 by 30 {
     for end in start + 30..midnight + 270 by 30 {
-      longest = to_utc(region, Span { start, end }, :longest)
-      shortest = to_utc(region, Span { start, end }, :shortest)
-      as_shown = to_utc(region, Span { start, end }, :as_shown)
-      for minute in midnight - 1800..midnight + 1800 by 15 {
-        if start <= minute + region.offset_at(moment_of(minute)).seconds / 60 < end {
-          expect longest.start <= minute < longest.end
-        } else {
-          expect not shortest.start <= minute < shortest.end
-          expect not as_shown.start <= minute < as_shown.end
-        }
-      }
+      expect_safe_readings(region, Span { start, end }, shown)
+    }
+  }
+}
+
+// Tries the spans whose ends are at or next to the times that the clocks jump from and to.
+fn expect_safe_around(region: Zone, change: Int) {
+  (from, to) = (shown_at(region, change - 1) + 1, shown_at(region, change))
+  edges = [from - 1, from, from + 1, (from + to) / 2, to - 1, to, to + 1]
+  minutes = List.filled_by(300, n => change - 150 + n)
+  shown = minutes.map(minute => (minute, shown_at(region, minute)))
+  for start in edges {
+    for end in edges.filter(edge => edge > start) {
+      expect_safe_readings(region, Span { start, end }, shown)
     }
   }
 }
@@ -111,37 +135,10 @@ test "the same holds to the minute in every zone, at each of its next four clock
     var moment = moment_of(at("2027-01-01 00:00"))
     for _ in 0..4 {
       moment = region.next_change(moment) else break
-      expect_safe_readings(region, minute_rounded_down(moment))
+      expect_safe_around(region, minute_rounded_down(moment))
       changes += 1
     }
   }
 
   expect changes > 500
-}
-
-fn shown_at(region: Zone, minute: Int) -> Int {
-  minute + region.offset_at(moment_of(minute)).seconds / 60
-}
-
-// Tries the spans whose ends are at or next to the times that the clocks jump from and to.
-fn expect_safe_readings(region: Zone, change: Int) {
-  (from, to) = (shown_at(region, change - 1) + 1, shown_at(region, change))
-  edges = [from - 1, from, from + 1, (from + to) / 2, to - 1, to, to + 1]
-  shown = List.filled_by(300, n => shown_at(region, change - 150 + n))
-  for start in edges {
-    for end in edges.filter(edge => edge > start) {
-      longest = to_utc(region, Span { start, end }, :longest)
-      shortest = to_utc(region, Span { start, end }, :shortest)
-      as_shown = to_utc(region, Span { start, end }, :as_shown)
-      for n, local in shown {
-        minute = change - 150 + n
-        if start <= local < end {
-          expect longest.start <= minute < longest.end
-        } else {
-          expect not shortest.start <= minute < shortest.end
-          expect not as_shown.start <= minute < as_shown.end
-        }
-      }
-    }
-  }
 }

@@ -1,4 +1,4 @@
-fn span(start: Int, end: Int) -> Span { Span { start, end } }
+import ./helpers { span }
 
 test "a minute counts once for each span that has it" {
   expect cheapest_start([span(0, 30)], [span(0, 30), span(0, 12), span(18, 30)], 10) == 8

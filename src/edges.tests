@@ -1,7 +1,5 @@
 import ./calendars { Calendar }
-import ./helpers { at }
-
-fn edge(text: Str) -> Edge { Edge.read(text) else panic("not an edge") }
+import ./helpers { at, edge }
 
 fn business_days() -> BusinessDays {
   good_friday = time.Date { year: 2027, month: 3, day: 26 }

@@ -1,10 +1,19 @@
+// What the tests of several modules share: short ways to write values, and the example policy.
+import time { Date }
 import ./clocks { Instant }
+import ./edges { Edge }
 import ./spans { Span }
 
 // Reads a time such as "2027-01-09 22:00", in UTC.
 pub fn at(text: Str) -> Int { (Instant.read("{text}Z") else panic("not a time")).minute }
 
 pub fn between(start: Str, end: Str) -> Span { Span { start: at(start), end: at(end) } }
+
+pub fn span(start: Int, end: Int) -> Span { Span { start, end } }
+
+pub fn date(text: Str) -> Date { Date.parse(text) else panic("not a date") }
+
+pub fn edge(text: Str) -> Edge { Edge.read(text) else panic("not an edge") }
 
 const bank_bytes: [u8] = embed "../examples/bank.json"
 

@@ -1,7 +1,6 @@
 import ./dependencies { Dependency }
+import ./helpers { span }
 import ./timetables { Lift }
-
-fn span(start: Int, end: Int) -> Span { Span { start, end } }
 
 fn bank() -> Timetable {
   Timetable {

@@ -1,8 +1,4 @@
-import ./helpers { between }
-
-fn date(text: Str) -> Date { Date.parse(text) else panic("not a date") }
-
-fn edge(text: Str) -> Edge { Edge.read(text) else panic("not an edge") }
+import ./helpers { between, date, edge }
 
 fn schedule(on: Days, from: Str, until: Str) -> Schedule {
   Schedule { calendar: "here", on, from: edge(from), until: edge(until) }

@@ -1,4 +1,4 @@
-fn span(start: Int, end: Int) -> Span { Span { start, end } }
+import ./helpers { span }
 
 test "gaps are found among spans that are out of order, nested, touching or empty" {
   spans = [span(40, 50), span(10, 20), span(12, 15), span(20, 25), span(30, 30), span(35, 32)]

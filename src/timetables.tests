@@ -1,6 +1,6 @@
-const change = Change { systems: ["ledger"], rollout: 10, observation: 20, rollback: 30 }
+import ./helpers { span }
 
-fn span(start: Int, end: Int) -> Span { Span { start, end } }
+const change = Change { systems: ["ledger"], rollout: 10, observation: 20, rollback: 30 }
 
 fn bar(cause: Cause, system: Str, start: Int, end: Int) -> Bar {
   Bar { cause, systems: [system], minutes: [span(start, end)] }
