@@ -30,3 +30,9 @@ pub fn with_flag(policy: Str, name: Str, flag: Str, value: Bool = true) -> Text 
   opening = `"` + name + `": {`
   policy.replace(opening, opening + `"` + flag + `": ` + "{value},")
 }
+
+// Returns the example with these exceptions in place of its own.
+pub fn bank_with_exceptions(exceptions: Str) -> Text {
+  (before, _) = bank_json().cut_text(`"CAB-1042"`)
+  before + exceptions + `}}`
+}
