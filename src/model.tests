@@ -6,7 +6,6 @@ import ./calendars { Calendar, Weekday }
 import ./changes { Change }
 import ./clocks { Instant }
 import ./edges { Edge }
-import ./helpers
 import ./planner { Advice }
 import ./policies { Draft, Exception, Freeze, Name, Policy, System, UsedException }
 import ./schedules { Days, Schedule }
@@ -33,6 +32,11 @@ table Place | zone: Str             | before: Int | after: Int | changes_at: Str
   nuuk      | "America/Nuuk"        | -120        | -60        | "2027-03-28 01:00" | [:sat, :sun]
   santiago  | "America/Santiago"    | -180        | -240       | "2027-04-04 03:00" | [:sat, :sun]
   lord_howe | "Australia/Lord_Howe" | 660         | 630        | "2027-04-03 15:00" | [:sat, :sun]
+}
+
+fn Place.change_minute(self) -> Int {
+  moment = time.parse("{@changes_at.replace(" ", "T")}:00Z") else panic("not a time")
+  moment.seconds() / 60
 }
 
 // A place has one calendar under its own name, and may have a second.
@@ -67,7 +71,7 @@ fn draw_edge(edit rng: random.Rng, calendar: Str, reach: Int) -> Edge {
   unit = edges.Unit.all[rng.below(2)]
 
   // Half are in or next to the time of day that the place's clocks skip or repeat.
-  doubt_begins = helpers.at(place.changes_at) + min(place.before, place.after)
+  doubt_begins = place.change_minute() + min(place.before, place.after)
   minute = if rng.below(2) == 0 {
     (doubt_begins + [-1, 0, 1, 29, 30, 59, 60, rng.below(60)][rng.below(8)]) % 1440
   } else {
@@ -251,7 +255,7 @@ fn local_minutes(schedules: [Schedule], bank: Draft, place: Place) -> List<Bool>
 
 // Returns the earliest and the latest minutes in UTC that a local time could mean.
 fn readings(place: Place, local: Int, reading: clocks.Reading) -> (Int, Int) {
-  changes_at = helpers.at(place.changes_at)
+  changes_at = place.change_minute()
   (by_old, by_new) = (local - place.before, local - place.after)
   if by_old < changes_at and by_new < changes_at { return (by_old, by_old) }
   if by_old >= changes_at and by_new >= changes_at { return (by_new, by_new) }
@@ -403,7 +407,7 @@ test "the windows are the first in which the model finds nothing in the way" (se
 fn by_the_clock(schedules: [Schedule], bank: Draft) -> List<Bool> {
   var found = List.filled(searched_minutes, false)
   for place in places_of(schedules) {
-    (local, changes_at) = (local_minutes(schedules, bank, place), helpers.at(place.changes_at))
+    (local, changes_at) = (local_minutes(schedules, bank, place), place.change_minute())
     for minute in first_minute..last_minute {
       shown = minute + if minute < changes_at { place.before } else { place.after }
       if local[shown - first_local] { found[minute - first_minute] = true }
@@ -458,7 +462,7 @@ test "a system is open whenever its clocks show a time that it allows, if they s
   (bank, name) = (draw_bank(edit rng), draw_system(edit rng))
   (windows, is_shut) = (bank.systems[name].windows, shut_minutes(bank, name))
   for place in places_of(windows) {
-    (local, changes_at) = (local_minutes(windows, bank, place), helpers.at(place.changes_at))
+    (local, changes_at) = (local_minutes(windows, bank, place), place.change_minute())
     for minute in first_minute..last_minute {
       shown = minute + if minute < changes_at { place.before } else { place.after }
       is_repeated = changes_at + place.after <= shown < changes_at + place.before
@@ -495,7 +499,7 @@ test "a night's window is whole however it's cut up, and shared among the calend
   }
 
   // Each piece touches or overlaps the next, and they're listed in any order.
-  changes_at = helpers.at(place.changes_at)
+  changes_at = place.change_minute()
   (start, end) = (changes_at - 120 + place.before, changes_at + 120 + place.after)
   var pieces = List<Schedule>(), reached = start
   while reached < end {
@@ -630,15 +634,16 @@ test "each time uses the model's exceptions, whatever other times are asked abou
     == times.map(span => expected_exceptions(bank, change, span, change_name))
 }
 
+type Choice = clear(start: Int) | frozen(start: Int) | no_start(longest_opening: Span?)
+
 // Tries every start between `from` and `until`, which are counted from the first searched minute.
-// What `check` says of the best one is compared with the model above.
-fn expected_advice(
+fn expected_choice(
   bank: Draft,
   change: Change,
   from: Int,
   until: Int,
   change_name: Name?,
-) -> Advice {
+) -> Choice {
   var is_open = List.filled(searched_minutes, true), to_lift = List.filled(searched_minutes, 0)
   for reason in reasons(bank, distances(bank, change), change_name) {
     can_be_lifted = reason.cause is :freeze(name) and not bank.freezes[name].firm
@@ -663,15 +668,15 @@ fn expected_advice(
     }
   }
 
-  start = best else return :no_help(longest)
-  if fewest == 0 { return :go_ahead(start) }
-  :ask_for(start, planner.check(Policy(bank), change, start, change_name))
+  start = best else return :no_start(longest)
+  if fewest == 0 { :clear(start) } else { :frozen(start) }
 }
 
-data Plea { bank: Draft, change: Change, from: Int, until: Int, change_name: Name? }
+// `from` and `until` are counted from the first searched minute.
+data AskInput { bank: Draft, change: Change, from: Int, until: Int, change_name: Name? }
 
 // With more freezes and a near deadline, there's often no window.
-fn draw_plea(edit rng: random.Rng) -> Plea {
+fn draw_ask_input(edit rng: random.Rng) -> AskInput {
   var bank = draw_bank(edit rng)
   for number in 0..rng.below(6) { bank.freezes["more{number}"] = draw_freeze(edit rng, bank) }
   from = draw_minute(edit rng, 10 * 24)
@@ -686,7 +691,7 @@ fn draw_plea(edit rng: random.Rng) -> Plea {
 
   change = draw_change(edit rng)
   retire_some(edit rng, edit bank, change)
-  Plea {
+  AskInput {
     bank,
     change,
     from,
@@ -695,22 +700,29 @@ fn draw_plea(edit rng: random.Rng) -> Plea {
   }
 }
 
-fn Plea.advice(self) -> Advice {
+fn AskInput.advice(self) -> Advice {
   (from, until) = (first_minute + @from, first_minute + @until)
   planner.ask(Policy(@bank), @change, from, until, @change_name).advice
 }
 
+// The freezes have to be those that `check` gives, which another test compares with the model's.
 test "ask gives the advice that trying every start in the model does" (seed: u64) {
   var rng = random.new(seed)
-  plea = draw_plea(edit rng)
-  expect plea.advice()
-    == expected_advice(plea.bank, plea.change, plea.from, plea.until, plea.change_name)
+  input = draw_ask_input(edit rng)
+  AskInput { bank, change, from, until, change_name } = input
+  expected: Advice = match expected_choice(bank, change, from, until, change_name) {
+    :clear(start) => :go_ahead(start)
+    :frozen(start) => :ask_for(start, planner.check(Policy(bank), change, start, change_name))
+    :no_start(longest_opening) => :no_help(longest_opening)
+  }
+
+  expect input.advice() == expected
 }
 
 test "generated banks often get each kind of advice" {
   advice = List.filled_by(100, seed => {
     var rng = random.new(u64(seed))
-    draw_plea(edit rng).advice()
+    draw_ask_input(edit rng).advice()
   })
 
   expect advice.count(each => each is :go_ahead(_)) > 10
