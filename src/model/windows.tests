@@ -1,387 +1,26 @@
-// Compares the library with a model that asks about one minute at a time, in small generated banks.
-// The model follows README.md's words, and calls nothing of the library's.
+// Compares the library with the model, in small generated banks.
 import random
 import time { Date }
-import ./calendars { Calendar, Weekday }
-import ./changes { Change }
-import ./clocks { Instant }
-import ./edges { Edge }
-import ./planner { Advice }
-import ./policies { Draft, Exception, Freeze, Name, Policy, System, UsedException }
-import ./schedules { Days, Schedule }
-import ./spans { Span }
-import ./timetables { Cause, Window }
-
-// Minutes and days are counted from 1970. The search covers twelve days around a month's end.
-const first_day = Date { year: 2027, month: 3, day: 25 }.day_number()
-const first_minute = first_day * 1440
-const searched_minutes = 12 * 1440
-const last_minute = first_minute + searched_minutes
-const first_local = first_minute - 1440  // No place is a day away from UTC.
-const system_names: List<Name> = ["a", "b", "c", "d"]
-
-// Most of these clocks change during the search, at `changes_at` in UTC. They go forward and back,
-// by an hour or half of one, and from or to a midnight. The offsets before and after are in
-// minutes.
-table Place | zone: Str             | before: Int | after: Int | changes_at: Str    | weekend: [Weekday; 2] {
-  kathmandu | "Asia/Kathmandu"      | 345         | 345        | "2027-01-01 00:00" | [:sat, :sun]
-  riyadh    | "Asia/Riyadh"         | 180         | 180        | "2027-01-01 00:00" | [:fri, :sat]
-  hawaii    | "Pacific/Honolulu"    | -600        | -600       | "2027-01-01 00:00" | [:sat, :sun]
-  london    | "Europe/London"       | 0           | 60         | "2027-03-28 01:00" | [:sat, :sun]
-  beirut    | "Asia/Beirut"         | 120         | 180        | "2027-03-27 22:00" | [:fri, :sat]
-  nuuk      | "America/Nuuk"        | -120        | -60        | "2027-03-28 01:00" | [:sat, :sun]
-  santiago  | "America/Santiago"    | -180        | -240       | "2027-04-04 03:00" | [:sat, :sun]
-  lord_howe | "Australia/Lord_Howe" | 660         | 630        | "2027-04-03 15:00" | [:sat, :sun]
+import ../calendars { Calendar }
+import ../changes { Change }
+import ../edges { Edge }
+import ../planner { Advice }
+import ../policies { Draft, Freeze, Name, Policy, System }
+import ../schedules { Schedule }
+import ../spans { Span }
+import ../timetables { Cause, Window }
+import ./generators {
+  AskInput, draw_ask_input, draw_bank, draw_bank_and_change, draw_calendar, draw_change,
+  draw_change_name, draw_freeze, draw_minute, draw_new_year, draw_one_off, draw_outer_date,
+  draw_schedule, draw_system, retire_some, window_between,
 }
-
-fn Place.change_minute(self) -> Int {
-  moment = time.parse("{@changes_at.replace(" ", "T")}:00Z") else panic("not a time")
-  moment.seconds() / 60
+import ./model {
+  by_the_clock, can_be_a_freeze, distances, expected_choice, expected_exceptions, expected_windows,
+  is_business_day, is_chosen, local_minute, local_minutes, mark, minutes_of, minutes_taken,
+  places_of, reasons, runs, without_retired,
 }
-
-// A place has one calendar under its own name, and may have a second.
-fn second_calendar(place: Place) -> Name { "{place.name}-2" }
-
-fn place_of(calendar: Str) -> Place {
-  Place.from_name(calendar.trim_suffix("-2")) else panic("calendars are named for places")
-}
-
-// A bank is drawn from a seed, so that most have both windows and freezes in the way of each other.
-fn draw_schedule(edit rng: random.Rng, bank: Draft, reach: Int) -> Schedule {
-  on: Days = match rng.below(7) {
-    0 => :every_day
-    1 => :business_days
-    2 => :non_business_days
-    3 => :business_day_of_month(1 + rng.below(3))
-    4 => :business_day_of_month(-1 - rng.below(3))
-    5 => :weekdays([Weekday.all[rng.below(7)], Weekday.all[rng.below(7)]])
-    else => :dates([draw_date(edit rng), draw_date(edit rng)])
-  }
-
-  calendar = bank.calendars.keys()[rng.below(bank.calendars.size)]
-  months: schedules.Months? = if rng.below(5) == 0 { [3 + rng.below(2)] } else { none }
-  loop {
-    (from, until) = (draw_edge(edit rng, calendar, reach), draw_edge(edit rng, calendar, reach))
-    if from.is_always_before(until) { return Schedule { calendar, on, months, from, until } }
-  }
-}
-
-fn draw_edge(edit rng: random.Rng, calendar: Str, reach: Int) -> Edge {
-  place = place_of(calendar)
-  unit = edges.Unit.all[rng.below(2)]
-
-  // Half are in or next to the time of day that the place's clocks skip or repeat.
-  doubt_begins = place.change_minute() + min(place.before, place.after)
-  minute = if rng.below(2) == 0 {
-    (doubt_begins + [-1, 0, 1, 29, 30, 59, 60, rng.below(60)][rng.below(8)]) % 1440
-  } else {
-    draw_minute(edit rng, 24)
-  }
-
-  Edge { unit, count: rng.below(2 * reach + 1) - reach, minute }
-}
-
-// Returns a minute from 0 up to so many hours. Most are on the hour or next to it, so that edges
-// often meet exactly, or miss by one minute.
-fn draw_minute(edit rng: random.Rng, hours: Int) -> Int {
-  on_the_hour = rng.below(hours + 1) * 60
-  match rng.below(6) {
-    0 => max(on_the_hour - 1, 0)
-    1 => min(on_the_hour + 1, hours * 60)
-    2 => rng.below(hours * 60 + 1)
-    else => on_the_hour
-  }
-}
-
-fn draw_date(edit rng: random.Rng) -> Date { Date.from_day_number(first_day - 2 + rng.below(16)) }
-
-fn draw_system(edit rng: random.Rng) -> Name { system_names[rng.below(4)] }
-
-// One of these names begins with the other.
-fn draw_change_name(edit rng: random.Rng) -> Name? {
-  match rng.below(4) {
-    0 => "CHG-7"
-    1 => "CHG-70"
-    else => none
-  }
-}
-
-fn draw_freeze(edit rng: random.Rng, bank: Draft) -> Freeze {
-  systems: List<Name> = [draw_system(edit rng), draw_system(edit rng)]
-  loop {
-    when = draw_schedule(edit rng, bank, rng.below(3))
-    if can_be_a_freeze(when, bank.calendars[when.calendar]) {
-      return Freeze { systems, when, firm: rng.below(5) == 0 }
-    }
-  }
-}
-
-// Some windows are followed by another, which opens as they close, on any of the place's calendars.
-fn draw_windows(edit rng: random.Rng, bank: Draft) -> List<Schedule> {
-  window = draw_schedule(edit rng, bank, rng.below(3))
-  until = draw_edge(edit rng, window.calendar, 1)
-  if not window.until.is_always_before(until) { return [window] }
-  nearby = bank.calendars.keys().filter(name => place_of(name) == place_of(window.calendar))
-  [
-    window,
-    Schedule { ..window, calendar: nearby[rng.below(nearby.size)], from: window.until, until },
-  ]
-}
-
-fn draw_calendar(edit rng: random.Rng, place: Place) -> Calendar {
-  holidays = List.filled_by(rng.below(4), _ => draw_date(edit rng))
-  Calendar { zone: place.zone, first_year: 2027, last_year: 2027, weekend: place.weekend, holidays }
-}
-
-fn draw_bank(edit rng: random.Rng) -> Draft {
-  var bank = Draft { calendars: Map(), systems: Map(), freezes: Map() }
-  for _ in 0..3 {
-    place = Place.all[rng.below(Place.all.size)]
-    bank.calendars[place.name] = draw_calendar(edit rng, place)
-    if rng.below(2) == 0 {
-      bank.calendars[second_calendar(place)] = draw_calendar(edit rng, place)
-    }
-  }
-
-  for name in system_names {
-    depends_on: List<Name> = List.filled_by(rng.below(3), _ => draw_system(edit rng))
-    var windows = List<Schedule>()
-    for _ in 0..2 + rng.below(4) { windows.append(draw_windows(edit rng, bank)) }
-    bank.systems[name] = System { depends_on, windows }
-  }
-
-  for number in 0..rng.below(4) {
-    bank.freezes["f{number}"] = draw_freeze(edit rng, bank)
-    if bank.freezes["f{number}"].firm { continue }
-    for copy_number in 0..rng.below(3) {
-      start = first_minute + draw_minute(edit rng, 12 * 24)
-      end = start + max(draw_minute(edit rng, 60), 1)
-      (from, until) = (Instant { minute: start }, Instant { minute: end })
-      change = draw_change_name(edit rng)
-      bank.exceptions["e{number}.{copy_number}"] = Exception {
-        freeze: "f{number}",
-        change,
-        from,
-        until,
-      }
-    }
-  }
-
-  bank
-}
-
-fn draw_change(edit rng: random.Rng) -> Change {
-  Change {
-    systems: List.filled_by(1 + rng.below(2), _ => draw_system(edit rng)),
-    rollout: max(draw_minute(edit rng, 2), 1),
-    observation: draw_minute(edit rng, 2),
-    rollback: draw_minute(edit rng, 2),
-  }
-}
-
-// Half of the time, this retires some of the systems that the change doesn't name.
-fn retire_some(edit rng: random.Rng, edit bank: Draft, change: Change) {
-  if rng.below(2) == 0 { return }
-  for name, edit system in bank.systems {
-    if not change.systems.has(name) and rng.below(2) == 0 { system.retired = true }
-  }
-}
-
-fn draw_bank_and_change(edit rng: random.Rng) -> (Draft, Change) {
-  var bank = draw_bank(edit rng)
-  change = draw_change(edit rng)
-  retire_some(edit rng, edit bank, change)
-  (bank, change)
-}
-
-fn is_business_day(calendar: Calendar, day: Int) -> Bool {
-  // 1970 began on a Thursday.
-  not calendar.weekend.has(Weekday.all[(day + 3) % 7])
-    and not calendar.holidays.has(Date.from_day_number(day))
-}
-
-fn is_chosen(schedule: Schedule, calendar: Calendar, day: Int) -> Bool {
-  date = Date.from_day_number(day)
-  if schedule.months is some(months) and not months.has(date.month) { return false }
-  match schedule.on {
-    :every_day => true
-    :business_days => is_business_day(calendar, day)
-    :non_business_days => not is_business_day(calendar, day)
-    :weekdays(weekdays) => weekdays.has(Weekday.all[(day + 3) % 7])
-    :dates(dates) => dates.has(date)
-    :business_day_of_month(nth) => {
-      month = date.with_day(1).through(date.with_day(31))
-      open = month.filter(each => is_business_day(calendar, each.day_number()))
-      open.get(if nth > 0 { nth - 1 } else { open.size + nth }) == date
-    }
-  }
-}
-
-fn can_be_a_freeze(schedule: Schedule, calendar: Calendar) -> Bool {
-  if schedule.on is :dates(dates) {
-    return dates.all(date => is_chosen(schedule, calendar, date.day_number()))
-  }
-
-  first = Date { year: calendar.first_year, month: 1, day: 1 }
-  last = Date { year: calendar.last_year, month: 12, day: 31 }
-  first.through(last).any(date => is_chosen(schedule, calendar, date.day_number()))
-}
-
-fn local_minute(edge: Edge, calendar: Calendar, chosen: Int) -> Int {
-  var day = chosen, left = edge.count.abs()
-  while left > 0 {
-    day += edge.count.sign()
-    if edge.unit is :days or is_business_day(calendar, day) { left -= 1 }
-  }
-
-  day * 1440 + edge.minute
-}
-
-// Says of each local minute, from `first_local` on, whether it's in one of the place's schedules.
-fn local_minutes(schedules: [Schedule], bank: Draft, place: Place) -> List<Bool> {
-  var found = List.filled(searched_minutes + 2 * 1440, false)
-  for schedule in schedules.filter(each => place_of(each.calendar) == place) {
-    calendar = bank.calendars[schedule.calendar]
-    for day in first_day - 15..first_day + 27 {
-      if not is_chosen(schedule, calendar, day) { continue }
-      start = local_minute(schedule.from, calendar, day)
-      end = local_minute(schedule.until, calendar, day)
-      mark(edit found, start - first_local, end - first_local, true)
-    }
-  }
-
-  found
-}
-
-// Returns the earliest and the latest minutes in UTC that a local time could mean.
-fn readings(place: Place, local: Int, reading: clocks.Reading) -> (Int, Int) {
-  changes_at = place.change_minute()
-  (by_old, by_new) = (local - place.before, local - place.after)
-  if by_old < changes_at and by_new < changes_at { return (by_old, by_old) }
-  if by_old >= changes_at and by_new >= changes_at { return (by_new, by_new) }
-  if reading is :as_shown and place.after > place.before { return (changes_at, changes_at) }
-  (min(by_old, by_new), max(by_old, by_new))
-}
-
-fn places_of(schedules: [Schedule]) -> List<Place> {
-  Place.all.filter(place => schedules.any(schedule => place_of(schedule.calendar) == place))
-}
-
-// Says of each searched minute whether it's in one of the schedules.
-fn minutes_of(schedules: [Schedule], bank: Draft, reading: clocks.Reading) -> List<Bool> {
-  var found = List.filled(searched_minutes, false)
-  for place in places_of(schedules) {
-    for run in runs(local_minutes(schedules, bank, place), first_local) {
-      (starts, ends) = (readings(place, run.start, reading), readings(place, run.end, reading))
-      (start, end) = if reading is :longest { (starts.0, ends.1) } else { (starts.1, ends.0) }
-      mark(edit found, start - first_minute, end - first_minute, true)
-    }
-  }
-
-  found
-}
-
-fn mark(edit flags: List<Bool>, start: Int, end: Int, value: Bool) {
-  for at in max(start, 0)..min(end, flags.size) { flags[at] = value }
-}
-
-// Returns each unbroken run of flags that are set. The first flag is for the minute `first`.
-fn runs(flags: [Bool], first: Int) -> List<Span> {
-  var found = List<Span>(), start = first
-  for at, is_set in flags {
-    if not is_set {
-      start = first + at + 1
-    } else if at + 1 == flags.size or not flags[at + 1] {
-      found.push(Span { start, end: first + at + 1 })
-    }
-  }
-
-  found
-}
-
-// Returns the fewest dependencies between a changed system and each that it could disturb. A
-// retired system isn't one of those, but what depends on it still is.
-fn distances(bank: Draft, change: Change) -> Map<Text, Int> {
-  var found = Map.of(change.systems, name => (name, 0))
-  for distance in 1..bank.systems.size {
-    for name, system in bank.systems {
-      if not found.has(name) and system.depends_on.any(on => found.get(on) == distance - 1) {
-        found[name] = distance
-      }
-    }
-  }
-
-  found.retain((name, _) => not bank.systems[name].retired)
-  found
-}
-
-// Deletes the retired systems, each mention of them, and whatever is left with nothing to cover.
-fn without_retired(bank: Draft) -> Draft {
-  var rest = copy bank
-  rest.systems.retain((_, system) => not system.retired)
-  for _, edit system in rest.systems {
-    system.depends_on.retain(name => not bank.systems[name].retired)
-  }
-
-  rest.freezes.clear()
-  for name, freeze in bank.freezes {
-    systems = freeze.systems.filter(system => not bank.systems[system].retired)
-    if systems.size > 0 { rest.freezes[name] = Freeze { ..freeze, systems } }
-  }
-
-  rest.exceptions.retain((_, exception) => rest.freezes.has(exception.freeze))
-  rest
-}
-
-// A reason not to disturb any of `systems`, and whether it holds at each searched minute.
-data Reason { cause: Cause, systems: List<Text>, holds: List<Bool> }
-
-fn is_for_change(exception: Exception, change_name: Name?) -> Bool {
-  exception.change is none or exception.change == change_name
-}
-
-fn reasons(bank: Draft, affected: Map<Text, Int>, change_name: Name?) -> List<Reason> {
-  var found = List<Reason>()
-  for name, freeze in bank.freezes {
-    systems: List<Text> = freeze.systems.filter(system => affected.has(system))
-    if systems.is_empty() { continue }
-    var holds = minutes_of([freeze.when], bank, :longest)
-    for _, exception in bank.exceptions {
-      if exception.freeze != name or not is_for_change(exception, change_name) { continue }
-      (from, until) = (exception.from.minute, exception.until.minute)
-      mark(edit holds, from - first_minute, until - first_minute, false)
-    }
-
-    found.push(Reason { cause: :freeze(name), systems, holds })
-  }
-
-  for name, system in bank.systems {
-    if not affected.has(name) { continue }
-    holds = minutes_of(system.windows, bank, :as_shown).map(is_allowed => not is_allowed)
-    found.push(Reason { cause: :outside_windows, systems: [name], holds })
-  }
-
-  found
-}
-
-fn minutes_taken(change: Change) -> Int { change.rollout + change.observation + change.rollback }
-
-fn expected_windows(bank: Draft, change: Change, change_name: Name?) -> List<Window> {
-  var is_clear = List.filled(searched_minutes, true)
-  for reason in reasons(bank, distances(bank, change), change_name) {
-    for at, holds in reason.holds {
-      if holds { is_clear[at] = false }
-    }
-  }
-
-  runs(is_clear, first_minute)
-    .filter(run => run.end - run.start >= minutes_taken(change))
-    .map(run => Window {
-      opens: run.start,
-      latest_start: run.end - minutes_taken(change),
-      latest_rollback: run.end - change.rollback,
-      closes: run.end,
-    })
+import ./places {
+  Place, first_local, first_minute, last_minute, place_of, searched_minutes, second_calendar,
 }
 
 fn offered(
@@ -401,20 +40,6 @@ test "the windows are the first in which the model finds nothing in the way" (se
   expect offered(bank, change, change_name: change_name) == expected
   count = 1 + rng.below(expected.size + 1)
   expect offered(bank, change, count, change_name) == expected.first_items(count)
-}
-
-// Says of each searched minute whether a clock on the wall shows a time in one of the schedules.
-fn by_the_clock(schedules: [Schedule], bank: Draft) -> List<Bool> {
-  var found = List.filled(searched_minutes, false)
-  for place in places_of(schedules) {
-    (local, changes_at) = (local_minutes(schedules, bank, place), place.change_minute())
-    for minute in first_minute..last_minute {
-      shown = minute + if minute < changes_at { place.before } else { place.after }
-      if local[shown - first_local] { found[minute - first_minute] = true }
-    }
-  }
-
-  found
 }
 
 // This doesn't use the rule about longest and shortest readings, so a mistake in that would show.
@@ -470,16 +95,6 @@ test "a system is open whenever its clocks show a time that it allows, if they s
         expect not is_shut[minute - first_minute]
       }
     }
-  }
-}
-
-// Returns a window on one day of the search, between two minutes of local time.
-fn window_between(calendar: Str, start: Int, end: Int) -> Schedule {
-  Schedule {
-    calendar,
-    on: :dates([Date.from_day_number(first_day)]),
-    from: Edge { unit: :days, count: start / 1440 - first_day, minute: start % 1440 },
-    until: Edge { unit: :days, count: end / 1440 - first_day, minute: end % 1440 },
   }
 }
 
@@ -596,30 +211,6 @@ test "some generated changes reach a live system only through a retired one" {
   expect 5 < found < 100
 }
 
-fn expected_exceptions(
-  bank: Draft,
-  change: Change,
-  span: Span,
-  change_name: Name?,
-) -> List<UsedException> {
-  affected = distances(bank, change)
-  var used = List<UsedException>()
-  for name, exception in bank.exceptions {
-    freeze = bank.freezes[exception.freeze]
-    if not is_for_change(exception, change_name) { continue }
-    if not freeze.systems.any(system => affected.has(system)) { continue }
-    is_frozen = minutes_of([freeze.when], bank, :longest)
-    for minute in span.start..span.end {
-      if exception.from.minute <= minute < exception.until.minute
-          and is_frozen[minute - first_minute] {
-        used.push_unique(UsedException { name, freeze: exception.freeze })
-      }
-    }
-  }
-
-  used
-}
-
 test "each time uses the model's exceptions, whatever other times are asked about" (seed: u64) {
   var rng = random.new(seed)
   (bank, change) = draw_bank_and_change(edit rng)
@@ -632,72 +223,6 @@ test "each time uses the model's exceptions, whatever other times are asked abou
 
   expect planner.exceptions_used(Policy(bank), change, times, change_name)
     == times.map(span => expected_exceptions(bank, change, span, change_name))
-}
-
-type Choice = clear(start: Int) | frozen(start: Int) | no_start(longest_opening: Span?)
-
-// Tries every start between `from` and `until`, which are counted from the first searched minute.
-fn expected_choice(
-  bank: Draft,
-  change: Change,
-  from: Int,
-  until: Int,
-  change_name: Name?,
-) -> Choice {
-  var is_open = List.filled(searched_minutes, true), to_lift = List.filled(searched_minutes, 0)
-  for reason in reasons(bank, distances(bank, change), change_name) {
-    can_be_lifted = reason.cause is :freeze(name) and not bank.freezes[name].firm
-    for at, holds in reason.holds {
-      if not holds { continue }
-      if can_be_lifted { to_lift[at] += 1 } else { is_open[at] = false }
-    }
-  }
-
-  var best: Int? = none, fewest = 0, longest: Span? = none
-  for opening in runs(is_open[from..until], from) {
-    if longest is not some(known) or opening.end - opening.start > known.end - known.start {
-      longest = Span { start: first_minute + opening.start, end: first_minute + opening.end }
-    }
-
-    for start in opening.start..opening.end - minutes_taken(change) + 1 {
-      minutes = to_lift[start..start + minutes_taken(change)].sum()
-      if best is none or minutes < fewest {
-        best = first_minute + start
-        fewest = minutes
-      }
-    }
-  }
-
-  start = best else return :no_start(longest)
-  if fewest == 0 { :clear(start) } else { :frozen(start) }
-}
-
-// `from` and `until` are counted from the first searched minute.
-data AskInput { bank: Draft, change: Change, from: Int, until: Int, change_name: Name? }
-
-// With more freezes and a near deadline, there's often no window.
-fn draw_ask_input(edit rng: random.Rng) -> AskInput {
-  var bank = draw_bank(edit rng)
-  for number in 0..rng.below(6) { bank.freezes["more{number}"] = draw_freeze(edit rng, bank) }
-  from = draw_minute(edit rng, 10 * 24)
-
-  // These are short and close together, so that the best start often meets several.
-  calendar = bank.calendars.keys()[0]
-  for number in 0..rng.below(30) {
-    start = first_minute + place_of(calendar).before + from + draw_minute(edit rng, 12) - 180
-    when = window_between(calendar, start, start + 1 + draw_minute(edit rng, 4))
-    bank.freezes["near{number}"] = Freeze { systems: [draw_system(edit rng)], when }
-  }
-
-  change = draw_change(edit rng)
-  retire_some(edit rng, edit bank, change)
-  AskInput {
-    bank,
-    change,
-    from,
-    until: from + draw_minute(edit rng, [12, 48][rng.below(2)]),
-    change_name: draw_change_name(edit rng),
-  }
 }
 
 fn AskInput.advice(self) -> Advice {
@@ -913,30 +438,6 @@ test "holidays are asked for just as far as some would let another year's day re
     Span { start: start - place.before, end: known_from - place.before },
     Span { start: known_until - place.before, end: end - place.before },
   ]
-}
-
-// Returns a day within a few of the start or the end of 2027.
-fn draw_outer_date(edit rng: random.Rng) -> Date {
-  if rng.below(2) == 0 {
-    Date { year: 2027, month: 1, day: 1 + rng.below(6) }
-  } else {
-    Date { year: 2027, month: 12, day: 31 - rng.below(6) }
-  }
-}
-
-// Returns a schedule for a few dates at the ends of 2027, on one of the bank's calendars.
-fn draw_one_off(edit rng: random.Rng, bank: Draft) -> Schedule {
-  Schedule {
-    ..draw_schedule(edit rng, bank, 1 + rng.below(4)),
-    on: :dates(List.filled_by(1 + rng.below(3), _ => draw_outer_date(edit rng))),
-    months: if rng.below(5) == 0 { [[1, 12][rng.below(2)]] } else { none },
-  }
-}
-
-// Returns the twelve days around the start or the end of 2027.
-fn draw_new_year(edit rng: random.Rng) -> Span {
-  midnight = Date { year: 2027 + rng.below(2), month: 1, day: 1 }.day_number() * 1440
-  Span { start: midnight - searched_minutes / 2, end: midnight + searched_minutes / 2 }
 }
 
 fn is_in_2027(local: Int) -> Bool { Date.from_day_number(local / 1440).year == 2027 }
