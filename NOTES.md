@@ -54,8 +54,6 @@ None.
   calendar, until the next year is added.
 - If a missing year could reach as far as a time that the clocks skip, a window needs that year's
   holidays as far as the jump, and a freeze as far as its longest reading.
-- A live system with an empty list of windows can never be disturbed.
-- A month that has no Nth business day has no span for `business_day_of_month: N`.
 - A policy is refused whole for an unknown field, a repeated name, or an empty list of days, months
   or frozen systems. A retired system still needs its `windows`. A window that never applies is
   accepted.

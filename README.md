@@ -173,6 +173,17 @@ if a schedule's `until` could reach there from a day of last year:
 - `D+1` and the like reach only that many days past a day that the schedule could choose.
 - Listed dates need last year's only if counting back from one, as `T-1` does, leaves the calendar.
 
+## Limits
+
+- **A business day's number skips the months that lack it,** with no warning. If you write the
+  month's end as `"business_day_of_month": 22`, January 2027 isn't frozen, since London has only 20
+  business days in it. Write `-1` for the last one.
+- **Only `check` names a system that's never open,** such as a live one with `"windows": []`. `next`
+  and `ask` just find no time, and may name calendars whose next year wouldn't help. So if a search
+  finds nothing, check one of its times.
+- **Calendars of thousands of years slow every call.** Forty that ran from 1970 to 9998 made one
+  `check` take several seconds and 750 MB, so give a calendar just the years that you need.
+
 ## What's proved, and what's tested
 
 The proofs start once a policy's JSON has been read, and end at the library's answers. They take
