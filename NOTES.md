@@ -37,7 +37,6 @@ None.
   a retired system is named only if there's no other.
 - "No new window" means no new start. A freeze may still cut a window in two, or move a later one
   into the first five.
-- The rollout, the observation and the rollback run back to back.
 - Times and lengths are whole minutes, and others are refused. A rollout takes at least a minute.
   The observation and the rollback may be 0, but have to be given.
 - A window is cut short at the ends of the searched period.
@@ -50,8 +49,6 @@ None.
   are joined in UTC. If they meet in the hour that's shown twice, an hour is refused between them.
 - No business days are counted for `T+0`, or from a date that a window lists outside its `months`,
   so neither can run off the calendar.
-- Unless it lists its dates, a June freeze from `T-10` also shuts the last ten business days of its
-  calendar, until the next year is added.
 - If a missing year could reach as far as a time that the clocks skip, a window needs that year's
   holidays as far as the jump, and a freeze as far as its longest reading.
 - A policy is refused whole for an unknown field, a repeated name, or an empty list of days, months

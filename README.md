@@ -1,13 +1,29 @@
 # Safe Change Windows
 
-Finds when a software change and its rollback fit between a bank's freezes, including those
-inherited from the systems that it could disturb. For a rejected time, it names each freeze in the
-way and the chain of dependencies that brought it in. If a change can't wait for a window, it says
-which exceptions to ask for. It's a Stet library with a small command.
+At a bank, releases are barred around payment cutoffs, month ends and trading hours. This program
+finds when a software change and its rollback fit between those *freezes*, including the freezes of
+other systems that the change could disturb. If a time is rejected, it names each freeze in the way
+and the chain of dependencies that brought it in. If a change can't wait, it says which exceptions
+to ask for. It's a Stet library with a small command.
 
-## The command
+It's proved that the library offers exactly the times that suit a change. The main gap is at clock
+changes, where that's partly only tested, as are the command and the reading of JSON.
+[The last section](#whats-proved-and-whats-only-tested) has the details.
 
-`stet build` writes it to tmp/main. Give it a policy, the systems to change, and three lengths:
+## Finding a time
+
+You describe your bank in a JSON file, called a *policy*. It lists your systems, what each depends
+on, when each may be disturbed, the freezes, and any approved exceptions to them.
+[examples/bank.json](examples/bank.json) is a small one for 2027, in which payments depends on the
+ledger, and the ledger and trading depend on the database.
+
+A change has a rollout, then a time of observation, and then room for a rollback, which may begin at
+any moment until the observation ends. It *affects* the systems that it changes, and all that depend
+on them by a chain of any length. A time has to suit all of those, from the start of the rollout to
+the end of the latest rollback.
+
+Run `stet build` in this folder, which writes the command to tmp/main. Give it a policy, the systems
+to change, and the three lengths. `next` lists the next windows, and `check` judges one start:
 
     $ tmp/main next examples/bank.json database --rollout 45m --observe 1h --rollback 30m --from 2027-01-07T12:00Z -n 2
     Window Fri 2027-01-08T00:00Z to Fri 2027-01-08T05:00Z
@@ -25,7 +41,72 @@ which exceptions to ask for. It's a Stet library with a small command.
 `--zone Europe/London` shows local times. The exit code is 0 if there's a window or the time is
 allowed, 1 if not, 2 for a mistake in the policy or the options, and 3 if the output was lost.
 
-## From asking to being allowed
+## Writing a policy
+
+A policy has these sections, each of which maps names to entries. An optional field may be left out,
+but `null` is refused everywhere.
+
+| Section | Each entry has |
+|-|-|
+| `calendars` | An IANA `zone`, `first_year`, `last_year`, all the `holidays` of those years, and a `weekend` if it isn't `["sat", "sun"]` |
+| `systems` | `windows`, the schedules in any of which it may be disturbed, the systems that it `depends_on`, if any, and `"retired": true` if it's been switched off |
+| `freezes` | The `systems` that it covers, a schedule for `when`, and `"firm": true` if no exception may lift it |
+| `exceptions` (optional) | The one `freeze` that it lifts, the times `from` and `until`, each with its offset from UTC, and a `change` if it's only for the change with exactly that name |
+
+### Calendars
+
+Every calendar's zone, used or not, must be `UTC`, `Etc/UTC`, or a name that has a `/` and doesn't
+begin with `Etc/`, such as `America/New_York`. So `EST`, `GMT`, `Japan` and `Etc/GMT-5` are refused,
+though `--zone` takes them. Naming the wrong place can't be noticed.
+
+If a calendar lists any holiday, each of its years must have at least one, and one at a weekend
+counts. An empty list means no holidays in any year. A year that's only partly listed can't be
+noticed, and its missing holidays are taken for business days.
+
+### Schedules
+
+A schedule chooses some days of a calendar, and gives each a span of local time. This one runs from
+17:00 on the business day before each quarter's last, up to 09:00 on the business day after it:
+
+    {"calendar": "london", "on": {"business_day_of_month": -1}, "months": [3, 6, 9, 12],
+     "from": "T-1 17:00", "until": "T+1 09:00"}
+
+- `on` is `"every_day"`, `"business_days"`, `"non_business_days"`, `{"weekdays": ["sat"]}`,
+  `{"dates": ["2027-02-13"]}` or `{"business_day_of_month": N}`, where 1 is the first and -1 the
+  last. `months` is optional. A freeze has to fall on some day of its calendar's years, and on each
+  date that it lists.
+- `from` and `until` are on the day itself, as `17:00` or `24:00`, or some business days away, as
+  `T-1 17:00`, or some plain days away, as `D+1 06:00`. No `until` includes its own minute.
+- If the clocks show a time twice or skip it, a freeze takes the longest reading. An allowed window
+  takes the shortest for a time that's shown twice, and a skipped time means the moment of the jump.
+- A system's windows that touch or overlap count as one. They're joined by the local clock if their
+  calendars give the same `zone`, and otherwise in UTC.
+
+### When a year's holidays are missing
+
+**Keep both last year and next year in each calendar.** The program offers nothing at a time when an
+affected system's window or freeze could depend on a year that its calendar lacks. The answer then
+names the calendar, but not the year.
+
+A schedule that repeats can't be worked out beyond its calendar's years. It can also be in doubt
+near their start and end, because a day of the missing year could reach that far, as December's
+month end reaches into January:
+
+- An `until` of `T+10` could reach the tenth business day of January, and a `from` of `T-10` could
+  reach back over the last ten of December. That's so whatever the schedule's `months`, since a
+  missing year might have any run of holidays.
+- `D+1`, `D-1` and the like reach only that many days from a day that the schedule could choose.
+
+For example, a June freeze from `T-10 17:00` until `T+10 09:00` would shut the example's ledger up
+to 15 January 2027, and `ask` would say that no exception can help. Adding 2026 to the calendar
+mends that, and adding 2028 doesn't.
+
+A list of `dates` is taken to be complete, so a past one-off may stay in the policy. It has exactly
+its own minutes, even where `D+1` or `D-1` takes them outside its calendar's years. It needs another
+year only if counting business days from one of its dates runs off the calendar, as `T+1` does from
+the last day. Then nothing is offered before or after the calendar's years.
+
+## Asking for exceptions
 
 Say that CHG-7, a fix to the ledger, has to be done by 02:00 on a night at the month's end. `ask`
 takes the arguments of `next`, except the count, and `--until` is the deadline:
@@ -40,36 +121,45 @@ takes the arguments of `next`, except the count, and `--until` is the deadline:
       chain: ledger
       Fri 2027-01-29T23:45Z to Sat 2027-01-30T02:00Z, starting in the rollout
 
-The change board grants those minutes to this change alone, and they're added to the policy's
-`exceptions`:
+The change board grants those minutes to this change alone. To try that, make a copy of the policy:
 
-    "CAB-1043": {"freeze": "dollar-cutoff", "change": "CHG-7",
-                 "from": "2027-01-29T23:45Z", "until": "2027-01-30T00:00Z"},
-    "CAB-1044": {"freeze": "month-end", "change": "CHG-7",
-                 "from": "2027-01-29T23:45Z", "until": "2027-01-30T02:00Z"}
+    $ cp examples/bank.json tmp/granted.json
+
+In the copy, add these lines just after the line `"exceptions": {`:
+
+```json
+"CAB-1043": {"freeze": "dollar-cutoff", "change": "CHG-7",
+             "from": "2027-01-29T23:45Z", "until": "2027-01-30T00:00Z"},
+"CAB-1044": {"freeze": "month-end", "change": "CHG-7",
+             "from": "2027-01-29T23:45Z", "until": "2027-01-30T02:00Z"},
+```
 
 Now that start is allowed, and the answer says why. Without `--change CHG-7`, it's still rejected.
 
-    $ tmp/main check examples/bank.json ledger --rollout 45m --observe 1h --rollback 30m --change CHG-7 --at 2027-01-29T23:45Z
+    $ tmp/main check tmp/granted.json ledger --rollout 45m --observe 1h --rollback 30m --change CHG-7 --at 2027-01-29T23:45Z
     Allowed: Fri 2027-01-29T23:45Z to Sat 2027-01-30T02:00Z
       roll back by Sat 2027-01-30T01:30Z
       exception CAB-1043 lifts dollar-cutoff
       exception CAB-1044 lifts month-end
 
-- Every command takes `--change`. Each window, allowed time or time to ask for names the exceptions
-  that it uses, in the policy's order: those that apply to the change, and lift a minute of it
-  that's frozen for an affected system.
-- An *opening* is a stretch of the searched period that exceptions could clear. It's inside every
-  affected system's windows, outside their firm freezes, and needs no missing holidays.
-- Of the starts that fit in an opening, `ask` chooses the one with the fewest minutes still to be
-  lifted, and the earliest of those. A minute counts once for each freeze in the way.
-- If nothing needs lifting, `ask` prints what `check` does, and exits with 0. Otherwise it exits
-  with 1. If no opening is long enough, it prints "No exception can help", and the longest opening.
+Every command takes `--change`. Each window, allowed time or time to ask for names the exceptions
+that it uses, in the policy's order. Those are the ones that apply to the change, and lift a minute
+of that time which is frozen for an affected system.
+
+`ask` looks only in *openings*, which are the stretches of the searched period that exceptions could
+clear. An opening is inside every affected system's windows, is outside their firm freezes, and
+needs no missing holidays. Of the starts that fit in one, `ask` chooses the start with the fewest
+minutes still to be lifted, and the earliest of those. A minute counts once for each freeze in the
+way.
+
+If nothing needs lifting, `ask` prints what `check` does, and exits with 0. Otherwise it exits
+with 1. If no opening is long enough, it prints "No exception can help", and the longest opening.
 
 ## Retiring a system
 
-When a system is switched off, add `"retired": true` to its entry. Its name may stay wherever the
-policy mentions it, and its entry and freezes are still checked for mistakes.
+When a system is switched off, add `"retired": true` to its entry. No change affects it from then
+on. Its name may stay wherever the policy mentions it, and its entry and freezes are still checked
+for mistakes.
 
 - Its windows don't count, even if it has none, and nor do holidays that only it would need.
 - A freeze that covers no other affected system doesn't count, firm or not, and its exceptions
@@ -79,13 +169,17 @@ policy mentions it, and its entry and freezes are still checked for mistakes.
   is retired, payments' cutoff still holds up the database, until ledger is taken out of payments'
   `depends_on`. A retired system is only ever shown in such a chain, when no other leads there.
 
-## The library
+## Using the library
 
-Add this folder to a project with `stet add DIR bank/change_windows`. change_windows.stet has the
-calls. Times are minutes since 1970 in UTC, and lengths are minutes. A call that takes a change
-takes its name too, as a last argument that may be left out. It fails with `UnknownSystem` if the
-change names a system that the policy lacks, or with `RetiredSystem` if it names a retired one, and
-the command prints those same reasons. `check_systems` makes that check and no other.
+From this folder, these commands make a project beside it, with the library and the example policy:
+
+    $ stet new ../planning tool empty
+    $ library=$PWD
+    $ cd ../planning
+    $ stet add "$library" bank/change_windows
+    $ cp "$library/examples/bank.json" .
+
+Put this in its src/main.stet:
 
 ```stet
 import io
@@ -119,59 +213,17 @@ fn main() {
 }
 ```
 
-## The policy
+A Stet program may read only the files that its package.stet lists. The first of these commands adds
+`may read bank.json` there, and the second runs the program, whose answers depend on today's date:
 
-It's JSON, as in [examples/bank.json](examples/bank.json). Each section maps names to entries.
-An optional field may be left out, but `null` is refused everywhere.
+    $ stet needs --fix
+    $ stet run
 
-| Section | Each entry has |
-|-|-|
-| `calendars` | An IANA `zone`, `first_year`, `last_year`, all the `holidays` of those years, and a `weekend` if it isn't `["sat", "sun"]` |
-| `systems` | `windows`, the schedules in any of which it may be disturbed, the systems that it `depends_on`, if any, and `"retired": true` if it's been switched off |
-| `freezes` | The `systems` that it covers, a schedule for `when`, and `"firm": true` if it can't be lifted |
-| `exceptions` (optional) | One `freeze` that isn't firm, and the times `from` and `until`, each with its offset from UTC. If it has a `change`, it applies only under exactly that name |
-
-Every calendar's zone, used or not, must be `UTC`, `Etc/UTC`, or a name that has a `/` and doesn't
-begin with `Etc/`, such as `America/New_York`. So `EST`, `GMT`, `Japan` and `Etc/GMT-5` are refused,
-though `--zone` takes them. Naming the wrong place can't be noticed.
-
-If a calendar lists any holiday, each of its years must have at least one, and one at a weekend
-counts. An empty list means no holidays in any year. A year that's only partly listed can't be
-noticed, and its missing holidays are taken for business days.
-
-A schedule chooses some days of a calendar, and gives each a span of local time. This one runs from
-17:00 on the business day before each quarter's last, up to 09:00 on the business day after it:
-
-    {"calendar": "london", "on": {"business_day_of_month": -1}, "months": [3, 6, 9, 12],
-     "from": "T-1 17:00", "until": "T+1 09:00"}
-
-- `on` is `"every_day"`, `"business_days"`, `"non_business_days"`, `{"weekdays": ["sat"]}`,
-  `{"dates": ["2027-02-13"]}` or `{"business_day_of_month": N}`, where 1 is the first and -1 the
-  last. `months` is optional. A freeze has to fall on some day of its calendar's years, and on each
-  date that it lists.
-- `from` and `until` are on the day itself, as `17:00` or `24:00`, or some business days away, as
-  `T-1 17:00`, or some plain days away, as `D+1 06:00`. No `until` includes its own minute.
-- If the clocks show a time twice or skip it, a freeze takes the longest reading. An allowed window
-  takes the shortest for a time that's shown twice, and a skipped time means the moment of the jump.
-- A system's windows that touch or overlap count as one. They're joined by the local clock if their
-  calendars give the same `zone`, and otherwise in UTC.
-- A list of `dates` is taken to be complete, so a past one-off may stay in the policy. It needs a
-  missing year only if counting business days from one of its dates runs off its calendar, and then
-  nothing is offered outside the calendar's years. Otherwise it has exactly its own minutes, even
-  where `D+1` or `D-1` takes them outside those years, and never asks for holidays.
-- With any other schedule that an affected system has, nothing is offered outside its calendar's
-  years, or as far into them as some holidays would let a day outside reach, as December's month end
-  reaches into January. The answer names the calendar, but not the year that it lacks.
-
-So add next year's holidays early. **Last year's are needed too,** early in a calendar's first year,
-if a schedule's `until` could reach there from a day of last year:
-
-- `T+10` could reach the tenth business day of January, whatever the schedule's `months`, since a
-  missing year might have any run of holidays. So a June freeze from `T-10 17:00` until `T+10 09:00`
-  shuts the example's ledger up to 15 January 2027, and `ask` says that no exception can help.
-  Adding 2026 to the calendar mends that, and adding 2028 doesn't.
-- `D+1` and the like reach only that many days past a day that the schedule could choose.
-- Listed dates need last year's only if counting back from one, as `T-1` does, leaves the calendar.
+[change_windows.stet](change_windows.stet) describes the calls. Times are minutes since 1970 in UTC,
+and lengths are minutes. Each call that plans a change takes its name too, as a last argument that
+may be left out. It fails with `UnknownSystem` if the change names a system that the policy lacks,
+or with `RetiredSystem` if it names a retired one, and the command prints those same reasons.
+`check_systems` makes that check and no other.
 
 ## Limits
 
@@ -184,7 +236,7 @@ if a schedule's `until` could reach there from a day of last year:
 - **Calendars of thousands of years slow every call.** Forty that ran from 1970 to 9998 made one
   `check` take several seconds and 750 MB, so give a calendar just the years that you need.
 
-## What's proved, and what's tested
+## What's proved, and what's only tested
 
 The proofs start once a policy's JSON has been read, and end at the library's answers. They take
 Stet's own dates and time zones as right. All of them share one gap: **where the clocks change, it's
