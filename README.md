@@ -235,116 +235,113 @@ or with `RetiredSystem` if it names a retired one, and the command prints those 
   finds nothing, check one of its times.
 - **Calendars of thousands of years slow every call.** Forty that ran from 1970 to 9998 made one
   `check` take several seconds and 750 MB, so give a calendar just the years that you need.
+- **A search works out the whole policy up to `--until`,** however few windows it lists. For a bank
+  of 5,000 systems and 15,000 freezes, a year's search took about 2.5 s and 350 MB, and five years
+  took about five times as much. A year's `ask` took about as long as a year's search, or a third
+  longer if it listed 5,000 freezes. A check took under a second, or 2 s and 800 MB at the month's
+  end, where thousands of freezes each have a long chain.
 
 ## What's proved, and what's only tested
 
+In short, it's proved that the library allows exactly the times that suit a change, that its reasons
+for a rejection are true and complete, and that `ask` asks for as few minutes as possible. The
+command, the reading of JSON and part of what happens when the clocks change are only tested.
+
 The proofs start once a policy's JSON has been read, and end at the library's answers. They take
-Stet's own dates and time zones as right. All of them share one gap: **where the clocks change, it's
-partly only tested that a window or a freeze gets the right minutes in UTC.** The rules below are
-proved of the minutes that it gets.
+Stet's own dates and time zones as right, and that a call returns without a panic is only tested.
+All of them share one gap: **where the clocks change, it's partly only tested that a window or a
+freeze gets the right minutes in UTC.** The rules below are proved of the minutes that it gets.
 
-The *affected* systems are the changed ones and all that depend on them, by a chain of any length.
-A retired system isn't affected, though a chain may pass through it. A minute is *clear* if, for
-each affected system:
+### Searching and checking
 
-- it's in one of that system's allowed windows,
-- any freeze on it is lifted then, by an exception to that freeze which applies to this change, and
-- none of its windows or freezes needs holidays that are missing.
+A minute is *clear* if every affected system is in one of its windows, has no freeze on it that an
+exception for this change doesn't lift, and has no window or freeze that needs missing holidays. A
+start *suits* if every minute is clear, up to the end of a rollback begun at the last moment.
 
-A start *suits* if every minute is clear, up to the end of a rollback begun at the last moment.
+It's proved that `check` allows exactly the starts that suit. A search offers exactly those that
+suit and fit in its period, earliest first, until it has as many windows as you asked for. Every
+minute of a window is clear, and a rollback that begins by the end of the observation ends inside
+it. Adding freezes never allows a new start. A retired system's own windows, freezes and missing
+holidays never hold up a change, and retiring systems takes no start away from a change to others.
 
-**Proved of `next_windows` and `check`:**
+It's proved that a rejection names every cause in the way, with a real chain of dependencies and
+exactly the minutes that it bars. If a cause bars several systems, at least one of them is named.
+Each call refuses a change exactly when it names an unknown or retired system, and it names the
+first such system with the true reason.
 
-- `check` allows exactly the starts that suit.
-- A search offers exactly the starts that suit and fit in its period, earliest first, until it has
-  as many windows as you asked for. Every minute of a window is clear.
-- A rollback that begins by the end of the observation ends inside the window.
-- Adding freezes to a policy allows no start that wasn't allowed before.
-- Each objection has a real chain of dependencies, and lists only minutes that its cause bars.
-- A rejection names every freeze or other cause in the way, and all the minutes that it bars. If a
-  cause bars several systems, at least one of them is named.
-- A retired system's own windows and freezes never hold up a change, and nor do holidays that only
-  they need.
-- Retiring systems takes away no start that was allowed for a change to others.
+It's only tested that a rejection names every system whose windows are shut, and that a chain is the
+shortest that avoids retired systems, or the shortest of all if none does. It's also only tested
+that deleting the retired systems would alter no answer, unless it cut a live system off.
 
-**Proved of `ask` and of exceptions:**
+### Exceptions
 
-- Of the starts that fit in an opening, `ask` chooses the one with the fewest minutes to lift, and
-  the earliest of those. If none fits, it gives the earliest of the longest openings, if any.
-- It says to go ahead exactly when `check` allows that start. Otherwise it lists what `check` does,
-  and those are all freezes that aren't firm.
-- If you're granted the minutes that it lists, its start is allowed. No start in the period could be
-  allowed with fewer. If it says that no exception can help, none can.
-- An exception for one change has no effect on whether another is allowed.
-- Nothing lifts a firm freeze.
-- `exceptions_used` names exactly the exceptions that each time uses. If all the others are
-  withdrawn, a change that was allowed within that time still is.
+It's proved that `ask` chooses its start as described above, and that if none fits, it gives the
+earliest of the longest openings, if there are any. It says to go ahead exactly when `check` allows
+that start. Otherwise it lists what `check` does, and those are all freezes that aren't firm. If
+you're granted the minutes that it lists, its start is allowed, and no start in the period could be
+allowed with fewer. If it says that no exception can help, none can.
 
-**Proved of those four calls, and of `check_systems`:** each refuses a change exactly when it names
-a system that's unknown or retired. It names the first such system, and says which of the two it is.
+It's proved that nothing lifts a firm freeze, and that an exception for one change has no effect on
+whether another is allowed. `exceptions_used` names exactly the exceptions that each time uses, and
+if all the others are withdrawn, a change that was allowed within that time still is.
 
-**Proved of the policy and its schedules,** which is what those rules rest on:
+It's only tested that exceptions are named in the policy's order, and that no exception or freeze is
+listed twice.
 
-- Once its JSON has been read, a policy is refused for each of these, and for nothing else:
-  - a name or a zone that refers to nothing
-  - a calendar's zone that's neither UTC nor a place
-  - a schedule's date that's outside its calendar's years
-  - a freeze that falls on no day, or misses a date that it lists
-  - a calendar with holidays for only some of its years
-  - an exception to a firm freeze
-- Business days are those that are neither weekend nor holiday. `T-1` and the like, and a month's
-  Nth business day, are what counting those days one by one gives.
-- Within a calendar's years, no holidays can put an `until` at or before its `from`.
-- In local time, a schedule has exactly the minutes from `from` to `until` of each day that it
-  chooses, however far they reach.
-- If a schedule doesn't ask for another year's holidays at some local time, they couldn't change
-  what it says of that time.
-- Listed dates that count no business days never ask for holidays, and have the same local minutes
-  however many years their calendar has.
-- A system's windows in one zone are joined by the local clock. Then each unbroken stretch of a
-  window or a freeze is converted to UTC by its two ends.
-- An end that the clocks show once is converted exactly, unless it's from the days when its zone's
-  offset had seconds. One that they show twice makes a freeze longer, and a window shorter. That's
-  for ends in the years 1 to 9998, and a few beyond them are tested.
+### Policies and schedules
 
-The claims on the calls are in src/planner.stet, promises.stet, exception_promises.stet and
-retirement_promises.stet, in terms that rulings.stet defines. The others stand beside the code that
-they're about.
+Reading the JSON is only tested, including texts such as `T-1 17:00` and an exception's times. The
+tests put a `null` in place of every value of generated policies. The rules on single values are
+checked as each policy is read, such as that a name is printable, a list isn't empty, a holiday is
+in its calendar's years and an `until` is after its `from`.
 
-**Checked as a policy is read:** the rules on single values, such as that a name is printable, a
-list isn't empty, a holiday is in its calendar's years and an `until` is after its `from`.
+After that, it's proved that a policy is refused exactly when one of these is true:
 
-**Only tested:**
+- A name or a zone refers to nothing.
+- A calendar's zone is neither UTC nor a place. Which zones count as places is only tested, though
+  for every zone that there is.
+- A calendar has holidays for only some of its years.
+- A schedule lists a date outside its calendar's years.
+- A freeze falls on no day, or misses a date that it lists.
+- An exception is to a firm freeze.
 
-- Reading the JSON, and texts such as `T-1 17:00` or an exception's times. That a `null` is refused
-  is tried in place of every value of generated policies.
-- Which zones count as places, which is tried for every zone that there is.
-- The rest of what happens when the clocks change:
-  - A freeze keeps every minute whose local time is in it, and a window gains none from outside it,
-    even if the clocks skip one of its ends. That's tried in every zone, at its first four clock
-    changes from 2027 on.
-  - A window's skipped end is the moment of the jump. That's tried at every zone's jumps up to 2040.
-  - A system is open whenever its clocks show an allowed time, if they show it once.
-  - Windows that touch in one zone have no gap between them.
-- That a time in a calendar's years is refused for missing holidays only if some could matter there,
-  and which calendars a search or `ask` says need another year.
-- That listed dates whose business days stay inside their calendar never ask for holidays.
-- That whole answers, and not just the minutes of listed dates that count no business days, are the
-  same however many years the calendar of those dates has.
-- That a chain is the shortest that avoids retired systems, or the shortest of all if none does.
-- That a rejection names every system whose windows are shut.
-- That deleting the retired systems would alter no answer, unless it cut a live system off.
-- The words of each refusal, and which date, year or name the refusal of a policy gives.
-- That exceptions are named in the policy's order, and that no exception or freeze is listed twice.
-- The library's helpers for times: `minute_from`, `moment_of` and a window's `span`.
-- That a call returns, and doesn't panic.
-- The command: its options, its reports and its exit codes, and that the exceptions it prints are
-  for the times that they're printed under.
+It's proved that business days are those that are neither weekend nor holiday, and that `T-1` and a
+month's Nth business day are what counting them one by one gives. Within a calendar's years, no
+holidays can put an `until` at or before its `from`. In local time, a schedule has exactly the
+minutes from `from` to `until` of each day that it chooses, however far they reach.
+
+### Missing holidays
+
+It's proved that if a schedule doesn't ask for another year's holidays at some local time, they
+couldn't change what it says of that time. Listed dates that count no business days never ask for
+holidays, and have the same local minutes however many years their calendar has.
+
+It's only tested that whole answers are then the same too, and that listed dates whose business days
+stay inside their calendar never ask for holidays. It's also only tested that a time in a calendar's
+years is refused for missing holidays only if some could matter there, and that a search or `ask`
+names the right calendars as needing another year.
+
+### Clock changes
+
+It's proved that a system's windows in one zone are joined by the local clock, and that each
+unbroken stretch of a window or a freeze is then converted to UTC by its two ends. An end that the
+clocks show once is converted exactly, unless it's from the days when its zone's offset had seconds.
+One that they show twice makes a freeze longer, and a window shorter. That's proved for ends in the
+years 1 to 9998, and a few beyond them are tested.
+
+The rest is only tested. A freeze keeps every minute whose local time is in it, and a window gains
+none from outside it, even if the clocks skip one of its ends. That's tried in every zone, at its
+first four clock changes from 2027 on. A window's skipped end is the moment of the jump, which is
+tried at every zone's jumps up to 2040. A system is open whenever its clocks show an allowed time,
+if they show it once, and windows that touch in one zone have no gap between them.
+
+### The command, and the tests
+
+The command is only tested. That covers its options, its reports and its exit codes, and that the
+exceptions it prints are for the times that they're printed under. The words of each refusal are
+only tested too, as is which date, year or name the refusal of a policy gives. So are the library's
+helpers `minute_from`, `moment_of` and a window's `span`.
 
 The tests compare the library with a minute-by-minute model, on generated banks whose clocks change
-during the search, and a year of the example with Python's time zones. For a bank of 5,000 systems
-and 15,000 freezes, a year's search took about 2.5 s and 350 MB, and a check took under a second.
-A search works out the whole policy up to `--until`, however few windows it lists, so five years of
-that bank took about five times as much. A check at its month's end, where thousands of freezes
-each have a long chain, took 2 s and 800 MB.
-A year's `ask` took about as long as a year's search, or a third longer if it listed 5,000 freezes.
+during the search, and a year of the example with Python's time zones. `stet prove` runs the proofs,
+and `stet test --scripts` runs the tests. [AGENTS.md](AGENTS.md) says where to find each.
