@@ -254,9 +254,10 @@ freeze gets the right minutes in UTC.** The rules below are proved of the minute
 
 ### Searching and checking
 
-A minute is *clear* if every affected system is in one of its windows, has no freeze on it that an
-exception for this change doesn't lift, and has no window or freeze that needs missing holidays. A
-start *suits* if every minute is clear, up to the end of a rollback begun at the last moment.
+A minute is *clear* if three things are true of each affected system. The minute is in one of its
+windows, any freeze on it then is lifted by an exception that applies to this change, and none of
+its windows or freezes needs missing holidays. A start *suits* if every minute is clear, up to the
+end of a rollback begun at the last moment.
 
 It's proved that `check` allows exactly the starts that suit. A search offers exactly those that
 suit and fit in its period, earliest first, until it has as many windows as you asked for. Every
@@ -266,8 +267,8 @@ holidays never hold up a change, and retiring systems takes no start away from a
 
 It's proved that a rejection names every cause in the way, with a real chain of dependencies and
 exactly the minutes that it bars. If a cause bars several systems, at least one of them is named.
-Each call refuses a change exactly when it names an unknown or retired system, and it names the
-first such system with the true reason.
+Each call that takes a change refuses it exactly when it names an unknown or retired system, and
+gives the first such system with the true reason.
 
 It's only tested that a rejection names every system whose windows are shut, and that a chain is the
 shortest that avoids retired systems, or the shortest of all if none does. It's also only tested

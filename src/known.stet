@@ -1,9 +1,9 @@
 // A schedule is known at the times when the holidays of the years that its calendar lacks couldn't
 // change what it says. Nothing is offered at other times.
 //
-// `Known` has the rule. Each spec function below is followed by the code that's proved to match it.
-// Then come the searches for how far another year's days could reach, which both of them use, and
-// the proofs that the rule is safe.
+// `Known` has the rule. Four spec functions spell it out, each followed by the code that's proved
+// to match it. Then come the searches for how far another year's days could reach. The spec and the
+// code share those, so it's `other_years_cannot_matter`, at the end, that proves them safe.
 part of schedules
 
 type Known =

@@ -194,9 +194,9 @@ pub fn Bar.applies_to(self, reached: Reached) -> Bool {
   @systems.any(system => reached.has(system))
 }
 
-// `after` has all the bars of `before`, in any order, and any others as well. This adds to
-// `more_freezes_offer_nothing_new` in promises.stet, which is only about freezes: nor does a bar
-// for a shut window or for missing holidays offer anything new.
+// `after` has all the bars of `before`, in any order, and any others as well. This covers bars for
+// shut windows and missing holidays too, where `more_freezes_offer_nothing_new` in promises.stet is
+// only about adding freezes.
 pub proof fn more_bars_offer_nothing_new(
   before: Timetable,
   after: Timetable,
